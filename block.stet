@@ -1,0 +1,68 @@
+// The handle that names a block.
+import ./size_class { BlockSize }
+
+// Identifies one allocation, for good. The low byte is the number of the heap that made it, and the
+// rest counts that heap's allocations from 1. So a stamp is never 0, which marks a free cell.
+internal type Stamp = u64 where it >= 256
+
+internal fn first_stamp(owner: u8) -> Stamp { 256 + u64(owner) }
+
+// At 100 million allocations a second, a heap would run out of stamps after 22 years.
+internal fn stamp_after(stamp: Stamp) -> Stamp {
+  claim result > stamp and u8.wrap(result) == u8.wrap(stamp)
+
+  stamp + 256
+}
+
+// Names one block. It can be copied, sent to any thread, and stored inside another block. Once the
+// block has been reclaimed, the handle never names anything again.
+pub type Block {
+  internal stamp: Stamp,
+  internal page: u32,  // The page's number in its owner's table.
+  internal slot: u16,
+  internal requested: BlockSize,
+}
+
+Block is Equal
+
+// How many bytes a handle takes when it's stored.
+internal const handle_size = 16
+
+// Returns the number of the heap that allocated the block.
+pub fn Block.owner(self) -> u8 { u8.wrap(@stamp) }
+
+// Returns the number of bytes that were asked for.
+pub fn Block.size(self) -> Size { Int(@requested) }
+
+// Writes the handle into the 16 bytes that begin at `at`, so that one block can link to another.
+pub fn Block.store(self, edit bytes: [u8], at: Size) {
+  require at + handle_size <= bytes.size
+
+  bytes.store_le64(at, @stamp)
+  bytes.store_le32(at + 8, @page)
+  bytes.store_le16(at + 12, @slot)
+  bytes.store_le16(at + 14, @requested)
+}
+
+// Reads a handle that `store` wrote. Returns none if the bytes can't be a handle. Zeros can't, so
+// a new block's links are all none.
+pub fn Block.load(bytes: [u8], at: Size) -> Block? {
+  require at + handle_size <= bytes.size
+
+  Block {
+    stamp: try Stamp.of(bytes.load_le64(at)),
+    page: bytes.load_le32(at + 8),
+    slot: bytes.load_le16(at + 12),
+    requested: try BlockSize.of(bytes.load_le16(at + 14)),
+  }
+}
+
+// This is only here for its claim, that a stored handle reads back the same.
+internal fn store_then_load(block: Block, edit bytes: [u8], at: Size) -> Block? {
+  require at + handle_size <= bytes.size
+
+  claim result == block
+
+  block.store(edit bytes, at)
+  Block.load(bytes, at)
+}
