@@ -1,0 +1,121 @@
+// The pages that one heap holds. Nothing here uses a port, so nothing here can take a lock.
+import ./block { Block, Stamp }
+import ./page { Page }
+import ./size_class { BlockSize, SizeClass, class_count }
+
+// Each page in the table is its class's current page, or full, or in its class's partial list. Only
+// a current page can be empty, since any other becomes a spare when its last block is freed.
+internal unique type Arena {
+  // A handle's page number indexes this table. `vacant` lists the numbers that aren't in use.
+  entries: List<Entry?> = [],
+  vacant: List<u32> = [],
+  // The page that each class allocates from.
+  current: [u32?; class_count] = [none; class_count],
+  partial: List<List<u32>> = List.filled(class_count, []),
+  // Empty pages, which any class can use.
+  spares: List<Page> = [],
+  next_stamp: Stamp,
+}
+
+// While a page is in a partial list, `position` says where, so that it can leave without a search.
+type Entry { page: Page, position: u32 = 0 }
+
+internal fn Arena.new(owner: u8) -> Arena { Arena { next_stamp: block.first_stamp(owner) } }
+
+// Returns a block of zeros, or none if that would take another page.
+internal inline fn Arena.allocate(edit self, size: BlockSize) -> Block? uses nothing {
+  class = size_class.class_for(size)
+  number = if @current[class] is some(number) and not @entry(number).page.is_full() {
+    number
+  } else {
+    try @change_current(class)
+  }
+
+  stamp = @next_stamp
+  @next_stamp = block.stamp_after(stamp)
+  Block { stamp, page: number, slot: @entry(number).page.allocate(stamp, size), requested: size }
+}
+
+// Returns a block's bytes, or none if it isn't live in this arena.
+internal fn Arena.bytes(self, block: Block) -> edit [u8]? {
+  edit entry = try (try @entries.get(block.page))
+  if entry.page.holds(block) { entry.page.bytes(block) } else { none }
+}
+
+// Frees a block, or returns false and changes nothing if it isn't live in this arena.
+internal inline fn Arena.free(edit self, block: Block) -> Bool uses nothing {
+  edit place = @entries.get(block.page) else return false
+  edit entry = place else return false
+  was_full = entry.page.is_full()
+  if not entry.page.free(block) { return false }
+  if was_full or entry.page.live == 0 { @refile(block.page) }
+  true
+}
+
+internal fn Arena.page_count(self) -> Int { @entries.size - @vacant.size + @spares.size }
+
+internal fn Arena.spare_count(self) -> Size { @spares.size }
+
+internal fn Arena.add_spares(edit self, take pages: List<Page>) { @spares.append(pages) }
+
+// Removes and returns the spares beyond the first `keep`.
+internal fn Arena.remove_spares(edit self, keep: Size) -> List<Page> {
+  @spares.split_off(min(keep, @spares.size))
+}
+
+// Turns the current pages that are empty into spares. They're otherwise kept, so that allocating
+// and freeing a single block over and over doesn't divide a page each time.
+internal fn Arena.retire_empty_pages(edit self) {
+  for class in 0..class_count {
+    if @current[class] is some(number) and @entry(number).page.live == 0 {
+      @current[class] = none
+      @retire(number)
+    }
+  }
+}
+
+// Replaces a current page that's full or missing. Pages that are partly used come before spares.
+fn Arena.change_current(edit self, class: SizeClass) -> u32? {
+  number = @partial[class].pop() else try @install_spare(class)
+  @current[class] = number
+  number
+}
+
+fn Arena.install_spare(edit self, class: SizeClass) -> u32? {
+  var page = try @spares.pop()
+  page.divide(class)
+  number = @vacant.pop() else {
+    @entries.push(none)
+    u32(@entries.size - 1)
+  }
+
+  @entries[number] = Entry { page }
+  number
+}
+
+// Moves a page that has just stopped being full, or has just become empty. It can't have done both,
+// as every page has several cells.
+fn Arena.refile(edit self, number: u32) {
+  class = @entry(number).page.class
+  if @current[class] == number { return }
+
+  if @entry(number).page.live > 0 {
+    @entry(number).position = u32(@partial[class].size)
+    @partial[class].push(number)
+  } else {
+    position = @entry(number).position
+    _ = @partial[class].swap_remove(position)
+    if @partial[class].get(position) is some(moved) { @entry(moved).position = position }
+    @retire(number)
+  }
+}
+
+fn Arena.retire(edit self, number: u32) {
+  entry = @entries[number].take() else panic("only a page in the table is retired")
+  @spares.push(take entry.page)
+  @vacant.push(number)
+}
+
+fn Arena.entry(self, number: u32) -> edit Entry {
+  @entries[number] else panic("a page that's current, partial or just used is in the table")
+}

@@ -1,0 +1,85 @@
+import random
+
+fn arena_with(pages: Size) -> Arena {
+  var arena = Arena.new(3)
+  arena.add_spares(List.filled_by(pages, _ => Page.new()))
+  arena
+}
+
+fn Arena.fill_up(edit self, size: BlockSize) -> List<Block> {
+  var blocks = List<Block>()
+  while @allocate(size) is some(block) { blocks.push(block) }
+  blocks
+}
+
+// Checks the comment on Arena, and that the pages count exactly these blocks as live.
+fn Arena.expect_tidy(self, live: [Block]) {
+  var listed = 0
+  for i, place in @entries {
+    number = u32(i)
+    expect @vacant.count(other => other == number) == Int(place is none)
+    entry = place else continue
+    expect Int(entry.page.live) == live.count(block => block.page == number)
+    if @current[entry.page.class] == number or entry.page.is_full() { continue }
+
+    expect entry.page.live > 0 and @partial[entry.page.class][entry.position] == number
+    listed += 1
+  }
+
+  expect @partial.sum(numbers => numbers.size) == listed
+}
+
+test "it runs out when its pages are full, and reuses a freed cell" {
+  var arena = arena_with(2)
+  blocks = arena.fill_up(8192)
+  expect blocks.size == 14 and blocks.all(block => block.owner() == 3)
+  expect arena.free(blocks[2])
+  expect arena.bytes(blocks[2]) is none
+  expect arena.fill_up(8000).size == 1
+  expect not arena.free(blocks[2])
+}
+
+test "a page that one class has emptied serves another" {
+  var arena = arena_with(2)
+  for block in arena.fill_up(8192) { expect arena.free(block) }
+  expect arena.fill_up(4096).size == 15
+  arena.retire_empty_pages()
+  expect arena.fill_up(4096).size == 15
+}
+
+// The sizes are large so that a few steps fill and empty several pages.
+type Step = allocate(is_huge: Bool, count: u8) | free(pick: u8, count: u8) | retire
+
+test "its lists stay in step with its pages" (steps: List<Step>) {
+  var arena = arena_with(8), live = List<Block>()
+  for step in steps {
+    match step {
+      :allocate(is_huge, count) => for _ in 0..count % 32 {
+        if arena.allocate(if is_huge { 8192 } else { 5000 }) is some(block) { live.push(block) }
+      }
+      :free(pick, count) => for _ in 0..min(Int(count % 16), live.size) {
+        expect arena.free(live.remove(Int(pick) % live.size))
+      }
+      :retire => arena.retire_empty_pages()
+    }
+
+    arena.expect_tidy(live)
+    expect arena.page_count() == 8
+  }
+
+  while live.pop() is some(block) { expect arena.free(block) }
+  arena.retire_empty_pages()
+  expect arena.remove_spares(0).size == 8 and arena.page_count() == 0
+}
+
+test "partly used pages can empty in any order" (seed: u64) {
+  var arena = arena_with(6), rng = random.new(seed)
+  var live = arena.fill_up(8192)
+  rng.shuffle(edit live)
+  while live.pop() is some(block) {
+    expect arena.free(block)
+    arena.expect_tidy(live)
+  }
+
+  expect arena.spare_count() == 5
+}
