@@ -74,6 +74,11 @@ internal fn Arena.retire_empty_pages(edit self) {
   }
 }
 
+internal fn Arena.remove_empty_pages(edit self) -> List<Page> {
+  @retire_empty_pages()
+  @remove_spares(0)
+}
+
 // Replaces a current page that's full or missing. Pages that are partly used come before spares.
 fn Arena.change_current(edit self, class: SizeClass) -> u32? {
   number = @partial[class].pop() else try @install_spare(class)

@@ -68,8 +68,7 @@ test "its lists stay in step with its pages" (steps: List<Step>) {
   }
 
   while live.pop() is some(block) { expect arena.free(block) }
-  arena.retire_empty_pages()
-  expect arena.remove_spares(0).size == 8 and arena.page_count() == 0
+  expect arena.remove_empty_pages().size == 8 and arena.page_count() == 0
 }
 
 test "partly used pages can empty in any order" (seed: u64) {

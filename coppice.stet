@@ -1,10 +1,132 @@
 // An allocator for threads that free one another's blocks, as the workers of a game search do.
+//
+//     with Store = coppice.new_store(64 << 20), Inboxes = coppice.new_inboxes(4) {
+//       cores.each(4, worker => coppice.with_heap(worker, heap => {
+//         block = heap.allocate(48)
+//         heap.bytes(block).store_le32(0, 7)
+//         heap.free(block)
+//       }))
+//     }
 
 pub module
 
-part store
+part store, inbox
 
+import ./arena { Arena }
+import ./block as blocks
 import ./page { Page }
-import ./size_class
+import ./size_class { BlockSize }
+
+pub type Block = blocks.Block
 
 pub const page_size = size_class.page_size
+pub const max_block_size = size_class.max_block_size
+pub const handle_size = blocks.handle_size
+
+// The most pages that a heap fetches from the store in one visit.
+const max_refill = 16
+
+pub type OpenError = no_such_heap | already_open
+pub type AllocateError = too_large | out_of_memory
+pub type BadBlock = not_live | other_heap
+
+OpenError is Shown {
+  fn text(self) -> Text {
+    match self {
+      :no_such_heap => "there's no inbox for a heap of that number"
+      :already_open => "that heap is already open"
+    }
+  }
+}
+
+AllocateError is Shown {
+  fn text(self) -> Text {
+    match self {
+      :too_large => "a block can't be larger than {max_block_size} bytes"
+      :out_of_memory => "the store's budget is used up"
+    }
+  }
+}
+
+BadBlock is Shown {
+  fn text(self) -> Text {
+    match self {
+      :not_live => "the handle doesn't name a live block"
+      :other_heap => "the block belongs to another heap"
+    }
+  }
+}
+
+// One thread's heap, which `with_heap` lends it.
+pub unique type Heap {
+  pub readonly number: u8,
+  arena: Arena,
+  // How many pages it fetches at a time. It keeps at most twice as many spares.
+  refill: Size,
+}
+
+// Opens a heap, calls `work` with it, and finishes it, even if `work` fails. Blocks that are still
+// live stay so, and any thread can open the heap again to read them and to fill its pages further.
+pub fn with_heap<T: Owned, E>(number: Int, work: fn(edit Heap) -> T fails E) -> T
+    fails OpenError | E uses Store, Inboxes {
+  var heap = Heap.open(number)
+  answer = work(edit heap) catch e {
+    heap.finish()
+    fail e
+  }
+
+  heap.finish()
+  answer
+}
+
+fn Heap.open(number: Int) -> Heap {
+  (arena, heap_count) = Inboxes.open(number)
+  Heap { number: u8(number), arena, refill: refill_for(Store.usage().budget_pages, heap_count) }
+}
+
+// A small budget gets small refills, so that one heap's spares don't starve the others.
+fn refill_for(budget_pages: Int, heap_count: HeapCount) -> Size {
+  claim 1 <= result <= max_refill
+  claim result == 1 or heap_count * 2 * result <= budget_pages / 8
+
+  (budget_pages / (16 * heap_count)).clamp(1, max_refill)
+}
+
+fn Heap.finish(take self) { return_pages(Inboxes.finish(@number, take @arena)) }
+
+// Returns a block of `size` bytes, all zero. It takes no lock unless the heap needs another page.
+pub inline fn Heap.allocate(edit self, size: Size) -> Block fails AllocateError uses Store {
+  if size > max_block_size { fail :too_large }
+  @arena.allocate(u16(size)) else @find_room(u16(size))
+}
+
+fn Heap.find_room(edit self, size: BlockSize) -> Block fails AllocateError {
+  @arena.add_spares(Store.lend(@refill))
+  if @arena.allocate(size) is some(block) { return block }
+
+  // The store has run dry, but another class may be holding on to an empty page.
+  @arena.retire_empty_pages()
+  @arena.allocate(size) else fail :out_of_memory
+}
+
+// Returns the bytes of one of this heap's live blocks, to read or to change in place.
+pub fn Heap.bytes(self, block: Block) -> edit [u8] fails BadBlock {
+  if block.owner() != @number { fail :other_heap }
+  @arena.bytes(block) else fail :not_live
+}
+
+// Frees a block. It takes no lock unless that leaves the heap with too many empty pages.
+pub inline fn Heap.free(edit self, block: Block) fails BadBlock uses Store {
+  if block.owner() != @number { fail :other_heap }
+  if not @arena.free(block) { fail :not_live }
+  @limit_spares()
+}
+
+// It keeps one refill's worth, so that the next allocation doesn't go straight back to the store.
+inline fn Heap.limit_spares(edit self) {
+  if @arena.spare_count() > 2 * @refill { return_pages(@arena.remove_spares(@refill)) }
+}
+
+fn return_pages(take pages: List<Page>) {
+  if not pages.is_empty() { Store.take_back(pages) }
+}

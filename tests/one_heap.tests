@@ -1,0 +1,99 @@
+// What one thread sees of its own heap.
+import coppice { Block, Heap, Inboxes, Store, max_block_size, page_size, with_heap }
+
+with Store = coppice.new_store(1024 * page_size), Inboxes = coppice.new_inboxes(2)
+
+data Stopped {}
+
+test "a block has the size that was asked for, and starts as zeros" {
+  size = each(0, 1, 8, 9, 129, max_block_size)
+  with_heap(0, heap => {
+    for _ in 0..2 {
+      block = heap.allocate(size)
+      expect block.size() == size and heap.bytes(block) == List.filled(size, u8(0))
+      heap.bytes(block).fill(255)
+      heap.free(block)
+    }
+  })
+}
+
+test "an oversized request is refused" {
+  size = each(max_block_size + 1, 1 << 16, 1 << 56)
+  with_heap(0, heap => { expect heap.allocate(size) fails :too_large })
+}
+
+test "a freed block can't be read or freed again, even once its cell is reused" {
+  with_heap(0, heap => {
+    stale = heap.allocate(4)
+    heap.free(stale)
+    fresh = heap.allocate(4)
+    expect heap.bytes(stale) fails :not_live
+    expect heap.free(stale) fails :not_live
+    expect heap.bytes(fresh).size == 4
+  })
+}
+
+test "a heap is open on one thread at a time" {
+  with_heap(0, _ => {
+    expect with_heap(0, _ => {}) fails :already_open
+  })
+
+  expect with_heap(each(-1, 2, 256, Int.min_value()), _ => {}) fails :no_such_heap
+}
+
+test "a block outlasts the thread that made it, and only its own heap can read it" {
+  block = with_heap(0, heap => {
+    made = heap.allocate(5)
+    heap.bytes(made).copy_from("hello")
+    made
+  })
+
+  expect Store.usage().pages_in_use == 1
+  with_heap(1, heap => { expect heap.bytes(block) fails :other_heap })
+  with_heap(0, heap => {
+    expect heap.bytes(block) == "hello".bytes
+    heap.free(block)
+  })
+
+  expect Store.usage().pages_in_use == 0
+}
+
+fn churn_and_fail(edit heap: Heap) {
+  heap.free(heap.allocate(5))
+  fail Stopped {}
+}
+
+test "work that fails still finishes its heap" {
+  expect with_heap(0, churn_and_fail) fails Stopped {}
+  expect Store.usage().pages_in_use == 0
+  expect with_heap(0, _ => {}) succeeds
+}
+
+test "all of a small budget can be used, by one class after another" {
+  with Store = coppice.new_store(2 * page_size) {
+    with_heap(0, heap => {
+      for (size, room) in [(8192, 14), (4096, 30), (1024, 126)] {
+        var blocks = List<Block>()
+        for _ in 0..room { blocks.push(heap.allocate(size)) }
+        expect heap.allocate(size) fails :out_of_memory
+        for block in blocks { heap.free(block) }
+      }
+    })
+  }
+}
+
+test "a budget of less than a page holds nothing" {
+  with Store = coppice.new_store(page_size - 1) {
+    with_heap(0, heap => { expect heap.allocate(0) fails :out_of_memory })
+  }
+}
+
+test "a running heap gives back the pages that it has emptied, many at a time" {
+  with_heap(0, heap => {
+    var blocks = List<Block>()
+    for _ in 0..7 * 320 { blocks.push(heap.allocate(8192)) }
+    expect Store.usage().pages_in_use == 320 and Store.usage().visits == 20
+    for block in blocks { heap.free(block) }
+    expect Store.usage().pages_in_use <= 33 and Store.usage().visits <= 40
+  })
+}
