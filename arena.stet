@@ -15,7 +15,22 @@ internal unique type Arena {
   // Empty pages, which any class can use.
   spares: List<Page> = [],
   next_stamp: Stamp,
+  internal readonly stats: Stats = Stats {},
 }
+
+// What has happened to one heap's blocks, over all the times that it has been open.
+pub data Stats {
+  allocations: Int = 0,
+  local_frees: Int = 0,
+  remote_frees: Int = 0,  // Blocks that other heaps freed, once they've been reclaimed.
+  batches: Int = 0,       // How many batches those came in.
+  // Handles in those batches that named no live block, and were ignored. Any at all means that the
+  // program freed a block twice, or made up a handle.
+  refused_frees: Int = 0,
+}
+
+// This includes the blocks that are still on their way back from other heaps.
+pub fn Stats.live_blocks(self) -> Int { @allocations - @local_frees - @remote_frees }
 
 // While a page is in a partial list, `position` says where, so that it can leave without a search.
 type Entry { page: Page, position: u32 = 0 }
@@ -33,6 +48,7 @@ internal inline fn Arena.allocate(edit self, size: BlockSize) -> Block? uses not
 
   stamp = @next_stamp
   @next_stamp = block.stamp_after(stamp)
+  @stats.allocations += 1
   Block { stamp, page: number, slot: @entry(number).page.allocate(stamp, size), requested: size }
 }
 
@@ -44,6 +60,21 @@ internal fn Arena.bytes(self, block: Block) -> edit [u8]? {
 
 // Frees a block, or returns false and changes nothing if it isn't live in this arena.
 internal inline fn Arena.free(edit self, block: Block) -> Bool uses nothing {
+  was_live = @release(block)
+  if was_live { @stats.local_frees += 1 }
+  was_live
+}
+
+// Frees the blocks that another heap has sent.
+internal fn Arena.reclaim(edit self, batch: [Block]) uses nothing {
+  for block in batch {
+    if @release(block) { @stats.remote_frees += 1 } else { @stats.refused_frees += 1 }
+  }
+
+  @stats.batches += 1
+}
+
+inline fn Arena.release(edit self, block: Block) -> Bool {
   edit place = @entries.get(block.page) else return false
   edit entry = place else return false
   was_full = entry.page.is_full()

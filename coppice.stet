@@ -12,12 +12,13 @@ pub module
 
 part store, inbox
 
-import ./arena { Arena }
+import ./arena as arenas { Arena }
 import ./block as blocks
 import ./page { Page }
-import ./size_class { BlockSize }
+import ./size_class { BlockSize, header_size }
 
 pub type Block = blocks.Block
+pub type Stats = arenas.Stats
 
 pub const page_size = size_class.page_size
 pub const max_block_size = size_class.max_block_size
@@ -25,6 +26,10 @@ pub const handle_size = blocks.handle_size
 
 // The most pages that a heap fetches from the store in one visit.
 const max_refill = 16
+
+// A batch is sent once its blocks add up to this, with their headers. Counting bytes and not blocks
+// limits how much freed memory a sender can hold back.
+const batch_bytes = 32 << 10
 
 pub type OpenError = no_such_heap | already_open
 pub type AllocateError = too_large | out_of_memory
@@ -63,10 +68,15 @@ pub unique type Heap {
   arena: Arena,
   // How many pages it fetches at a time. It keeps at most twice as many spares.
   refill: Size,
+  // The batch that's being gathered for each heap.
+  outgoing: List<Outgoing>,
 }
 
-// Opens a heap, calls `work` with it, and finishes it, even if `work` fails. Blocks that are still
-// live stay so, and any thread can open the heap again to read them and to fill its pages further.
+type Outgoing { batch: Batch = [], bytes: Int = 0 }
+
+// Opens a heap, calls `work` with it, and finishes it, even if `work` fails. Finishing sends its
+// batches and returns its empty pages. Blocks that are still live stay so: other heaps can free
+// them, and any thread can open this heap again, to read them and to fill its pages further.
 pub fn with_heap<T: Owned, E>(number: Int, work: fn(edit Heap) -> T fails E) -> T
     fails OpenError | E uses Store, Inboxes {
   var heap = Heap.open(number)
@@ -81,7 +91,12 @@ pub fn with_heap<T: Owned, E>(number: Int, work: fn(edit Heap) -> T fails E) -> 
 
 fn Heap.open(number: Int) -> Heap {
   (arena, heap_count) = Inboxes.open(number)
-  Heap { number: u8(number), arena, refill: refill_for(Store.usage().budget_pages, heap_count) }
+  Heap {
+    number: u8(number),
+    arena,
+    refill: refill_for(Store.usage().budget_pages, heap_count),
+    outgoing: List.filled(heap_count, Outgoing {}),
+  }
 }
 
 // A small budget gets small refills, so that one heap's spares don't starve the others.
@@ -92,21 +107,34 @@ fn refill_for(budget_pages: Int, heap_count: HeapCount) -> Size {
   (budget_pages / (16 * heap_count)).clamp(1, max_refill)
 }
 
-fn Heap.finish(take self) { return_pages(Inboxes.finish(@number, take @arena)) }
+fn Heap.finish(take self) {
+  @sync()  // This leaves little to reclaim under the inbox's lock.
+  return_pages(Inboxes.finish(@number, take @arena))
+}
 
 // Returns a block of `size` bytes, all zero. It takes no lock unless the heap needs another page.
-pub inline fn Heap.allocate(edit self, size: Size) -> Block fails AllocateError uses Store {
+// It never waits for memory, so it fails even if another heap is about to give some back.
+pub inline fn Heap.allocate(edit self, size: Size) -> Block fails AllocateError
+    uses Store, Inboxes {
   if size > max_block_size { fail :too_large }
   @arena.allocate(u16(size)) else @find_room(u16(size))
 }
 
 fn Heap.find_room(edit self, size: BlockSize) -> Block fails AllocateError {
-  @arena.add_spares(Store.lend(@refill))
-  if @arena.allocate(size) is some(block) { return block }
+  @reclaim_batches()
+  if @allocate_or_refill(size) is some(block) { return block }
 
-  // The store has run dry, but another class may be holding on to an empty page.
+  // The store has run dry. Sending what this heap has freed may empty a finished heap's pages, and
+  // another class may be holding on to an empty page.
+  @sync()
   @arena.retire_empty_pages()
-  @arena.allocate(size) else fail :out_of_memory
+  @allocate_or_refill(size) else fail :out_of_memory
+}
+
+fn Heap.allocate_or_refill(edit self, size: BlockSize) -> Block? {
+  if @arena.allocate(size) is some(block) { return block }
+  @arena.add_spares(Store.lend(@refill))
+  @arena.allocate(size)
 }
 
 // Returns the bytes of one of this heap's live blocks, to read or to change in place.
@@ -115,10 +143,47 @@ pub fn Heap.bytes(self, block: Block) -> edit [u8] fails BadBlock {
   @arena.bytes(block) else fail :not_live
 }
 
-// Frees a block. It takes no lock unless that leaves the heap with too many empty pages.
-pub inline fn Heap.free(edit self, block: Block) fails BadBlock uses Store {
-  if block.owner() != @number { fail :other_heap }
-  if not @arena.free(block) { fail :not_live }
+// Frees any heap's block. It takes no lock, except to send a full batch or to return spare pages.
+//
+// Another heap's block joins a batch, and stays live until its owner reclaims that. Only the owner
+// can tell if it had already been freed, and counts it in `refused_frees` if so.
+pub inline fn Heap.free(edit self, block: Block) fails BadBlock uses Store, Inboxes {
+  if block.owner() == @number {
+    if not @arena.free(block) { fail :not_live }
+    @limit_spares()
+  } else {
+    edit outgoing = @outgoing.get(block.owner()) else fail :not_live
+    outgoing.batch.push(block)
+    outgoing.bytes += header_size + block.size()
+    if outgoing.bytes >= batch_bytes { @send_batch(block.owner()) }
+  }
+}
+
+// Sends the batches that aren't full yet, and reclaims those that have arrived. Call it between
+// jobs, since a heap otherwise only looks in its inbox when it needs a page.
+pub fn Heap.sync(edit self) uses Store, Inboxes {
+  for owner in 0..@outgoing.size {
+    if not @outgoing[owner].batch.is_empty() { @send_batch(owner) }
+  }
+
+  @reclaim_batches()
+}
+
+// Does a `sync`, and then returns every empty page to the store. Call it before going idle.
+pub fn Heap.trim(edit self) uses Store, Inboxes {
+  @sync()
+  return_pages(@arena.remove_empty_pages())
+}
+
+pub fn Heap.stats(self) -> Stats { @arena.stats }
+
+fn Heap.send_batch(edit self, owner: Int) {
+  Outgoing { batch, .. } = replace(edit @outgoing[owner], Outgoing {})
+  return_pages(Inboxes.send(owner, batch))
+}
+
+fn Heap.reclaim_batches(edit self) {
+  for batch in Inboxes.receive(@number) { @arena.reclaim(batch) }
   @limit_spares()
 }
 

@@ -1,4 +1,7 @@
-// Each heap's inbox, which keeps the heap's pages while no thread has it open.
+// Each heap's inbox: the channel that brings it the blocks that other threads have freed.
+//
+// The inbox also keeps the heap's pages while no thread has it open. One lock covers both, so a
+// batch can't slip in between the owner's last look and its finishing.
 part of coppice
 
 // Provide this around all the threads, with `new_inboxes`. Each inbox has a lock of its own, and an
@@ -7,7 +10,10 @@ pub locked port Inboxes = Inbox
 
 pub port type Inbox { number: u8, heap_count: HeapCount, owner: Owner }
 
-type Owner = running | finished(Arena)
+type Owner = running(waiting: List<Batch>) | finished(Arena)
+
+// A send never waits for room, since two heaps that send to each other could then deadlock.
+type Batch = List<Block>
 
 // A handle has one byte for its owner, and `cores.each` starts at most this many threads.
 pub type HeapCount = Int where 1 <= it <= 256
@@ -25,15 +31,38 @@ pub fn new_inboxes(heap_count: HeapCount) -> List<Inbox> {
 internal fn Inbox.open(edit self, number: Int) -> (Arena, HeapCount) fails OpenError {
   // A number that's out of range wraps around to some other heap's inbox.
   if number != Int(@number) { fail :no_such_heap }
-  if @owner is :running { fail :already_open }
+  if @owner is :running(_) { fail :already_open }
 
-  :finished(arena) = replace(edit @owner, :running) else panic("the owner isn't running")
+  :finished(arena) = replace(edit @owner, :running([])) else panic("the owner isn't running")
   (arena, @heap_count)
 }
 
+// Queues a batch for a running owner. For one that has finished, it reclaims the batch at once, and
+// returns the pages that this emptied.
+internal fn Inbox.send(edit self, _number: Int, take batch: Batch) -> List<Page> {
+  match edit @owner {
+    :running(waiting) => {
+      waiting.push(batch)
+      []
+    }
+    :finished(arena) => {
+      arena.reclaim(batch)
+      arena.remove_empty_pages()
+    }
+  }
+}
+
+internal fn Inbox.receive(edit self, _number: Int) -> List<Batch> { @take_waiting() }
+
 // Keeps the pages that have live blocks, and returns the rest for the store.
 internal fn Inbox.finish(edit self, _number: Int, take arena: Arena) -> List<Page> {
+  for batch in @take_waiting() { arena.reclaim(batch) }
   empty = arena.remove_empty_pages()
   @owner = :finished(arena)
   empty
+}
+
+fn Inbox.take_waiting(edit self) -> List<Batch> {
+  if edit @owner is :running(waiting) { return replace(edit waiting, []) }
+  panic("a heap is only used under the Inboxes that opened it")
 }

@@ -1,0 +1,96 @@
+// Blocks that are freed far from where they were allocated. One thread plays each heap in turn.
+import coppice { Block, Heap, Inboxes, Stats, Store, page_size, with_heap }
+
+with Store = coppice.new_store(8 * page_size), Inboxes = coppice.new_inboxes(3)
+
+fn allocate_many(edit heap: Heap, count: Int, size: Size) -> List<Block> {
+  var blocks = List<Block>()
+  for _ in 0..count { blocks.push(heap.allocate(size)) }
+  blocks
+}
+
+fn free_on(number: Int, blocks: [Block]) {
+  with_heap(number, heap => {
+    for block in blocks { heap.free(block) }
+  })
+}
+
+test "frees travel in batches, and a sync sends the rest" {
+  with_heap(0, owner => with_heap(1, pruner => {
+    for block in allocate_many(edit owner, 1100, 56) { pruner.free(block) }
+    owner.sync()
+    expect owner.stats() == Stats { allocations: 1100, remote_frees: 1024, batches: 2 }
+
+    pruner.sync()
+    owner.trim()
+    expect owner.stats() == Stats { allocations: 1100, remote_frees: 1100, batches: 3 }
+    expect owner.stats().live_blocks() == 0 and Store.usage().pages_in_use == 0
+  }))
+}
+
+test "a heap reclaims its batches before it asks for another page" {
+  with_heap(0, owner => {
+    for _ in 0..20 { free_on(1, allocate_many(edit owner, 7, 8192)) }
+  })
+
+  expect Store.usage().peak_pages == 1 and Store.usage().pages_in_use == 0
+}
+
+test "a finished owner's pages return as others free its blocks" {
+  blocks = with_heap(0, heap => allocate_many(edit heap, 21, 8192))
+  free_on(1, blocks[..10])
+  expect Store.usage().pages_in_use == 2
+  free_on(2, blocks[10..])
+  expect Store.usage().pages_in_use == 0
+  expect with_heap(0, heap => heap.stats()).remote_frees == 21
+}
+
+test "a batch that was begun before its owner finished still arrives" {
+  with_heap(1, pruner => {
+    with_heap(0, owner => pruner.free(owner.allocate(8)))
+    expect Store.usage().pages_in_use == 1
+  })
+
+  expect Store.usage().pages_in_use == 0
+}
+
+test "a heap that's out of pages sends its own batches to get some" {
+  blocks = with_heap(0, heap => allocate_many(edit heap, 50, 8192))
+  with_heap(1, heap => {
+    expect heap.allocate(8) fails :out_of_memory
+    heap.free(blocks[49])  // This is alone on its page, and doesn't fill a batch.
+    expect heap.allocate(8) succeeds
+  })
+}
+
+test "a second free is counted, and spares the block that has taken its cell" {
+  with_heap(0, owner => {
+    stale = owner.allocate(3)
+    free_on(1, [stale])
+    owner.sync()
+    fresh = owner.allocate(3)
+    owner.bytes(fresh).copy_from("new")
+
+    free_on(2, [stale, stale])
+    owner.sync()
+    expect owner.bytes(fresh) == "new".bytes
+    expect owner.stats() == Stats { allocations: 2, remote_frees: 1, batches: 2, refused_frees: 2 }
+  })
+}
+
+test "a handle from a heap that doesn't exist is refused" {
+  foreign = with Store = coppice.new_store(page_size), Inboxes = coppice.new_inboxes(256) {
+    with_heap(255, heap => heap.allocate(8))
+  }
+
+  expect foreign.owner() == 255
+  expect free_on(0, [foreign]) fails :not_live
+}
+
+test "a batch of empty blocks still fills up" {
+  with_heap(0, owner => with_heap(1, pruner => {
+    for block in allocate_many(edit owner, 4096, 0) { pruner.free(block) }
+    owner.sync()
+    expect owner.stats().live_blocks() == 0
+  }))
+}
