@@ -94,3 +94,18 @@ test "a batch of empty blocks still fills up" {
     expect owner.stats().live_blocks() == 0
   }))
 }
+
+test "a handle with one byte damaged reaches no block but its own" (at: u8, value: u8) {
+  with_heap(0, owner => {
+    blocks = allocate_many(edit owner, 3, 8)
+    var stored = [u8(0); coppice.handle_size]
+    blocks[1].store(edit stored, 0)
+    stored[Int(at) % stored.size] = value
+    if Block.load(stored, 0) is some(damaged) {
+      free_on(1, [damaged]) catch :not_live {}
+    }
+
+    owner.sync()
+    expect owner.bytes(blocks[0]).size == 8 and owner.bytes(blocks[2]).size == 8
+  })
+}

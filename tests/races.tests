@@ -1,0 +1,87 @@
+// Several threads at once, in many orders.
+import coppice { Block, Inboxes, Store, page_size, with_heap }
+import cores
+
+const workers = 3
+
+type Shelf { blocks: List<Block> = [] }
+
+fn Shelf.exchange(edit self, take blocks: List<Block>) -> List<Block> {
+  replace(edit @blocks, blocks)
+}
+
+locked port Swaps = Shelf { exchange }
+
+// Grows six blocks, of which it keeps one, and frees whichever blocks were last left on the shelf.
+fn take_turn(worker: Int, mark: u8) -> Block {
+  with_heap(worker, heap => {
+    var grown = List<Block>()
+    for _ in 0..6 {
+      block = heap.allocate(8192)
+      heap.bytes(block).fill(mark)
+      grown.push(block)
+    }
+
+    kept = grown.remove(0)
+    for block in Swaps.exchange(grown) { heap.free(block) }
+    kept
+  })
+}
+
+test "batches race with owners that open and finish" {
+  with Store = coppice.new_store(16 * page_size), Inboxes = coppice.new_inboxes(workers) {
+    with Swaps = Shelf {} {
+      kept = simulate(only: [], () => cores.map([0, 1, 2], worker => {
+        [take_turn(worker, u8(10 + worker)), take_turn(worker, u8(20 + worker))]
+      }))
+
+      for worker, blocks in kept {
+        with_heap(worker, heap => {
+          expect heap.bytes(blocks[0]) == List.filled(8192, u8(10 + worker))
+          expect heap.bytes(blocks[1]) == List.filled(8192, u8(20 + worker))
+          for block in blocks { heap.free(block) }
+          for block in Swaps.exchange([]) { heap.free(block) }
+        })
+      }
+    }
+
+    expect Store.usage().pages_in_use == 0
+    for worker in 0..workers {
+      stats = with_heap(worker, heap => heap.stats())
+      expect stats.allocations == 12 and stats.live_blocks() == 0 and stats.refused_frees == 0
+    }
+  }
+}
+
+test "blocks that two threads both free are reclaimed once" {
+  with Store = coppice.new_store(page_size), Inboxes = coppice.new_inboxes(workers) {
+    blocks = with_heap(0, heap => [heap.allocate(8), heap.allocate(8)])
+    _ = simulate(only: [], () => cores.map([0, 1, 2], worker => with_heap(worker, heap => {
+      if worker != 0 {
+        for block in blocks { heap.free(block) }
+      }
+
+      worker
+    })))
+
+    stats = with_heap(0, heap => heap.stats())
+    expect stats.remote_frees == 2 and stats.refused_frees == 2
+    expect Store.usage().pages_in_use == 0
+  }
+}
+
+// Returns how many of the largest blocks the heap could get.
+fn grab_all(worker: Int) -> Int {
+  with_heap(worker, heap => {
+    loop {
+      _ = heap.allocate(8192) catch :out_of_memory { return heap.stats().allocations }
+    }
+  })
+}
+
+test "threads that race for the last pages get exactly the budget" {
+  with Store = coppice.new_store(4 * page_size), Inboxes = coppice.new_inboxes(workers) {
+    counts = simulate(only: [], () => cores.map([0, 1, 2], grab_all))
+    expect counts.sum() == 4 * 7 and Store.usage().peak_pages == 4
+  }
+}
