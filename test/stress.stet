@@ -1,0 +1,33 @@
+// Runs each load on real threads, at the size that SPEC.md speaks of, and checks the statistics.
+import ../bench/loads { Load }
+
+fn insist(holds: Bool, rule: Str) {
+  if not holds { panic("it isn't true that {rule}") }
+}
+
+fn check(load: Load, threads: Int, subtrees: Size) {
+  report = loads.run(load, threads, subtrees)
+  Console.print("{load}, {threads} threads: {report}")
+
+  allocations = threads * subtrees * loads.subtree_size
+  insist(report.total(stats => stats.allocations) == allocations, "every allocation is counted")
+  insist(
+    report.heaps.all(stats => stats.live_blocks() == 0 and stats.refused_frees == 0),
+    "every block is reclaimed exactly once",
+  )
+
+  insist(report.usage.pages_in_use == 0, "every page returns to the store")
+  insist(report.usage.visits < allocations / 1000, "the store is visited rarely")
+  insist(report.total(stats => stats.batches) < allocations / 200, "remote frees are batched")
+  if load != :local {
+    insist(report.total(stats => stats.remote_frees) > 0, "some blocks are freed remotely")
+  }
+}
+
+fn main() {
+  // Each of these allocates about 1.4 GB in all, within a budget of 64 MiB.
+  for load in Load.all { check(load, 4, 2500) }
+
+  // With more threads than cores, they're also interrupted in the middle of their work.
+  check(:relay, 16, 200)
+}
