@@ -179,7 +179,11 @@ pub fn Heap.stats(self) -> Stats { @arena.stats }
 
 fn Heap.send_batch(edit self, owner: Int) {
   Outgoing { batch, .. } = replace(edit @outgoing[owner], Outgoing {})
-  return_pages(Inboxes.send(owner, batch))
+
+  // A finished owner's pages come back one or two at a time, which isn't worth a visit to the
+  // store.
+  @arena.add_spares(Inboxes.send(owner, batch))
+  @limit_spares()
 }
 
 fn Heap.reclaim_batches(edit self) {

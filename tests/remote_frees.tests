@@ -109,3 +109,12 @@ test "a handle with one byte damaged reaches no block but its own" (at: u8, valu
     expect owner.bytes(blocks[0]).size == 8 and owner.bytes(blocks[2]).size == 8
   })
 }
+
+test "pages that come back from a finished owner go to the store many at a time" {
+  with Store = coppice.new_store(1024 * page_size) {
+    blocks = with_heap(0, heap => allocate_many(edit heap, 7 * 320, 8192))
+    before = Store.usage().visits
+    free_on(1, blocks)
+    expect Store.usage().pages_in_use == 0 and Store.usage().visits - before <= 20
+  }
+}
