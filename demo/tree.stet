@@ -41,6 +41,7 @@ pub fn Subtree.best_line(self, heap: Heap, start: Board) -> List<Column> {
 }
 
 // Returns the position's score and its node, which is `known` if an earlier round made one.
+// allow(may-not-terminate): each call adds a stone, and the board holds 42.
 fn explore(
   edit heap: Heap,
   edit nodes: List<Block>,
