@@ -10,3 +10,14 @@
 4. When everything is freed and all batches are drained, every page is back in the store.
 5. The pages never add up to more than the budget, and they're reused, so a long search fits in it.
 6. Allocating and freeing on my own thread take no lock, except now and then to fetch or return pages.
+
+## Other rules
+- The budget is rounded down to whole pages. It covers blocks and their headers, but not the page tables or the batches of handles. The store keeps its pages until it's dropped.
+- There are from 1 to 256 heaps. Opening one that doesn't exist fails with `:no_such_heap`, and one that's open with `:already_open`.
+- A block may have a size of 0.
+- `allocate` never waits. It fails with `:out_of_memory` even if other heaps have free cells or spare pages, or are about to return some.
+- A running heap may keep an empty page for each size class, and from 2 to 32 spares. Together the heaps' spares stay within an eighth of the budget, unless that's less than 2 each.
+- A batch is sent once the sizes that were asked for, with 8 bytes each, add up to 32 KiB. Until its owner reclaims it, a block that another heap has freed still counts as live, and the owner can still read it.
+- A batch for a heap that has finished is reclaimed at once, by the sender.
+- A handle only means something under the `Store` and `Inboxes` that made it. Under others it may name an unrelated block.
+- If `work` panics and the program survives, as under `tasks.isolated`, its heap stays open for good, and its pages and unsent batches are lost.
