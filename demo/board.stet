@@ -35,14 +35,16 @@ pub fn Board.is_won(self) -> Bool {
 
 pub fn Board.is_over(self) -> Bool { @is_won() or (@mine | @theirs) == all_cells }
 
-// Returns the columns that have room.
-pub fn Board.moves(self) -> List<Column> {
-  middle_first.filter(column => ((@mine | @theirs) & cell(column, rows - 1)) == 0)
+pub fn Board.has_room(self, column: Column) -> Bool {
+  ((@mine | @theirs) & cell(column, rows - 1)) == 0
 }
 
+pub fn Board.moves(self) -> List<Column> { middle_first.filter(column => @has_room(column)) }
+
 pub fn Board.after(self, column: Column) -> Board {
+  require @has_room(column)
+
   height = ((@mine | @theirs) & column_cells(column)).count_ones()
-  if height >= rows { panic("a move was made in a full column") }
   Board { mine: @theirs, theirs: @mine | cell(column, height) }
 }
 
