@@ -48,11 +48,15 @@ pub fn run(load: Load, threads: coppice.HeapCount, subtrees: Size) -> Report {
       })
     }
 
-    elapsed = Clock.monotonic() - start
-    var heaps = List<Stats>()
-    for worker in 0..threads { heaps.push(coppice.with_heap(worker, heap => heap.stats())) }
-    Report { elapsed, heaps, usage: Store.usage() }
+    report(Clock.monotonic() - start, threads)
   }
+}
+
+// Gathers the statistics of a load whose heaps have all finished.
+pub fn report(elapsed: Duration, threads: coppice.HeapCount) -> Report {
+  var heaps = List<Stats>()
+  for worker in 0..threads { heaps.push(coppice.with_heap(worker, heap => heap.stats())) }
+  Report { elapsed, heaps, usage: Store.usage() }
 }
 
 fn work(load: Load, worker: Int, subtrees: Size) {

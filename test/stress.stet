@@ -1,5 +1,6 @@
 // Runs each load on real threads, at the size that SPEC.md speaks of, and checks the statistics.
-import ../bench/loads { Load }
+import ../bench/loads { Load, Report }
+import ../bench/long_search
 
 fn insist(holds: Bool, rule: Str) {
   if not holds { panic("it isn't true that {rule}") }
@@ -8,8 +9,10 @@ fn insist(holds: Bool, rule: Str) {
 fn check(load: Load, threads: Int, subtrees: Size) {
   report = loads.run(load, threads, subtrees)
   Console.print("{load}, {threads} threads: {report}")
+  check_report(report, threads * subtrees * loads.subtree_size, load != :local)
+}
 
-  allocations = threads * subtrees * loads.subtree_size
+fn check_report(report: Report, allocations: Int, has_remote_frees: Bool) {
   insist(report.total(stats => stats.allocations) == allocations, "every allocation is counted")
   insist(
     report.heaps.all(stats => stats.live_blocks() == 0 and stats.refused_frees == 0),
@@ -19,7 +22,7 @@ fn check(load: Load, threads: Int, subtrees: Size) {
   insist(report.usage.pages_in_use == 0, "every page returns to the store")
   insist(report.usage.visits < allocations / 1000, "the store is visited rarely")
   insist(report.total(stats => stats.batches) < allocations / 200, "remote frees are batched")
-  if load != :local {
+  if has_remote_frees {
     insist(report.total(stats => stats.remote_frees) > 0, "some blocks are freed remotely")
   }
 }
@@ -30,4 +33,9 @@ fn main() {
 
   // With more threads than cores, they're also interrupted in the middle of their work.
   check(:relay, 16, 200)
+
+  // This is long enough for each worker to reopen its heap in the middle of the search.
+  report = long_search.run(5_000_000)
+  Console.print("long search: {report}")
+  check_report(report, long_search.workers * 5_000_000, true)
 }
