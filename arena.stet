@@ -1,4 +1,5 @@
 // The pages that one heap holds. Nothing here uses a port, so nothing here can take a lock.
+import hint
 import ./block { Block, Stamp }
 import ./page { Page }
 import ./size_class { BlockSize, SizeClass, class_count }
@@ -6,15 +7,16 @@ import ./size_class { BlockSize, SizeClass, class_count }
 // Each page in the table is its class's current page, or full, or in its class's partial list. Only
 // a current page can be empty, since any other becomes a spare when its last block is freed.
 internal unique type Arena {
-  // A handle's page number indexes this table. `vacant` lists the numbers that aren't in use.
+  // A handle's page number indexes this table. `vacant` lists the numbers that aren't in use, each
+  // with the base of its next page's stamps.
   entries: List<Entry?> = [],
-  vacant: List<u32> = [],
+  vacant: List<(u32, Stamp)> = [],
   // The page that each class allocates from.
   current: [u32?; class_count] = [none; class_count],
   partial: List<List<u32>> = List.filled(class_count, []),
   // Empty pages, which any class can use.
   spares: List<Page> = [],
-  next_stamp: Stamp,
+  owner: u8,
   internal readonly stats: Stats = Stats {},
 }
 
@@ -35,21 +37,32 @@ pub fn Stats.live_blocks(self) -> Int { @allocations - @local_frees - @remote_fr
 // While a page is in a partial list, `position` says where, so that it can leave without a search.
 type Entry { page: Page, position: u32 = 0 }
 
-internal fn Arena.new(owner: u8) -> Arena { Arena { next_stamp: block.first_stamp(owner) } }
+internal fn Arena.new(owner: u8) -> Arena { Arena { owner } }
 
 // Returns a block of zeros, or none if that would take another page.
 internal inline fn Arena.allocate(edit self, size: BlockSize) -> Block? uses nothing {
   class = size_class.class_for(size)
-  number = if @current[class] is some(number) and not @entry(number).page.is_full() {
+  number = if @current[class] is some(number) and @entry(number).page.has_run() {
+    number
+  } else {
+    try @start_run(class)
+  }
+
+  @stats.allocations += 1
+  @entry(number).page.allocate(number, size)
+}
+
+// Gives a class whose run is used up another, and returns the number of its page.
+fn Arena.start_run(edit self, class: SizeClass) -> u32? {
+  hint.no_inline()
+  number = if @current[class] is some(number) and not @entry(number).page.is_all_taken() {
     number
   } else {
     try @change_current(class)
   }
 
-  stamp = @next_stamp
-  @next_stamp = block.stamp_after(stamp)
-  @stats.allocations += 1
-  Block { stamp, page: number, slot: @entry(number).page.allocate(stamp, size), requested: size }
+  @entry(number).page.start_run()
+  number
 }
 
 // Returns a block's bytes, or none if it isn't live in this arena.
@@ -77,9 +90,9 @@ internal fn Arena.reclaim(edit self, batch: [Block]) uses nothing {
 inline fn Arena.release(edit self, block: Block) -> Bool {
   edit place = @entries.get(block.page) else return false
   edit entry = place else return false
-  was_full = entry.page.is_full()
+  was_full = entry.page.is_all_taken()
   if not entry.page.free(block) { return false }
-  if was_full or entry.page.live == 0 { @refile(block.page) }
+  if was_full or entry.page.is_all_free() { @refile(block.page) }
   true
 }
 
@@ -98,7 +111,7 @@ internal fn Arena.remove_spares(edit self, keep: Size) -> List<Page> {
 // and freeing a single block over and over doesn't divide a page each time.
 internal fn Arena.retire_empty_pages(edit self) {
   for class in 0..class_count {
-    if @current[class] is some(number) and @entry(number).page.live == 0 {
+    if @current[class] is some(number) and @entry(number).page.live() == 0 {
       @current[class] = none
       @retire(number)
     }
@@ -119,12 +132,13 @@ fn Arena.change_current(edit self, class: SizeClass) -> u32? {
 
 fn Arena.install_spare(edit self, class: SizeClass) -> u32? {
   var page = try @spares.pop()
-  page.divide(class)
-  number = @vacant.pop() else {
+  (number, base) = @vacant.pop() else {
+    unused = u32(@entries.size)
     @entries.push(none)
-    u32(@entries.size - 1)
+    (unused, block.first_stamp(@owner, unused))
   }
 
+  page.divide(class, base)
   @entries[number] = Entry { page }
   number
 }
@@ -135,7 +149,7 @@ fn Arena.refile(edit self, number: u32) {
   class = @entry(number).page.class
   if @current[class] == number { return }
 
-  if @entry(number).page.live > 0 {
+  if @entry(number).page.live() > 0 {
     @entry(number).position = u32(@partial[class].size)
     @partial[class].push(number)
   } else {
@@ -148,8 +162,8 @@ fn Arena.refile(edit self, number: u32) {
 
 fn Arena.retire(edit self, number: u32) {
   entry = @entries[number].take() else panic("only a page in the table is retired")
+  @vacant.push((number, entry.page.next_base()))
   @spares.push(take entry.page)
-  @vacant.push(number)
 }
 
 fn Arena.entry(self, number: u32) -> edit Entry {

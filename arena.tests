@@ -17,12 +17,12 @@ fn Arena.expect_tidy(self, live: [Block]) {
   var listed = 0
   for i, place in @entries {
     number = u32(i)
-    expect @vacant.count(other => other == number) == Int(place is none)
+    expect @vacant.count(((other, _)) => other == number) == Int(place is none)
     entry = place else continue
-    expect Int(entry.page.live) == live.count(block => block.page == number)
-    if @current[entry.page.class] == number or entry.page.is_full() { continue }
+    expect Int(entry.page.live()) == live.count(block => block.page == number)
+    if @current[entry.page.class] == number or entry.page.is_all_taken() { continue }
 
-    expect entry.page.live > 0 and @partial[entry.page.class][entry.position] == number
+    expect entry.page.live() > 0 and @partial[entry.page.class][entry.position] == number
     listed += 1
   }
 
@@ -81,4 +81,19 @@ test "partly used pages can empty in any order" (seed: u64) {
   }
 
   expect arena.spare_count() == 5
+}
+
+test "a page number's next page doesn't revive its handles" {
+  var arena = arena_with(1)
+  stale = arena.fill_up(64)
+  for block in stale { expect arena.free(block) }
+  arena.retire_empty_pages()
+  expect arena.fill_up(64).size == stale.size
+  for block in stale { expect not arena.free(block) }
+}
+
+test "no two blocks share a stamp, so a damaged page or slot names nothing" {
+  var arena = arena_with(300)
+  blocks = arena.fill_up(4096)
+  expect Set.of(blocks.map(block => block.stamp)).size == blocks.size
 }

@@ -1,17 +1,23 @@
 // The handle that names a block.
 import ./size_class { BlockSize }
 
-// Identifies one allocation, for good. The low byte is the number of the heap that made it, and the
-// rest counts that heap's allocations from 1. So a stamp is never 0, which marks a free cell.
+// With a page number, it identifies one allocation for good. The low byte is the number of the heap
+// that made it, and the rest goes up with each allocation under that page number. It's never 0.
 internal type Stamp = u64 where it >= 256
 
-internal fn first_stamp(owner: u8) -> Stamp { 256 + u64(owner) }
+// Page numbers start far apart, so that a handle whose page number is damaged matches no block.
+internal fn first_stamp(owner: u8, page: u32) -> Stamp {
+  claim u8.wrap(result) == owner
 
-// At 100 million allocations a second, a heap would run out of stamps after 22 years.
-internal fn stamp_after(stamp: Stamp) -> Stamp {
-  claim result > stamp and u8.wrap(result) == u8.wrap(stamp)
+  (u64(page.swap_bytes()) << 31) + 256 + u64(owner)
+}
 
-  stamp + 256
+// At 100 million allocations a second, a page number would run out of stamps after 11 years or
+// more.
+internal fn stamp_after(stamp: Stamp, steps: u16) -> Stamp {
+  claim result / 256 == stamp / 256 + steps and u8.wrap(result) == u8.wrap(stamp)
+
+  stamp + 256 * u64(steps)
 }
 
 // Names one block. It can be copied, sent to any thread, and stored inside another block. Once the

@@ -9,7 +9,7 @@ test "zeros aren't a handle, and nor is a size that no block has" {
   expect Block.load([u8(255); handle_size], 0) is none
 }
 
-test "a handle knows its owner" (owner: u8) {
-  block = Block { stamp: stamp_after(first_stamp(owner)), page: 0, slot: 0, requested: 5 }
+test "a handle knows its owner" (owner: u8, page: u32, steps: u16) {
+  block = Block { stamp: stamp_after(first_stamp(owner, page), steps), page, slot: 0, requested: 5 }
   expect block.owner() == owner and block.size() == 5
 }

@@ -15,7 +15,7 @@ part store, inbox
 import ./arena as arenas { Arena }
 import ./block as blocks
 import ./page { Page }
-import ./size_class { BlockSize, header_size }
+import ./size_class { BlockSize }
 
 pub type Block = blocks.Block
 pub type Stats = arenas.Stats
@@ -27,9 +27,10 @@ pub const handle_size = blocks.handle_size
 // The most pages that a heap fetches from the store in one visit.
 const max_refill = 16
 
-// A batch is sent once its blocks add up to this, with their headers. Counting bytes and not blocks
-// limits how much freed memory a sender can hold back.
+// A batch is sent once its blocks add up to this, with an overhead for each. Counting bytes and not
+// blocks limits how much freed memory a sender can hold back.
 const batch_bytes = 32 << 10
+const block_overhead = 8
 
 pub type OpenError = no_such_heap | already_open
 pub type AllocateError = too_large | out_of_memory
@@ -154,7 +155,7 @@ pub inline fn Heap.free(edit self, block: Block) fails BadBlock uses Store, Inbo
   } else {
     edit outgoing = @outgoing.get(block.owner()) else fail :not_live
     outgoing.batch.push(block)
-    outgoing.bytes += header_size + block.size()
+    outgoing.bytes += block_overhead + block.size()
     if outgoing.bytes >= batch_bytes { @send_batch(block.owner()) }
   }
 }

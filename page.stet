@@ -1,67 +1,145 @@
 // One page of memory, divided into cells of one size class.
 //
-// A live cell's header is its block's stamp. A free cell's header is 0, and is followed by the slot
-// of the next free cell.
-import ./block { Block, Stamp }
-import ./size_class { BlockSize, CellSize, SizeClass, header_size, page_size }
+// Each cell has a tag at the start of the page, which is 0 if it's free, and otherwise stands for
+// its block's stamp. So freeing a block doesn't touch its cell. Cells are handed out in order from
+// a run of free ones, which is zeroed all at once, so blocks that are made together lie together.
+import hint
+import ./block as blocks { Block, Stamp }
+import ./size_class { BlockSize, CellSize, SizeClass, page_size, tag_size }
+import ./tags
+
+// The page's allocations take the tags from here up, in turn. The tags below it, of which there's
+// one for every cell, are for its elders.
+const first_recent_tag = 1 << 13
+
+// When the tags run out, this many of the oldest are made available again.
+const tags_per_renewal = 1 << 15
+
+// A run is at most about this part of a page, so that it's still in the cache when it's used.
+const runs_per_page = 8
 
 // A page is unique, so it's only ever in one place: the store, or one heap.
 internal unique type Page {
   memory: Box<[u8; page_size]>,
+  // A recent tag says how far its stamp is after this one.
+  base: Stamp = blocks.first_stamp(0, 0),
+  // The stamps of blocks that have outlived their recent tags. The tag n stands for the nth.
+  elders: List<Stamp> = [],
   internal readonly class: SizeClass = 0,
   cell: CellSize = size_class.cell_size(0),
-  capacity: u16 = size_class.cells_per_page(size_class.cell_size(0)),
-  // Cells from here on haven't been used since the page was divided. They may hold anything.
-  carved: u16 = 0,
-  internal readonly live: u16 = 0,
-  // The head of the free list, which has `carved - live` cells and so needs no end mark.
-  first_free: u16 = 0,
+  first_cell: u16 = 0,
+  capacity: u16 = 0,
+  // How many cells are live or in the run.
+  taken: u16 = 0,
+  // The run is `next_slot..run_end`, and each of its cells gets the tag `slot + tag_offset`.
+  next_slot: u16 = 0,
+  run_end: u16 = 0,
+  tag_offset: u16 = first_recent_tag,
+  // Every cell before this one is taken.
+  search_from: u16 = 0,
 }
 
 internal fn Page.new() -> Page { Page { memory: Box.of([u8(0); page_size]) } }
 
-// Divides an empty page afresh, without touching its memory.
-internal fn Page.divide(edit self, class: SizeClass) {
-  require @live == 0
+// Divides an empty page afresh. Its blocks' stamps will come after `base`.
+internal fn Page.divide(edit self, class: SizeClass, base: Stamp) {
+  require @live() == 0
 
   @class = class
   @cell = size_class.cell_size(class)
+  @first_cell = size_class.first_cell(@cell)
   @capacity = size_class.cells_per_page(@cell)
-  @carved = 0
+  (@taken, @next_slot, @run_end, @search_from) = (0, 0, 0, 0)
+  (@base, @tag_offset) = (base, first_recent_tag)
+  @elders = []
+  @memory[..tag_size * Int(@capacity)].fill(0)
 }
 
-internal fn Page.is_full(self) -> Bool { @live == @capacity }
+// Returns the base from which another page would carry on with this one's stamps.
+internal fn Page.next_base(self) -> Stamp {
+  blocks.stamp_after(@base, @next_slot + @tag_offset - first_recent_tag)
+}
 
-// Takes a cell for a block of zeros, and returns its slot.
-internal inline fn Page.allocate(edit self, stamp: Stamp, size: BlockSize) -> u16 {
-  require not @is_full(), header_size + size <= @cell
+// Returns how many cells are left in the run.
+internal fn Page.run_size(self) -> u16 { @run_end - @next_slot }
 
-  var slot = @carved
-  if @live < @carved {
-    slot = @first_free
-    @first_free = @memory.load_le16(@start(slot) + header_size)
-  } else {
-    @carved += 1
+internal fn Page.has_run(self) -> Bool { @next_slot < @run_end }
+
+internal fn Page.live(self) -> u16 { @taken - @run_size() }
+
+// These two count a cell of the run as taken.
+internal fn Page.is_all_taken(self) -> Bool { @taken == @capacity }
+internal fn Page.is_all_free(self) -> Bool { @taken == 0 }
+
+// Takes the first free cell and those that follow it as the next run, and zeroes them.
+internal inline fn Page.start_run(edit self) {
+  require not @has_run(), not @is_all_taken()
+
+  start = tags.find(@memory, @search_from, @capacity, is_free: true)
+  longest = min(@capacity / runs_per_page + 1, @capacity - @taken)
+  end = tags.find(@memory, start + 1, min(start + longest, @capacity), is_free: false)
+  @memory[@start(start)..@start(end)].fill(0)
+
+  var tag = @next_slot + @tag_offset
+  if end - start > u16.max_value() - tag {
+    @renew_tags()
+    tag -= tags_per_renewal
   }
 
-  at = @start(slot)
-  @memory.store_le64(at, stamp)
-  @memory[at + header_size..at + header_size + size].fill(0)
-  @live += 1
-  slot
+  (@next_slot, @run_end, @search_from, @tag_offset) = (start, end, end, tag - start)
+  @taken += end - start
+}
+
+// Moves the base forward, and gives each live block a tag that stands for the same stamp as before.
+fn Page.renew_tags(edit self) {
+  hint.no_inline()
+  var elders = List<Stamp>()
+  for slot in 0..@capacity {
+    tag = tags.get(@memory, slot)
+    if tag >= first_recent_tag + tags_per_renewal {
+      tags.set(edit @memory, slot, tag - tags_per_renewal)
+    } else if @stamp_for(tag) is some(stamp) {
+      elders.push(stamp)
+      tags.set(edit @memory, slot, u16(elders.size))
+    }
+  }
+
+  @elders = elders
+  @base = blocks.stamp_after(@base, tags_per_renewal)
+}
+
+// Makes the run's next cell a block of zeros. `number` is the page's number in its owner's table.
+internal inline fn Page.allocate(edit self, number: u32, size: BlockSize) -> Block {
+  require @has_run()
+
+  slot = @next_slot
+  tag = slot + @tag_offset
+  @next_slot += 1
+  tags.set(edit @memory, slot, tag)
+  Block { stamp: blocks.stamp_after(@base, tag), page: number, slot, requested: size }
 }
 
 // Whether the handle names a live block here. It may be stale or made up, so it gives a slot and
-// not an offset: that always leads to a real header, even after the page has changed its class.
+// not an offset: that always leads to a real tag, even after the page has changed its class.
 internal inline fn Page.holds(self, block: Block) -> Bool {
-  block.slot < @carved
-    and @memory.load_le64(@start(block.slot)) == block.stamp
-    and header_size + block.requested <= @cell
+  block.slot < @capacity
+    and block.requested <= @cell
+    and @stamp_for(tags.get(@memory, block.slot)) == block.stamp
+}
+
+// Returns none for a free cell's tag.
+inline fn Page.stamp_for(self, tag: u16) -> Stamp? {
+  if tag < first_recent_tag {
+    hint.cold_path()
+    return @elders.get(Int(tag) - 1)
+  }
+
+  blocks.stamp_after(@base, tag)
 }
 
 // Returns the bytes of a block that the page holds.
-internal fn Page.bytes(self, block: Block) -> edit [u8] {
-  at = @start(block.slot) + header_size
+internal inline fn Page.bytes(self, block: Block) -> edit [u8] {
+  at = @start(block.slot)
   @memory[at..at + block.requested]
 }
 
@@ -69,12 +147,10 @@ internal fn Page.bytes(self, block: Block) -> edit [u8] {
 internal inline fn Page.free(edit self, block: Block) -> Bool {
   if not @holds(block) { return false }
 
-  at = @start(block.slot)
-  @memory.store_le64(at, 0)
-  @memory.store_le16(at + header_size, @first_free)
-  @first_free = block.slot
-  @live -= 1
+  tags.set(edit @memory, block.slot, 0)
+  @search_from = min(@search_from, block.slot)
+  @taken -= 1
   true
 }
 
-fn Page.start(self, slot: u16) -> Int { size_class.cell_start(@cell, slot) }
+fn Page.start(self, slot: u16) -> Int { size_class.cell_start(@first_cell, @cell, slot) }

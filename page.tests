@@ -1,23 +1,24 @@
 fn page_for(size: BlockSize) -> Page {
   var page = Page.new()
-  page.divide(size_class.class_for(size))
+  page.divide(size_class.class_for(size), 256)
   page
 }
 
-fn Page.add(edit self, stamp: Stamp, size: BlockSize) -> Block {
-  Block { stamp, page: 0, slot: @allocate(stamp, size), requested: size }
+fn Page.add(edit self, size: BlockSize) -> Block {
+  if not @has_run() { @start_run() }
+  @allocate(0, size)
 }
 
 test "a full page of any class keeps its blocks apart" {
-  size = size_class.block_size(u8(each(0..size_class.class_count)))
+  size = size_class.cell_size(u8(each(0..size_class.class_count)))
   var page = page_for(size), blocks = List<Block>()
-  while not page.is_full() {
-    block = page.add(u64(256 + blocks.size), size)
+  while page.has_run() or not page.is_all_taken() {
+    block = page.add(size)
     page.bytes(block).fill(u8.wrap(blocks.size))
     blocks.push(block)
   }
 
-  expect blocks.size == page_size / (header_size + Int(size))
+  expect blocks.size == page_size / (tag_size + Int(size))
   for i, block in blocks {
     expect page.holds(block) and page.bytes(block) == List.filled(size, u8.wrap(i))
   }
@@ -25,41 +26,74 @@ test "a full page of any class keeps its blocks apart" {
 
 test "freed cells are reused as zeros, and their old handles are refused" {
   var page = page_for(16)
-  old_blocks = [page.add(256, 16), page.add(257, 16)]
+  old_blocks = [page.add(16), page.add(16)]
   for block in old_blocks {
     page.bytes(block).fill(9)
     expect page.free(block)
     expect not page.free(block)
   }
 
-  new_blocks = [page.add(258, 16), page.add(259, 16), page.add(260, 16)]
-  expect new_blocks.map(block => block.slot) == [1, 0, 2]
+  // They come after the rest of the run.
+  while page.has_run() { expect page.free(page.add(16)) }
+  new_blocks = [page.add(16), page.add(16), page.add(16)]
+  expect new_blocks.map(block => block.slot) == [0, 1, 2]
   expect new_blocks.all(block => page.bytes(block) == [u8(0); 16])
   for block in old_blocks { expect not page.free(block) }
-  expect page.live == 3
+  expect page.live() == 3
 }
 
-test "a stale handle isn't revived by data that looks like its header" {
+test "a stale handle isn't revived by data that looks like its tag" {
   var page = page_for(8)
-  first = page.add(256, 8)
-  stale = page.add(257, 8)
-  expect page.free(first) and page.free(stale)
+  all = List.filled_by(1030, _ => page.add(8))
+  stale = all[1029]
+  for block in all { expect page.free(block) }
 
-  page.divide(size_class.class_for(64))
-  cover = page.add(258, 64)
-  for at in 0..64 by 8 { page.bytes(cover).store_le64(at, stale.stamp) }
+  // The base stays the same, so that the stale handle's tag would still stand for its stamp.
+  page.divide(size_class.class_for(64), 256)
+  cover = page.add(64)
+  for at in 0..64 by tag_size {
+    page.bytes(cover).store_le16(at, first_recent_tag + stale.slot)
+  }
+
+  expect page.stamp_for(tags.get(page.memory, stale.slot)) == stale.stamp
   expect not page.holds(stale)
 
-  // The copies of the stamp are now where the small class's headers go.
+  // The copies of the tag are now where the small class's tags go.
   expect page.free(cover)
-  page.divide(size_class.class_for(8))
-  _ = page.add(259, 8)
+  page.divide(size_class.class_for(8), 256)
+  _ = page.add(8)
   expect not page.holds(stale)
 }
 
 test "a handle that was altered can't reach past its cell" {
   var page = page_for(16)
-  block = page.add(256, 16)
+  block = page.add(16)
   expect not page.holds(Block { ..block, requested: 17 })
   expect not page.holds(Block { ..block, slot: 0xffff })
+}
+
+test "stamps keep rising and old blocks stay live as the tags are renewed" {
+  var page = page_for(8)
+  elders = List.filled_by(Int(page.capacity) - 1, _ => page.add(8))
+  stale = page.add(8)
+  var newest = stale
+  for _ in 0..5 * tags_per_renewal {
+    expect page.free(newest)
+    next = page.add(8)
+    expect next.stamp == newest.stamp + 256 and next.slot == stale.slot
+    expect not page.holds(stale) and not page.holds(newest)
+    newest = next
+  }
+
+  for block in elders { expect page.free(block) and not page.free(block) }
+  expect page.live() == 1
+}
+
+test "a made-up handle can't name a cell that's free or waiting in the run" {
+  var page = page_for(16)
+  block = page.add(16)
+  for steps in 0..=0xffff {
+    stamp = blocks.stamp_after(page.base, u16(steps))
+    for slot in [1, page.run_end] { expect not page.holds(Block { ..block, stamp, slot }) }
+  }
 }

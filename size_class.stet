@@ -1,9 +1,9 @@
 // The size classes, and how a page of each class is divided.
 //
-// A page is a row of equal cells. A cell is a header, and then room for one block.
+// A page ends with a row of equal cells, each with room for one block, and starts with their tags.
 
 internal const page_size = 64 << 10
-internal const header_size = 8
+internal const tag_size = 2
 internal const max_block_size = 8 << 10
 
 // Sizes go up by 8 to 128, and then in four steps to each doubling.
@@ -17,13 +17,13 @@ internal const class_count = block_sizes.size
 
 internal type SizeClass = u8 where it < class_count
 internal type BlockSize = u16 where it <= max_block_size
-internal type CellSize = u16 where header_size + 8 <= it <= header_size + max_block_size
+internal type CellSize = u16 where 8 <= it <= max_block_size
 
 // Returns the smallest class that holds a block of this size.
 internal fn class_for(size: BlockSize) -> SizeClass {
-  claim block_size(result) >= size
+  claim cell_size(result) >= size
   claim every class: SizeClass {
-    if block_size(class) >= size { class >= result }
+    if cell_size(class) >= size { class >= result }
   }
 
   if size <= 128 { return u8(max(Int(size) - 1, 0) >> 3) }
@@ -34,21 +34,28 @@ internal fn class_for(size: BlockSize) -> SizeClass {
   u8(4 * shift - 8 + Int(last >> shift))
 }
 
-internal fn block_size(class: SizeClass) -> BlockSize { block_sizes[class] }
+internal fn cell_size(class: SizeClass) -> CellSize { block_sizes[class] }
 
-internal fn cell_size(class: SizeClass) -> CellSize { header_size + block_size(class) }
+internal fn cells_per_page(cell: CellSize) -> u16 { u16(page_size / (tag_size + Int(cell))) }
 
-internal fn cells_per_page(cell: CellSize) -> u16 { u16(page_size / Int(cell)) }
+// Returns where in a page its cells begin.
+internal fn first_cell(cell: CellSize) -> u16 {
+  u16(page_size - Int(cells_per_page(cell)) * Int(cell))
+}
 
-// Returns where in its page a cell begins.
-internal fn cell_start(cell: CellSize, slot: u16) -> Int { Int(slot) * Int(cell) }
+// Returns where in its page a cell begins, given where the first one does.
+internal fn cell_start(first: u16, cell: CellSize, slot: u16) -> Int {
+  Int(first) + Int(slot) * Int(cell)
+}
 
-// A block ends inside its page, and before the header of any later cell.
+// A block begins after the tags, and ends inside its page and before any later cell.
 pub proof fn cells_are_apart(size: BlockSize, slot: u16, later: u16) {
   require slot < cells_per_page(cell_size(class_for(size))), slot < later
 
   spec cell = cell_size(class_for(size))
+  spec start = cell_start(first_cell(cell), cell, slot)
 
-  claim cell_start(cell, slot) + header_size + size <= page_size
-  claim cell_start(cell, slot) + header_size + size <= cell_start(cell, later)
+  claim start >= tag_size * cells_per_page(cell)
+  claim start + size <= page_size
+  claim start + size <= cell_start(first_cell(cell), cell, later)
 }

@@ -6,14 +6,20 @@ test "every size gets the first class that holds it" {
 
 test "rounding up adds at most 8 bytes, or else less than a quarter" {
   for size in 0..=max_block_size {
-    added = Int(block_size(class_for(u16(size)))) - size
+    added = Int(cell_size(class_for(u16(size)))) - size
     expect added <= 8 or 4 * added < size
   }
 }
 
-test "cells fill at least seven eighths of a page" {
+test "cells and their tags fill at least seven eighths of a page" {
   for class in 0..class_count {
     cell = cell_size(u8(class))
-    expect page_size * 7 / 8 <= Int(cells_per_page(cell)) * Int(cell) <= page_size
+    expect page_size * 7 / 8 <= Int(cells_per_page(cell)) * (tag_size + Int(cell)) <= page_size
+  }
+}
+
+test "a page holds at least as many blocks as it would with 8-byte headers" {
+  for size in block_sizes {
+    expect Int(cells_per_page(size)) >= (64 << 10) / (8 + Int(size))
   }
 }

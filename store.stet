@@ -55,7 +55,7 @@ internal fn PageStore.lend(edit self, wanted: Size) -> List<Page> {
 }
 
 internal fn PageStore.take_back(edit self, take pages: List<Page>) {
-  require pages.size <= @lent, pages.all(page => page.live == 0)
+  require pages.size <= @lent, pages.all(page => page.live() == 0)
 
   claim @lent == old @lent - (old pages).size and @budget == old @budget
   claim @idle.size == old @idle.size + (old pages).size
