@@ -1,23 +1,27 @@
 // The pages that one heap holds. Nothing here uses a port, so nothing here can take a lock.
 import hint
-import ./block { Block, Stamp }
+import ./block { Block }
 import ./page { Page }
 import ./size_class { BlockSize, SizeClass, class_count }
+
+// This is past the end of any table, so that one test finds a class without a page.
+const no_page = u32.max_value()
 
 // Each page in the table is its class's current page, or full, or in its class's partial list. Only
 // a current page can be empty, since any other becomes a spare when its last block is freed.
 internal unique type Arena {
-  // A handle's page number indexes this table. `vacant` lists the numbers that aren't in use, each
-  // with the base of its next page's stamps.
-  entries: List<Entry?> = [],
-  vacant: List<(u32, Stamp)> = [],
+  // A handle's page number indexes this table. `vacant` lists the numbers that aren't in use, which
+  // have placeholders, so that looking up a handle needs no test for them.
+  entries: List<Entry> = [],
+  vacant: List<u32> = [],
   // The page that each class allocates from.
-  current: [u32?; class_count] = [none; class_count],
+  current: [u32; class_count] = [no_page; class_count],
   partial: List<List<u32>> = List.filled(class_count, []),
   // Empty pages, which any class can use.
   spares: List<Page> = [],
   owner: u8,
-  internal readonly stats: Stats = Stats {},
+  // A cell counts as an allocation here as soon as it's in a run.
+  counts: Stats = Stats {},
 }
 
 // What has happened to one heap's blocks, over all the times that it has been open.
@@ -40,60 +44,64 @@ type Entry { page: Page, position: u32 = 0 }
 internal fn Arena.new(owner: u8) -> Arena { Arena { owner } }
 
 // Returns a block of zeros, or none if that would take another page.
-internal inline fn Arena.allocate(edit self, size: BlockSize) -> Block? uses nothing {
+internal fn Arena.allocate(edit self, size: BlockSize) -> Block? uses nothing {
   class = size_class.class_for(size)
-  number = if @current[class] is some(number) and @entry(number).page.has_run() {
-    number
-  } else {
-    try @start_run(class)
+  var number = @current[class]
+  if number == no_page or @entries[number].page.is_full() { number = try @change_current(class) }
+
+  edit page = @entries[number].page
+  if not page.has_run() {
+    page.start_run()
+    @counts.allocations += page.run_size()
   }
 
-  @stats.allocations += 1
-  @entry(number).page.allocate(number, size)
+  page.allocate(number, size)
 }
 
-// Gives a class whose run is used up another, and returns the number of its page.
-fn Arena.start_run(edit self, class: SizeClass) -> u32? {
-  hint.no_inline()
-  number = if @current[class] is some(number) and not @entry(number).page.is_all_taken() {
-    number
-  } else {
-    try @change_current(class)
-  }
-
-  @entry(number).page.start_run()
-  number
+// This is the part of `allocate` that's worth inlining. It returns none if it would take a new run.
+internal inline fn Arena.allocate_from_run(edit self, size: BlockSize) -> Block? uses nothing {
+  number = @current[size_class.class_for(size)]
+  edit entry = try @entries.get(number)
+  if entry.page.has_run() { entry.page.allocate(number, size) } else { none }
 }
 
 // Returns a block's bytes, or none if it isn't live in this arena.
-internal fn Arena.bytes(self, block: Block) -> edit [u8]? {
-  edit entry = try (try @entries.get(block.page))
+internal inline fn Arena.bytes(self, block: Block) -> edit [u8]? {
+  edit entry = try @entries.get(block.page)
   if entry.page.holds(block) { entry.page.bytes(block) } else { none }
 }
 
 // Frees a block, or returns false and changes nothing if it isn't live in this arena.
 internal inline fn Arena.free(edit self, block: Block) -> Bool uses nothing {
   was_live = @release(block)
-  if was_live { @stats.local_frees += 1 }
+  if was_live { @counts.local_frees += 1 }
   was_live
 }
 
 // Frees the blocks that another heap has sent.
 internal fn Arena.reclaim(edit self, batch: [Block]) uses nothing {
   for block in batch {
-    if @release(block) { @stats.remote_frees += 1 } else { @stats.refused_frees += 1 }
+    if @release(block) { @counts.remote_frees += 1 } else { @counts.refused_frees += 1 }
   }
 
-  @stats.batches += 1
+  @counts.batches += 1
 }
 
 inline fn Arena.release(edit self, block: Block) -> Bool {
-  edit place = @entries.get(block.page) else return false
-  edit entry = place else return false
+  edit entry = @entries.get(block.page) else return false
   was_full = entry.page.is_all_taken()
   if not entry.page.free(block) { return false }
   if was_full or entry.page.is_all_free() { @refile(block.page) }
   true
+}
+
+internal fn Arena.stats(self) -> Stats {
+  var stats = @counts
+  for number in @current {
+    if number != no_page { stats.allocations -= @entries[number].page.run_size() }
+  }
+
+  stats
 }
 
 internal fn Arena.page_count(self) -> Int { @entries.size - @vacant.size + @spares.size }
@@ -111,8 +119,9 @@ internal fn Arena.remove_spares(edit self, keep: Size) -> List<Page> {
 // and freeing a single block over and over doesn't divide a page each time.
 internal fn Arena.retire_empty_pages(edit self) {
   for class in 0..class_count {
-    if @current[class] is some(number) and @entry(number).page.live() == 0 {
-      @current[class] = none
+    number = @current[class]
+    if number != no_page and @entries[number].page.live() == 0 {
+      @current[class] = no_page
       @retire(number)
     }
   }
@@ -132,13 +141,13 @@ fn Arena.change_current(edit self, class: SizeClass) -> u32? {
 
 fn Arena.install_spare(edit self, class: SizeClass) -> u32? {
   var page = try @spares.pop()
-  (number, base) = @vacant.pop() else {
+  number = @vacant.pop() else {
     unused = u32(@entries.size)
-    @entries.push(none)
-    (unused, block.first_stamp(@owner, unused))
+    @entries.push(Entry { page: Page.placeholder(block.first_stamp(@owner, unused)) })
+    unused
   }
 
-  page.divide(class, base)
+  page.divide(class, @entries[number].page.next_base())
   @entries[number] = Entry { page }
   number
 }
@@ -146,26 +155,25 @@ fn Arena.install_spare(edit self, class: SizeClass) -> u32? {
 // Moves a page that has just stopped being full, or has just become empty. It can't have done both,
 // as every page has several cells.
 fn Arena.refile(edit self, number: u32) {
-  class = @entry(number).page.class
+  hint.no_inline()
+  class = @entries[number].page.class
   if @current[class] == number { return }
 
-  if @entry(number).page.live() > 0 {
-    @entry(number).position = u32(@partial[class].size)
+  if @entries[number].page.live() > 0 {
+    @entries[number].position = u32(@partial[class].size)
     @partial[class].push(number)
   } else {
-    position = @entry(number).position
+    position = @entries[number].position
     _ = @partial[class].swap_remove(position)
-    if @partial[class].get(position) is some(moved) { @entry(moved).position = position }
+    if @partial[class].get(position) is some(moved) { @entries[moved].position = position }
     @retire(number)
   }
 }
 
 fn Arena.retire(edit self, number: u32) {
-  entry = @entries[number].take() else panic("only a page in the table is retired")
-  @vacant.push((number, entry.page.next_base()))
-  @spares.push(take entry.page)
-}
-
-fn Arena.entry(self, number: u32) -> edit Entry {
-  @entries[number] else panic("a page that's current, partial or just used is in the table")
+  edit page = @entries[number].page
+  @counts.allocations -= page.run_size()
+  placeholder = Page.placeholder(page.next_base())
+  @spares.push(replace(edit page, placeholder))
+  @vacant.push(number)
 }

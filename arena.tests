@@ -15,10 +15,10 @@ fn Arena.fill_up(edit self, size: BlockSize) -> List<Block> {
 // Checks the comment on Arena, and that the pages count exactly these blocks as live.
 fn Arena.expect_tidy(self, live: [Block]) {
   var listed = 0
-  for i, place in @entries {
+  for i, entry in @entries {
     number = u32(i)
-    expect @vacant.count(((other, _)) => other == number) == Int(place is none)
-    entry = place else continue
+    is_placeholder = entry.page.is_all_taken() and entry.page.is_all_free()
+    expect @vacant.count(other => other == number) == Int(is_placeholder)
     expect Int(entry.page.live()) == live.count(block => block.page == number)
     if @current[entry.page.class] == number or entry.page.is_all_taken() { continue }
 

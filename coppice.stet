@@ -12,6 +12,7 @@ pub module
 
 part store, inbox
 
+import hint
 import ./arena as arenas { Arena }
 import ./block as blocks
 import ./page { Page }
@@ -118,10 +119,16 @@ fn Heap.finish(take self) {
 pub inline fn Heap.allocate(edit self, size: Size) -> Block fails AllocateError
     uses Store, Inboxes {
   if size > max_block_size { fail :too_large }
-  @arena.allocate(u16(size)) else @find_room(u16(size))
+  @arena.allocate_from_run(u16(size)) else {
+    hint.cold_path()
+    @find_room(u16(size))
+  }
 }
 
 fn Heap.find_room(edit self, size: BlockSize) -> Block fails AllocateError {
+  hint.no_inline()
+  if @arena.allocate(size) is some(block) { return block }
+
   @reclaim_batches()
   if @allocate_or_refill(size) is some(block) { return block }
 
@@ -139,9 +146,13 @@ fn Heap.allocate_or_refill(edit self, size: BlockSize) -> Block? {
 }
 
 // Returns the bytes of one of this heap's live blocks, to read or to change in place.
-pub fn Heap.bytes(self, block: Block) -> edit [u8] fails BadBlock {
-  if block.owner() != @number { fail :other_heap }
-  @arena.bytes(block) else fail :not_live
+pub inline fn Heap.bytes(self, block: Block) -> edit [u8] fails BadBlock {
+  // A stamp includes its owner, so another heap's block is never found here.
+  @arena.bytes(block) else {
+    hint.cold_path()
+    if block.owner() != @number { fail :other_heap }
+    fail :not_live
+  }
 }
 
 // Frees any heap's block. It takes no lock, except to send a full batch or to return spare pages.
@@ -176,7 +187,7 @@ pub fn Heap.trim(edit self) uses Store, Inboxes {
   return_pages(@arena.remove_empty_pages())
 }
 
-pub fn Heap.stats(self) -> Stats { @arena.stats }
+pub fn Heap.stats(self) -> Stats { @arena.stats() }
 
 fn Heap.send_batch(edit self, owner: Int) {
   Outgoing { batch, .. } = replace(edit @outgoing[owner], Outgoing {})

@@ -20,11 +20,13 @@ const runs_per_page = 8
 
 // A page is unique, so it's only ever in one place: the store, or one heap.
 internal unique type Page {
-  memory: Box<[u8; page_size]>,
+  // This is empty in a placeholder, which has no cells, and so refuses every handle.
+  memory: List<u8>,
   // A recent tag says how far its stamp is after this one.
   base: Stamp = blocks.first_stamp(0, 0),
   // The stamps of blocks that have outlived their recent tags. The tag n stands for the nth.
-  elders: List<Stamp> = [],
+  // They're boxed so that an entry in a table of pages takes only one cache line.
+  elders: Box<List<Stamp>>? = none,
   internal readonly class: SizeClass = 0,
   cell: CellSize = size_class.cell_size(0),
   first_cell: u16 = 0,
@@ -38,8 +40,16 @@ internal unique type Page {
   // Every cell before this one is taken.
   search_from: u16 = 0,
 }
+  // These let the compiler drop its tests of the offsets of tags and cells.
+  where tag_size * Int(capacity) <= Int(first_cell)
+    and Int(first_cell) + Int(capacity) * Int(cell) <= memory.size
+    and next_slot <= run_end <= capacity
+    and Int(run_end) + Int(tag_offset) <= 0xffff
 
-internal fn Page.new() -> Page { Page { memory: Box.of([u8(0); page_size]) } }
+internal fn Page.new() -> Page { Page { memory: List.filled(page_size, u8(0)) } }
+
+// Returns what stands in a table for a missing page, and keeps the base for the next.
+internal fn Page.placeholder(base: Stamp) -> Page { Page { memory: [], base } }
 
 // Divides an empty page afresh. Its blocks' stamps will come after `base`.
 internal fn Page.divide(edit self, class: SizeClass, base: Stamp) {
@@ -51,7 +61,7 @@ internal fn Page.divide(edit self, class: SizeClass, base: Stamp) {
   @capacity = size_class.cells_per_page(@cell)
   (@taken, @next_slot, @run_end, @search_from) = (0, 0, 0, 0)
   (@base, @tag_offset) = (base, first_recent_tag)
-  @elders = []
+  @elders = none
   @memory[..tag_size * Int(@capacity)].fill(0)
 }
 
@@ -66,6 +76,8 @@ internal fn Page.run_size(self) -> u16 { @run_end - @next_slot }
 internal fn Page.has_run(self) -> Bool { @next_slot < @run_end }
 
 internal fn Page.live(self) -> u16 { @taken - @run_size() }
+
+internal fn Page.is_full(self) -> Bool { @is_all_taken() and not @has_run() }
 
 // These two count a cell of the run as taken.
 internal fn Page.is_all_taken(self) -> Bool { @taken == @capacity }
@@ -104,7 +116,7 @@ fn Page.renew_tags(edit self) {
     }
   }
 
-  @elders = elders
+  @elders = if elders.is_empty() { none } else { Box.of(elders) }
   @base = blocks.stamp_after(@base, tags_per_renewal)
 }
 
@@ -131,7 +143,7 @@ internal inline fn Page.holds(self, block: Block) -> Bool {
 inline fn Page.stamp_for(self, tag: u16) -> Stamp? {
   if tag < first_recent_tag {
     hint.cold_path()
-    return @elders.get(Int(tag) - 1)
+    return (try @elders).get(Int(tag) - 1)
   }
 
   blocks.stamp_after(@base, tag)

@@ -12,7 +12,7 @@ fn Page.add(edit self, size: BlockSize) -> Block {
 test "a full page of any class keeps its blocks apart" {
   size = size_class.cell_size(u8(each(0..size_class.class_count)))
   var page = page_for(size), blocks = List<Block>()
-  while page.has_run() or not page.is_all_taken() {
+  while not page.is_full() {
     block = page.add(size)
     page.bytes(block).fill(u8.wrap(blocks.size))
     blocks.push(block)

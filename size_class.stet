@@ -21,11 +21,24 @@ internal type CellSize = u16 where 8 <= it <= max_block_size
 
 // Returns the smallest class that holds a block of this size.
 internal fn class_for(size: BlockSize) -> SizeClass {
-  claim cell_size(result) >= size
-  claim every class: SizeClass {
+  tested claim cell_size(result) >= size
+  tested claim every class: SizeClass {
     if cell_size(class) >= size { class >= result }
   }
 
+  classes_by_words[(Int(size) + 7) >> 3]
+}
+
+// A table takes no branch, which mixed sizes would make hard to predict.
+const classes_by_words = tabulate_classes()
+
+fn tabulate_classes() -> [SizeClass; max_block_size / 8 + 1] {
+  var classes: [SizeClass; max_block_size / 8 + 1] = [0; max_block_size / 8 + 1]
+  for words in 0..classes.size { classes[words] = compute_class(u16(8 * words)) }
+  classes
+}
+
+fn compute_class(size: BlockSize) -> SizeClass {
   if size <= 128 { return u8(max(Int(size) - 1, 0) >> 3) }
 
   // The top bit picks the doubling, and the two bits below it pick the step.

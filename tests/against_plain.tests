@@ -2,7 +2,8 @@
 import coppice { Block, Heap, Inboxes, Stats, Store, with_heap }
 import random { Rng }
 
-with Store = coppice.new_store(256 << 20), Inboxes = coppice.new_inboxes(2)
+// The plain heap has no budget, so this one is more than any steps can use.
+with Store = coppice.new_store(1 << 40), Inboxes = coppice.new_inboxes(2)
 
 // Each block is a list of its own, and its handle is its position, which is never reused.
 type PlainHeap { blocks: List<List<u8>?> = [], stats: Stats = Stats {} }
@@ -42,6 +43,9 @@ table Sizes | low: Size | high: Size {
 
 // A pruning frees neighbors or leaves gaps, and its blocks may have been freed already.
 type Step = grow(Sizes, count: u8) | prune(first: u16, count: u8, gap: u8, is_remote: Bool)
+
+// A step can allocate a megabyte, so longer lists make the test slow.
+type Steps = List<Step> where it.size <= 40
 
 fn Pair.allocate(edit self, edit heap: Heap, sizes: Sizes) {
   size = @rng.between(sizes.low, sizes.high)
@@ -104,7 +108,7 @@ fn Pair.finish(edit self) {
   expect Store.usage().pages_in_use == 0
 }
 
-test "generated steps get the plain heap's answers" (seed: u64, openings: [List<Step>; 2]) {
+test "generated steps get the plain heap's answers" (seed: u64, openings: [Steps; 2]) {
   var pair = Pair { rng: random.new(seed) }
   for steps in openings {
     with_heap(0, heap => {
