@@ -16,7 +16,11 @@ const first_recent_tag = 1 << 13
 const tags_per_renewal = 1 << 15
 
 // A run is at most about this part of a page, so that it's still in the cache when it's used.
-const runs_per_page = 8
+const runs_per_page = 16
+
+// Blocks tend to be read in the order that they were made, so a read fetches the cells this far on.
+const read_ahead = 512
+const cache_line = 64
 
 // A page is unique, so it's only ever in one place: the store, or one heap.
 internal unique type Page {
@@ -127,6 +131,7 @@ internal inline fn Page.allocate(edit self, number: u32, size: BlockSize) -> Blo
   slot = @next_slot
   tag = slot + @tag_offset
   @next_slot += 1
+  @prefetch(@start(slot) + page_size / runs_per_page)  // The next run is likely to be there.
   tags.set(edit @memory, slot, tag)
   Block { stamp: blocks.stamp_after(@base, tag), page: number, slot, requested: size }
 }
@@ -152,6 +157,7 @@ inline fn Page.stamp_for(self, tag: u16) -> Stamp? {
 // Returns the bytes of a block that the page holds.
 internal inline fn Page.bytes(self, block: Block) -> edit [u8] {
   at = @start(block.slot)
+  @prefetch(at + read_ahead)
   @memory[at..at + block.requested]
 }
 
@@ -166,3 +172,9 @@ internal inline fn Page.free(edit self, block: Block) -> Bool {
 }
 
 fn Page.start(self, slot: u16) -> Int { size_class.cell_start(@first_cell, @cell, slot) }
+
+// Two lines at a time leave no gaps, for cells of up to 128 bytes. `at` may be past the page's end.
+inline fn Page.prefetch(self, at: Int) {
+  @memory.prefetch(at)
+  @memory.prefetch(at + cache_line)
+}
