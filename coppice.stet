@@ -190,7 +190,13 @@ pub fn Heap.trim(edit self) uses Store, Inboxes {
 pub fn Heap.stats(self) -> Stats { @arena.stats() }
 
 fn Heap.send_batch(edit self, owner: Int) {
-  Outgoing { batch, .. } = replace(edit @outgoing[owner], Outgoing {})
+  hint.no_inline()
+
+  // Sending a copy keeps this list in the cache, and saves growing a new one.
+  edit outgoing = @outgoing[owner]
+  batch = copy outgoing.batch
+  outgoing.batch.clear()
+  outgoing.bytes = 0
 
   // A finished owner's pages come back one or two at a time, which isn't worth a visit to the
   // store.
