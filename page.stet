@@ -5,7 +5,7 @@
 // a run of free ones, which is zeroed all at once, so blocks that are made together lie together.
 import hint
 import ./block as blocks { Block, Stamp }
-import ./size_class { BlockSize, CellSize, SizeClass, page_size, tag_size }
+import ./size_class { BlockSize, CellSize, SizeClass, page_room, tag_size }
 import ./tags
 
 // The page's allocations take the tags from here up, in turn. The tags below it, of which there's
@@ -50,7 +50,7 @@ internal unique type Page {
     and next_slot <= run_end <= capacity
     and Int(run_end) + Int(tag_offset) <= 0xffff
 
-internal fn Page.new() -> Page { Page { memory: List.filled(page_size, u8(0)) } }
+internal fn Page.new() -> Page { Page { memory: List.filled(page_room, u8(0)) } }
 
 // Returns what stands in a table for a missing page, and keeps the base for the next.
 internal fn Page.placeholder(base: Stamp) -> Page { Page { memory: [], base } }
@@ -131,7 +131,7 @@ internal inline fn Page.allocate(edit self, number: u32, size: BlockSize) -> Blo
   slot = @next_slot
   tag = slot + @tag_offset
   @next_slot += 1
-  @prefetch(@start(slot) + page_size / runs_per_page)  // The next run is likely to be there.
+  @prefetch(@start(slot) + page_room / runs_per_page)  // The next run is likely to be there.
   tags.set(edit @memory, slot, tag)
   Block { stamp: blocks.stamp_after(@base, tag), page: number, slot, requested: size }
 }

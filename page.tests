@@ -18,7 +18,7 @@ test "a full page of any class keeps its blocks apart" {
     blocks.push(block)
   }
 
-  expect blocks.size == page_size / (tag_size + Int(size))
+  expect blocks.size == page_room / (tag_size + Int(size))
   for i, block in blocks {
     expect page.holds(block) and page.bytes(block) == List.filled(size, u8.wrap(i))
   }

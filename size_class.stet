@@ -3,6 +3,11 @@
 // A page ends with a row of equal cells, each with room for one block, and starts with their tags.
 
 internal const page_size = 64 << 10
+
+// The runtime puts a header before a page's memory. This leaves room for it, since a full 64 KiB
+// would take up 68.
+internal const page_room = page_size - 16
+
 internal const tag_size = 2
 internal const max_block_size = 8 << 10
 
@@ -49,11 +54,11 @@ fn compute_class(size: BlockSize) -> SizeClass {
 
 internal fn cell_size(class: SizeClass) -> CellSize { block_sizes[class] }
 
-internal fn cells_per_page(cell: CellSize) -> u16 { u16(page_size / (tag_size + Int(cell))) }
+internal fn cells_per_page(cell: CellSize) -> u16 { u16(page_room / (tag_size + Int(cell))) }
 
 // Returns where in a page its cells begin.
 internal fn first_cell(cell: CellSize) -> u16 {
-  u16(page_size - Int(cells_per_page(cell)) * Int(cell))
+  u16(page_room - Int(cells_per_page(cell)) * Int(cell))
 }
 
 // Returns where in its page a cell begins, given where the first one does.
@@ -69,6 +74,6 @@ pub proof fn cells_are_apart(size: BlockSize, slot: u16, later: u16) {
   spec start = cell_start(first_cell(cell), cell, slot)
 
   claim start >= tag_size * cells_per_page(cell)
-  claim start + size <= page_size
+  claim start + size <= page_room
   claim start + size <= cell_start(first_cell(cell), cell, later)
 }

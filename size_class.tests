@@ -14,7 +14,7 @@ test "rounding up adds at most 8 bytes, or else less than a quarter" {
 test "cells and their tags fill at least seven eighths of a page" {
   for class in 0..class_count {
     cell = cell_size(u8(class))
-    expect page_size * 7 / 8 <= Int(cells_per_page(cell)) * (tag_size + Int(cell)) <= page_size
+    expect page_size * 7 / 8 <= Int(cells_per_page(cell)) * (tag_size + Int(cell)) <= page_room
   }
 }
 
