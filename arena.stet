@@ -12,11 +12,13 @@ const no_page = u32.max_value()
 internal unique type Arena {
   // A handle's page number indexes this table. `vacant` lists the numbers that aren't in use, which
   // have placeholders, so that looking up a handle needs no test for them.
-  entries: List<Entry> = [],
+  pages: List<Page> = [],
   vacant: List<u32> = [],
   // The page that each class allocates from.
   current: [u32; class_count] = [no_page; class_count],
   partial: List<List<u32>> = List.filled(class_count, []),
+  // Where each page is in its partial list, if it's in one, so that it can leave without a search.
+  positions: List<u32> = [],
   // Empty pages, which any class can use.
   spares: List<Page> = [],
   owner: u8,
@@ -38,37 +40,30 @@ pub data Stats {
 // This includes the blocks that are still on their way back from other heaps.
 pub fn Stats.live_blocks(self) -> Int { @allocations - @local_frees - @remote_frees }
 
-// While a page is in a partial list, `position` says where, so that it can leave without a search.
-type Entry { page: Page, position: u32 = 0 }
-
 internal fn Arena.new(owner: u8) -> Arena { Arena { owner } }
 
 // Returns a block of zeros, or none if that would take another page.
 internal fn Arena.allocate(edit self, size: BlockSize) -> Block? uses nothing {
   class = size_class.class_for(size)
   var number = @current[class]
-  if number == no_page or @entries[number].page.is_full() { number = try @change_current(class) }
+  if number == no_page or @pages[number].is_full() { number = try @change_current(class) }
 
-  edit page = @entries[number].page
-  if not page.has_run() {
-    page.start_run()
-    @counts.allocations += page.run_size()
-  }
-
+  edit page = @pages[number]
+  if not page.has_run() { @counts.allocations += page.start_run() }
   page.allocate(number, size)
 }
 
 // This is the part of `allocate` that's worth inlining. It returns none if it would take a new run.
 internal inline fn Arena.allocate_from_run(edit self, size: BlockSize) -> Block? uses nothing {
   number = @current[size_class.class_for(size)]
-  edit entry = try @entries.get(number)
-  if entry.page.has_run() { entry.page.allocate(number, size) } else { none }
+  edit page = try @pages.get(number)
+  if page.has_run() { page.allocate(number, size) } else { none }
 }
 
 // Returns a block's bytes, or none if it isn't live in this arena.
 internal inline fn Arena.bytes(self, block: Block) -> edit [u8]? {
-  edit entry = try @entries.get(block.page)
-  if entry.page.holds(block) { entry.page.bytes(block) } else { none }
+  edit page = try @pages.get(block.page)
+  if page.holds(block) { page.bytes(block) } else { none }
 }
 
 // Frees a block, or returns false and changes nothing if it isn't live in this arena.
@@ -88,23 +83,23 @@ internal fn Arena.reclaim(edit self, batch: [Block]) uses nothing {
 }
 
 inline fn Arena.release(edit self, block: Block) -> Bool {
-  edit entry = @entries.get(block.page) else return false
-  was_full = entry.page.is_all_taken()
-  if not entry.page.free(block) { return false }
-  if was_full or entry.page.is_all_free() { @refile(block.page) }
+  edit page = @pages.get(block.page) else return false
+  was_full = page.is_all_taken()
+  if not page.free(block) { return false }
+  if was_full or page.is_all_free() { @refile(block.page) }
   true
 }
 
 internal fn Arena.stats(self) -> Stats {
   var stats = @counts
   for number in @current {
-    if number != no_page { stats.allocations -= @entries[number].page.run_size() }
+    if number != no_page { stats.allocations -= @pages[number].run_size() }
   }
 
   stats
 }
 
-internal fn Arena.page_count(self) -> Int { @entries.size - @vacant.size + @spares.size }
+internal fn Arena.page_count(self) -> Int { @pages.size - @vacant.size + @spares.size }
 
 internal fn Arena.spare_count(self) -> Size { @spares.size }
 
@@ -120,7 +115,7 @@ internal fn Arena.remove_spares(edit self, keep: Size) -> List<Page> {
 internal fn Arena.retire_empty_pages(edit self) {
   for class in 0..class_count {
     number = @current[class]
-    if number != no_page and @entries[number].page.live() == 0 {
+    if number != no_page and @pages[number].live() == 0 {
       @current[class] = no_page
       @retire(number)
     }
@@ -142,13 +137,14 @@ fn Arena.change_current(edit self, class: SizeClass) -> u32? {
 fn Arena.install_spare(edit self, class: SizeClass) -> u32? {
   var page = try @spares.pop()
   number = @vacant.pop() else {
-    unused = u32(@entries.size)
-    @entries.push(Entry { page: Page.placeholder(block.first_stamp(@owner, unused)) })
+    unused = u32(@pages.size)
+    @pages.push(Page.placeholder(block.first_stamp(@owner, unused)))
+    @positions.push(0)
     unused
   }
 
-  page.divide(class, @entries[number].page.next_base())
-  @entries[number] = Entry { page }
+  page.divide(class, @pages[number].next_base())
+  @pages[number] = page
   number
 }
 
@@ -156,22 +152,22 @@ fn Arena.install_spare(edit self, class: SizeClass) -> u32? {
 // as every page has several cells.
 fn Arena.refile(edit self, number: u32) {
   hint.no_inline()
-  class = @entries[number].page.class
+  class = @pages[number].class
   if @current[class] == number { return }
 
-  if @entries[number].page.live() > 0 {
-    @entries[number].position = u32(@partial[class].size)
+  if @pages[number].live() > 0 {
+    @positions[number] = u32(@partial[class].size)
     @partial[class].push(number)
   } else {
-    position = @entries[number].position
+    position = @positions[number]
     _ = @partial[class].swap_remove(position)
-    if @partial[class].get(position) is some(moved) { @entries[moved].position = position }
+    if @partial[class].get(position) is some(moved) { @positions[moved] = position }
     @retire(number)
   }
 }
 
 fn Arena.retire(edit self, number: u32) {
-  edit page = @entries[number].page
+  edit page = @pages[number]
   @counts.allocations -= page.run_size()
   placeholder = Page.placeholder(page.next_base())
   @spares.push(replace(edit page, placeholder))

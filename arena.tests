@@ -15,14 +15,14 @@ fn Arena.fill_up(edit self, size: BlockSize) -> List<Block> {
 // Checks the comment on Arena, and that the pages count exactly these blocks as live.
 fn Arena.expect_tidy(self, live: [Block]) {
   var listed = 0
-  for i, entry in @entries {
+  for i, page in @pages {
     number = u32(i)
-    is_placeholder = entry.page.is_all_taken() and entry.page.is_all_free()
+    is_placeholder = page.is_all_taken() and page.is_all_free()
     expect @vacant.count(other => other == number) == Int(is_placeholder)
-    expect Int(entry.page.live()) == live.count(block => block.page == number)
-    if @current[entry.page.class] == number or entry.page.is_all_taken() { continue }
+    expect Int(page.live()) == live.count(block => block.page == number)
+    if @current[page.class] == number or page.is_all_taken() { continue }
 
-    expect entry.page.live() > 0 and @partial[entry.page.class][entry.position] == number
+    expect page.live() > 0 and @partial[page.class][@positions[i]] == number
     listed += 1
   }
 

@@ -211,7 +211,12 @@ fn Heap.reclaim_batches(edit self) {
 
 // It keeps one refill's worth, so that the next allocation doesn't go straight back to the store.
 inline fn Heap.limit_spares(edit self) {
-  if @arena.spare_count() > 2 * @refill { return_pages(@arena.remove_spares(@refill)) }
+  if @arena.spare_count() > 2 * @refill { @return_spares() }
+}
+
+fn Heap.return_spares(edit self) {
+  hint.no_inline()
+  return_pages(@arena.remove_spares(@refill))
 }
 
 fn return_pages(take pages: List<Page>) {

@@ -2,8 +2,10 @@
 //
 // Each cell has a tag at the start of the page, which is 0 if it's free, and otherwise stands for
 // its block's stamp. So freeing a block doesn't touch its cell. Cells are handed out in order from
-// a run of free ones, which is zeroed all at once, so blocks that are made together lie together.
+// a run, which is the free ones in a short stretch of the page, and is zeroed all at once. So
+// blocks that are made together lie together.
 import hint
+import masks
 import ./block as blocks { Block, Stamp }
 import ./size_class { BlockSize, CellSize, SizeClass, page_room, tag_size }
 import ./tags
@@ -15,12 +17,14 @@ const first_recent_tag = 1 << 13
 // When the tags run out, this many of the oldest are made available again.
 const tags_per_renewal = 1 << 15
 
-// A run is at most about this part of a page, so that it's still in the cache when it's used.
+// A run spans at most about this part of a page, so that it's still in the cache when it's used.
 const runs_per_page = 16
 
-// Blocks tend to be read in the order that they were made, so a read fetches the cells this far on.
-const read_ahead = 512
+// Blocks tend to be read in the order that they were made, so a read fetches a later cell.
+const cells_read_ahead = 4
 const cache_line = 64
+
+type Slot = u16 where it < first_recent_tag
 
 // A page is unique, so it's only ever in one place: the store, or one heap.
 internal unique type Page {
@@ -29,7 +33,7 @@ internal unique type Page {
   // A recent tag says how far its stamp is after this one.
   base: Stamp = blocks.first_stamp(0, 0),
   // The stamps of blocks that have outlived their recent tags. The tag n stands for the nth.
-  // They're boxed so that an entry in a table of pages takes only one cache line.
+  // They're boxed so that a Page takes only 64 bytes in a table.
   elders: Box<List<Stamp>>? = none,
   internal readonly class: SizeClass = 0,
   cell: CellSize = size_class.cell_size(0),
@@ -37,18 +41,16 @@ internal unique type Page {
   capacity: u16 = 0,
   // How many cells are live or in the run.
   taken: u16 = 0,
-  // The run is `next_slot..run_end`, and each of its cells gets the tag `slot + tag_offset`.
-  next_slot: u16 = 0,
-  run_end: u16 = 0,
-  tag_offset: u16 = first_recent_tag,
-  // Every cell before this one is taken.
+  // Bit k is set if the cell `run_start + k` is in the run.
+  run: u64 = 0,
+  run_start: Slot = 0,
+  next_tag: u16 = first_recent_tag,
+  // Where the search for the next run begins.
   search_from: u16 = 0,
 }
   // These let the compiler drop its tests of the offsets of tags and cells.
   where tag_size * Int(capacity) <= Int(first_cell)
     and Int(first_cell) + Int(capacity) * Int(cell) <= memory.size
-    and next_slot <= run_end <= capacity
-    and Int(run_end) + Int(tag_offset) <= 0xffff
 
 internal fn Page.new() -> Page { Page { memory: List.filled(page_room, u8(0)) } }
 
@@ -63,21 +65,21 @@ internal fn Page.divide(edit self, class: SizeClass, base: Stamp) {
   @cell = size_class.cell_size(class)
   @first_cell = size_class.first_cell(@cell)
   @capacity = size_class.cells_per_page(@cell)
-  (@taken, @next_slot, @run_end, @search_from) = (0, 0, 0, 0)
-  (@base, @tag_offset) = (base, first_recent_tag)
+  (@taken, @run, @search_from) = (0, 0, 0)
+  (@base, @next_tag) = (base, first_recent_tag)
   @elders = none
   @memory[..tag_size * Int(@capacity)].fill(0)
 }
 
 // Returns the base from which another page would carry on with this one's stamps.
 internal fn Page.next_base(self) -> Stamp {
-  blocks.stamp_after(@base, @next_slot + @tag_offset - first_recent_tag)
+  blocks.stamp_after(@base, @next_tag - first_recent_tag)
 }
 
 // Returns how many cells are left in the run.
-internal fn Page.run_size(self) -> u16 { @run_end - @next_slot }
+internal fn Page.run_size(self) -> u16 { u16(@run.count_ones()) }
 
-internal fn Page.has_run(self) -> Bool { @next_slot < @run_end }
+internal fn Page.has_run(self) -> Bool { @run != 0 }
 
 internal fn Page.live(self) -> u16 { @taken - @run_size() }
 
@@ -87,23 +89,34 @@ internal fn Page.is_full(self) -> Bool { @is_all_taken() and not @has_run() }
 internal fn Page.is_all_taken(self) -> Bool { @taken == @capacity }
 internal fn Page.is_all_free(self) -> Bool { @taken == 0 }
 
-// Takes the first free cell and those that follow it as the next run, and zeroes them.
-internal inline fn Page.start_run(edit self) {
+// Takes the next free cell and those soon after it as the run, and returns how many it took.
+internal simd fn Page.start_run(edit self) -> u16 {
   require not @has_run(), not @is_all_taken()
 
-  start = tags.find(@memory, @search_from, @capacity, is_free: true)
-  longest = min(@capacity / runs_per_page + 1, @capacity - @taken)
-  end = tags.find(@memory, start + 1, min(start + longest, @capacity), is_free: false)
-  @memory[@start(start)..@start(end)].fill(0)
+  span = min(Int(@capacity) / runs_per_page + 1, tags.lanes)
+  start = tags.next_free(@memory, if @is_all_free() { 0 } else { @search_from }, @capacity)
+  @run = tags.free_among(@memory, start, min(span, Int(@capacity) - start))
+  @run_start = u16(start)
+  @zero_run()
 
-  var tag = @next_slot + @tag_offset
-  if end - start > u16.max_value() - tag {
-    @renew_tags()
-    tag -= tags_per_renewal
+  size = @run_size()
+  if size > u16.max_value() - @next_tag { @renew_tags() }
+  @taken += size
+
+  // Moving on, and not back to a cell that has just been freed, lets longer runs gather behind.
+  @search_from = if @is_all_taken() { 0 } else { u16(start + span) }
+  size
+}
+
+// Zeroes each group of neighbors in the run with one fill.
+inline fn Page.zero_run(edit self) {
+  var left = @run
+  while left != 0 {
+    first = masks.first_set_bit(left)
+    end = first + masks.first_set_bit(~(left >> first))
+    @memory[@start(@run_start + u16(first))..@start(@run_start + u16(end))].fill(0)
+    left &= left +% (u64(1) << first)  // The carry clears that group's bits.
   }
-
-  (@next_slot, @run_end, @search_from, @tag_offset) = (start, end, end, tag - start)
-  @taken += end - start
 }
 
 // Moves the base forward, and gives each live block a tag that stands for the same stamp as before.
@@ -122,15 +135,17 @@ fn Page.renew_tags(edit self) {
 
   @elders = if elders.is_empty() { none } else { Box.of(elders) }
   @base = blocks.stamp_after(@base, tags_per_renewal)
+  @next_tag -= tags_per_renewal
 }
 
 // Makes the run's next cell a block of zeros. `number` is the page's number in its owner's table.
 internal inline fn Page.allocate(edit self, number: u32, size: BlockSize) -> Block {
   require @has_run()
 
-  slot = @next_slot
-  tag = slot + @tag_offset
-  @next_slot += 1
+  slot = @run_start + u16(@run.trailing_zeros())
+  @run = masks.clear_first_set_bit(@run)
+  tag = @next_tag
+  @next_tag += 1
   @prefetch(@start(slot) + page_room / runs_per_page)  // The next run is likely to be there.
   tags.set(edit @memory, slot, tag)
   Block { stamp: blocks.stamp_after(@base, tag), page: number, slot, requested: size }
@@ -157,7 +172,7 @@ inline fn Page.stamp_for(self, tag: u16) -> Stamp? {
 // Returns the bytes of a block that the page holds.
 internal inline fn Page.bytes(self, block: Block) -> edit [u8] {
   at = @start(block.slot)
-  @prefetch(at + read_ahead)
+  @prefetch(at + cells_read_ahead * Int(@cell))
   @memory[at..at + block.requested]
 }
 
@@ -166,7 +181,6 @@ internal inline fn Page.free(edit self, block: Block) -> Bool {
   if not @holds(block) { return false }
 
   tags.set(edit @memory, block.slot, 0)
-  @search_from = min(@search_from, block.slot)
   @taken -= 1
   true
 }

@@ -5,7 +5,7 @@ fn page_for(size: BlockSize) -> Page {
 }
 
 fn Page.add(edit self, size: BlockSize) -> Block {
-  if not @has_run() { @start_run() }
+  if not @has_run() { _ = @start_run() }
   @allocate(0, size)
 }
 
@@ -40,6 +40,35 @@ test "freed cells are reused as zeros, and their old handles are refused" {
   expect new_blocks.all(block => page.bytes(block) == [u8(0); 16])
   for block in old_blocks { expect not page.free(block) }
   expect page.live() == 3
+}
+
+test "scattered free cells are zeroed and reused, and the cells between them are left alone" {
+  size = each(u16(8), 72, 320, 8192)
+  gap = each(2, 3, 63, 64, 65)
+  var page = page_for(size)
+  all = List.filled_by(page.capacity, _ => page.add(size))
+  for block in all { page.bytes(block).fill(9) }
+
+  freed = all.filter(block => Int(block.slot) % gap == 1 or block.slot == page.capacity - 1)
+  for block in freed { expect page.free(block) }
+  for block in freed {
+    next = page.add(size)
+    expect next.slot == block.slot and page.bytes(next) == List.filled(size, u8(0))
+  }
+
+  expect page.is_full()
+  kept = all.filter(block => page.holds(block))
+  expect kept.size == all.size - freed.size
+  expect kept.all(block => page.bytes(block) == List.filled(size, u8(9)))
+}
+
+test "a cell that's freed behind the run is reused once those ahead are gone" {
+  var page = page_for(64)
+  first = page.add(64)
+  _ = page.add(64)
+  expect page.free(first)
+  rest = List.filled_by(page.capacity - 1, _ => page.add(64))
+  expect rest[rest.size - 1].slot == first.slot and page.is_full()
 }
 
 test "a stale handle isn't revived by data that looks like its tag" {
@@ -94,6 +123,6 @@ test "a made-up handle can't name a cell that's free or waiting in the run" {
   block = page.add(16)
   for steps in 0..=0xffff {
     stamp = blocks.stamp_after(page.base, u16(steps))
-    for slot in [1, page.run_end] { expect not page.holds(Block { ..block, stamp, slot }) }
+    for slot in [1, page.search_from] { expect not page.holds(Block { ..block, stamp, slot }) }
   }
 }

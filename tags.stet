@@ -4,7 +4,7 @@ import ./size_class { tag_size }
 
 // This many tags are compared at once. A search may read that far past the last tag, into the
 // page's cells, but it ignores what it finds there.
-const lanes = 32
+internal const lanes = 64
 
 internal inline fn get(memory: [u8], slot: u16) -> u16 { memory.load_le16(tag_size * Int(slot)) }
 
@@ -12,20 +12,26 @@ internal inline fn set(edit memory: [u8], slot: u16, tag: u16) {
   memory.store_le16(tag_size * Int(slot), tag)
 }
 
-// Returns the first slot in `from..end` whose cell is free or isn't, as asked, or else `end`.
-internal inline fn find(memory: [u8], from: u16, end: u16, is_free: Bool) -> u16 {
-  // Where blocks are freed one at a time, this is nearly always the answer.
-  if from == end or (get(memory, from) == 0) == is_free { return from }
-  scan(memory, from, end, is_free)
+// Returns a mask of the free cells among the `count` that begin at `from`.
+internal inline fn free_among(memory: [u8], from: Size, count: Size) -> u64 {
+  require 1 <= count <= lanes
+
+  row = memory[tag_size * from..tag_size * (from + lanes)]
+  masks.bitmask_x64(k => row.load_le16(tag_size * k) == 0) & (u64.max_value() >> (lanes - count))
 }
 
-simd fn scan(memory: [u8], from: u16, end: u16, is_free: Bool) -> u16 {
-  for slot in Int(from)..Int(end) by lanes {
-    row = memory[tag_size * slot..tag_size * (slot + lanes)]
-    free = masks.bitmask_x32(k => row.load_le16(tag_size * k) == 0)
-    found = if is_free { free } else { ~free }
-    if found != 0 { return u16(min(slot + found.trailing_zeros(), Int(end))) }
+// Returns the first free slot at or after `from`, or else the first of all. There has to be one.
+internal inline fn next_free(memory: [u8], from: Size, capacity: u16) -> Size {
+  first_free(memory, from, capacity)
+    else first_free(memory, 0, capacity)
+    else panic("the page has a free cell")
+}
+
+inline fn first_free(memory: [u8], from: Size, end: u16) -> Size? {
+  for slot in from..Int(end) by lanes {
+    free = free_among(memory, slot, min(lanes, Int(end) - slot))
+    if free != 0 { return slot + masks.first_set_bit(free) }
   }
 
-  end
+  none
 }

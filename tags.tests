@@ -1,5 +1,5 @@
-fn plain_find(row: [u16], from: Int, is_free: Bool) -> Int {
-  from + (row[from..].find_where(tag => (tag == 0) == is_free) else row.size - from)
+fn plain_next_free(row: [u16], from: Int) -> Int? {
+  if row[from..].find(0) is some(distance) { from + distance } else { row.find(0) }
 }
 
 test "a search finds what a plain one does" (runs: List<(u8, u16?)>, pick: u16, after: u8) {
@@ -9,7 +9,13 @@ test "a search finds what a plain one does" (runs: List<(u8, u16?)>, pick: u16, 
   memory.grow_by(tag_size * lanes, after)
 
   from = Int(pick) % (row.size + 1)
-  for is_free in [false, true] {
-    expect Int(find(memory, u16(from), u16(row.size), is_free)) == plain_find(row, from, is_free)
+  for count in 1..=min(lanes, row.size - from) {
+    var plain: u64 = 0
+    for k in 0..count { plain |= u64(row[from + k] == 0) << k }
+    expect free_among(memory, from, count) == plain
+  }
+
+  if plain_next_free(row, from) is some(slot) {
+    expect next_free(memory, from, u16(row.size)) == slot
   }
 }
