@@ -26,8 +26,8 @@ internal type CellSize = u16 where 8 <= it <= max_block_size
 
 // Returns the smallest class that holds a block of this size.
 internal fn class_for(size: BlockSize) -> SizeClass {
-  tested claim cell_size(result) >= size
-  tested claim every class: SizeClass {
+  claim cell_size(result) >= size
+  claim every class: SizeClass {
     if cell_size(class) >= size { class >= result }
   }
 
