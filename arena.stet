@@ -1,5 +1,4 @@
 // The pages that one heap holds. Nothing here uses a port, so nothing here can take a lock.
-import hint
 import ./block { Block }
 import ./page { Page }
 import ./size_class { BlockSize, SizeClass, class_count }
@@ -151,7 +150,6 @@ fn Arena.install_spare(edit self, class: SizeClass) -> u32? {
 // Moves a page that has just stopped being full, or has just become empty. It can't have done both,
 // as every page has several cells.
 fn Arena.refile(edit self, number: u32) {
-  hint.no_inline()
   class = @pages[number].class
   if @current[class] == number { return }
 

@@ -12,7 +12,6 @@ pub module
 
 part store, inbox
 
-import hint
 import ./arena as arenas { Arena }
 import ./block as blocks
 import ./page { Page }
@@ -119,14 +118,10 @@ fn Heap.finish(take self) {
 pub inline fn Heap.allocate(edit self, size: Size) -> Block fails AllocateError
     uses Store, Inboxes {
   if size > max_block_size { fail :too_large }
-  @arena.allocate_from_run(u16(size)) else {
-    hint.cold_path()
-    @find_room(u16(size))
-  }
+  @arena.allocate_from_run(u16(size)) else @find_room(u16(size))
 }
 
 fn Heap.find_room(edit self, size: BlockSize) -> Block fails AllocateError {
-  hint.no_inline()
   if @arena.allocate(size) is some(block) { return block }
 
   @reclaim_batches()
@@ -149,7 +144,6 @@ fn Heap.allocate_or_refill(edit self, size: BlockSize) -> Block? {
 pub inline fn Heap.bytes(self, block: Block) -> edit [u8] fails BadBlock {
   // A stamp includes its owner, so another heap's block is never found here.
   @arena.bytes(block) else {
-    hint.cold_path()
     if block.owner() != @number { fail :other_heap }
     fail :not_live
   }
@@ -190,8 +184,6 @@ pub fn Heap.trim(edit self) uses Store, Inboxes {
 pub fn Heap.stats(self) -> Stats { @arena.stats() }
 
 fn Heap.send_batch(edit self, owner: Int) {
-  hint.no_inline()
-
   // Sending a copy keeps this list in the cache, and saves growing a new one.
   edit outgoing = @outgoing[owner]
   batch = copy outgoing.batch
@@ -214,10 +206,7 @@ inline fn Heap.limit_spares(edit self) {
   if @arena.spare_count() > 2 * @refill { @return_spares() }
 }
 
-fn Heap.return_spares(edit self) {
-  hint.no_inline()
-  return_pages(@arena.remove_spares(@refill))
-}
+fn Heap.return_spares(edit self) { return_pages(@arena.remove_spares(@refill)) }
 
 fn return_pages(take pages: List<Page>) {
   if not pages.is_empty() { Store.take_back(pages) }

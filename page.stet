@@ -4,7 +4,6 @@
 // its block's stamp. So freeing a block doesn't touch its cell. Cells are handed out in order from
 // a run, which is the free ones in a short stretch of the page, and is zeroed all at once. So
 // blocks that are made together lie together.
-import hint
 import masks
 import ./block as blocks { Block, Stamp }
 import ./size_class { BlockSize, CellSize, SizeClass, page_room, tag_size }
@@ -121,7 +120,6 @@ inline fn Page.zero_run(edit self) {
 
 // Moves the base forward, and gives each live block a tag that stands for the same stamp as before.
 fn Page.renew_tags(edit self) {
-  hint.no_inline()
   var elders = List<Stamp>()
   for slot in 0..@capacity {
     tag = tags.get(@memory, slot)
@@ -161,10 +159,7 @@ internal inline fn Page.holds(self, block: Block) -> Bool {
 
 // Returns none for a free cell's tag.
 inline fn Page.stamp_for(self, tag: u16) -> Stamp? {
-  if tag < first_recent_tag {
-    hint.cold_path()
-    return (try @elders).get(Int(tag) - 1)
-  }
+  if tag < first_recent_tag { return (try @elders).get(Int(tag) - 1) }
 
   blocks.stamp_after(@base, tag)
 }
