@@ -41,24 +41,26 @@ fn main() {
 
 **Only a block's own heap can read it.** To let another worker prune a subtree, give it the list of handles, as demo/tree.stet does.
 
-**Budget for every heap's peak at once.** A running heap reclaims its batches only when it needs a page or syncs, so one that's paused or busy keeps its pages. A block takes its size class (a multiple of 8 up to 128, and then under a quarter more than its size) and an 8-byte header. Each class that a heap uses takes at least a page.
+**Budget for every heap's peak at once.** A running heap reclaims its batches only when it needs a page or syncs, so one that's paused or busy keeps its pages. A block takes its size class (a multiple of 8 up to 128, and then under a quarter more than its size) and a 2-byte tag. Each class that a heap uses takes at least a page.
 
 ## The demo and the benchmark
     stet build demo/main.stet -o tmp/demo && tmp/demo
     stet build bench/main.stet -o tmp/bench && tmp/bench
 
-In the demo, four workers play Connect Four, growing and pruning 8 million nodes in under 32 MiB.
+In the demo, four workers play Connect Four, growing and pruning 8 million nodes in under 32 MiB of pages.
 
-The benchmark allocates, writes, checks and frees 40 million blocks of 16 to 128 bytes. On four cores of a virtual Xeon, that takes 0.3 to 0.5 s, with over 90% of them freed by another thread. It needs about 12 MiB of pages, and visits the store a few hundred times at most, or a few thousand if the heaps keep finishing and reopening. One thread takes 1 to 1.5 s.
+The benchmark begins with a long search, in which four workers make 400 million blocks, keep about a million live, and prune three subtrees in four for one another. On four cores of a virtual Xeon, that takes about 12 s, much of it in the search's own code. It needs about 130 MiB of pages, and 190 MiB in all, and visits the store under a thousand times.
+
+Its short loads each allocate, write, check and free 40 million blocks of 16 to 128 bytes, in at most about 13 MiB of pages. With over 90% of them freed by another thread, four threads take about 0.4 s, and one thread takes 1.3 s over the same work. Freeing blocks one at a time in random order is slower: 0.8 s on four threads, and 3 s on one.
 
 ## How sure it is
 **Proved**
 - The store never makes more pages than its budget holds. It lends as many as it's asked for while the budget allows, and reuses its idle pages before it makes any.
-- A request gets the smallest class that holds it. By the formulas that lay out a page, a block ends inside the page and before the next cell. That pages follow those formulas is only tested.
+- A request gets the smallest class that holds it. By the formulas that lay out a page, a block begins after the page's tags, and ends inside the page and before the next cell. That pages follow those formulas is only tested.
 - A handle that's stored in bytes reads back the same.
 
 **Checked by the compiler:** a page or a heap can't be copied, and the code that hands out and takes back a heap's cells can't take a lock.
 
-**Checked on every call:** a handle is compared with its block's header before the block is read or freed, and the store accepts only empty pages.
+**Checked on every call:** a handle is compared with its cell's tag before the block is read or freed, and the store accepts only empty pages.
 
-**Only tested:** that no cell is given to two live blocks, that blocks keep their contents, that each is reclaimed exactly once, that every page returns, and that locks are rare. The tests compare three heaps with a plain list of blocks, and simulate races between threads. test/stress.stet runs 66 million allocations on real threads.
+**Only tested:** that no cell is given to two live blocks, that blocks keep their contents, that each is reclaimed exactly once, that every page returns, and that locks are rare. The tests compare three heaps with a plain list of blocks, compare a heap with a plain one at a search's sizes, and simulate races between threads. test/stress.stet runs 86 million allocations on real threads.
