@@ -12,7 +12,7 @@
 6. Allocating and freeing on my own thread take no lock, except now and then to fetch or return pages.
 
 ## Other rules
-- The budget is rounded down to whole pages. It covers blocks and their tags, but not the page tables, the lists of stamps that pages keep for long-lived blocks, or the batches of handles. The store keeps its pages until it's dropped.
+- The budget is rounded down to whole pages. It covers blocks and all that's kept about each, however long they live, but not the page tables or the batches of handles. The store keeps its pages until it's dropped.
 - There are from 1 to 256 heaps. Opening one that doesn't exist fails with `:no_such_heap`, and one that's open with `:already_open`.
 - A block may have a size of 0.
 - `allocate` never waits. It fails with `:out_of_memory` even if other heaps have free cells or spare pages, or are about to return some.

@@ -41,7 +41,7 @@ fn main() {
 
 **Only a block's own heap can read it.** To let another worker prune a subtree, give it the list of handles, as demo/tree.stet does.
 
-**Budget for every heap's peak at once.** A running heap reclaims its batches only when it needs a page or syncs, so one that's paused or busy keeps its pages. A block takes its size class (a multiple of 8 up to 128, and then under a quarter more than its size) and a 2-byte tag. Each class that a heap uses takes at least a page.
+**Budget for every heap's peak at once.** A running heap reclaims its batches only when it needs a page or syncs, so one that's paused or busy keeps its pages. A block takes its size class (a multiple of 8 up to 128, and then under a quarter more than its size) and 7 bytes more. Each class that a heap uses takes at least a page.
 
 ## The demo and the benchmark
     stet build demo/main.stet -o tmp/demo && tmp/demo

@@ -4,17 +4,21 @@
 // its block's stamp. So freeing a block doesn't touch its cell. Cells are handed out in order from
 // a run, which is the free ones in a short stretch of the page, and is zeroed all at once. So
 // blocks that are made together lie together.
+//
+// A tag says how far the stamp is after a base. When the tags run out, the base moves on and a new
+// era begins. A block that's left behind is an elder, and its cell's era says which base it has.
+// All of that is in the page's own memory, so that the budget covers it.
 import masks
 import ./block as blocks { Block, Stamp }
-import ./size_class { BlockSize, CellSize, SizeClass, page_room, tag_size }
+import ./eras { Era }
+import ./size_class { BlockSize, CellSize, SizeClass, era_size, page_room, tag_size }
 import ./tags
 
-// The page's allocations take the tags from here up, in turn. The tags below it, of which there's
-// one for every cell, are for its elders.
-const first_recent_tag = 1 << 13
+// When the tags run out, the base moves on by this much, and the recent tags go down by as much.
+const tags_per_renewal = 32_000
 
-// When the tags run out, this many of the oldest are made available again.
-const tags_per_renewal = 1 << 15
+// The page's allocations take the tags from here up, in turn. The tags below it are for its elders.
+const first_recent_tag = tags_per_renewal + 1
 
 // A run spans at most about this part of a page, so that it's still in the cache when it's used.
 const runs_per_page = 16
@@ -23,7 +27,7 @@ const runs_per_page = 16
 const cells_read_ahead = 4
 const cache_line = 64
 
-type Slot = u16 where it < first_recent_tag
+type Slot = u16 where it < 1 << 13
 
 // A page is unique, so it's only ever in one place: the store, or one heap.
 internal unique type Page {
@@ -31,9 +35,7 @@ internal unique type Page {
   memory: List<u8>,
   // A recent tag says how far its stamp is after this one.
   base: Stamp = blocks.first_stamp(0, 0),
-  // The stamps of blocks that have outlived their recent tags. The tag n stands for the nth.
-  // They're boxed so that a Page takes only 64 bytes in a table.
-  elders: Box<List<Stamp>>? = none,
+  era: Era = 0,
   internal readonly class: SizeClass = 0,
   cell: CellSize = size_class.cell_size(0),
   first_cell: u16 = 0,
@@ -48,7 +50,7 @@ internal unique type Page {
   search_from: u16 = 0,
 }
   // These let the compiler drop its tests of the offsets of tags and cells.
-  where tag_size * Int(capacity) <= Int(first_cell)
+  where (tag_size + era_size) * Int(capacity) <= Int(first_cell)
     and Int(first_cell) + Int(capacity) * Int(cell) <= memory.size
 
 internal fn Page.new() -> Page { Page { memory: List.filled(page_room, u8(0)) } }
@@ -60,13 +62,14 @@ internal fn Page.placeholder(base: Stamp) -> Page { Page { memory: [], base } }
 internal fn Page.divide(edit self, class: SizeClass, base: Stamp) {
   require @live() == 0
 
+  claim never allocates
+
   @class = class
   @cell = size_class.cell_size(class)
   @first_cell = size_class.first_cell(@cell)
   @capacity = size_class.cells_per_page(@cell)
   (@taken, @run, @search_from) = (0, 0, 0)
-  (@base, @next_tag) = (base, first_recent_tag)
-  @elders = none
+  (@base, @era, @next_tag) = (base, 0, first_recent_tag)
   @memory[..tag_size * Int(@capacity)].fill(0)
 }
 
@@ -91,6 +94,8 @@ internal fn Page.is_all_free(self) -> Bool { @taken == 0 }
 // Takes the next free cell and those soon after it as the run, and returns how many it took.
 internal simd fn Page.start_run(edit self) -> u16 {
   require not @has_run(), not @is_all_taken()
+
+  claim never allocates
 
   span = min(Int(@capacity) / runs_per_page + 1, tags.lanes)
   start = tags.next_free(@memory, if @is_all_free() { 0 } else { @search_from }, @capacity)
@@ -120,18 +125,15 @@ inline fn Page.zero_run(edit self) {
 
 // Moves the base forward, and gives each live block a tag that stands for the same stamp as before.
 fn Page.renew_tags(edit self) {
-  var elders = List<Stamp>()
+  @era += 1
   for slot in 0..@capacity {
     tag = tags.get(@memory, slot)
-    if tag >= first_recent_tag + tags_per_renewal {
+    if tag >= first_recent_tag {
       tags.set(edit @memory, slot, tag - tags_per_renewal)
-    } else if @stamp_for(tag) is some(stamp) {
-      elders.push(stamp)
-      tags.set(edit @memory, slot, u16(elders.size))
+      eras.set(edit @memory, @capacity, slot, @era)
     }
   }
 
-  @elders = if elders.is_empty() { none } else { Box.of(elders) }
   @base = blocks.stamp_after(@base, tags_per_renewal)
   @next_tag -= tags_per_renewal
 }
@@ -139,6 +141,8 @@ fn Page.renew_tags(edit self) {
 // Makes the run's next cell a block of zeros. `number` is the page's number in its owner's table.
 internal inline fn Page.allocate(edit self, number: u32, size: BlockSize) -> Block {
   require @has_run()
+
+  claim never allocates
 
   slot = @run_start + u16(@run.trailing_zeros())
   @run = masks.clear_first_set_bit(@run)
@@ -152,16 +156,21 @@ internal inline fn Page.allocate(edit self, number: u32, size: BlockSize) -> Blo
 // Whether the handle names a live block here. It may be stale or made up, so it gives a slot and
 // not an offset: that always leads to a real tag, even after the page has changed its class.
 internal inline fn Page.holds(self, block: Block) -> Bool {
-  block.slot < @capacity
-    and block.requested <= @cell
-    and @stamp_for(tags.get(@memory, block.slot)) == block.stamp
+  block.slot < @capacity and block.requested <= @cell and @stamp_at(block.slot) == block.stamp
 }
 
-// Returns none for a free cell's tag.
-inline fn Page.stamp_for(self, tag: u16) -> Stamp? {
-  if tag < first_recent_tag { return (try @elders).get(Int(tag) - 1) }
+// Returns none for a free cell.
+inline fn Page.stamp_at(self, slot: u16) -> Stamp? {
+  tag = tags.get(@memory, slot)
+  if tag >= first_recent_tag { return blocks.stamp_after(@base, tag) }
+  if tag == 0 { return none }
 
-  blocks.stamp_after(@base, tag)
+  @elder_stamp(slot, tag)
+}
+
+fn Page.elder_stamp(self, slot: u16, tag: u16) -> Stamp {
+  eras_behind = @era - eras.get(@memory, @capacity, slot)
+  blocks.stamp_after(@base - u64(256 * tags_per_renewal * eras_behind), tag)
 }
 
 // Returns the bytes of a block that the page holds.
@@ -173,6 +182,8 @@ internal inline fn Page.bytes(self, block: Block) -> edit [u8] {
 
 // Frees a block, or returns false if the page doesn't hold it.
 internal inline fn Page.free(edit self, block: Block) -> Bool {
+  claim never allocates
+
   if not @holds(block) { return false }
 
   tags.set(edit @memory, block.slot, 0)

@@ -18,7 +18,7 @@ test "a full page of any class keeps its blocks apart" {
     blocks.push(block)
   }
 
-  expect blocks.size == page_room / (tag_size + Int(size))
+  expect blocks.size == page_room / (tag_size + era_size + Int(size))
   for i, block in blocks {
     expect page.holds(block) and page.bytes(block) == List.filled(size, u8.wrap(i))
   }
@@ -72,9 +72,11 @@ test "a cell that's freed behind the run is reused once those ahead are gone" {
 }
 
 test "a stale handle isn't revived by data that looks like its tag" {
+  // This slot's tag is where the larger class has its first cell.
+  slot = size_class.first_cell(64) / tag_size
   var page = page_for(8)
-  all = List.filled_by(1030, _ => page.add(8))
-  stale = all[1029]
+  all = List.filled_by(slot + 1, _ => page.add(8))
+  stale = all[slot]
   for block in all { expect page.free(block) }
 
   // The base stays the same, so that the stale handle's tag would still stand for its stamp.
@@ -84,7 +86,7 @@ test "a stale handle isn't revived by data that looks like its tag" {
     page.bytes(cover).store_le16(at, first_recent_tag + stale.slot)
   }
 
-  expect page.stamp_for(tags.get(page.memory, stale.slot)) == stale.stamp
+  expect page.stamp_at(stale.slot) == stale.stamp
   expect not page.holds(stale)
 
   // The copies of the tag are now where the small class's tags go.
@@ -124,5 +126,26 @@ test "a made-up handle can't name a cell that's free or waiting in the run" {
   for steps in 0..=0xffff {
     stamp = blocks.stamp_after(page.base, u16(steps))
     for slot in [1, page.search_from] { expect not page.holds(Block { ..block, stamp, slot }) }
+  }
+}
+
+test "blocks of many eras keep their stamps and their contents" {
+  size = each(u16(8), 8192)
+  var page = page_for(size), kept = List<Block>()
+
+  // The eras carry into each of their bytes on the way.
+  page.era = each(0, 0xfd, 0xffff_fffd)
+  for mark in 1..=6 {
+    block = page.add(size)
+    page.bytes(block).fill(u8(mark))
+    kept.push(block)
+    for _ in 0..tags_per_renewal - 1000 { expect page.free(page.add(size)) }
+  }
+
+  for i, block in kept {
+    expect page.holds(block) and page.bytes(block) == List.filled(size, u8(i + 1))
+
+    // This stamp would have had the same tag, an era later.
+    expect not page.holds(Block { ..block, stamp: blocks.stamp_after(block.stamp, 32_000) })
   }
 }

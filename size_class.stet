@@ -1,6 +1,7 @@
 // The size classes, and how a page of each class is divided.
 //
-// A page ends with a row of equal cells, each with room for one block, and starts with their tags.
+// A page ends with a row of equal cells, each with room for one block. It starts with a row of
+// their tags, and then one of their eras, which only long-lived blocks use.
 
 internal const page_size = 64 << 10
 
@@ -9,6 +10,7 @@ internal const page_size = 64 << 10
 internal const page_room = page_size - 16
 
 internal const tag_size = 2
+internal const era_size = 5
 internal const max_block_size = 8 << 10
 
 // Sizes go up by 8 to 128, and then in four steps to each doubling.
@@ -54,7 +56,9 @@ fn compute_class(size: BlockSize) -> SizeClass {
 
 internal fn cell_size(class: SizeClass) -> CellSize { block_sizes[class] }
 
-internal fn cells_per_page(cell: CellSize) -> u16 { u16(page_room / (tag_size + Int(cell))) }
+internal fn cells_per_page(cell: CellSize) -> u16 {
+  u16(page_room / (tag_size + era_size + Int(cell)))
+}
 
 // Returns where in a page its cells begin.
 internal fn first_cell(cell: CellSize) -> u16 {
@@ -66,14 +70,14 @@ internal fn cell_start(first: u16, cell: CellSize, slot: u16) -> Int {
   Int(first) + Int(slot) * Int(cell)
 }
 
-// A block begins after the tags, and ends inside its page and before any later cell.
+// A block begins after the tags and eras, and ends inside its page and before any later cell.
 pub proof fn cells_are_apart(size: BlockSize, slot: u16, later: u16) {
   require slot < cells_per_page(cell_size(class_for(size))), slot < later
 
   spec cell = cell_size(class_for(size))
   spec start = cell_start(first_cell(cell), cell, slot)
 
-  claim start >= tag_size * cells_per_page(cell)
+  claim start >= (tag_size + era_size) * cells_per_page(cell)
   claim start + size <= page_room
   claim start + size <= cell_start(first_cell(cell), cell, later)
 }

@@ -11,10 +11,11 @@ test "rounding up adds at most 8 bytes, or else less than a quarter" {
   }
 }
 
-test "cells and their tags fill at least seven eighths of a page" {
+test "cells with their tags and eras fill at least seven eighths of a page" {
   for class in 0..class_count {
     cell = cell_size(u8(class))
-    expect page_size * 7 / 8 <= Int(cells_per_page(cell)) * (tag_size + Int(cell)) <= page_room
+    used = Int(cells_per_page(cell)) * (tag_size + era_size + Int(cell))
+    expect page_size * 7 / 8 <= used <= page_room
   }
 }
 

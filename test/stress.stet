@@ -1,4 +1,5 @@
 // Runs each load on real threads, at the size that SPEC.md speaks of, and checks the statistics.
+import ../bench/full_budget
 import ../bench/loads { Load, Report }
 import ../bench/long_search
 
@@ -38,4 +39,10 @@ fn main() {
   report = long_search.run(5_000_000)
   Console.print("long search: {report}")
   check_report(report, long_search.workers * 5_000_000, true)
+
+  // Blocks that outlive their tags need no more room than they'd take with 8-byte headers.
+  for size in [8, 16, 48] {
+    kept = full_budget.run(128 << 10, size)
+    insist(kept >= (128 << 10) / (8 + size), "a budget can be filled with long-lived blocks")
+  }
 }
