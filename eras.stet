@@ -5,11 +5,30 @@ import ./size_class { era_size, tag_size }
 internal type Era = Int where 0 <= it < 1 << 40
 
 internal fn get(memory: [u8], capacity: u16, slot: u16) -> Era {
+  claim result == of(memory, capacity, slot)
+
   at = start(capacity, slot)
   256 * Int(memory.load_le32(at + 1)) + Int(memory[at])
 }
 
+// The same, for claims. It reads single bytes, so that it's plain which writes can change it.
+internal spec fn of(memory: [u8], capacity: Int, slot: Int) -> Int {
+  at = tag_size * capacity + era_size * slot
+  if at < 0 or at + era_size > memory.size { return 0 }
+
+  Int(memory[at])
+    + (Int(memory[at + 1]) << 8)
+    + (Int(memory[at + 2]) << 16)
+    + (Int(memory[at + 3]) << 24)
+    + (Int(memory[at + 4]) << 32)
+}
+
 internal fn set(edit memory: [u8], capacity: u16, slot: u16, era: Era) {
+  claim of(memory, capacity, slot) == era
+  claim every i in 0..memory.size {
+    0 <= i - start(capacity, slot) < era_size or memory[i] == (old memory)[i]
+  }
+
   at = start(capacity, slot)
   memory[at] = u8(era % 256)
   memory.store_le32(at + 1, u32(era / 256))
