@@ -48,10 +48,36 @@ internal unique type Page {
   next_tag: u16 = first_recent_tag,
   // Where the search for the next run begins.
   search_from: u16 = 0,
+  // For claims, the stamp of each cell's block, or 0 if it has none.
+  stamps: ProofOnly<List<u64>> = proof_only([]),
 }
   // These let the compiler drop its tests of the offsets of tags and cells.
   where (tag_size + era_size) * Int(capacity) <= Int(first_cell)
     and Int(first_cell) + Int(capacity) * Int(cell) <= memory.size
+  claim @cell == size_class.cell_size(@class) and @next_tag >= first_recent_tag
+  // The tags and eras spell the stamps, which are all below the next that will be given out.
+  claim @stamps.size == @capacity
+  claim every slot in 0..@stamps.size {
+    @stamps[slot] == spelled_stamp(@memory, @capacity, @base, @era, slot)
+      and (@stamps[slot] == 0) == (tags.at(@memory, slot) == 0)
+      and tags.at(@memory, slot) < @next_tag
+      and @stamps[slot] < @base + 256 * @next_tag
+  }
+  // The run has only free cells, and the count is right.
+  claim every k in 0..64 {
+    if has_bit(@run, k) {
+      @run_start + k < @stamps.size and @stamps[@run_start + k] == 0
+    }
+  }
+  claim @taken == @stamps.count(stamp => stamp != 0) + @run.count_ones() and @taken <= @capacity
+
+spec fn spelled_stamp(memory: [u8], capacity: Int, base: Int, era: Int, slot: Int) -> Int {
+  tag = tags.at(memory, slot)
+  if tag == 0 { return 0 }
+
+  eras_behind = if tag >= first_recent_tag { 0 } else { era - eras.of(memory, capacity, slot) }
+  base + 256 * (tag - tags_per_renewal * eras_behind)
+}
 
 internal fn Page.new() -> Page { Page { memory: List.filled(page_room, u8(0)) } }
 
@@ -71,6 +97,7 @@ internal fn Page.divide(edit self, class: SizeClass, base: Stamp) {
   (@taken, @run, @search_from) = (0, 0, 0)
   (@base, @era, @next_tag) = (base, 0, first_recent_tag)
   @memory[..tag_size * Int(@capacity)].fill(0)
+  @stamps = proof_only(range_list(0, @capacity).map(_ => u64(0)))
 }
 
 // Returns the base from which another page would carry on with this one's stamps.
@@ -99,12 +126,13 @@ internal simd fn Page.start_run(edit self) -> u16 {
 
   span = min(Int(@capacity) / runs_per_page + 1, tags.lanes)
   start = tags.next_free(@memory, if @is_all_free() { 0 } else { @search_from }, @capacity)
-  @run = tags.free_among(@memory, start, min(span, Int(@capacity) - start))
-  @run_start = u16(start)
-  @zero_run()
-
-  size = @run_size()
+  run = tags.free_among(@memory, start, min(span, Int(@capacity) - start))
+  size = u16(run.count_ones())
   if size > u16.max_value() - @next_tag { @renew_tags() }
+  @zero_run(u16(start), run)
+
+  proof run_fits(@stamps, start, run)
+  (@run, @run_start) = (run, u16(start))
   @taken += size
 
   // Moving on, and not back to a cell that has just been freed, lets longer runs gather behind.
@@ -113,20 +141,39 @@ internal simd fn Page.start_run(edit self) -> u16 {
 }
 
 // Zeroes each group of neighbors in the run with one fill.
-inline fn Page.zero_run(edit self) {
-  var left = @run
+inline fn Page.zero_run(edit self, start: Slot, run: u64) {
+  claim identical(self, Page { ..old self, memory: @memory })
+
+  var left = run
   while left != 0 {
     first = masks.first_set_bit(left)
     end = first + masks.first_set_bit(~(left >> first))
-    @memory[@start(@run_start + u16(first))..@start(@run_start + u16(end))].fill(0)
+    @zero_cells(start + u16(first), start + u16(end))
     left &= left +% (u64(1) << first)  // The carry clears that group's bits.
   }
 }
 
+inline fn Page.zero_cells(edit self, from: u16, to: u16) {
+  @memory[@start(from)..@start(to)].fill(0)
+}
+
 // Moves the base forward, and gives each live block a tag that stands for the same stamp as before.
 fn Page.renew_tags(edit self) {
+  proved require @next_tag >= first_recent_tag + tags_per_renewal
+
   @era += 1
   for slot in 0..@capacity {
+    invariant every i in 0..Int(slot) {
+      @stamps[i] == spelled_stamp(@memory, @capacity, @base + 256 * tags_per_renewal, @era, i)
+        and (@stamps[i] == 0) == (tags.at(@memory, i) == 0)
+        and tags.at(@memory, i) < @next_tag - tags_per_renewal
+    }
+
+    invariant every i in Int(slot)..Int(@capacity) {
+      tags.at(@memory, i) == tags.at(old @memory, i)
+        and eras.of(@memory, @capacity, i) == eras.of(old @memory, @capacity, i)
+    }
+
     tag = tags.get(@memory, slot)
     if tag >= first_recent_tag {
       tags.set(edit @memory, slot, tag - tags_per_renewal)
@@ -145,12 +192,15 @@ internal inline fn Page.allocate(edit self, number: u32, size: BlockSize) -> Blo
   claim never allocates
 
   slot = @run_start + u16(@run.trailing_zeros())
+  @prefetch(@start(slot) + page_room / runs_per_page)  // The next run is likely to be there.
+  proof first_bit_counts(@run)
   @run = masks.clear_first_set_bit(@run)
   tag = @next_tag
   @next_tag += 1
-  @prefetch(@start(slot) + page_room / runs_per_page)  // The next run is likely to be there.
   tags.set(edit @memory, slot, tag)
-  Block { stamp: blocks.stamp_after(@base, tag), page: number, slot, requested: size }
+  stamp = blocks.stamp_after(@base, tag)
+  @stamps = proof_only(@stamps.with_item_at(slot, stamp))
+  Block { stamp, page: number, slot, requested: size }
 }
 
 // Whether the handle names a live block here. It may be stale or made up, so it gives a slot and
@@ -161,6 +211,8 @@ internal inline fn Page.holds(self, block: Block) -> Bool {
 
 // Returns none for a free cell.
 inline fn Page.stamp_at(self, slot: u16) -> Stamp? {
+  claim if slot < @capacity { (result else 0) == @stamps[slot] }
+
   tag = tags.get(@memory, slot)
   if tag >= first_recent_tag { return blocks.stamp_after(@base, tag) }
   if tag == 0 { return none }
@@ -187,6 +239,7 @@ internal inline fn Page.free(edit self, block: Block) -> Bool {
   if not @holds(block) { return false }
 
   tags.set(edit @memory, block.slot, 0)
+  @stamps = proof_only(@stamps.with_item_at(block.slot, 0))
   @taken -= 1
   true
 }
@@ -197,4 +250,32 @@ fn Page.start(self, slot: u16) -> Int { size_class.cell_start(@first_cell, @cell
 inline fn Page.prefetch(self, at: Int) {
   @memory.prefetch(at)
   @memory.prefetch(at + cache_line)
+}
+
+proof fn first_bit_counts(mask: u64) {
+  require mask != 0
+
+  claim masks.clear_first_set_bit(mask).count_ones() == mask.count_ones() - 1
+  claim mask.trailing_zeros() == masks.first_set_bit(mask)
+}
+
+// A run of free cells and the live ones can't add up to more than the page has.
+proof fn run_fits(stamps: [u64], start: Int, run: u64) {
+  require 0 <= start,
+    every k in 0..64 {
+      if has_bit(run, k) { start + k < stamps.size and stamps[start + k] == 0 }
+    }
+
+  decreases run
+
+  claim stamps.count(stamp => stamp != 0) + run.count_ones() <= stamps.size
+
+  if run != 0 {
+    first_bit_counts(run)
+    run_fits(
+      stamps.with_item_at(start + masks.first_set_bit(run), 1),
+      start,
+      masks.clear_first_set_bit(run),
+    )
+  }
 }
