@@ -62,7 +62,7 @@ internal inline fn Arena.allocate_from_run(edit self, size: BlockSize) -> Block?
 // Returns a block's bytes, or none if it isn't live in this arena.
 internal inline fn Arena.bytes(self, block: Block) -> edit [u8]? {
   edit page = try @pages.get(block.page)
-  if page.holds(block) { page.bytes(block) } else { none }
+  page.bytes(block)
 }
 
 // Frees a block, or returns false and changes nothing if it isn't live in this arena.

@@ -31,6 +31,11 @@ pub type Block {
 
 Block is Equal
 
+// Whether two handles are for one allocation. A handle that was altered may differ in its size.
+pub spec fn Block.is_same(self, other: Block) -> Bool {
+  @stamp == other.stamp and @page == other.page and @slot == other.slot
+}
+
 // How many bytes a handle takes when it's stored.
 internal const handle_size = 16
 

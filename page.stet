@@ -63,11 +63,14 @@ internal unique type Page {
       and tags.at(@memory, slot) < @next_tag
       and @stamps[slot] < @base + 256 * @next_tag
   }
-  // The run has only free cells, and the count is right.
+  // The run has only free cells, all zeros, and the count is right.
   claim every k in 0..64 {
     if has_bit(@run, k) {
       @run_start + k < @stamps.size and @stamps[@run_start + k] == 0
     }
+  }
+  claim every k in 0..64 {
+    if has_bit(@run, k) { is_zeroed(@memory, @first_cell, @cell, @run_start + k) }
   }
   claim @taken == @stamps.count(stamp => stamp != 0) + @run.count_ones() and @taken <= @capacity
 
@@ -79,6 +82,23 @@ spec fn spelled_stamp(memory: [u8], capacity: Int, base: Int, era: Int, slot: In
   base + 256 * (tag - tags_per_renewal * eras_behind)
 }
 
+spec fn is_zeroed(memory: [u8], first_cell: Int, cell: Int, slot: Int) -> Bool {
+  at = first_cell + slot * cell
+  0 <= at and at + cell <= memory.size and every i in at..at + cell { memory[i] == 0 }
+}
+
+// What a handle reads here, or none if it's refused. Its page number is the arena's concern.
+internal spec fn Page.read(self, block: Block) -> [u8]? {
+  if block.slot >= @stamps.size or @stamps[block.slot] != block.stamp { return none }
+  if block.requested > @cell { return none }
+
+  at = @first_cell + block.slot * @cell
+  @memory[at..at + block.requested]
+}
+
+// The stamps of the blocks that this page has had are below this, and those to come aren't.
+internal spec fn Page.next_stamp(self) -> Int { @base + 256 * @next_tag }
+
 internal fn Page.new() -> Page { Page { memory: List.filled(page_room, u8(0)) } }
 
 // Returns what stands in a table for a missing page, and keeps the base for the next.
@@ -88,6 +108,7 @@ internal fn Page.placeholder(base: Stamp) -> Page { Page { memory: [], base } }
 internal fn Page.divide(edit self, class: SizeClass, base: Stamp) {
   require @live() == 0
 
+  claim every block: Block { @read(block) is none }
   claim never allocates
 
   @class = class
@@ -122,6 +143,9 @@ internal fn Page.is_all_free(self) -> Bool { @taken == 0 }
 internal simd fn Page.start_run(edit self) -> u16 {
   require not @has_run(), not @is_all_taken()
 
+  claim every block: Block { @read(block) == (old self).read(block) }
+  claim @has_run() and result == @run_size() and @taken == old @taken + result
+  claim @next_stamp() == (old self).next_stamp()
   claim never allocates
 
   span = min(Int(@capacity) / runs_per_page + 1, tags.lanes)
@@ -142,24 +166,64 @@ internal simd fn Page.start_run(edit self) -> u16 {
 
 // Zeroes each group of neighbors in the run with one fill.
 inline fn Page.zero_run(edit self, start: Slot, run: u64) {
+  proved require @run == 0,
+    every k in 0..64 {
+      if has_bit(run, k) { start + k < @stamps.size and @stamps[start + k] == 0 }
+    }
+
+  claim every k in 0..64 {
+    if has_bit(run, k) { is_zeroed(@memory, @first_cell, @cell, start + k) }
+  }
+
+  claim every block: Block { @read(block) == (old self).read(block) }
   claim identical(self, Page { ..old self, memory: @memory })
 
   var left = run
+  spec var done = 0
   while left != 0 {
+    invariant 0 <= done <= 64
+    invariant every k in 0..64 { has_bit(left, k) == (k >= done and has_bit(run, k)) }
+    invariant every k in 0..done {
+      if has_bit(run, k) { is_zeroed(@memory, @first_cell, @cell, start + k) }
+    }
+
+    invariant every block: Block { @read(block) == (old self).read(block) }
+    invariant identical(self, Page { ..old self, memory: @memory })
+
     first = masks.first_set_bit(left)
     end = first + masks.first_set_bit(~(left >> first))
+    proof first_group(left, first, end)
+    prove has_bit(left, end - 1) and has_bit(run, end - 1)
+    prove every slot in start + first..start + end {
+      has_bit(left, slot - start) and has_bit(run, slot - start)
+    }
+
     @zero_cells(start + u16(first), start + u16(end))
+    spec done = end
     left &= left +% (u64(1) << first)  // The carry clears that group's bits.
   }
 }
 
 inline fn Page.zero_cells(edit self, from: u16, to: u16) {
+  proved require from <= to <= @stamps.size, every slot in from..to { @stamps[slot] == 0 }
+
+  claim every slot in 0..@stamps.size {
+    if from <= slot < to or is_zeroed(old @memory, @first_cell, @cell, slot) {
+      is_zeroed(@memory, @first_cell, @cell, slot)
+    }
+  }
+
+  claim every block: Block { @read(block) == (old self).read(block) }
+
   @memory[@start(from)..@start(to)].fill(0)
 }
 
 // Moves the base forward, and gives each live block a tag that stands for the same stamp as before.
 fn Page.renew_tags(edit self) {
-  proved require @next_tag >= first_recent_tag + tags_per_renewal
+  proved require @run == 0, @next_tag >= first_recent_tag + tags_per_renewal
+
+  claim every block: Block { @read(block) == (old self).read(block) }
+  claim @next_stamp() == (old self).next_stamp()
 
   @era += 1
   for slot in 0..@capacity {
@@ -173,6 +237,8 @@ fn Page.renew_tags(edit self) {
       tags.at(@memory, i) == tags.at(old @memory, i)
         and eras.of(@memory, @capacity, i) == eras.of(old @memory, @capacity, i)
     }
+
+    invariant every i in @first_cell..@memory.size { @memory[i] == (old @memory)[i] }
 
     tag = tags.get(@memory, slot)
     if tag >= first_recent_tag {
@@ -189,6 +255,15 @@ fn Page.renew_tags(edit self) {
 internal inline fn Page.allocate(edit self, number: u32, size: BlockSize) -> Block {
   require @has_run()
 
+  claim result.page == number and result.requested == size
+  claim if size <= @cell { @read(result) == repeated_byte(0, size) }
+  claim result.stamp == (old self).next_stamp() and @next_stamp() == result.stamp + 256
+  claim every other: Block {
+    (other.stamp == result.stamp and other.slot == result.slot)
+      or @read(other) == (old self).read(other)
+  }
+
+  claim @run_size() == (old self).run_size() - 1
   claim never allocates
 
   slot = @run_start + u16(@run.trailing_zeros())
@@ -206,6 +281,8 @@ internal inline fn Page.allocate(edit self, number: u32, size: BlockSize) -> Blo
 // Whether the handle names a live block here. It may be stale or made up, so it gives a slot and
 // not an offset: that always leads to a real tag, even after the page has changed its class.
 internal inline fn Page.holds(self, block: Block) -> Bool {
+  claim result == (@read(block) is not none)
+
   block.slot < @capacity and block.requested <= @cell and @stamp_at(block.slot) == block.stamp
 }
 
@@ -225,8 +302,10 @@ fn Page.elder_stamp(self, slot: u16, tag: u16) -> Stamp {
   blocks.stamp_after(@base - u64(256 * tags_per_renewal * eras_behind), tag)
 }
 
-// Returns the bytes of a block that the page holds.
-internal inline fn Page.bytes(self, block: Block) -> edit [u8] {
+// Returns a block's bytes, or none if the page doesn't hold it.
+internal inline fn Page.bytes(self, block: Block) -> edit [u8]? {
+  if not @holds(block) { return none }
+
   at = @start(block.slot)
   @prefetch(at + cells_read_ahead * Int(@cell))
   @memory[at..at + block.requested]
@@ -234,6 +313,17 @@ internal inline fn Page.bytes(self, block: Block) -> edit [u8] {
 
 // Frees a block, or returns false if the page doesn't hold it.
 internal inline fn Page.free(edit self, block: Block) -> Bool {
+  claim result == ((old self).read(block) is not none)
+  claim if result { @taken == old @taken - 1 } else { identical(self, old self) }
+  claim every other: Block {
+    @read(other)
+      == if result and other.stamp == block.stamp and other.slot == block.slot {
+        none
+      } else {
+        (old self).read(other)
+      }
+  }
+
   claim never allocates
 
   if not @holds(block) { return false }
@@ -278,4 +368,19 @@ proof fn run_fits(stamps: [u64], start: Int, run: u64) {
       masks.clear_first_set_bit(run),
     )
   }
+}
+
+// The lowest group of set bits is `first..end`, and adding its lowest bit carries it away.
+proof fn first_group(mask: u64, first: Int, end: Int) {
+  require mask != 0, first == masks.first_set_bit(mask)
+  require end == first + masks.first_set_bit(~(mask >> first))
+
+  claim first < end <= 64
+  claim every k in 0..64 {
+    if k < end { has_bit(mask, k) == (k >= first) }
+  }
+
+  claim every k in 0..64 {
+    has_bit(mask & (mask +% (u64(1) << first)), k) == (k >= end and has_bit(mask, k))
+  } by bits
 }

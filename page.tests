@@ -9,18 +9,22 @@ fn Page.add(edit self, size: BlockSize) -> Block {
   @allocate(0, size)
 }
 
+fn Page.live_bytes(self, block: Block) -> edit [u8] {
+  @bytes(block) else panic("the page holds the block")
+}
+
 test "a full page of any class keeps its blocks apart" {
   size = size_class.cell_size(u8(each(0..size_class.class_count)))
   var page = page_for(size), blocks = List<Block>()
   while not page.is_full() {
     block = page.add(size)
-    page.bytes(block).fill(u8.wrap(blocks.size))
+    page.live_bytes(block).fill(u8.wrap(blocks.size))
     blocks.push(block)
   }
 
   expect blocks.size == page_room / (tag_size + era_size + Int(size))
   for i, block in blocks {
-    expect page.holds(block) and page.bytes(block) == List.filled(size, u8.wrap(i))
+    expect page.holds(block) and page.live_bytes(block) == List.filled(size, u8.wrap(i))
   }
 }
 
@@ -28,7 +32,7 @@ test "freed cells are reused as zeros, and their old handles are refused" {
   var page = page_for(16)
   old_blocks = [page.add(16), page.add(16)]
   for block in old_blocks {
-    page.bytes(block).fill(9)
+    page.live_bytes(block).fill(9)
     expect page.free(block)
     expect not page.free(block)
   }
@@ -37,7 +41,7 @@ test "freed cells are reused as zeros, and their old handles are refused" {
   while page.has_run() { expect page.free(page.add(16)) }
   new_blocks = [page.add(16), page.add(16), page.add(16)]
   expect new_blocks.map(block => block.slot) == [0, 1, 2]
-  expect new_blocks.all(block => page.bytes(block) == [u8(0); 16])
+  expect new_blocks.all(block => page.live_bytes(block) == [u8(0); 16])
   for block in old_blocks { expect not page.free(block) }
   expect page.live() == 3
 }
@@ -47,19 +51,19 @@ test "scattered free cells are zeroed and reused, and the cells between them are
   gap = each(2, 3, 63, 64, 65)
   var page = page_for(size)
   all = List.filled_by(page.capacity, _ => page.add(size))
-  for block in all { page.bytes(block).fill(9) }
+  for block in all { page.live_bytes(block).fill(9) }
 
   freed = all.filter(block => Int(block.slot) % gap == 1 or block.slot == page.capacity - 1)
   for block in freed { expect page.free(block) }
   for block in freed {
     next = page.add(size)
-    expect next.slot == block.slot and page.bytes(next) == List.filled(size, u8(0))
+    expect next.slot == block.slot and page.live_bytes(next) == List.filled(size, u8(0))
   }
 
   expect page.is_full()
   kept = all.filter(block => page.holds(block))
   expect kept.size == all.size - freed.size
-  expect kept.all(block => page.bytes(block) == List.filled(size, u8(9)))
+  expect kept.all(block => page.live_bytes(block) == List.filled(size, u8(9)))
 }
 
 test "a cell that's freed behind the run is reused once those ahead are gone" {
@@ -83,7 +87,7 @@ test "a stale handle isn't revived by data that looks like its tag" {
   page.divide(size_class.class_for(64), 256)
   cover = page.add(64)
   for at in 0..64 by tag_size {
-    page.bytes(cover).store_le16(at, first_recent_tag + stale.slot)
+    page.live_bytes(cover).store_le16(at, first_recent_tag + stale.slot)
   }
 
   expect page.stamp_at(stale.slot) == stale.stamp
@@ -137,13 +141,13 @@ test "blocks of many eras keep their stamps and their contents" {
   page.era = each(0, 0xfd, 0xffff_fffd)
   for mark in 1..=6 {
     block = page.add(size)
-    page.bytes(block).fill(u8(mark))
+    page.live_bytes(block).fill(u8(mark))
     kept.push(block)
     for _ in 0..tags_per_renewal - 1000 { expect page.free(page.add(size)) }
   }
 
   for i, block in kept {
-    expect page.holds(block) and page.bytes(block) == List.filled(size, u8(i + 1))
+    expect page.holds(block) and page.live_bytes(block) == List.filled(size, u8(i + 1))
 
     // This stamp would have had the same tag, an era later.
     expect not page.holds(Block { ..block, stamp: blocks.stamp_after(block.stamp, 32_000) })
