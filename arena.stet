@@ -6,10 +6,20 @@ import ./size_class { BlockSize, SizeClass, class_count }
 // This is past the end of any table, so that one test finds a class without a page.
 const no_page = u32.max_value()
 
-// Each page in the table is its class's current page, or full, or in its class's partial list. Only
-// a current page can be empty, since any other becomes a spare when its last block is freed.
 internal unique type Arena {
-  // A handle's page number indexes this table. `vacant` lists the numbers that aren't in use, which
+  table: PageTable,
+  // A cell counts as an allocation here as soon as it's in a run.
+  counts: Stats = Stats {},
+}
+  claim @table.is_tidy()
+  // No page is lost, or made up.
+  claim every method except [bytes, add_spares, remove_spares, remove_empty_pages] {
+    @table.page_count() == (old @table).page_count()
+  }
+
+// This is apart from Arena so that its methods can each do a part of a change.
+unique type PageTable {
+  // A handle's page number indexes this list. `vacant` lists the numbers that aren't in use, which
   // have placeholders, so that looking up a handle needs no test for them.
   pages: List<Page> = [],
   vacant: List<u32> = [],
@@ -21,8 +31,6 @@ internal unique type Arena {
   // Empty pages, which any class can use.
   spares: List<Page> = [],
   owner: u8,
-  // A cell counts as an allocation here as soon as it's in a run.
-  counts: Stats = Stats {},
 }
 
 // What has happened to one heap's blocks, over all the times that it has been open.
@@ -39,35 +47,37 @@ pub data Stats {
 // This includes the blocks that are still on their way back from other heaps.
 pub fn Stats.live_blocks(self) -> Int { @allocations - @local_frees - @remote_frees }
 
-internal fn Arena.new(owner: u8) -> Arena { Arena { owner } }
+internal fn Arena.new(owner: u8) -> Arena { Arena { table: PageTable { owner } } }
 
 // Returns a block of zeros, or none if that would take another page.
 internal fn Arena.allocate(edit self, size: BlockSize) -> Block? uses nothing {
   class = size_class.class_for(size)
-  var number = @current[class]
-  if number == no_page or @pages[number].is_full() { number = try @change_current(class) }
+  var number = @table.current[class]
+  if number == no_page or @table.pages[number].is_full() {
+    number = try @table.change_current(class)
+  }
 
-  edit page = @pages[number]
+  edit page = @table.pages[number]
   if not page.has_run() { @counts.allocations += page.start_run() }
   page.allocate(number, size)
 }
 
 // This is the part of `allocate` that's worth inlining. It returns none if it would take a new run.
 internal inline fn Arena.allocate_from_run(edit self, size: BlockSize) -> Block? uses nothing {
-  number = @current[size_class.class_for(size)]
-  edit page = try @pages.get(number)
+  number = @table.current[size_class.class_for(size)]
+  edit page = try @table.pages.get(number)
   if page.has_run() { page.allocate(number, size) } else { none }
 }
 
 // Returns a block's bytes, or none if it isn't live in this arena.
 internal inline fn Arena.bytes(self, block: Block) -> edit [u8]? {
-  edit page = try @pages.get(block.page)
+  edit page = try @table.pages.get(block.page)
   page.bytes(block)
 }
 
 // Frees a block, or returns false and changes nothing if it isn't live in this arena.
 internal inline fn Arena.free(edit self, block: Block) -> Bool uses nothing {
-  was_live = @release(block)
+  was_live = @table.release(block)
   if was_live { @counts.local_frees += 1 }
   was_live
 }
@@ -75,13 +85,71 @@ internal inline fn Arena.free(edit self, block: Block) -> Bool uses nothing {
 // Frees the blocks that another heap has sent.
 internal fn Arena.reclaim(edit self, batch: [Block]) uses nothing {
   for block in batch {
-    if @release(block) { @counts.remote_frees += 1 } else { @counts.refused_frees += 1 }
+    if @table.release(block) { @counts.remote_frees += 1 } else { @counts.refused_frees += 1 }
   }
 
   @counts.batches += 1
 }
 
-inline fn Arena.release(edit self, block: Block) -> Bool {
+internal fn Arena.stats(self) -> Stats {
+  var stats = @counts
+  for number in @table.current {
+    if number != no_page { stats.allocations -= @table.pages[number].run_size() }
+  }
+
+  stats
+}
+
+internal fn Arena.page_count(self) -> Int {
+  claim result == @table.page_count()
+
+  @table.pages.size - @table.vacant.size + @table.spares.size
+}
+
+internal fn Arena.spare_count(self) -> Size { @table.spares.size }
+
+internal fn Arena.add_spares(edit self, take pages: List<Page>) {
+  claim @table.page_count() == (old @table).page_count() + pages.size
+
+  @table.spares.append(pages)
+}
+
+// Removes and returns the spares beyond the first `keep`.
+internal fn Arena.remove_spares(edit self, keep: Size) -> List<Page> {
+  claim @spare_count() == min(keep, (old self).spare_count())
+  claim @table.page_count() == (old @table).page_count() - result.size
+
+  @table.spares.split_off(min(keep, @table.spares.size))
+}
+
+// Turns the current pages that are empty into spares. They're otherwise kept, so that allocating
+// and freeing a single block over and over doesn't divide a page each time.
+internal fn Arena.retire_empty_pages(edit self) {
+  claim every page in @table.pages { page.is_placeholder() or page.live() > 0 }
+
+  for class in 0..class_count {
+    invariant every number in @table.current[..class] {
+      number == no_page or @table.pages[number].live() > 0
+    }
+
+    number = @table.current[class]
+    if number != no_page and @table.pages[number].live() == 0 {
+      @counts.allocations -= @table.pages[number].run_size()
+      @table.current[class] = no_page
+      @table.retire(number)
+    }
+  }
+}
+
+internal fn Arena.remove_empty_pages(edit self) -> List<Page> {
+  claim @has_no_empty_page()
+  claim @table.page_count() == (old @table).page_count() - result.size
+
+  @retire_empty_pages()
+  @remove_spares(0)
+}
+
+inline fn PageTable.release(edit self, block: Block) -> Bool {
   edit page = @pages.get(block.page) else return false
   was_full = page.is_all_taken()
   if not page.free(block) { return false }
@@ -89,54 +157,25 @@ inline fn Arena.release(edit self, block: Block) -> Bool {
   true
 }
 
-internal fn Arena.stats(self) -> Stats {
-  var stats = @counts
-  for number in @current {
-    if number != no_page { stats.allocations -= @pages[number].run_size() }
-  }
-
-  stats
-}
-
-internal fn Arena.page_count(self) -> Int { @pages.size - @vacant.size + @spares.size }
-
-internal fn Arena.spare_count(self) -> Size { @spares.size }
-
-internal fn Arena.add_spares(edit self, take pages: List<Page>) { @spares.append(pages) }
-
-// Removes and returns the spares beyond the first `keep`.
-internal fn Arena.remove_spares(edit self, keep: Size) -> List<Page> {
-  @spares.split_off(min(keep, @spares.size))
-}
-
-// Turns the current pages that are empty into spares. They're otherwise kept, so that allocating
-// and freeing a single block over and over doesn't divide a page each time.
-internal fn Arena.retire_empty_pages(edit self) {
-  for class in 0..class_count {
-    number = @current[class]
-    if number != no_page and @pages[number].live() == 0 {
-      @current[class] = no_page
-      @retire(number)
-    }
-  }
-}
-
-internal fn Arena.remove_empty_pages(edit self) -> List<Page> {
-  @retire_empty_pages()
-  @remove_spares(0)
-}
-
 // Replaces a current page that's full or missing. Pages that are partly used come before spares.
-fn Arena.change_current(edit self, class: SizeClass) -> u32? {
+fn PageTable.change_current(edit self, class: SizeClass) -> u32? {
+  proved require @is_tidy(), @current[class] == no_page or @pages[@current[class]].is_full()
+
+  claim @is_tidy() and @page_count() == (old self).page_count()
+  claim if result is some(number) {
+    @current[class] == number and number != no_page and not @pages[number].is_full()
+  }
+
   number = @partial[class].pop() else try @install_spare(class)
   @current[class] = number
   number
 }
 
-fn Arena.install_spare(edit self, class: SizeClass) -> u32? {
+fn PageTable.install_spare(edit self, class: SizeClass) -> u32? {
   var page = try @spares.pop()
   number = @vacant.pop() else {
     unused = u32(@pages.size)
+    if unused == no_page { panic("a heap has less than 256 TiB of pages") }
     @pages.push(Page.placeholder(block.first_stamp(@owner, unused)))
     @positions.push(0)
     unused
@@ -149,7 +188,7 @@ fn Arena.install_spare(edit self, class: SizeClass) -> u32? {
 
 // Moves a page that has just stopped being full, or has just become empty. It can't have done both,
 // as every page has several cells.
-fn Arena.refile(edit self, number: u32) {
+fn PageTable.refile(edit self, number: u32) {
   class = @pages[number].class
   if @current[class] == number { return }
 
@@ -164,10 +203,61 @@ fn Arena.refile(edit self, number: u32) {
   }
 }
 
-fn Arena.retire(edit self, number: u32) {
+fn PageTable.retire(edit self, number: u32) {
   edit page = @pages[number]
-  @counts.allocations -= page.run_size()
   placeholder = Page.placeholder(page.next_base())
   @spares.push(replace(edit page, placeholder))
   @vacant.push(number)
+}
+
+// The claims above are written in terms of these definitions.
+
+internal spec fn Arena.has_no_empty_page(self) -> Bool {
+  @table.spares.is_empty()
+    and every page in @table.pages { page.is_placeholder() or page.live() > 0 }
+}
+
+spec fn PageTable.page_count(self) -> Int {
+  @pages.count(page => not page.is_placeholder()) + @spares.size
+}
+
+// Each list has the pages that it should, once each, and no others.
+spec fn PageTable.is_tidy(self) -> Bool {
+  @positions.size == @pages.size
+    and @pages.size <= no_page
+    and @partial.size == class_count
+    and (every number in 0..@pages.size { @is_filed(number) })
+    and (every class in 0..class_count {
+      @current[class] == no_page or @has_page(@current[class], class)
+    })
+    and (every class in 0..class_count {
+      every position, number in @partial[class] {
+        @has_page(number, class)
+          and @positions[number] == position
+          and number != @current[class]
+          and not @pages[number].is_all_taken()
+      }
+    })
+    and (every number in @vacant { number < @pages.size and @pages[number].is_placeholder() })
+    and (every j in 0..@vacant.size {
+      every i in 0..j { @vacant[i] != @vacant[j] }
+    })
+    and @vacant.size == @pages.size - @pages.count(page => not page.is_placeholder())
+}
+
+// Each page is its class's current page, or full, or in its class's partial list. Only a current
+// page can be empty, since any other becomes a spare when its last block is freed.
+spec fn PageTable.is_filed(self, number: Int) -> Bool {
+  require 0 <= number < @pages.size, @positions.size == @pages.size, @partial.size == class_count
+
+  page = @pages[number]
+  if page.is_placeholder() or @current[page.class] == number { return true }
+
+  not page.has_run()
+    and not page.is_all_free()
+    and (page.is_all_taken() or @partial[page.class].get(@positions[number]) == number)
+}
+
+spec fn PageTable.has_page(self, number: u32, class: Int) -> Bool {
+  number < @pages.size and not @pages[number].is_placeholder() and @pages[number].class == class
 }

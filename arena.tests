@@ -12,21 +12,21 @@ fn Arena.fill_up(edit self, size: BlockSize) -> List<Block> {
   blocks
 }
 
-// Checks the comment on Arena, and that the pages count exactly these blocks as live.
+// Checks the lists, and that the pages count exactly these blocks as live.
 fn Arena.expect_tidy(self, live: [Block]) {
   var listed = 0
-  for i, page in @pages {
+  for i, page in @table.pages {
     number = u32(i)
     is_placeholder = page.is_all_taken() and page.is_all_free()
-    expect @vacant.count(other => other == number) == Int(is_placeholder)
+    expect @table.vacant.count(other => other == number) == Int(is_placeholder)
     expect Int(page.live()) == live.count(block => block.page == number)
-    if @current[page.class] == number or page.is_all_taken() { continue }
+    if @table.current[page.class] == number or page.is_all_taken() { continue }
 
-    expect page.live() > 0 and @partial[page.class][@positions[i]] == number
+    expect page.live() > 0 and @table.partial[page.class][@table.positions[i]] == number
     listed += 1
   }
 
-  expect @partial.sum(numbers => numbers.size) == listed
+  expect @table.partial.sum(numbers => numbers.size) == listed
 }
 
 test "it runs out when its pages are full, and reuses a freed cell" {

@@ -54,7 +54,7 @@ internal unique type Page {
   // These let the compiler drop its tests of the offsets of tags and cells.
   where (tag_size + era_size) * Int(capacity) <= Int(first_cell)
     and Int(first_cell) + Int(capacity) * Int(cell) <= memory.size
-  claim @cell == size_class.cell_size(@class) and @next_tag >= first_recent_tag
+  claim @cell == size_class.cell_size(@class) and @next_tag >= first_recent_tag and @capacity != 1
   // The tags and eras spell the stamps, which are all below the next that will be given out.
   claim @stamps.size == @capacity
   claim every slot in 0..@stamps.size {
@@ -82,8 +82,21 @@ spec fn spelled_stamp(memory: [u8], capacity: Int, base: Int, era: Int, slot: In
   base + 256 * (tag - tags_per_renewal * eras_behind)
 }
 
+// Whoever writes to a block has to prove that the page's claims still hold. Hiding this product
+// behind the lemma below keeps that quick.
+spec fn offset(cell: Int, slot: Int) -> Int {
+  opaque
+
+  slot * cell
+}
+
+proof fn cells_are_in_order(cell: Int, slot: Int, other: Int) {
+  about offset(cell, slot), offset(cell, other)
+  claim if cell >= 0 and slot < other { offset(cell, slot) + cell <= offset(cell, other) }
+}
+
 spec fn is_zeroed(memory: [u8], first_cell: Int, cell: Int, slot: Int) -> Bool {
-  at = first_cell + slot * cell
+  at = first_cell + offset(cell, slot)
   0 <= at and at + cell <= memory.size and every i in at..at + cell { memory[i] == 0 }
 }
 
@@ -95,6 +108,8 @@ internal spec fn Page.read(self, block: Block) -> [u8]? {
   at = @first_cell + block.slot * @cell
   @memory[at..at + block.requested]
 }
+
+internal spec fn Page.is_placeholder(self) -> Bool { @capacity == 0 }
 
 // The stamps of the blocks that this page has had are below this, and those to come aren't.
 internal spec fn Page.next_stamp(self) -> Int { @base + 256 * @next_tag }
@@ -109,6 +124,7 @@ internal fn Page.divide(edit self, class: SizeClass, base: Stamp) {
   require @live() == 0
 
   claim every block: Block { @read(block) is none }
+  claim @class == class and @capacity == size_class.cells_per_page(@cell) and @capacity > 1
   claim never allocates
 
   @class = class
@@ -334,7 +350,11 @@ internal inline fn Page.free(edit self, block: Block) -> Bool {
   true
 }
 
-fn Page.start(self, slot: u16) -> Int { size_class.cell_start(@first_cell, @cell, slot) }
+fn Page.start(self, slot: u16) -> Int {
+  claim result == @first_cell + offset(@cell, slot)
+
+  size_class.cell_start(@first_cell, @cell, slot)
+}
 
 // Two lines at a time leave no gaps, for cells of up to 128 bytes. `at` may be past the page's end.
 inline fn Page.prefetch(self, at: Int) {

@@ -116,10 +116,15 @@ fn Subtree.grow(edit self, edit heap: Heap, edit rng: Rng, count: Int) -> Block 
 
   for i in 0..children {
     child = @grow(edit heap, edit rng, (count - 1 + i) / children)
-    child.store(edit heap.bytes(block), link_at(i))
+    link(edit heap, block, i, child)
   }
 
   block
+}
+
+// Each write has to be proved to keep the heap's claims, which is quick in a small function.
+fn link(edit heap: Heap, parent: Block, position: Size, child: Block) {
+  child.store(edit heap.bytes(parent), link_at(position))
 }
 
 // Nine in ten are nodes, one in a thousand is a table, and the rest are move lists.
