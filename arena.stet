@@ -12,6 +12,12 @@ internal unique type Arena {
   counts: Stats = Stats {},
 }
   claim @table.is_tidy()
+  // No stamp is given out twice.
+  claim every method except [bytes] { @table.comes_after(old @table) }
+  // Nothing but a free ends a block, and nothing at all changes one.
+  claim every method except [bytes, allocate, allocate_from_run, free, reclaim] {
+    every block: Block { @read(block) == (old self).read(block) }
+  }
   // No page is lost, or made up.
   claim every method except [bytes, add_spares, remove_spares, remove_empty_pages] {
     @table.page_count() == (old @table).page_count()
@@ -51,6 +57,8 @@ internal fn Arena.new(owner: u8) -> Arena { Arena { table: PageTable { owner } }
 
 // Returns a block of zeros, or none if that would take another page.
 internal fn Arena.allocate(edit self, size: BlockSize) -> Block? uses nothing {
+  claim @has_added(result, size, old self)
+
   class = size_class.class_for(size)
   var number = @table.current[class]
   if number == no_page or @table.pages[number].is_full() {
@@ -64,6 +72,8 @@ internal fn Arena.allocate(edit self, size: BlockSize) -> Block? uses nothing {
 
 // This is the part of `allocate` that's worth inlining. It returns none if it would take a new run.
 internal inline fn Arena.allocate_from_run(edit self, size: BlockSize) -> Block? uses nothing {
+  claim @has_added(result, size, old self)
+
   number = @table.current[size_class.class_for(size)]
   edit page = try @table.pages.get(number)
   if page.has_run() { page.allocate(number, size) } else { none }
@@ -77,6 +87,11 @@ internal inline fn Arena.bytes(self, block: Block) -> edit [u8]? {
 
 // Frees a block, or returns false and changes nothing if it isn't live in this arena.
 internal inline fn Arena.free(edit self, block: Block) -> Bool uses nothing {
+  claim result == (old self).is_live(block)
+  claim every other: Block {
+    @read(other) == if result and other.is_same(block) { none } else { (old self).read(other) }
+  }
+
   was_live = @table.release(block)
   if was_live { @counts.local_frees += 1 }
   was_live
@@ -84,7 +99,18 @@ internal inline fn Arena.free(edit self, block: Block) -> Bool uses nothing {
 
 // Frees the blocks that another heap has sent.
 internal fn Arena.reclaim(edit self, batch: [Block]) uses nothing {
-  for block in batch {
+  claim every other: Block {
+    @read(other) == if (old self).frees(batch, other) { none } else { (old self).read(other) }
+  }
+
+  for done, block in batch {
+    invariant every other: Block {
+      @read(other)
+        == if (old self).frees(batch[..done], other) { none } else { (old self).read(other) }
+    }
+
+    invariant @table.comes_after(old @table)
+
     if @table.release(block) { @counts.remote_frees += 1 } else { @counts.refused_frees += 1 }
   }
 
@@ -150,6 +176,15 @@ internal fn Arena.remove_empty_pages(edit self) -> List<Page> {
 }
 
 inline fn PageTable.release(edit self, block: Block) -> Bool {
+  proved require @is_tidy()
+
+  claim @is_tidy() and @page_count() == (old self).page_count()
+  claim @comes_after(old self)
+  claim result == ((old self).read(block) is not none)
+  claim every other: Block {
+    @read(other) == if result and other.is_same(block) { none } else { (old self).read(other) }
+  }
+
   edit page = @pages.get(block.page) else return false
   was_full = page.is_all_taken()
   if not page.free(block) { return false }
@@ -162,6 +197,8 @@ fn PageTable.change_current(edit self, class: SizeClass) -> u32? {
   proved require @is_tidy(), @current[class] == no_page or @pages[@current[class]].is_full()
 
   claim @is_tidy() and @page_count() == (old self).page_count()
+  claim @comes_after(old self)
+  claim every block: Block { @read(block) == (old self).read(block) }
   claim if result is some(number) {
     @current[class] == number and number != no_page and not @pages[number].is_full()
   }
@@ -212,6 +249,46 @@ fn PageTable.retire(edit self, number: u32) {
 
 // The claims above are written in terms of these definitions.
 
+// What a handle reads, or none if it's refused.
+internal spec fn Arena.read(self, block: Block) -> [u8]? { @table.read(block) }
+
+internal spec fn Arena.is_live(self, block: Block) -> Bool { @read(block) is not none }
+
+// Whether the handle has been given out, or else never will be.
+internal spec fn Arena.has_issued(self, block: Block) -> Bool { @table.has_issued(block) }
+
+// Whether this is `earlier` with one new block of zeros, or with the same blocks if there's none.
+internal spec fn Arena.has_added(self, added: Block?, size: Int, earlier: Arena) -> Bool {
+  block = added else return every other: Block { @read(other) == earlier.read(other) }
+
+  block.size() == size
+    and block.owner() == @table.owner
+    and @read(block) == repeated_byte(0, size)
+    and @has_issued(block)
+    and not earlier.has_issued(block)
+    and every other: Block { other.is_same(block) or @read(other) == earlier.read(other) }
+}
+
+// Whether the batch has a live handle for this block.
+internal spec fn Arena.frees(self, batch: [Block], block: Block) -> Bool {
+  any sent in batch { sent.is_same(block) and @is_live(sent) }
+}
+
+spec fn PageTable.read(self, block: Block) -> [u8]? {
+  if block.page < @pages.size { @pages[block.page].read(block) } else { none }
+}
+
+spec fn PageTable.has_issued(self, block: Block) -> Bool {
+  block.page < @pages.size and block.stamp < @pages[block.page].next_stamp()
+}
+
+// Each page number's stamps have only gone up, and they have the same owner.
+spec fn PageTable.comes_after(self, earlier: PageTable) -> Bool {
+  @owner == earlier.owner
+    and @pages.size >= earlier.pages.size
+    and every number, page in earlier.pages { @pages[number].next_stamp() >= page.next_stamp() }
+}
+
 internal spec fn Arena.has_no_empty_page(self) -> Bool {
   @table.spares.is_empty()
     and every page in @table.pages { page.is_placeholder() or page.live() > 0 }
@@ -226,6 +303,7 @@ spec fn PageTable.is_tidy(self) -> Bool {
   @positions.size == @pages.size
     and @pages.size <= no_page
     and @partial.size == class_count
+    and (every page in @pages { page.next_stamp() % 256 == @owner })
     and (every number in 0..@pages.size { @is_filed(number) })
     and (every class in 0..class_count {
       @current[class] == no_page or @has_page(@current[class], class)

@@ -124,6 +124,7 @@ internal fn Page.divide(edit self, class: SizeClass, base: Stamp) {
   require @live() == 0
 
   claim every block: Block { @read(block) is none }
+  claim @next_stamp() == base + 256 * first_recent_tag
   claim @class == class and @capacity == size_class.cells_per_page(@cell) and @capacity > 1
   claim never allocates
 
