@@ -12,6 +12,7 @@ internal unique type Arena {
   counts: Stats = Stats {},
 }
   claim @table.is_tidy()
+  claim @counts.allocations - @counts.local_frees - @counts.remote_frees == @table.taken()
   // No stamp is given out twice.
   claim every method except [bytes] { @table.comes_after(old @table) }
   // Nothing but a free ends a block, and nothing at all changes one.
@@ -58,6 +59,7 @@ internal fn Arena.new(owner: u8) -> Arena { Arena { table: PageTable { owner } }
 // Returns a block of zeros, or none if that would take another page.
 internal fn Arena.allocate(edit self, size: BlockSize) -> Block? uses nothing {
   claim @has_added(result, size, old self)
+  claim (result is not none) == (old self).has_room(size)
 
   class = size_class.class_for(size)
   var number = @table.current[class]
@@ -88,6 +90,8 @@ internal inline fn Arena.bytes(self, block: Block) -> edit [u8]? {
 // Frees a block, or returns false and changes nothing if it isn't live in this arena.
 internal inline fn Arena.free(edit self, block: Block) -> Bool uses nothing {
   claim result == (old self).is_live(block)
+  claim @counts == Stats { ..old @counts, local_frees: @counts.local_frees }
+  claim @counts.local_frees == old @counts.local_frees + Int(result)
   claim every other: Block {
     @read(other) == if result and other.is_same(block) { none } else { (old self).read(other) }
   }
@@ -103,7 +107,15 @@ internal fn Arena.reclaim(edit self, batch: [Block]) uses nothing {
     @read(other) == if (old self).frees(batch, other) { none } else { (old self).read(other) }
   }
 
+  // Each handle is counted, either as a block that it freed or as one that was refused.
+  claim @counts.remote_frees + @counts.refused_frees
+    == old @counts.remote_frees + old @counts.refused_frees + batch.size
+  claim @counts.allocations == old @counts.allocations
+    and @counts.local_frees == old @counts.local_frees
+
   for done, block in batch {
+    invariant @counts.remote_frees + @counts.refused_frees
+      == old @counts.remote_frees + old @counts.refused_frees + done
     invariant every other: Block {
       @read(other)
         == if (old self).frees(batch[..done], other) { none } else { (old self).read(other) }
@@ -118,8 +130,25 @@ internal fn Arena.reclaim(edit self, batch: [Block]) uses nothing {
 }
 
 internal fn Arena.stats(self) -> Stats {
+  claim result.allocations - result.local_frees - result.remote_frees == @block_count()
+
   var stats = @counts
-  for number in @table.current {
+  for class, number in @table.current {
+    invariant stats == Stats { ..@counts, allocations: stats.allocations }
+    invariant stats.allocations - stats.local_frees - stats.remote_frees
+      == @table.pages.sum(page => counted(page, class))
+
+    proof if number != no_page {
+      sum_differs_at(
+        @table.pages,
+        number,
+        page => counted(page, class),
+        page => counted(page, class + 1),
+      )
+    } else {
+      sum_same(@table.pages, page => counted(page, class), page => counted(page, class + 1))
+    }
+
     if number != no_page { stats.allocations -= @table.pages[number].run_size() }
   }
 
@@ -179,7 +208,7 @@ inline fn PageTable.release(edit self, block: Block) -> Bool {
   proved require @is_tidy()
 
   claim @is_tidy() and @page_count() == (old self).page_count()
-  claim @comes_after(old self)
+  claim @comes_after(old self) and @taken() == (old self).taken() - Int(result)
   claim result == ((old self).read(block) is not none)
   claim every other: Block {
     @read(other) == if result and other.is_same(block) { none } else { (old self).read(other) }
@@ -197,8 +226,9 @@ fn PageTable.change_current(edit self, class: SizeClass) -> u32? {
   proved require @is_tidy(), @current[class] == no_page or @pages[@current[class]].is_full()
 
   claim @is_tidy() and @page_count() == (old self).page_count()
-  claim @comes_after(old self)
+  claim @comes_after(old self) and @taken() == (old self).taken()
   claim every block: Block { @read(block) == (old self).read(block) }
+  claim (result is not none) == (old @partial[class].size > 0 or old @spares.size > 0)
   claim if result is some(number) {
     @current[class] == number and number != no_page and not @pages[number].is_full()
   }
@@ -287,6 +317,22 @@ spec fn PageTable.comes_after(self, earlier: PageTable) -> Bool {
   @owner == earlier.owner
     and @pages.size >= earlier.pages.size
     and every number, page in earlier.pages { @pages[number].next_stamp() >= page.next_stamp() }
+}
+
+internal spec fn Arena.block_count(self) -> Int { @table.pages.sum(page => page.block_count()) }
+
+spec fn PageTable.taken(self) -> Int { @pages.sum(page => Int(page.taken)) }
+
+// A page's share of the live blocks, once the runs of the classes below this one are left out.
+spec fn counted(page: Page, class: Int) -> Int {
+  if page.class < class { page.block_count() } else { Int(page.taken) }
+}
+
+// Whether there's a spare page, or a free cell of this size's class on any page.
+internal spec fn Arena.has_room(self, size: BlockSize) -> Bool {
+  @table.spares.size > 0 or any page in @table.pages {
+    page.class == size_class.class_for(size) and not page.is_full()
+  }
 }
 
 internal spec fn Arena.has_no_empty_page(self) -> Bool {

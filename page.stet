@@ -41,7 +41,7 @@ internal unique type Page {
   first_cell: u16 = 0,
   capacity: u16 = 0,
   // How many cells are live or in the run.
-  taken: u16 = 0,
+  internal readonly taken: u16 = 0,
   // Bit k is set if the cell `run_start + k` is in the run.
   run: u64 = 0,
   run_start: Slot = 0,
@@ -109,6 +109,8 @@ internal spec fn Page.read(self, block: Block) -> [u8]? {
   @memory[at..at + block.requested]
 }
 
+internal spec fn Page.block_count(self) -> Int { @stamps.count(stamp => stamp != 0) }
+
 internal spec fn Page.is_placeholder(self) -> Bool { @capacity == 0 }
 
 // The stamps of the blocks that this page has had are below this, and those to come aren't.
@@ -148,7 +150,11 @@ internal fn Page.run_size(self) -> u16 { u16(@run.count_ones()) }
 
 internal fn Page.has_run(self) -> Bool { @run != 0 }
 
-internal fn Page.live(self) -> u16 { @taken - @run_size() }
+internal fn Page.live(self) -> u16 {
+  claim result == @block_count()
+
+  @taken - @run_size()
+}
 
 internal fn Page.is_full(self) -> Bool { @is_all_taken() and not @has_run() }
 
