@@ -16,7 +16,7 @@ internal unique type Arena {
   // No stamp is given out twice.
   claim every method except [bytes] { @table.comes_after(old @table) }
   // Nothing but a free ends a block, and nothing at all changes one.
-  claim every method except [bytes, allocate, allocate_from_run, free, reclaim] {
+  claim every method except [bytes, allocate, allocate_from_run, free, reclaim, reclaim_all] {
     every block: Block { @read(block) == (old self).read(block) }
   }
   // No page is lost, or made up.
@@ -54,7 +54,13 @@ pub data Stats {
 // This includes the blocks that are still on their way back from other heaps.
 pub fn Stats.live_blocks(self) -> Int { @allocations - @local_frees - @remote_frees }
 
-internal fn Arena.new(owner: u8) -> Arena { Arena { table: PageTable { owner } } }
+internal fn Arena.new(owner: u8) -> Arena {
+  claim result.owner() == owner and result.has_no_empty_page()
+
+  Arena { table: PageTable { owner } }
+}
+
+internal fn Arena.owner(self) -> u8 { @table.owner }
 
 // Returns a block of zeros, or none if that would take another page.
 internal fn Arena.allocate(edit self, size: BlockSize) -> Block? uses nothing {
@@ -127,6 +133,16 @@ internal fn Arena.reclaim(edit self, batch: [Block]) uses nothing {
   }
 
   @counts.batches += 1
+}
+
+internal fn Arena.reclaim_all(edit self, batches: [List<Block>]) uses nothing {
+  claim @has_reclaimed(batches, old self)
+
+  for done, batch in batches {
+    invariant @has_reclaimed(batches[..done], old self)
+
+    @reclaim(batch)
+  }
 }
 
 internal fn Arena.stats(self) -> Stats {
@@ -318,6 +334,20 @@ spec fn PageTable.comes_after(self, earlier: PageTable) -> Bool {
     and @pages.size >= earlier.pages.size
     and every number, page in earlier.pages { @pages[number].next_stamp() >= page.next_stamp() }
 }
+
+// Whether this is `earlier` without the blocks that these batches free.
+internal spec fn Arena.has_reclaimed(self, batches: [List<Block>], earlier: Arena) -> Bool {
+  @comes_after(earlier) and every block: Block {
+    @read(block)
+      == if batches.any(batch => earlier.frees(batch, block)) { none } else { earlier.read(block) }
+  }
+}
+
+internal spec fn Arena.comes_after(self, earlier: Arena) -> Bool {
+  @table.comes_after(earlier.table)
+}
+
+internal spec fn Arena.held_pages(self) -> Int { @table.page_count() }
 
 internal spec fn Arena.block_count(self) -> Int { @table.pages.sum(page => page.block_count()) }
 

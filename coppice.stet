@@ -197,7 +197,7 @@ fn Heap.send_batch(edit self, owner: Int) {
 }
 
 fn Heap.reclaim_batches(edit self) {
-  for batch in Inboxes.receive(@number) { @arena.reclaim(batch) }
+  @arena.reclaim_all(Inboxes.receive(@number))
   @limit_spares()
 }
 

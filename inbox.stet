@@ -9,6 +9,8 @@ part of coppice
 pub locked port Inboxes = Inbox
 
 pub port type Inbox { number: u8, heap_count: HeapCount, owner: Owner }
+  // A finished heap keeps only the pages that have live blocks.
+  claim if @owner is :finished(arena) { arena.has_no_empty_page() }
 
 type Owner = running(waiting: List<Batch>) | finished(Arena)
 
@@ -29,6 +31,16 @@ pub fn new_inboxes(heap_count: HeapCount) -> List<Inbox> {
 
 // Hands the heap's pages to the calling thread, along with the number of heaps.
 internal fn Inbox.open(edit self, number: Int) -> (Arena, HeapCount) fails OpenError {
+  claim succeeds == (number == @number and old @owner is :finished(_))
+  claim if succeeds {
+    old @owner is :finished(kept)
+      and identical(result.0, kept)
+      and @owner is :running(waiting)
+      and waiting.is_empty()
+  } else {
+    identical(self, old self)
+  }
+
   // A number that's out of range wraps around to some other heap's inbox.
   if number != Int(@number) { fail :no_such_heap }
   if @owner is :running(_) { fail :already_open }
@@ -40,6 +52,12 @@ internal fn Inbox.open(edit self, number: Int) -> (Arena, HeapCount) fails OpenE
 // Queues a batch for a running owner. For one that has finished, it reclaims the batch at once, and
 // returns the pages that this emptied.
 internal fn Inbox.send(edit self, _number: Int, take batch: Batch) -> List<Page> {
+  claim match old @owner {
+    :running(earlier) =>
+      @owner is :running(waiting) and waiting == earlier + [batch] and result.is_empty()
+    :finished(earlier) => @keeps(earlier, [batch], result.size)
+  }
+
   match edit @owner {
     :running(waiting) => {
       waiting.push(batch)
@@ -52,11 +70,18 @@ internal fn Inbox.send(edit self, _number: Int, take batch: Batch) -> List<Page>
   }
 }
 
-internal fn Inbox.receive(edit self, _number: Int) -> List<Batch> { @take_waiting() }
+internal fn Inbox.receive(edit self, _number: Int) -> List<Batch> {
+  claim old @owner is :running(earlier) and result == earlier
+  claim @owner is :running(waiting) and waiting.is_empty()
+
+  @take_waiting()
+}
 
 // Keeps the pages that have live blocks, and returns the rest for the store.
 internal fn Inbox.finish(edit self, _number: Int, take arena: Arena) -> List<Page> {
-  for batch in @take_waiting() { arena.reclaim(batch) }
+  claim old @owner is :running(waiting) and @keeps(old arena, waiting, result.size)
+
+  arena.reclaim_all(@take_waiting())
   empty = arena.remove_empty_pages()
   @owner = :finished(arena)
   empty
@@ -65,4 +90,12 @@ internal fn Inbox.finish(edit self, _number: Int, take arena: Arena) -> List<Pag
 fn Inbox.take_waiting(edit self) -> List<Batch> {
   if edit @owner is :running(waiting) { return replace(edit waiting, []) }
   panic("a heap is only used under the Inboxes that opened it")
+}
+
+// Whether the inbox has this arena, less the blocks in these batches and the pages that it
+// returned.
+spec fn Inbox.keeps(self, earlier: Arena, batches: [Batch], returned: Int) -> Bool {
+  @owner is :finished(arena)
+    and arena.has_reclaimed(batches, earlier)
+    and arena.held_pages() == earlier.held_pages() - returned
 }
