@@ -72,6 +72,9 @@ pub unique type Heap {
   // The batch that's being gathered for each heap.
   outgoing: List<Outgoing>,
 }
+  claim @number == @arena.owner()
+  // No stamp is given out twice.
+  claim every method except [bytes] { @arena.comes_after(old @arena) }
 
 type Outgoing { batch: Batch = [], bytes: Int = 0 }
 
@@ -93,7 +96,7 @@ pub fn with_heap<T: Owned, E>(number: Int, work: fn(edit Heap) -> T fails E) -> 
 fn Heap.open(number: Int) -> Heap {
   (arena, heap_count) = Inboxes.open(number)
   Heap {
-    number: u8(number),
+    number: arena.owner(),
     arena,
     refill: refill_for(Store.usage().budget_pages, heap_count),
     outgoing: List.filled(heap_count, Outgoing {}),
@@ -117,11 +120,17 @@ fn Heap.finish(take self) {
 // It never waits for memory, so it fails even if another heap is about to give some back.
 pub inline fn Heap.allocate(edit self, size: Size) -> Block fails AllocateError
     uses Store, Inboxes {
+  claim (size > max_block_size) == fails :too_large
+  claim if succeeds { @has_allocated(result, size, old self) } else { @has_synced(old self) }
+
   if size > max_block_size { fail :too_large }
   @arena.allocate_from_run(u16(size)) else @find_room(u16(size))
 }
 
 fn Heap.find_room(edit self, size: BlockSize) -> Block fails AllocateError {
+  claim never fails :too_large
+  claim if succeeds { @has_allocated(result, size, old self) } else { @has_synced(old self) }
+
   if @arena.allocate(size) is some(block) { return block }
 
   @reclaim_batches()
@@ -135,6 +144,8 @@ fn Heap.find_room(edit self, size: BlockSize) -> Block fails AllocateError {
 }
 
 fn Heap.allocate_or_refill(edit self, size: BlockSize) -> Block? {
+  claim @arena.has_added(result, size, old @arena)
+
   if @arena.allocate(size) is some(block) { return block }
   @arena.add_spares(Store.lend(@refill))
   @arena.allocate(size)
@@ -154,6 +165,15 @@ pub inline fn Heap.bytes(self, block: Block) -> edit [u8] fails BadBlock {
 // Another heap's block joins a batch, and stays live until its owner reclaims that. Only the owner
 // can tell if it had already been freed, and counts it in `refused_frees` if so.
 pub inline fn Heap.free(edit self, block: Block) fails BadBlock uses Store, Inboxes {
+  spec is_mine = block.owner() == old @number
+
+  claim succeeds
+    == if is_mine { (old self).is_live(block) } else { block.owner() < old @outgoing.size }
+  claim every other: Block {
+    @read(other)
+      == if succeeds and is_mine and other.is_same(block) { none } else { (old self).read(other) }
+  }
+
   if block.owner() == @number {
     if not @arena.free(block) { fail :not_live }
     @limit_spares()
@@ -168,7 +188,12 @@ pub inline fn Heap.free(edit self, block: Block) fails BadBlock uses Store, Inbo
 // Sends the batches that aren't full yet, and reclaims those that have arrived. Call it between
 // jobs, since a heap otherwise only looks in its inbox when it needs a page.
 pub fn Heap.sync(edit self) uses Store, Inboxes {
+  claim @has_synced(old self)
+
   for owner in 0..@outgoing.size {
+    invariant @arena.comes_after(old @arena)
+    invariant every block: Block { @read(block) == (old self).read(block) }
+
     if not @outgoing[owner].batch.is_empty() { @send_batch(owner) }
   }
 
@@ -177,6 +202,8 @@ pub fn Heap.sync(edit self) uses Store, Inboxes {
 
 // Does a `sync`, and then returns every empty page to the store. Call it before going idle.
 pub fn Heap.trim(edit self) uses Store, Inboxes {
+  claim @has_synced(old self) and @arena.has_no_empty_page()
+
   @sync()
   return_pages(@arena.remove_empty_pages())
 }
@@ -184,6 +211,8 @@ pub fn Heap.trim(edit self) uses Store, Inboxes {
 pub fn Heap.stats(self) -> Stats { @arena.stats() }
 
 fn Heap.send_batch(edit self, owner: Int) {
+  claim every block: Block { @read(block) == (old self).read(block) }
+
   // Sending a copy keeps this list in the cache, and saves growing a new one.
   edit outgoing = @outgoing[owner]
   batch = copy outgoing.batch
@@ -197,6 +226,8 @@ fn Heap.send_batch(edit self, owner: Int) {
 }
 
 fn Heap.reclaim_batches(edit self) {
+  claim @has_synced(old self)
+
   @arena.reclaim_all(Inboxes.receive(@number))
   @limit_spares()
 }
@@ -210,4 +241,40 @@ fn Heap.return_spares(edit self) { return_pages(@arena.remove_spares(@refill)) }
 
 fn return_pages(take pages: List<Page>) {
   if not pages.is_empty() { Store.take_back(pages) }
+}
+
+// The claims above are written in terms of these definitions.
+
+// What `bytes` returns, or none if it fails.
+pub spec fn Heap.read(self, block: Block) -> [u8]? { @arena.read(block) }
+
+pub spec fn Heap.is_live(self, block: Block) -> Bool { @read(block) is not none }
+
+// Whether the handle has been given out, or else never will be.
+pub spec fn Heap.has_issued(self, block: Block) -> Bool { @arena.has_issued(block) }
+
+// Whether this is `earlier` with a new block of zeros, less the blocks that other heaps have freed.
+pub spec fn Heap.has_allocated(self, block: Block, size: Int, earlier: Heap) -> Bool {
+  block.size() == size
+    and block.owner() == @number
+    and @read(block) == repeated_byte(0, size)
+    and @has_issued(block)
+    and not earlier.has_issued(block)
+    and every other: Block {
+      other.is_same(block) or @read(other) == earlier.read_after_batches(other)
+    }
+}
+
+// Whether this is `earlier`, less the blocks that other heaps have freed.
+pub spec fn Heap.has_synced(self, earlier: Heap) -> Bool {
+  every block: Block { @read(block) == earlier.read_after_batches(block) }
+}
+
+// What a handle should read once the batches that the call has received are reclaimed.
+spec fn Heap.read_after_batches(self, block: Block) -> [u8]? {
+  is_freed = any Inboxes.receive returned batches {
+    batches.any(batch => @arena.frees(batch, block))
+  }
+
+  if is_freed { none } else { @read(block) }
 }
