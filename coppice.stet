@@ -75,6 +75,8 @@ pub unique type Heap {
   claim @number == @arena.owner()
   // No stamp is given out twice.
   claim every method except [bytes] { @arena.comes_after(old @arena) }
+  // A handle that's waiting to be sent is sent once, to its own heap, or else is still waiting.
+  claim every method except [bytes, free] { @has_passed_on(old self, none) }
 
 type Outgoing { batch: Batch = [], bytes: Int = 0 }
 
@@ -83,6 +85,8 @@ type Outgoing { batch: Batch = [], bytes: Int = 0 }
 // them, and any thread can open this heap again, to read them and to fill its pages further.
 pub fn with_heap<T: Owned, E>(number: Int, work: fn(edit Heap) -> T fails E) -> T
     fails OpenError | E uses Store, Inboxes {
+  claim after Heap.open returned _ { Heap.finish returned _ } except [work]
+
   var heap = Heap.open(number)
   answer = work(edit heap) catch e {
     heap.finish()
@@ -112,6 +116,10 @@ fn refill_for(budget_pages: Int, heap_count: HeapCount) -> Size {
 }
 
 fn Heap.finish(take self) {
+  claim every owner, outgoing in @outgoing { sent_to(owner) == outgoing.batch }
+  claim Inboxes.finish.calls.size == 1
+  claim before Inboxes.finish(number) { number == @number }
+
   @sync()  // This leaves little to reclaim under the inbox's lock.
   return_pages(Inboxes.finish(@number, take @arena))
 }
@@ -174,6 +182,8 @@ pub inline fn Heap.free(edit self, block: Block) fails BadBlock uses Store, Inbo
       == if succeeds and is_mine and other.is_same(block) { none } else { (old self).read(other) }
   }
 
+  claim @has_passed_on(old self, if succeeds and not is_mine { block } else { none })
+
   if block.owner() == @number {
     if not @arena.free(block) { fail :not_live }
     @limit_spares()
@@ -188,9 +198,11 @@ pub inline fn Heap.free(edit self, block: Block) fails BadBlock uses Store, Inbo
 // Sends the batches that aren't full yet, and reclaims those that have arrived. Call it between
 // jobs, since a heap otherwise only looks in its inbox when it needs a page.
 pub fn Heap.sync(edit self) uses Store, Inboxes {
-  claim @has_synced(old self)
+  claim @has_synced(old self) and @has_sent_all()
 
   for owner in 0..@outgoing.size {
+    invariant @has_passed_on(old self, none)
+    invariant every earlier in 0..owner { @outgoing[earlier].batch.is_empty() }
     invariant @arena.comes_after(old @arena)
     invariant every block: Block { @read(block) == (old self).read(block) }
 
@@ -202,7 +214,7 @@ pub fn Heap.sync(edit self) uses Store, Inboxes {
 
 // Does a `sync`, and then returns every empty page to the store. Call it before going idle.
 pub fn Heap.trim(edit self) uses Store, Inboxes {
-  claim @has_synced(old self) and @arena.has_no_empty_page()
+  claim @has_synced(old self) and @has_sent_all() and @arena.has_no_empty_page()
 
   @sync()
   return_pages(@arena.remove_empty_pages())
@@ -277,4 +289,23 @@ spec fn Heap.read_after_batches(self, block: Block) -> [u8]? {
   }
 
   if is_freed { none } else { @read(block) }
+}
+
+// Whether the handles that were waiting, and this one, have each been sent or are waiting still.
+spec fn Heap.has_passed_on(self, earlier: Heap, freed: Block?) -> Bool {
+  @outgoing.size == earlier.outgoing.size
+    and (every Inboxes.send(owner) returned _ { 0 <= owner < @outgoing.size })
+    and every owner, outgoing in @outgoing {
+      added = if freed is some(block) and block.owner() == owner { [block] } else { [] }
+      sent_to(owner) + outgoing.batch == earlier.outgoing[owner].batch + added
+    }
+}
+
+spec fn Heap.has_sent_all(self) -> Bool {
+  every outgoing in @outgoing { outgoing.batch.is_empty() }
+}
+
+// The handles that the call has sent to a heap, in order.
+spec fn sent_to(owner: Int) -> [Block] {
+  Inboxes.send.calls.flat_map(call => if call.args._number == owner { call.args.batch } else { [] })
 }
