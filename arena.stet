@@ -66,6 +66,7 @@ internal fn Arena.owner(self) -> u8 { @table.owner }
 internal fn Arena.allocate(edit self, size: BlockSize) -> Block? uses nothing {
   claim @has_added(result, size, old self)
   claim (result is not none) == (old self).has_room(size)
+  claim if result is none { identical(self, old self) }
 
   class = size_class.class_for(size)
   var number = @table.current[class]
@@ -196,7 +197,7 @@ internal fn Arena.remove_spares(edit self, keep: Size) -> List<Page> {
 // Turns the current pages that are empty into spares. They're otherwise kept, so that allocating
 // and freeing a single block over and over doesn't divide a page each time.
 internal fn Arena.retire_empty_pages(edit self) {
-  claim every page in @table.pages { page.is_placeholder() or page.live() > 0 }
+  claim @uses_its_pages()
 
   for class in 0..class_count {
     invariant every number in @table.current[..class] {
@@ -245,6 +246,7 @@ fn PageTable.change_current(edit self, class: SizeClass) -> u32? {
   claim @comes_after(old self) and @taken() == (old self).taken()
   claim every block: Block { @read(block) == (old self).read(block) }
   claim (result is not none) == (old @partial[class].size > 0 or old @spares.size > 0)
+  claim if result is none { identical(self, old self) }
   claim if result is some(number) {
     @current[class] == number and number != no_page and not @pages[number].is_full()
   }
@@ -366,8 +368,12 @@ internal spec fn Arena.has_room(self, size: BlockSize) -> Bool {
 }
 
 internal spec fn Arena.has_no_empty_page(self) -> Bool {
-  @table.spares.is_empty()
-    and every page in @table.pages { page.is_placeholder() or page.live() > 0 }
+  @table.spares.is_empty() and @uses_its_pages()
+}
+
+// Whether each page but the spares has a live block.
+internal spec fn Arena.uses_its_pages(self) -> Bool {
+  every page in @table.pages { page.is_placeholder() or page.block_count() > 0 }
 }
 
 spec fn PageTable.page_count(self) -> Int {

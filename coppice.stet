@@ -129,6 +129,15 @@ fn Heap.finish(take self) {
 pub inline fn Heap.allocate(edit self, size: Size) -> Block fails AllocateError
     uses Store, Inboxes {
   claim (size > max_block_size) == fails :too_large
+  claim if size <= max_block_size and (old @arena).has_room(u16(size)) {
+    succeeds and took_no_lock()
+  }
+
+  claim if fails :out_of_memory { Store.lend called }
+  claim if fails :out_of_memory {
+    not @arena.has_room(u16(size)) and @has_sent_all() and @arena.has_no_empty_page()
+  }
+
   claim if succeeds { @has_allocated(result, size, old self) } else { @has_synced(old self) }
 
   if size > max_block_size { fail :too_large }
@@ -136,23 +145,32 @@ pub inline fn Heap.allocate(edit self, size: Size) -> Block fails AllocateError
 }
 
 fn Heap.find_room(edit self, size: BlockSize) -> Block fails AllocateError {
-  claim never fails :too_large
+  claim if fails { fails :out_of_memory and Store.lend called }
+  claim if (old @arena).has_room(size) { succeeds and took_no_lock() }
+  claim if fails {
+    not @arena.has_room(size) and @has_sent_all() and @arena.has_no_empty_page()
+  }
+
   claim if succeeds { @has_allocated(result, size, old self) } else { @has_synced(old self) }
 
   if @arena.allocate(size) is some(block) { return block }
 
   @reclaim_batches()
   if @allocate_or_refill(size) is some(block) { return block }
+  prove @has_synced(old self)
 
   // The store has run dry. Sending what this heap has freed may empty a finished heap's pages, and
   // another class may be holding on to an empty page.
   @sync()
   @arena.retire_empty_pages()
+  prove @has_synced(old self) and @arena.comes_after(old @arena)
   @allocate_or_refill(size) else fail :out_of_memory
 }
 
 fn Heap.allocate_or_refill(edit self, size: BlockSize) -> Block? {
   claim @arena.has_added(result, size, old @arena)
+  claim if result is none { Store.lend called and not @arena.has_room(size) }
+  claim if result is none and (old @arena).uses_its_pages() { @arena.has_no_empty_page() }
 
   if @arena.allocate(size) is some(block) { return block }
   @arena.add_spares(Store.lend(@refill))
@@ -183,6 +201,8 @@ pub inline fn Heap.free(edit self, block: Block) fails BadBlock uses Store, Inbo
   }
 
   claim @has_passed_on(old self, if succeeds and not is_mine { block } else { none })
+  claim if is_mine and (old @arena).spare_count() < 2 * @refill { took_no_lock() }
+  claim if not is_mine and not (old self).fills_batch(block) { took_no_lock() }
 
   if block.owner() == @number {
     if not @arena.free(block) { fail :not_live }
@@ -198,7 +218,7 @@ pub inline fn Heap.free(edit self, block: Block) fails BadBlock uses Store, Inbo
 // Sends the batches that aren't full yet, and reclaims those that have arrived. Call it between
 // jobs, since a heap otherwise only looks in its inbox when it needs a page.
 pub fn Heap.sync(edit self) uses Store, Inboxes {
-  claim @has_synced(old self) and @has_sent_all()
+  claim @has_synced(old self) and @has_sent_all() and Inboxes.receive called
 
   for owner in 0..@outgoing.size {
     invariant @has_passed_on(old self, none)
@@ -239,6 +259,7 @@ fn Heap.send_batch(edit self, owner: Int) {
 
 fn Heap.reclaim_batches(edit self) {
   claim @has_synced(old self)
+  claim before Inboxes.receive(number) { number == old @number }
 
   @arena.reclaim_all(Inboxes.receive(@number))
   @limit_spares()
@@ -308,4 +329,19 @@ spec fn Heap.has_sent_all(self) -> Bool {
 // The handles that the call has sent to a heap, in order.
 spec fn sent_to(owner: Int) -> [Block] {
   Inboxes.send.calls.flat_map(call => if call.args._number == owner { call.args.batch } else { [] })
+}
+
+spec fn Heap.fills_batch(self, block: Block) -> Bool {
+  @outgoing.get(block.owner()) is some(outgoing)
+    and outgoing.bytes + block_overhead + block.size() >= batch_bytes
+}
+
+spec fn took_no_lock() -> Bool {
+  not (Store.lend called
+    or Store.take_back called
+    or Store.usage called
+    or Inboxes.open called
+    or Inboxes.send called
+    or Inboxes.receive called
+    or Inboxes.finish called)
 }
