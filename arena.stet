@@ -70,6 +70,13 @@ internal fn Arena.allocate(edit self, size: BlockSize) -> Block? uses nothing {
 
   class = size_class.class_for(size)
   var number = @table.current[class]
+
+  // If the current page won't do, this is the one that will.
+  prove if @table.partial[class].last() is some(next) {
+    not @table.pages[next].is_full() and @has_room(size)
+  }
+
+  prove if number != no_page and not @table.pages[number].is_full() { @has_room(size) }
   if number == no_page or @table.pages[number].is_full() {
     number = try @table.change_current(class)
   }
@@ -293,6 +300,20 @@ fn PageTable.retire(edit self, number: u32) {
   placeholder = Page.placeholder(page.next_base())
   @spares.push(replace(edit page, placeholder))
   @vacant.push(number)
+}
+
+// Every page can return: an arena that keeps no empty page has none once its blocks are freed.
+pub proof fn no_blocks_no_pages(arena: Arena) {
+  require arena.has_no_empty_page(), every block: Block { not arena.is_live(block) }
+
+  claim arena.held_pages() == 0
+
+  prove every number, page in arena.table.pages { page.block_count() == 0 } by {
+    if page.block_count() > 0 {
+      block = page.some_block(u32(number))
+      prove arena.is_live(block)
+    }
+  }
 }
 
 // The claims above are written in terms of these definitions.

@@ -235,9 +235,12 @@ pub fn Heap.sync(edit self) uses Store, Inboxes {
 // Does a `sync`, and then returns every empty page to the store. Call it before going idle.
 pub fn Heap.trim(edit self) uses Store, Inboxes {
   claim @has_synced(old self) and @has_sent_all() and @arena.has_no_empty_page()
+  claim if every block: Block { not @is_live(block) } { @arena.held_pages() == 0 }
 
   @sync()
   return_pages(@arena.remove_empty_pages())
+  prove every block: Block { @is_live(block) == @arena.is_live(block) }
+  proof if every block: Block { not @arena.is_live(block) } { arenas.no_blocks_no_pages(@arena) }
 }
 
 pub fn Heap.stats(self) -> Stats { @arena.stats() }

@@ -63,6 +63,8 @@ internal unique type Page {
       and tags.at(@memory, slot) < @next_tag
       and @stamps[slot] < @base + 256 * @next_tag
   }
+  // Each is a real stamp, of the heap that has the page.
+  claim every stamp in @stamps { stamp == 0 or (stamp >= 256 and stamp % 256 == @base % 256) }
   // The run has only free cells, all zeros, and the count is right.
   claim every k in 0..64 {
     if has_bit(@run, k) {
@@ -110,6 +112,16 @@ internal spec fn Page.read(self, block: Block) -> [u8]? {
 }
 
 internal spec fn Page.block_count(self) -> Int { @stamps.count(stamp => stamp != 0) }
+
+// A handle of one of the blocks that are counted.
+internal spec fn Page.some_block(self, number: u32) -> Block {
+  require @block_count() > 0
+
+  claim result.page == number and @read(result) is not none
+
+  slot = @stamps.find_where(stamp => stamp != 0) else never
+  Block { stamp: @stamps[slot], page: number, slot: u16(slot), requested: 0 }
+}
 
 internal spec fn Page.is_placeholder(self) -> Bool { @capacity == 0 }
 
