@@ -19,6 +19,10 @@ internal unique type Arena {
   claim every method except [bytes, allocate, allocate_from_run, free, reclaim, reclaim_all] {
     every block: Block { @read(block) == (old self).read(block) }
   }
+  // The table is outside the budget, and only grows when each of its entries has a page.
+  claim every method except [bytes] {
+    @table.pages.size <= max(old @table.pages.size, @table.page_count())
+  }
   // No page is lost, or made up.
   claim every method except [bytes, add_spares, remove_spares, remove_empty_pages] {
     @table.page_count() == (old @table).page_count()
@@ -253,6 +257,7 @@ fn PageTable.change_current(edit self, class: SizeClass) -> u32? {
   claim @comes_after(old self) and @taken() == (old self).taken()
   claim every block: Block { @read(block) == (old self).read(block) }
   claim (result is not none) == (old @partial[class].size > 0 or old @spares.size > 0)
+  claim @pages.size <= max(old @pages.size, @page_count())
   claim if result is none { identical(self, old self) }
   claim if result is some(number) {
     @current[class] == number and number != no_page and not @pages[number].is_full()

@@ -91,12 +91,27 @@ fn World.expect_contents(self) {
   }
 }
 
+// Each page that the store has lent is held by a heap, whether that's open or has finished.
+fn World.expect_no_lost_page(self) {
+  var held = 0
+  for number, open in @heaps {
+    held += if open is some(heap) {
+      heap.arena.page_count()
+    } else {
+      with_heap(number, heap => heap.arena.page_count())
+    }
+  }
+
+  expect held == Store.usage().pages_in_use
+}
+
 test "three heaps agree with a plain list of blocks" (steps: List<Step>, is_roomy: Bool) {
   with Store = new_store(page_size * if is_roomy { 200 } else { 6 }), Inboxes = new_inboxes(3) {
     var world = World {}
     for step in steps {
       world.take_step(step)
       world.expect_contents()
+      world.expect_no_lost_page()
     }
 
     // Once the batches are drained, the heaps hold the model's blocks and no others.

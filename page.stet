@@ -55,6 +55,7 @@ internal unique type Page {
   where (tag_size + era_size) * Int(capacity) <= Int(first_cell)
     and Int(first_cell) + Int(capacity) * Int(cell) <= memory.size
   claim @cell == size_class.cell_size(@class) and @next_tag >= first_recent_tag and @capacity != 1
+  claim @memory.size <= page_room
   // The tags and eras spell the stamps, which are all below the next that will be given out.
   claim @stamps.size == @capacity
   claim every slot in 0..@stamps.size {

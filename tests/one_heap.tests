@@ -97,3 +97,30 @@ test "a running heap gives back the pages that it has emptied, many at a time" {
     expect Store.usage().pages_in_use <= 33 and Store.usage().visits <= 40
   })
 }
+
+test "a full page of long-lived blocks can reuse its last cell for as long as it likes" {
+  with Store = coppice.new_store(page_size) {
+    with_heap(0, heap => {
+      kept = List.filled_by(6, _ => heap.allocate(8192))
+      for i, block in kept { heap.bytes(block).fill(u8(i)) }
+
+      // These run through the page's tags several times.
+      stale = List.filled_by(100_000, _ => {
+        block = heap.allocate(8192)
+        heap.free(block)
+        block
+      })
+
+      for i, block in kept {
+        expect heap.bytes(block) == List.filled(8192, u8(i))
+        heap.free(block)
+      }
+
+      // The page starts again from its first tag, and its cells have the same slots.
+      heap.trim()
+      for _ in 0..7 { _ = heap.allocate(8192) }
+      for block in kept + stale { expect heap.free(block) fails :not_live }
+      expect heap.stats().live_blocks() == 7
+    })
+  }
+}
