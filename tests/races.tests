@@ -1,5 +1,5 @@
 // Several threads at once, in many orders.
-import coppice { Block, Inboxes, Store, page_size, with_heap }
+import coppice { Block, Heap, Inboxes, Store, page_size, with_heap }
 import cores
 
 const workers = 3
@@ -83,5 +83,90 @@ test "threads that race for the last pages get exactly the budget" {
   with Store = coppice.new_store(4 * page_size), Inboxes = coppice.new_inboxes(workers) {
     counts = simulate(only: [], () => cores.map([0, 1, 2], grab_all))
     expect counts.sum() == 4 * 7 and Store.usage().peak_pages == 4
+  }
+}
+
+type Move = grow(count: u8) | trade | trade_twice | sync | trim
+type Moves = List<Move> where it.size <= 8
+
+// The blocks that a worker will never free, and how many second frees it has made.
+type Outcome { kept: List<Block> = [], repeats: Int = 0 }
+
+fn Outcome.play(edit self, edit heap: Heap, moves: [Move]) {
+  var grown = List<Block>()
+  for move in moves {
+    match move {
+      :grow(count) => for i in 0..=count % 10 {
+        block = heap.allocate(8192)
+        expect heap.bytes(block) == List.filled(8192, u8(0))
+        heap.bytes(block).fill(1 + heap.number)
+        if i == 0 { @kept.push(block) } else { grown.push(block) }
+      }
+      :trade => for block in Swaps.exchange(grown.take()) { heap.free(block) }
+      :trade_twice => {
+        blocks = Swaps.exchange(grown.take())
+        for block in blocks { heap.free(block) }
+
+        // By now the owner may have given those cells to other blocks.
+        heap.sync()
+        for block in blocks.filter(block => block.owner() != heap.number) {
+          heap.free(block)
+          @repeats += 1
+        }
+      }
+      :sync => heap.sync()
+      :trim => heap.trim()
+    }
+  }
+
+  for block in grown { heap.free(block) }
+}
+
+test "whatever three threads do at once, each block is kept or reclaimed once" (
+  openings: [[Moves; 2]; workers],
+) {
+  with Store = coppice.new_store(128 * page_size), Inboxes = coppice.new_inboxes(workers) {
+    with Swaps = Shelf {} {
+      outcomes = simulate(only: [], () => cores.map([0, 1, 2], worker => {
+        var outcome = Outcome {}
+        for moves in openings[worker] { with_heap(worker, heap => outcome.play(edit heap, moves)) }
+        outcome
+      }))
+
+      with_heap(0, heap => {
+        for block in Swaps.exchange([]) { heap.free(block) }
+      })
+
+      var refused = 0
+      for worker, outcome in outcomes {
+        with_heap(worker, heap => {
+          expect heap.stats().live_blocks() == outcome.kept.size
+          refused += heap.stats().refused_frees
+          for block in outcome.kept {
+            expect heap.bytes(block) == List.filled(8192, u8(1 + worker))
+            heap.free(block)
+          }
+        })
+      }
+
+      expect refused == outcomes.sum(outcome => outcome.repeats)
+    }
+
+    expect Store.usage().pages_in_use == 0
+  }
+}
+
+test "threads that race to open one heap never share it" {
+  with Store = coppice.new_store(page_size), Inboxes = coppice.new_inboxes(1) {
+    blocks = simulate(only: [], () => cores.map([0, 1, 2], _ => {
+      some(with_heap(0, heap => heap.allocate(8))) catch :already_open { none }
+    })).filter_map(block => block)
+
+    with_heap(0, heap => {
+      expect blocks.size >= 1 and heap.stats().live_blocks() == blocks.size
+      for block in blocks { heap.free(block) }
+    })
+
+    expect Store.usage().pages_in_use == 0
   }
 }
