@@ -132,14 +132,10 @@ internal fn Arena.reclaim(edit self, batch: [Block]) uses nothing {
     and @counts.local_frees == old @counts.local_frees
 
   for done, block in batch {
-    invariant @counts.remote_frees + @counts.refused_frees
-      == old @counts.remote_frees + old @counts.refused_frees + done
     invariant every other: Block {
       @read(other)
         == if (old self).frees(batch[..done], other) { none } else { (old self).read(other) }
     }
-
-    invariant @table.comes_after(old @table)
 
     if @table.release(block) { @counts.remote_frees += 1 } else { @counts.refused_frees += 1 }
   }

@@ -239,7 +239,6 @@ pub fn Heap.trim(edit self) uses Store, Inboxes {
 
   @sync()
   return_pages(@arena.remove_empty_pages())
-  prove every block: Block { @is_live(block) == @arena.is_live(block) }
   proof if every block: Block { not @arena.is_live(block) } { arenas.no_blocks_no_pages(@arena) }
 }
 

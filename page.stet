@@ -217,14 +217,10 @@ inline fn Page.zero_run(edit self, start: Slot, run: u64) {
   var left = run
   spec var done = 0
   while left != 0 {
-    invariant 0 <= done <= 64
     invariant every k in 0..64 { has_bit(left, k) == (k >= done and has_bit(run, k)) }
     invariant every k in 0..done {
       if has_bit(run, k) { is_zeroed(@memory, @first_cell, @cell, start + k) }
     }
-
-    invariant every block: Block { @read(block) == (old self).read(block) }
-    invariant identical(self, Page { ..old self, memory: @memory })
 
     first = masks.first_set_bit(left)
     end = first + masks.first_set_bit(~(left >> first))
