@@ -15,6 +15,8 @@ internal unique type Arena {
   claim @counts.allocations - @counts.local_frees - @counts.remote_frees == @table.taken()
   // No stamp is given out twice.
   claim every method except [bytes] { @table.comes_after(old @table) }
+  // So once a block is freed, its handle is refused for good.
+  claim every method except [bytes] { @revives_nothing(old self) }
   // Nothing but a free ends a block, and nothing at all changes one.
   claim every method except [bytes, allocate, allocate_from_run, free, reclaim, reclaim_all] {
     every block: Block { @read(block) == (old self).read(block) }
@@ -326,6 +328,18 @@ internal spec fn Arena.is_live(self, block: Block) -> Bool { @read(block) is not
 
 // Whether the handle has been given out, or else never will be.
 internal spec fn Arena.has_issued(self, block: Block) -> Bool { @table.has_issued(block) }
+
+internal spec fn Arena.has_expired(self, block: Block) -> Bool {
+  opaque
+
+  @has_issued(block) and not @is_live(block)
+}
+
+internal spec fn Arena.revives_nothing(self, earlier: Arena) -> Bool {
+  every block: Block {
+    if earlier.has_expired(block) { @has_expired(block) }
+  }
+}
 
 // Whether this is `earlier` with one new block of zeros, or with the same blocks if there's none.
 internal spec fn Arena.has_added(self, added: Block?, size: Int, earlier: Arena) -> Bool {

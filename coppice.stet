@@ -73,8 +73,10 @@ pub unique type Heap {
   outgoing: List<Outgoing>,
 }
   claim @number == @arena.owner()
-  // No stamp is given out twice.
-  claim every method except [bytes] { @arena.comes_after(old @arena) }
+  // No stamp is given out twice, and a freed block's handle is refused for good.
+  claim every method except [bytes] {
+    @arena.comes_after(old @arena) and @arena.revives_nothing(old @arena)
+  }
   // A handle that's waiting to be sent is sent once, to its own heap, or else is still waiting.
   claim every method except [bytes, free] { @has_passed_on(old self, none) }
 
@@ -223,7 +225,7 @@ pub fn Heap.sync(edit self) uses Store, Inboxes {
   for owner in 0..@outgoing.size {
     invariant @has_passed_on(old self, none)
     invariant every earlier in 0..owner { @outgoing[earlier].batch.is_empty() }
-    invariant @arena.comes_after(old @arena)
+    invariant @arena.comes_after(old @arena) and @arena.revives_nothing(old @arena)
     invariant every block: Block { @read(block) == (old self).read(block) }
 
     if not @outgoing[owner].batch.is_empty() { @send_batch(owner) }
@@ -287,6 +289,9 @@ pub spec fn Heap.is_live(self, block: Block) -> Bool { @read(block) is not none 
 
 // Whether the handle has been given out, or else never will be.
 pub spec fn Heap.has_issued(self, block: Block) -> Bool { @arena.has_issued(block) }
+
+// Whether the handle has been given out, and its block isn't live.
+pub spec fn Heap.has_expired(self, block: Block) -> Bool { @arena.has_expired(block) }
 
 // Whether this is `earlier` with a new block of zeros, less the blocks that other heaps have freed.
 pub spec fn Heap.has_allocated(self, block: Block, size: Int, earlier: Heap) -> Bool {

@@ -22,6 +22,8 @@ pub fn overwrite(edit heap: Heap, block: Block, contents: [u8]) {
   claim every other: Block { heap.is_live(other) == (old heap).is_live(other) }
   claim every other: Block { heap.has_issued(other) == (old heap).has_issued(other) }
 
+  claim every other: Block { heap.has_expired(other) == (old heap).has_expired(other) }
+
   heap.bytes(block).copy_from(contents)
 }
 
@@ -29,12 +31,13 @@ pub type Step = allocate(Size) | free(Block) | write(Block, List<u8>) | sync | t
 
 // A block that has been freed is never read or freed again, whatever takes its cell or its page.
 pub fn free_and_carry_on(edit heap: Heap, block: Block, steps: [Step]) {
-  claim if (old heap).is_live(block) { succeeds and not heap.is_live(block) }
+  proved require heap.is_live(block), block.owner() == heap.number
 
-  _ = copy_bytes(heap, block)
+  claim succeeds and not heap.is_live(block)
+
   heap.free(block)
   for step in steps {
-    invariant heap.has_issued(block) and not heap.is_live(block)
+    invariant heap.has_expired(block)
 
     take_step(edit heap, step) catch _ {}
   }
@@ -56,6 +59,10 @@ pub fn leave_alone(edit heap: Heap, block: Block, steps: [Step]) {
 }
 
 fn take_step(edit heap: Heap, step: Step) {
+  claim every block: Block {
+    if (old heap).has_expired(block) { heap.has_expired(block) }
+  }
+
   match step {
     :allocate(size) => _ = heap.allocate(size)
     :free(block) => heap.free(block)
