@@ -4,11 +4,11 @@ import ./size_class { era_size, tag_size }
 // At 100 million allocations a second, a page would run out of eras after 11 years.
 internal type Era = Int where 0 <= it < 1 << 40
 
-internal fn get(memory: [u8], capacity: u16, slot: u16) -> Era {
+internal inline fn get(memory: [u8], capacity: u16, slot: u16) -> Era {
   claim result == of(memory, capacity, slot)
 
-  at = start(capacity, slot)
-  256 * Int(memory.load_le32(at + 1)) + Int(memory[at])
+  // This reads a little past the era, at most into the page's first cell.
+  Int(memory.load_le64(start(capacity, slot)) % (1 << 40))
 }
 
 // The same, for claims. It reads single bytes, so that it's plain which writes can change it.

@@ -315,23 +315,20 @@ internal inline fn Page.allocate(edit self, number: u32, size: BlockSize) -> Blo
 internal inline fn Page.holds(self, block: Block) -> Bool {
   claim result == (@read(block) is not none)
 
-  block.slot < @capacity and block.requested <= @cell and @stamp_at(block.slot) == block.stamp
+  block.slot < @capacity and block.requested <= @cell and @stamp_at(block.slot) == u64(block.stamp)
 }
 
 // Returns none for a free cell.
-inline fn Page.stamp_at(self, slot: u16) -> Stamp? {
+inline fn Page.stamp_at(self, slot: u16) -> u64? {
   claim if slot < @capacity { (result else 0) == @stamps[slot] }
 
   tag = tags.get(@memory, slot)
-  if tag >= first_recent_tag { return blocks.stamp_after(@base, tag) }
+  if tag >= first_recent_tag { return u64(blocks.stamp_after(@base, tag)) }
   if tag == 0 { return none }
 
-  @elder_stamp(slot, tag)
-}
-
-fn Page.elder_stamp(self, slot: u16, tag: u16) -> Stamp {
-  eras_behind = @era - eras.get(@memory, @capacity, slot)
-  blocks.stamp_after(@base - u64(256 * tags_per_renewal * eras_behind), tag)
+  // By the claim, the answer is exact. Guards here would be inlined into every lookup, and slow it.
+  eras_behind = u64(@era) -% u64(eras.get(@memory, @capacity, slot))
+  @base -% eras_behind *% u64(256 * tags_per_renewal) +% 256 * u64(tag)
 }
 
 // Returns a block's bytes, or none if the page doesn't hold it.

@@ -90,7 +90,7 @@ test "a stale handle isn't revived by data that looks like its tag" {
     page.live_bytes(cover).store_le16(at, first_recent_tag + stale.slot)
   }
 
-  expect page.stamp_at(stale.slot) == stale.stamp
+  expect page.stamp_at(stale.slot) == u64(stale.stamp)
   expect not page.holds(stale)
 
   // The copies of the tag are now where the small class's tags go.
