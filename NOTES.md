@@ -8,11 +8,11 @@
 2. A block keeps its contents until it's freed, even if its owner has finished.
 3. Every freed block is reclaimed exactly once, whoever frees it, and even if its owner has finished. Freeing it again never harms another block.
 4. When everything is freed and all batches are drained, every page is back in the store.
-5. The pages never add up to more than the budget, and they're reused, so a long search fits in it.
+5. The pages never add up to more than the budget, and they're reused, so a long search fits in it. All that's kept about a live block is inside its page, however long it lives.
 6. Allocating and freeing on my own thread take no lock, except now and then to fetch or return pages.
 
 ## Other rules
-- The budget is rounded down to whole pages. It covers blocks and all that's kept about each, however long they live, but not the page tables or the batches of handles. The store keeps its pages until it's dropped.
+- The budget is rounded down to whole pages. It doesn't cover the page tables or the batches of handles. The store keeps its pages until it's dropped.
 - There are from 1 to 256 heaps. Opening one that doesn't exist fails with `:no_such_heap`, and one that's open with `:already_open`.
 - A block may have a size of 0.
 - `allocate` never waits. It fails with `:out_of_memory` even if other heaps have free cells or spare pages, or are about to return some.

@@ -49,18 +49,36 @@ fn main() {
 
 In the demo, four workers play Connect Four, growing and pruning 8 million nodes in under 32 MiB of pages.
 
-The benchmark begins with a long search, in which four workers make 400 million blocks, keep about a million live, and prune three subtrees in four for one another. On four cores of a virtual Xeon, that takes about 12 s, much of it in the search's own code. It needs about 130 MiB of pages, and 190 MiB in all, and visits the store under a thousand times.
+The benchmark begins with a long search, in which four workers make 400 million blocks, keep about a million live, and prune three subtrees in four for one another. On four cores of a virtual Xeon, that takes about 12 s, much of it in the search's own code. It needs about 135 MiB of pages, and 195 MiB in all, and visits the store under a thousand times.
 
 Its short loads each allocate, write, check and free 40 million blocks of 16 to 128 bytes, in at most about 13 MiB of pages. With over 90% of them freed by another thread, four threads take about 0.4 s, and one thread takes 1.3 s over the same work. Freeing blocks one at a time in random order is slower: 0.8 s on four threads, and 3 s on one.
 
 ## How sure it is
+The proofs are about one call on one heap, inbox or store, from any state that it can be in. proved.stet puts them together, for any series of calls on one heap.
+
 **Proved**
-- The store never makes more pages than its budget holds. It lends as many as it's asked for while the budget allows, and reuses its idle pages before it makes any.
-- A request gets the smallest class that holds it. By the formulas that lay out a page, a block begins after the page's tags, and ends inside the page and before the next cell. That pages follow those formulas is only tested.
-- A handle that's stored in bytes reads back the same.
+- **No two live blocks overlap.** Writing to one changes what no other handle reads. A new block has the size that was asked for, is all zeros, and has a handle that its heap has never given out.
+- **A block keeps its contents** and its handle keeps working, until its heap frees it or receives it in a batch. That holds as tags are renewed, and as pages are emptied and divided again.
+- **A block is reclaimed at most once.** After that its handle is refused for good. A free, local or in a batch, ends the block that it names and no other.
+- **No call loses a free.** A heap sends each handle that it's given once, to its owner, by the end of its next `sync` or its finishing. An inbox hands a batch over once, or reclaims it if the owner has finished, and a heap reclaims all that it receives.
+- **Empty pages aren't kept.** A trimmed or finished heap has only pages with live blocks, so it has none once they're all freed. Its lists never lose a page, and `live_blocks()` is exact.
+- **The budget holds.** The store never makes more pages than its budget holds. It lends as many as it's asked for while the budget allows, and reuses its idle pages before it makes any. A heap's table only grows when each of its entries has a page.
+- **Local work takes no lock.** If a heap has a spare page, or a free cell of the right class, `allocate` succeeds without one. It only runs out of memory if it has neither, has sent its batches and has asked the store. `free` takes a lock only to send a full batch, or when the heap's spares are at their limit.
+- A request gets the smallest class that holds it, and a handle that's stored in bytes reads back the same.
 
-**Checked by the compiler:** a page or a heap can't be copied, and the code that hands out and takes back a heap's cells can't take a lock.
+**Where the proofs stop.** These are only tested:
+- That the pieces add up across threads, so that every freed block does reach its owner. The proofs take the locks for granted.
+- That pages get from one holder to the next. A proof can't follow a page through a port, so it doesn't show that a heap passes on each page that it gives up or is given, or that `with_heap` hands the same pages to and from the inbox. So "every page returns to the store" and "a block outlasts its owner's finishing" are proved on each side of that step, and tested as a whole.
+- That `with_heap` finishes its heap. That's proved only for the closures in this repository.
+- That calls don't panic. The claims are about those that return or fail.
+- That locks are rare in a real search, the limit on spares, and the other statistics.
 
-**Checked on every call:** a handle is compared with its cell's tag before the block is read or freed, and the store accepts only empty pages.
+The tests compare three heaps with a plain list of blocks and count their pages after each step, compare a heap with a plain one at a search's sizes, and simulate generated races between threads. test/stress.stet runs 86 million allocations on real threads.
 
-**Only tested:** that no cell is given to two live blocks, that blocks keep their contents, that each is reclaimed exactly once, that every page returns, and that locks are rare. The tests compare three heaps with a plain list of blocks, compare a heap with a plain one at a search's sizes, and simulate races between threads. test/stress.stet runs 86 million allocations on real threads.
+**Checked by the compiler:** a page or a heap can't be copied. Dividing a page, and handing out or taking back its cells, can't take a lock or allocate memory outside the budget.
+
+**Checked on every call:** a handle is compared with its cell's tag before the block is read or freed, and only an empty page can be divided or returned to the store.
+
+**Measured by hand:** bench/full_budget.stet fills a budget of 16 MiB with blocks that outlive their tags, and the whole program takes about 17 MiB.
+
+Code in this repository that writes to a block has to keep the claims on its page and heap. If `stet prove` gets stuck on that, move the write to a small function, like `link` in bench/long_search.stet.

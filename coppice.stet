@@ -244,7 +244,11 @@ pub fn Heap.trim(edit self) uses Store, Inboxes {
   proof if every block: Block { not @arena.is_live(block) } { arenas.no_blocks_no_pages(@arena) }
 }
 
-pub fn Heap.stats(self) -> Stats { @arena.stats() }
+pub fn Heap.stats(self) -> Stats {
+  claim result.live_blocks() == @arena.block_count()
+
+  @arena.stats()
+}
 
 fn Heap.send_batch(edit self, owner: Int) {
   claim every block: Block { @read(block) == (old self).read(block) }
