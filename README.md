@@ -60,22 +60,22 @@ The proofs are about one call on one heap, inbox or store, from any state that i
 - **No two live blocks overlap.** Writing to one changes what no other handle reads. A new block has the size that was asked for, is all zeros, and has a handle that its heap has never given out.
 - **A block keeps its contents** and its handle keeps working, until its heap frees it or receives it in a batch. That holds as tags are renewed, and as pages are emptied and divided again.
 - **A block is reclaimed at most once.** After that its handle is refused for good. A free, local or in a batch, ends the block that it names and no other.
-- **No call loses a free.** A heap sends each handle that it's given once, to its owner, by the end of its next `sync` or its finishing. An inbox hands a batch over once, or reclaims it if the owner has finished, and a heap reclaims all that it receives.
+- **No call loses a free.** When a heap frees another's block, it sends the handle once, to its owner, by the end of its next `sync` or its finishing. An inbox hands a batch over once, or reclaims it if the owner has finished, and a heap reclaims all that it receives.
 - **Empty pages aren't kept.** A trimmed or finished heap has only pages with live blocks, so it has none once they're all freed. Its lists never lose a page, and `live_blocks()` is exact.
-- **The budget holds.** The store never makes more pages than its budget holds. It lends as many as it's asked for while the budget allows, and reuses its idle pages before it makes any. A heap's table only grows when each of its entries has a page.
+- **The budget holds.** The store never makes more pages than its budget holds. It lends as many as it's asked for while the budget allows, and reuses its idle pages before it makes any. A heap's table never has more entries than the most pages that it has held.
 - **Local work takes no lock.** If a heap has a spare page, or a free cell of the right class, `allocate` succeeds without one. It only runs out of memory if it has neither, has sent its batches and has asked the store. `free` takes a lock only to send a full batch, or when the heap's spares are at their limit.
 - A request gets the smallest class that holds it, and a handle that's stored in bytes reads back the same.
 
 **Where the proofs stop.** These are only tested:
 - That the pieces add up across threads, so that every freed block does reach its owner. The proofs take the locks for granted.
 - That pages get from one holder to the next. A proof can't follow a page through a port, so it doesn't show that a heap passes on each page that it gives up or is given, or that `with_heap` hands the same pages to and from the inbox. So "every page returns to the store" and "a block outlasts its owner's finishing" are proved on each side of that step, and tested as a whole.
-- That `with_heap` finishes its heap. That's proved only for the closures in this repository.
+- That `with_heap` finishes its heap whatever `work` it's given. That's proved for the closures in this repository.
 - That calls don't panic. The claims are about those that return or fail.
 - That locks are rare in a real search, the limit on spares, and the other statistics.
 
 The tests compare three heaps with a plain list of blocks and count their pages after each step, compare a heap with a plain one at a search's sizes, and simulate generated races between threads. test/stress.stet runs 86 million allocations on real threads.
 
-**Checked by the compiler:** a page or a heap can't be copied. Dividing a page, and handing out or taking back its cells, can't take a lock or allocate memory outside the budget.
+**Checked by the compiler:** a page or a heap can't be copied. The code that hands out and takes back a heap's cells can't take a lock. A page allocates no memory as it's divided, renews its tags, or hands out or takes back a cell.
 
 **Checked on every call:** a handle is compared with its cell's tag before the block is read or freed, and only an empty page can be divided or returned to the store.
 

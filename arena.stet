@@ -21,7 +21,7 @@ internal unique type Arena {
   claim every method except [bytes, allocate, allocate_from_run, free, reclaim, reclaim_all] {
     every block: Block { @read(block) == (old self).read(block) }
   }
-  // The table is outside the budget, and only grows when each of its entries has a page.
+  // The table is outside the budget, and never outgrows the most pages that the arena has held.
   claim every method except [bytes] {
     @table.pages.size <= max(old @table.pages.size, @table.page_count())
   }

@@ -218,6 +218,8 @@ inline fn Page.zero_run(edit self, start: Slot, run: u64) {
   spec var done = 0
   while left != 0 {
     invariant every k in 0..64 { has_bit(left, k) == (k >= done and has_bit(run, k)) }
+
+    // The groups that the loop has passed are zeroed, and later fills leave them so.
     invariant every k in 0..done {
       if has_bit(run, k) { is_zeroed(@memory, @first_cell, @cell, start + k) }
     }
