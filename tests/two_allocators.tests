@@ -5,6 +5,7 @@ import sim
 import tasks
 
 const other_inboxes = "a heap is only used under the Inboxes that opened it"
+const other_store = "a page only goes back to the Store that lent it"
 
 // Returns the message of the panic that ended `work`, or none if it ended by itself.
 fn panic_of<E: Copy>(work: concurrent fn() fails E) -> Text? fails E {
@@ -32,4 +33,111 @@ fn sync_inside_another_allocator() {
 
 test "a heap can't take the batches of another allocator's heap" {
   expect panic_of(sync_inside_another_allocator) == other_inboxes
+}
+
+// Every way in which a heap reaches its ports.
+type Call = allocate | free_own | free_others | sync | trim
+
+// Enough blocks that freeing them sends batches, and makes more spares than a heap keeps.
+fn grow(edit heap: Heap) -> List<Block> { List.filled_by(5 * 7, _ => heap.allocate(8192)) }
+
+fn prune(edit heap: Heap, blocks: [Block]) {
+  for block in blocks { heap.free(block) }
+}
+
+// The live blocks of heap 0, and of heap 1.
+type Live { own: List<Block>, others: List<Block> }
+
+fn Live.make(edit self, call: Call, edit heap: Heap) {
+  match call {
+    :allocate => @own.append(grow(edit heap) + grow(edit heap))
+    :free_own => prune(edit heap, @own.take())
+    :free_others => prune(edit heap, @others.take())
+    :sync => heap.sync()
+    :trim => heap.trim()
+  }
+}
+
+// The other allocator is in use too, so that its own counts don't give the mistake away.
+fn Live.make_beside_twin(edit self, call: Call, edit heap: Heap) {
+  with_heap(0, twin => {
+    _ = grow(edit twin)
+    @make(call, edit heap)
+  })
+}
+
+type Replaced = nothing | store | inboxes | both
+
+// Makes the call under other providers, and then frees everything under the heap's own. Returns how
+// many pages are left.
+fn call_under(replaced: Replaced, call: Call) -> Int {
+  budget = 32 * page_size
+  with Store = coppice.new_store(budget), Inboxes = coppice.new_inboxes(2) {
+    with_heap(0, heap => {
+      var live = Live { own: grow(edit heap), others: with_heap(1, grow) }
+      arriving = grow(edit heap)
+      with_heap(1, pruner => prune(edit pruner, arriving))
+
+      match replaced {
+        :nothing => live.make(call, edit heap)
+        :store => with Store = coppice.new_store(budget) {
+          with Inboxes = coppice.new_inboxes(1) { _ = with_heap(0, grow) }
+          live.make(call, edit heap)
+        }
+        :inboxes => with Inboxes = coppice.new_inboxes(2) { live.make_beside_twin(call, edit heap) }
+        :both => with Store = coppice.new_store(budget), Inboxes = coppice.new_inboxes(2) {
+          live.make_beside_twin(call, edit heap)
+        }
+      }
+
+      prune(edit heap, live.own + live.others)
+    })
+
+    Store.usage().pages_in_use
+  }
+}
+
+// A local free doesn't need the inboxes.
+table expected_panic(replaced: Replaced, call: Call) -> Str? {
+  :nothing | _         => none
+  :store   | _         => other_store
+  :inboxes | :free_own => none
+  :both    | :free_own => other_store
+  _        | _         => other_inboxes
+}
+
+test "no batch or page passes from one allocator to another" {
+  (replaced, call) = (each(Replaced.all), each(Call.all))
+  message = panic_of(() => {
+    // The twin keeps its five pages.
+    expect call_under(replaced, call) == if replaced == :inboxes { 5 } else { 0 }
+  })
+
+  expect message == expected_panic(replaced, call)
+}
+
+fn free_under_another_store(number: Int) {
+  with Inboxes = coppice.new_inboxes(2) {
+    block = with Store = coppice.new_store(page_size) { with_heap(0, heap => heap.allocate(8)) }
+    with Store = coppice.new_store(page_size) {
+      with Inboxes = coppice.new_inboxes(1) { _ = with_heap(0, heap => heap.allocate(8)) }
+      with_heap(number, heap => heap.free(block))
+    }
+  }
+}
+
+test "a finished heap's pages don't go to another store" {
+  number = each(0, 1)
+  expect panic_of(() => free_under_another_store(number)) == other_store
+}
+
+test "inboxes that hold no pages can carry on under a new store" {
+  with Inboxes = coppice.new_inboxes(1) {
+    for _ in 0..2 {
+      with Store = coppice.new_store(5 * page_size) {
+        with_heap(0, heap => prune(edit heap, grow(edit heap)))
+        expect Store.usage().pages_in_use == 0
+      }
+    }
+  }
 }
