@@ -3,7 +3,7 @@ A size-class allocator for threads that free one another's memory, as the worker
 
 Each thread has its own heap of 64 KiB pages, where it allocates and frees with no lock. A block that another thread frees joins a batch, which is sent to its owner's inbox. A locked store lends pages, up to a fixed budget, and takes back the empty ones.
 
-Add it to a program with `stet add PATH/TO/coppice games/coppice`. Then:
+Add it to a program with `stet add PATH/TO/coppice games/coppice`, and put `may use Random` below its entry in package.stet, which is how it tells one allocator from another. Then:
 
 ```stet
 import cores
@@ -41,6 +41,8 @@ fn main() {
 
 **Only a block's own heap can read it.** To let another worker prune a subtree, give it the list of handles, as demo/tree.stet does.
 
+**Use a heap only under the `Store` and `Inboxes` that opened it.** If you nest two allocators' `with`s, don't call the outer heap inside the inner one. It panics once a batch or a page would go to the wrong allocator.
+
 **Budget for every heap's peak at once.** A running heap reclaims its batches only when it needs a page or syncs, so one that's paused or busy keeps its pages. A block takes its size class (a multiple of 8 up to 128, and then under a quarter more than its size) and 7 bytes more. Each class that a heap uses takes at least a page.
 
 ## The demo and the benchmark
@@ -77,7 +79,7 @@ The tests compare three heaps with a plain list of blocks and count their pages 
 
 **Checked by the compiler:** a page or a heap can't be copied. The code that hands out and takes back a heap's cells can't take a lock. A page allocates no memory as it's divided, renews its tags, or hands out or takes back a cell.
 
-**Checked on every call:** a handle is compared with its cell's tag before the block is read or freed, and only an empty page can be divided or returned to the store.
+**Checked on every call:** a handle is compared with its cell's tag before the block is read or freed, and only an empty page can be divided or returned to the store. A store takes back only its own pages, and inboxes serve only the heaps that they opened.
 
 **Measured by hand:** bench/full_budget.stet fills a budget of 16 MiB with blocks that outlive their tags, and the whole program takes about 17 MiB.
 

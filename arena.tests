@@ -2,7 +2,7 @@ import random
 
 fn arena_with(pages: Size) -> Arena {
   var arena = Arena.new(3)
-  arena.add_spares(List.filled_by(pages, _ => Page.new()))
+  arena.add_spares(List.filled_by(pages, _ => Page.new(0)))
   arena
 }
 

@@ -14,6 +14,7 @@ part store, inbox
 
 import ./arena as arenas { Arena }
 import ./block as blocks
+import ./identity { Identity }
 import ./page { Page }
 import ./size_class { BlockSize }
 
@@ -66,6 +67,8 @@ BadBlock is Shown {
 // One thread's heap, which `with_heap` lends it.
 pub unique type Heap {
   pub readonly number: u8,
+  // The inboxes that opened it, which are the only ones that will serve it.
+  home: Identity,
   arena: Arena,
   // How many pages it fetches at a time. It keeps at most twice as many spares.
   refill: Size,
@@ -100,9 +103,10 @@ pub fn with_heap<T: Owned, E>(number: Int, work: fn(edit Heap) -> T fails E) -> 
 }
 
 fn Heap.open(number: Int) -> Heap {
-  (arena, heap_count) = Inboxes.open(number)
+  (arena, heap_count, home) = Inboxes.open(number)
   Heap {
     number: arena.owner(),
+    home,
     arena,
     refill: refill_for(Store.usage().budget_pages, heap_count),
     outgoing: List.filled(heap_count, Outgoing {}),
@@ -123,7 +127,7 @@ fn Heap.finish(take self) {
   claim before Inboxes.finish(number) { number == @number }
 
   @sync()  // This leaves little to reclaim under the inbox's lock.
-  return_pages(Inboxes.finish(@number, take @arena))
+  return_pages(Inboxes.finish(@number, take @arena, @home))
 }
 
 // Returns a block of `size` bytes, all zero. It takes no lock unless the heap needs another page.
@@ -261,7 +265,7 @@ fn Heap.send_batch(edit self, owner: Int) {
 
   // A finished owner's pages come back one or two at a time, which isn't worth a visit to the
   // store.
-  @arena.add_spares(Inboxes.send(owner, batch))
+  @arena.add_spares(Inboxes.send(owner, batch, @home))
   @limit_spares()
 }
 
@@ -269,7 +273,7 @@ fn Heap.reclaim_batches(edit self) {
   claim @has_synced(old self)
   claim before Inboxes.receive(number) { number == old @number }
 
-  @arena.reclaim_all(Inboxes.receive(@number))
+  @arena.reclaim_all(Inboxes.receive(@number, @home))
   @limit_spares()
 }
 

@@ -5,10 +5,11 @@
 part of coppice
 
 // Provide this around all the threads, with `new_inboxes`. Each inbox has a lock of its own, and an
-// operation's first argument is the number of the heap whose inbox it's for.
+// operation's first argument is the number of the heap whose inbox it's for. Its `home` is the
+// identity of the inboxes that opened the calling heap.
 pub locked port Inboxes = Inbox
 
-pub port type Inbox { number: u8, heap_count: HeapCount, owner: Owner }
+pub port type Inbox { home: Identity, number: u8, heap_count: HeapCount, owner: Owner }
   // A finished heap keeps only the pages that have live blocks.
   claim if @owner is :finished(arena) { arena.has_no_empty_page() }
 
@@ -21,16 +22,18 @@ type Batch = List<Block>
 pub type HeapCount = Int where 1 <= it <= 256
 
 // Returns the inboxes of the heaps `0..heap_count`.
-pub fn new_inboxes(heap_count: HeapCount) -> List<Inbox> {
+pub fn new_inboxes(heap_count: HeapCount) -> List<Inbox> uses Random {
+  home = identity.draw()
   List.filled_by(heap_count, i => Inbox {
+    home,
     number: u8(i),
     heap_count,
     owner: :finished(Arena.new(u8(i))),
   })
 }
 
-// Hands the heap's pages to the calling thread, along with the number of heaps.
-internal fn Inbox.open(edit self, number: Int) -> (Arena, HeapCount) fails OpenError {
+// Hands the heap's pages to the calling thread, along with the number of heaps and its home.
+internal fn Inbox.open(edit self, number: Int) -> (Arena, HeapCount, Identity) fails OpenError {
   claim succeeds == (number == @number and old @owner is :finished(_))
   claim if succeeds {
     old @owner is :finished(kept)
@@ -46,18 +49,19 @@ internal fn Inbox.open(edit self, number: Int) -> (Arena, HeapCount) fails OpenE
   if @owner is :running(_) { fail :already_open }
 
   :finished(arena) = replace(edit @owner, :running([])) else panic("the owner isn't running")
-  (arena, @heap_count)
+  (arena, @heap_count, @home)
 }
 
 // Queues a batch for a running owner. For one that has finished, it reclaims the batch at once, and
 // returns the pages that this emptied.
-internal fn Inbox.send(edit self, _number: Int, take batch: Batch) -> List<Page> {
+internal fn Inbox.send(edit self, _number: Int, take batch: Batch, home: Identity) -> List<Page> {
   claim match old @owner {
     :running(earlier) =>
       @owner is :running(waiting) and waiting == earlier + [batch] and result.is_empty()
     :finished(earlier) => @keeps(earlier, [batch], result.size)
   }
 
+  @admit(home)
   match edit @owner {
     :running(waiting) => {
       waiting.push(batch)
@@ -70,26 +74,35 @@ internal fn Inbox.send(edit self, _number: Int, take batch: Batch) -> List<Page>
   }
 }
 
-internal fn Inbox.receive(edit self, _number: Int) -> List<Batch> {
+internal fn Inbox.receive(edit self, _number: Int, home: Identity) -> List<Batch> {
   claim old @owner is :running(earlier) and result == earlier
   claim @owner is :running(waiting) and waiting.is_empty()
 
+  @admit(home)
   @take_waiting()
 }
 
 // Keeps the pages that have live blocks, and returns the rest for the store.
-internal fn Inbox.finish(edit self, _number: Int, take arena: Arena) -> List<Page> {
+internal fn Inbox.finish(edit self, _number: Int, take arena: Arena, home: Identity) -> List<Page> {
   claim old @owner is :running(waiting) and @keeps(old arena, waiting, result.size)
 
+  @admit(home)
   arena.reclaim_all(@take_waiting())
   empty = arena.remove_empty_pages()
   @owner = :finished(arena)
   empty
 }
 
+// Another allocator's heap would take this one's batches, or lose its own here.
+fn Inbox.admit(self, home: Identity) {
+  if home != @home {
+    panic("a heap is only used under the Inboxes that opened it")
+  }
+}
+
 fn Inbox.take_waiting(edit self) -> List<Batch> {
   if edit @owner is :running(waiting) { return replace(edit waiting, []) }
-  panic("a heap is only used under the Inboxes that opened it")
+  panic("an open heap's inbox is running")
 }
 
 // Whether the inbox has this arena, less the blocks in these batches and the pages that it

@@ -11,6 +11,7 @@
 import masks
 import ./block as blocks { Block, Stamp }
 import ./eras { Era }
+import ./identity { Identity }
 import ./size_class { BlockSize, CellSize, SizeClass, era_size, page_room, tag_size }
 import ./tags
 
@@ -33,6 +34,8 @@ type Slot = u16 where it < 1 << 13
 internal unique type Page {
   // This is empty in a placeholder, which has no cells, and so refuses every handle.
   memory: List<u8>,
+  // The store that made it, and whose budget it counts against.
+  internal readonly lender: Identity = 0,
   // A recent tag says how far its stamp is after this one.
   base: Stamp = blocks.first_stamp(0, 0),
   era: Era = 0,
@@ -129,7 +132,9 @@ internal spec fn Page.is_placeholder(self) -> Bool { @capacity == 0 }
 // The stamps of the blocks that this page has had are below this, and those to come aren't.
 internal spec fn Page.next_stamp(self) -> Int { @base + 256 * @next_tag }
 
-internal fn Page.new() -> Page { Page { memory: List.filled(page_room, u8(0)) } }
+internal fn Page.new(lender: Identity) -> Page {
+  Page { memory: List.filled(page_room, u8(0)), lender }
+}
 
 // Returns what stands in a table for a missing page, and keeps the base for the next.
 internal fn Page.placeholder(base: Stamp) -> Page { Page { memory: [], base } }

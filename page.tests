@@ -1,5 +1,5 @@
 fn page_for(size: BlockSize) -> Page {
-  var page = Page.new()
+  var page = Page.new(0)
   page.divide(size_class.class_for(size), 256)
   page
 }

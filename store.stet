@@ -2,11 +2,17 @@
 part of coppice
 
 // Provide this around all the threads, with `new_store`.
-// allow(slow-guard): `take_back` tests one number for each page of 64 KiB.
+// allow(slow-guard): `take_back` tests two numbers for each page of 64 KiB.
 pub locked port Store = PageStore
 
 // Pages are made when they're first needed, and then kept until the store is dropped.
-pub port type PageStore { budget: Size, lent: Size = 0, idle: List<Page> = [], visits: Int = 0 }
+pub port type PageStore {
+  identity: Identity,
+  budget: Size,
+  lent: Size = 0,
+  idle: List<Page> = [],
+  visits: Int = 0,
+}
   // The budget covers every page that exists.
   claim @lent + @idle.size <= @budget
 
@@ -20,11 +26,11 @@ pub data Usage {
 }
 
 // Returns a store whose pages add up to at most `budget` bytes.
-pub fn new_store(budget: Size) -> PageStore {
+pub fn new_store(budget: Size) -> PageStore uses Random {
   claim result.usage().pages_in_use == 0
   claim 0 <= budget - result.usage().budget_pages * page_size < page_size
 
-  PageStore { budget: budget / page_size }
+  PageStore { identity: identity.draw(), budget: budget / page_size }
 }
 
 pub fn PageStore.usage(self) -> Usage {
@@ -48,17 +54,21 @@ internal fn PageStore.lend(edit self, wanted: Size) -> List<Page> {
 
   count = min(wanted, @budget - @lent)
   var pages = @idle.split_off(max(@idle.size - count, 0))
-  while pages.size < count { pages.push(Page.new()) }
+  while pages.size < count { pages.push(Page.new(@identity)) }
   @lent += count
   @visits += 1
   pages
 }
 
 internal fn PageStore.take_back(edit self, take pages: List<Page>) {
-  require pages.size <= @lent, pages.all(page => page.live() == 0)
+  require pages.all(page => page.live() == 0)
 
   claim @lent == old @lent - (old pages).size and @budget == old @budget
   claim @idle.size == old @idle.size + (old pages).size
+
+  if pages.any(page => page.lender != @identity) {
+    panic("a page only goes back to the Store that lent it")
+  }
 
   @lent -= pages.size
   @idle.append(pages)
