@@ -141,3 +141,16 @@ test "inboxes that hold no pages can carry on under a new store" {
     }
   }
 }
+
+test "a handle from the last search's allocator doesn't free a block of the next" {
+  stale = with Store = coppice.new_store(page_size), Inboxes = coppice.new_inboxes(1) {
+    with_heap(0, heap => heap.allocate(8))
+  }
+
+  with Store = coppice.new_store(page_size), Inboxes = coppice.new_inboxes(1) {
+    with_heap(0, heap => {
+      _ = heap.allocate(8)
+      expect heap.free(stale) fails :not_live
+    })
+  }
+}
