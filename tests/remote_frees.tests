@@ -95,19 +95,25 @@ test "a batch of empty blocks still fills up" {
   }))
 }
 
-test "a handle with one byte damaged reaches no block but its own" (at: u8, value: u8) {
-  with_heap(0, owner => {
-    blocks = allocate_many(edit owner, 3, 8)
+// The heaps do the same work, so that their handles are as alike as they can be.
+test "a handle with one byte damaged reaches no block but its own" {
+  (at, size) = (each(0..coppice.handle_size), each(8, 8192))
+  blocks = List
+    .filled_by(3, owner => with_heap(owner, heap => allocate_many(edit heap, 9, size)))
+    .flatten()
+  victim = blocks[1]
+  for value in 0..=255 {
     var stored = [u8(0); coppice.handle_size]
-    blocks[1].store(edit stored, 0)
-    stored[Int(at) % stored.size] = value
+    victim.store(edit stored, 0)
+    stored[at] = u8(value)
     if Block.load(stored, 0) is some(damaged) {
       free_on(1, [damaged]) catch :not_live {}
     }
+  }
 
-    owner.sync()
-    expect owner.bytes(blocks[0]).size == 8 and owner.bytes(blocks[2]).size == 8
-  })
+  for block in blocks.filter(block => block != victim) {
+    expect with_heap(block.owner(), heap => heap.bytes(block).size) == size
+  }
 }
 
 test "pages that come back from a finished owner go to the store many at a time" {

@@ -154,3 +154,42 @@ test "a handle from the last search's allocator doesn't free a block of the next
     })
   }
 }
+
+// Has each of three heaps fill some pages, give them up and fill them again.
+fn blocks_of_a_search(size: Size) -> List<Block> {
+  List
+    .filled_by(3, number => with_heap(number, heap => {
+      pruned = List.filled_by(30, _ => heap.allocate(size))
+      prune(edit heap, pruned)
+      heap.trim()
+      pruned + List.filled_by(30, _ => heap.allocate(size))
+    }))
+    .flatten()
+}
+
+test "every heap refuses the handles of an allocator that did just the same work" {
+  (size, number) = (each(0, 48, 8192), each(0..3))
+  foreign = with Store = coppice.new_store(32 * page_size), Inboxes = coppice.new_inboxes(3) {
+    blocks_of_a_search(size)
+  }
+
+  with Store = coppice.new_store(32 * page_size), Inboxes = coppice.new_inboxes(3) {
+    _ = blocks_of_a_search(size)
+    with_heap(number, heap => {
+      for block in foreign {
+        if block.owner() == heap.number {
+          expect heap.bytes(block) fails :not_live
+          expect heap.free(block) fails :not_live
+        } else {
+          heap.free(block)
+        }
+      }
+    })
+
+    for owner in 0..3 {
+      stats = with_heap(owner, heap => heap.stats())
+      expect stats.live_blocks() == 30
+        and stats.refused_frees == if owner == number { 0 } else { 60 }
+    }
+  }
+}
