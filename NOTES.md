@@ -19,5 +19,6 @@
 - A running heap may keep an empty page for each size class, and from 2 to 32 spares. Together the heaps' spares stay within an eighth of the budget, unless that's less than 2 each.
 - A batch is sent once the sizes that were asked for, with 8 bytes each, add up to 32 KiB. Until its owner reclaims it, a block that another heap has freed still counts as live, and the owner can still read it.
 - A batch for a heap that has finished is reclaimed at once, by the sender.
-- A handle only means something under the `Store` and `Inboxes` that made it. Under others it may name an unrelated block.
+- A handle only means something under the `Inboxes` that made it. Others treat it as one that has been freed. They're told apart by a random number, so that goes wrong about once in 2^48.
+- Several `Inboxes` may share one `Store`, and `Inboxes` whose heaps hold no pages may carry on under a new one.
 - If `work` panics and the program survives, as under `tasks.isolated`, its heap stays open for good, and its pages and unsent batches are lost.

@@ -1,5 +1,6 @@
 // The pages that one heap holds. Nothing here uses a port, so nothing here can take a lock.
 import ./block { Block }
+import ./identity { Identity }
 import ./page { Page }
 import ./size_class { BlockSize, SizeClass, class_count }
 
@@ -43,6 +44,8 @@ unique type PageTable {
   positions: List<u32> = [],
   // Empty pages, which any class can use.
   spares: List<Page> = [],
+  // Which inboxes the heap belongs to, and its number there.
+  home: Identity,
   owner: u8,
 }
 
@@ -60,12 +63,13 @@ pub data Stats {
 // This includes the blocks that are still on their way back from other heaps.
 pub fn Stats.live_blocks(self) -> Int { @allocations - @local_frees - @remote_frees }
 
-internal fn Arena.new(owner: u8) -> Arena {
+internal fn Arena.new(home: Identity, owner: u8) -> Arena {
   claim result.owner() == owner and result.has_no_empty_page()
 
-  Arena { table: PageTable { owner } }
+  Arena { table: PageTable { home, owner } }
 }
 
+internal fn Arena.home(self) -> Identity { @table.home }
 internal fn Arena.owner(self) -> u8 { @table.owner }
 
 // Returns a block of zeros, or none if that would take another page.
@@ -271,7 +275,7 @@ fn PageTable.install_spare(edit self, class: SizeClass) -> u32? {
   number = @vacant.pop() else {
     unused = u32(@pages.size)
     if unused == no_page { panic("a heap has less than 256 TiB of pages") }
-    @pages.push(Page.placeholder(block.first_stamp(@owner, unused)))
+    @pages.push(Page.placeholder(block.first_stamp(@home, @owner, unused)))
     @positions.push(0)
     unused
   }

@@ -1,7 +1,7 @@
 import random
 
 fn arena_with(pages: Size) -> Arena {
-  var arena = Arena.new(3)
+  var arena = Arena.new(0, 3)
   arena.add_spares(List.filled_by(pages, _ => Page.new(0)))
   arena
 }

@@ -1,15 +1,18 @@
 // The handle that names a block.
+import ./identity { Identity }
 import ./size_class { BlockSize }
 
 // With a page number, it identifies one allocation for good. The low byte is the number of the heap
 // that made it, and the rest goes up with each allocation under that page number. It's never 0.
 internal type Stamp = u64 where it >= 256
 
-// Page numbers start far apart, so that a handle whose page number is damaged matches no block.
-internal fn first_stamp(owner: u8, page: u32) -> Stamp {
+// Each allocator, heap and page number starts far from the others. So another allocator's handle
+// matches no block, and nor does one whose owner or page number is damaged.
+internal fn first_stamp(home: Identity, owner: u8, page: u32) -> Stamp {
   claim u8.wrap(result) == owner
 
-  (u64(page.swap_bytes()) << 31) + 256 + u64(owner)
+  start = u64(home) + (u64(owner) << 40) + (u64(page.swap_bytes()) << 23)
+  256 * (start + 1) + u64(owner)
 }
 
 // At 100 million allocations a second, a page number would run out of stamps after 11 years or

@@ -9,7 +9,8 @@ test "zeros aren't a handle, and nor is a size that no block has" {
   expect Block.load([u8(255); handle_size], 0) is none
 }
 
-test "a handle knows its owner" (owner: u8, page: u32, steps: u16) {
-  block = Block { stamp: stamp_after(first_stamp(owner, page), steps), page, slot: 0, requested: 5 }
+test "a handle knows its owner" (home: Identity, owner: u8, page: u32, steps: u16) {
+  stamp = stamp_after(first_stamp(home, owner, page), steps)
+  block = Block { stamp, page, slot: 0, requested: 5 }
   expect block.owner() == owner and block.size() == 5
 }

@@ -67,8 +67,6 @@ BadBlock is Shown {
 // One thread's heap, which `with_heap` lends it.
 pub unique type Heap {
   pub readonly number: u8,
-  // The inboxes that opened it, which are the only ones that will serve it.
-  home: Identity,
   arena: Arena,
   // How many pages it fetches at a time. It keeps at most twice as many spares.
   refill: Size,
@@ -103,10 +101,9 @@ pub fn with_heap<T: Owned, E>(number: Int, work: fn(edit Heap) -> T fails E) -> 
 }
 
 fn Heap.open(number: Int) -> Heap {
-  (arena, heap_count, home) = Inboxes.open(number)
+  (arena, heap_count) = Inboxes.open(number)
   Heap {
     number: arena.owner(),
-    home,
     arena,
     refill: refill_for(Store.usage().budget_pages, heap_count),
     outgoing: List.filled(heap_count, Outgoing {}),
@@ -127,7 +124,7 @@ fn Heap.finish(take self) {
   claim before Inboxes.finish(number) { number == @number }
 
   @sync()  // This leaves little to reclaim under the inbox's lock.
-  return_pages(Inboxes.finish(@number, take @arena, @home))
+  return_pages(Inboxes.finish(@number, take @arena))
 }
 
 // Returns a block of `size` bytes, all zero. It takes no lock unless the heap needs another page.
@@ -265,7 +262,7 @@ fn Heap.send_batch(edit self, owner: Int) {
 
   // A finished owner's pages come back one or two at a time, which isn't worth a visit to the
   // store.
-  @arena.add_spares(Inboxes.send(owner, batch, @home))
+  @arena.add_spares(Inboxes.send(owner, batch, @arena.home()))
   @limit_spares()
 }
 
@@ -273,7 +270,7 @@ fn Heap.reclaim_batches(edit self) {
   claim @has_synced(old self)
   claim before Inboxes.receive(number) { number == old @number }
 
-  @arena.reclaim_all(Inboxes.receive(@number, @home))
+  @arena.reclaim_all(Inboxes.receive(@number, @arena.home()))
   @limit_spares()
 }
 

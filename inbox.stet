@@ -28,12 +28,12 @@ pub fn new_inboxes(heap_count: HeapCount) -> List<Inbox> uses Random {
     home,
     number: u8(i),
     heap_count,
-    owner: :finished(Arena.new(u8(i))),
+    owner: :finished(Arena.new(home, u8(i))),
   })
 }
 
-// Hands the heap's pages to the calling thread, along with the number of heaps and its home.
-internal fn Inbox.open(edit self, number: Int) -> (Arena, HeapCount, Identity) fails OpenError {
+// Hands the heap's pages to the calling thread, along with the number of heaps.
+internal fn Inbox.open(edit self, number: Int) -> (Arena, HeapCount) fails OpenError {
   claim succeeds == (number == @number and old @owner is :finished(_))
   claim if succeeds {
     old @owner is :finished(kept)
@@ -49,7 +49,7 @@ internal fn Inbox.open(edit self, number: Int) -> (Arena, HeapCount, Identity) f
   if @owner is :running(_) { fail :already_open }
 
   :finished(arena) = replace(edit @owner, :running([])) else panic("the owner isn't running")
-  (arena, @heap_count, @home)
+  (arena, @heap_count)
 }
 
 // Queues a batch for a running owner. For one that has finished, it reclaims the batch at once, and
@@ -83,10 +83,10 @@ internal fn Inbox.receive(edit self, _number: Int, home: Identity) -> List<Batch
 }
 
 // Keeps the pages that have live blocks, and returns the rest for the store.
-internal fn Inbox.finish(edit self, _number: Int, take arena: Arena, home: Identity) -> List<Page> {
+internal fn Inbox.finish(edit self, _number: Int, take arena: Arena) -> List<Page> {
   claim old @owner is :running(waiting) and @keeps(old arena, waiting, result.size)
 
-  @admit(home)
+  @admit(arena.home())
   arena.reclaim_all(@take_waiting())
   empty = arena.remove_empty_pages()
   @owner = :finished(arena)

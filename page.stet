@@ -37,7 +37,7 @@ internal unique type Page {
   // The store that made it, and whose budget it counts against.
   internal readonly lender: Identity = 0,
   // A recent tag says how far its stamp is after this one.
-  base: Stamp = blocks.first_stamp(0, 0),
+  base: Stamp = blocks.first_stamp(0, 0, 0),
   era: Era = 0,
   internal readonly class: SizeClass = 0,
   cell: CellSize = size_class.cell_size(0),
