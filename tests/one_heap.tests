@@ -124,3 +124,18 @@ test "a full page of long-lived blocks can reuse its last cell for as long as it
     })
   }
 }
+
+test "a heap that finds the store dry gives back the empty pages that it doesn't need" {
+  with Store = coppice.new_store(39 * page_size) {
+    with_heap(0, heap => {
+      // This leaves an empty page in each class but the last.
+      for size in 0..=7168 by 8 { heap.free(heap.allocate(size)) }
+      expect Store.usage().pages_in_use == 39
+
+      // Now there's a page for this block, and at most two spares.
+      _ = heap.allocate(8192)
+      expect Store.usage().pages_in_use <= 3
+      expect with_heap(1, other => other.allocate(8)) succeeds
+    })
+  }
+}
