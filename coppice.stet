@@ -74,6 +74,10 @@ pub unique type Heap {
   outgoing: List<Outgoing>,
 }
   claim @number == @arena.owner()
+  // It doesn't sit on pages that another heap could use.
+  claim every method except [bytes] {
+    if (old self).has_few_spares() { @has_few_spares() }
+  }
   // No stamp is given out twice, and a freed block's handle is refused for good.
   claim every method except [bytes] {
     @arena.comes_after(old @arena) and @arena.revives_nothing(old @arena)
@@ -276,6 +280,8 @@ fn Heap.reclaim_batches(edit self) {
 
 // It keeps one refill's worth, so that the next allocation doesn't go straight back to the store.
 inline fn Heap.limit_spares(edit self) {
+  claim @has_few_spares()
+
   if @arena.spare_count() > 2 * @refill { @return_spares() }
 }
 
@@ -333,6 +339,8 @@ spec fn Heap.has_passed_on(self, earlier: Heap, freed: Block?) -> Bool {
       sent_to(owner) + outgoing.batch == earlier.outgoing[owner].batch + added
     }
 }
+
+spec fn Heap.has_few_spares(self) -> Bool { @arena.spare_count() <= 2 * @refill }
 
 spec fn Heap.has_sent_all(self) -> Bool {
   every outgoing in @outgoing { outgoing.batch.is_empty() }
