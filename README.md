@@ -63,7 +63,7 @@ The proofs are about one call on one heap, inbox or store, from any state that i
 - **A block keeps its contents** and its handle keeps working, until its heap frees it or receives it in a batch. That holds as tags are renewed, and as pages are emptied and divided again.
 - **A block is reclaimed at most once.** After that its handle is refused for good. A free, local or in a batch, ends the block that it names and no other.
 - **No call loses a free.** When a heap frees another's block, it sends the handle once, to its owner, by the end of its next `sync` or its finishing. An inbox hands a batch over once, or reclaims it if the owner has finished, and a heap reclaims all that it receives.
-- **Empty pages aren't kept.** A trimmed or finished heap has only pages with live blocks, so it has none once they're all freed. Its lists never lose a page, and `live_blocks()` is exact.
+- **Empty pages aren't kept.** A trimmed or finished heap has only pages with live blocks, so it has none once they're all freed. No call takes a running heap over its limit on spares. Its lists never lose a page, and `live_blocks()` is exact.
 - **The budget holds.** The store never makes more pages than its budget holds. It lends as many as it's asked for while the budget allows, and reuses its idle pages before it makes any. A heap's table never has more entries than the most pages that it has held.
 - **Local work takes no lock.** If a heap has a spare page, or a free cell of the right class, `allocate` succeeds without one. It only runs out of memory if it has neither, has sent its batches and has asked the store. `free` takes a lock only to send a full batch, or when the heap's spares are at their limit.
 - A request gets the smallest class that holds it, and a handle that's stored in bytes reads back the same.
@@ -73,7 +73,7 @@ The proofs are about one call on one heap, inbox or store, from any state that i
 - That pages get from one holder to the next. A proof can't follow a page through a port, so it doesn't show that a heap passes on each page that it gives up or is given, or that `with_heap` hands the same pages to and from the inbox. So "every page returns to the store" and "a block outlasts its owner's finishing" are proved on each side of that step, and tested as a whole.
 - That `with_heap` finishes its heap whatever `work` it's given. That's proved for the closures in this repository.
 - That calls don't panic. The claims are about those that return or fail.
-- That locks are rare in a real search, the limit on spares, and the other statistics.
+- That locks are rare in a real search, and the other statistics.
 
 The tests compare three heaps with a plain list of blocks and count their pages after each step, compare a heap with a plain one at a search's sizes, and simulate generated races between threads. test/stress.stet runs 86 million allocations on real threads.
 

@@ -178,10 +178,15 @@ fn Heap.allocate_or_refill(edit self, size: BlockSize) -> Block? {
   claim @arena.has_added(result, size, old @arena)
   claim if result is none { Store.lend called and not @arena.has_room(size) }
   claim if result is none and (old @arena).uses_its_pages() { @arena.has_no_empty_page() }
+  claim @has_few_spares()
 
-  if @arena.allocate(size) is some(block) { return block }
-  @arena.add_spares(Store.lend(@refill))
-  @arena.allocate(size)
+  block = @arena.allocate(size) else {
+    @arena.add_spares(Store.lend(@refill))
+    @arena.allocate(size)
+  }
+
+  @limit_spares()
+  block
 }
 
 // Returns the bytes of one of this heap's live blocks, to read or to change in place.
@@ -281,6 +286,7 @@ fn Heap.reclaim_batches(edit self) {
 // It keeps one refill's worth, so that the next allocation doesn't go straight back to the store.
 inline fn Heap.limit_spares(edit self) {
   claim @has_few_spares()
+  claim if (old self).has_few_spares() { identical(self, old self) }
 
   if @arena.spare_count() > 2 * @refill { @return_spares() }
 }
