@@ -65,7 +65,7 @@ The proofs are about one call on one heap, inbox or store, from any state that i
 - **No call loses a free.** When a heap frees another's block, it sends the handle once, to its owner, by the end of its next `sync` or its finishing. An inbox hands a batch over once, or reclaims it if the owner has finished, and a heap reclaims all that it receives.
 - **Empty pages aren't kept.** A trimmed or finished heap has only pages with live blocks, so it has none once they're all freed. No call takes a running heap over its limit on spares. Its lists never lose a page, and `live_blocks()` is exact.
 - **The budget holds.** The store never makes more pages than its budget holds. It lends as many as it's asked for while the budget allows, and reuses its idle pages before it makes any. A heap's table never has more entries than the most pages that it has held.
-- **Local work takes no lock.** If a heap has a spare page, or a free cell of the right class, `allocate` succeeds without one. It only runs out of memory if it has neither, has sent its batches and has asked the store. `free` takes a lock only to send a full batch, or when the heap's spares are at their limit.
+- **Local work takes no lock.** If a heap has a spare page, or a free cell of the right class, `allocate` succeeds without one. It only runs out of memory if it has neither, has sent its batches, has looked in its inbox and has asked the store for a page. `free` takes a lock only to send a batch that it has filled, which it always does, or when the heap's spares are at their limit.
 - A request gets the smallest class that holds it, and a handle that's stored in bytes reads back the same.
 
 **Where the proofs stop.** These are only tested:

@@ -28,6 +28,8 @@ pub const handle_size = blocks.handle_size
 // The most pages that a heap fetches from the store in one visit.
 const max_refill = 16
 
+type Refill = Int where 1 <= it <= max_refill
+
 // A batch is sent once its blocks add up to this, with an overhead for each. Counting bytes and not
 // blocks limits how much freed memory a sender can hold back.
 const batch_bytes = 32 << 10
@@ -69,7 +71,7 @@ pub unique type Heap {
   pub readonly number: u8,
   arena: Arena,
   // How many pages it fetches at a time. It keeps at most twice as many spares.
-  refill: Size,
+  refill: Refill,
   // The batch that's being gathered for each heap.
   outgoing: List<Outgoing>,
 }
@@ -86,6 +88,7 @@ pub unique type Heap {
   claim every method except [bytes, free] { @has_passed_on(old self, none) }
 
 type Outgoing { batch: Batch = [], bytes: Int = 0 }
+  claim @bytes == @batch.sum(block => block_overhead + block.size())
 
 // Opens a heap, calls `work` with it, and finishes it, even if `work` fails. Finishing sends its
 // batches and returns its empty pages. Blocks that are still live stay so: other heaps can free
@@ -140,7 +143,8 @@ pub inline fn Heap.allocate(edit self, size: Size) -> Block fails AllocateError
     succeeds and took_no_lock()
   }
 
-  claim if fails :out_of_memory { Store.lend called }
+  claim before Store.lend(wanted) { wanted >= 1 }
+  claim if fails :out_of_memory { Store.lend called and Inboxes.receive called }
   claim if fails :out_of_memory {
     not @arena.has_room(u16(size)) and @has_sent_all() and @arena.has_no_empty_page()
   }
@@ -152,7 +156,10 @@ pub inline fn Heap.allocate(edit self, size: Size) -> Block fails AllocateError
 }
 
 fn Heap.find_room(edit self, size: BlockSize) -> Block fails AllocateError {
-  claim if fails { fails :out_of_memory and Store.lend called }
+  claim if fails {
+    fails :out_of_memory and Store.lend called and Inboxes.receive called
+  }
+
   claim if (old @arena).has_room(size) { succeeds and took_no_lock() }
   claim if fails {
     not @arena.has_room(size) and @has_sent_all() and @arena.has_no_empty_page()
@@ -215,6 +222,9 @@ pub inline fn Heap.free(edit self, block: Block) fails BadBlock uses Store, Inbo
   claim @has_passed_on(old self, if succeeds and not is_mine { block } else { none })
   claim if is_mine and (old @arena).spare_count() < 2 * @refill { took_no_lock() }
   claim if not is_mine and not (old self).fills_batch(block) { took_no_lock() }
+  claim if not is_mine and (old self).fills_batch(block) {
+    @outgoing.get(block.owner()) is some(outgoing) and outgoing.batch.is_empty()
+  }
 
   if block.owner() == @number {
     if not @arena.free(block) { fail :not_live }
