@@ -2,6 +2,8 @@
 
 ## Open questions about the spec
 - **Should a thread be able to read a block that another running thread owns?** The spec only asks that it can free one. Threads can't share writable memory without a lock, and the owner takes none, so here only the owner reads or writes a block. A worker that hands over a subtree hands over the list of its handles.
+- **What should happen to a heap whose work is stopped?** If a panic or a limit of `tasks.isolated` stops `work` and the program survives, the heap stays open for good. Its blocks, its share of the budget and the frees that it hadn't sent are lost, which breaks rules 2 to 4. The runtime drops a stopped task's memory, and a cleanup can't carry pages out. One could hand the budget back and let the heap open again empty, but its live blocks would then vanish silently, so here it keeps failing with `:already_open`.
+- **Is it acceptable that importers must grant `Random`?** It's how one allocator is told from another. Without it, a heap or a handle that's used under a second allocator silently frees live blocks. The other choice is for each caller to pass in a number of its own.
 
 ## Rules that must always hold
 1. No two live blocks overlap.
@@ -21,4 +23,3 @@
 - A batch for a heap that has finished is reclaimed at once, by the sender.
 - A handle only means something under the `Inboxes` that made it. Others treat it as one that has been freed. They're told apart by a random number, so that goes wrong about once in 2^48.
 - Several `Inboxes` may share one `Store`, and `Inboxes` whose heaps hold no pages may carry on under a new one.
-- If `work` panics and the program survives, as under `tasks.isolated`, its heap stays open for good, and its pages and unsent batches are lost.

@@ -43,7 +43,9 @@ fn main() {
 
 **Use a heap only under the `Store` and `Inboxes` that opened it.** If you nest two allocators' `with`s, don't call the outer heap inside the inner one. It panics once a batch or a page would go to the wrong allocator.
 
-**Budget for every heap's peak at once.** A running heap reclaims its batches only when it needs a page or syncs, so one that's paused or busy keeps its pages. A block takes its size class (a multiple of 8 up to 128, and then under a quarter more than its size) and 7 bytes more. Each class that a heap uses takes at least a page.
+**End a search by returning or failing, and not by a limit of `tasks.isolated`.** Work that's stopped by a limit or a panic never finishes its heap, which can't be opened again and keeps its share of the budget. Opening a heap inside `tasks.isolated` is also slow, at about a millisecond for each 3 MiB that it holds.
+
+**Budget for every heap's peak at once.** A running heap reclaims its batches only when it needs a page or syncs, so one that's paused or busy keeps its pages. A block takes its size class (a multiple of 8 up to 128, and then under a quarter more than its size) and 7 bytes more. A page holds only whole blocks, so allow up to a seventh more again for those over 1 KiB: it has room for 7 of the largest. Each class that a heap uses takes at least a page.
 
 ## The demo and the benchmark
     stet build demo/main.stet -o tmp/demo && tmp/demo
@@ -72,6 +74,7 @@ The proofs are about one call on one heap, inbox or store, from any state that i
 - That the pieces add up across threads, so that every freed block does reach its owner. The proofs take the locks for granted.
 - That pages get from one holder to the next. A proof can't follow a page through a port, so it doesn't show that a heap passes on each page that it gives up or is given, or that `with_heap` hands the same pages to and from the inbox. So "every page returns to the store" and "a block outlasts its owner's finishing" are proved on each side of that step, and tested as a whole.
 - That `with_heap` finishes its heap whatever `work` it's given. That's proved for the closures in this repository.
+- That a handle which is damaged, or comes from another allocator, matches no block.
 - That calls don't panic. The claims are about those that return or fail.
 - That locks are rare in a real search, and the other statistics.
 

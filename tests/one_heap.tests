@@ -1,5 +1,7 @@
 // What one thread sees of its own heap.
 import coppice { Block, Heap, Inboxes, Store, max_block_size, page_size, with_heap }
+import sim
+import tasks
 
 with Store = coppice.new_store(1024 * page_size), Inboxes = coppice.new_inboxes(2)
 
@@ -67,6 +69,19 @@ test "work that fails still finishes its heap" {
   expect with_heap(0, churn_and_fail) fails Stopped {}
   expect Store.usage().pages_in_use == 0
   expect with_heap(0, _ => {}) succeeds
+}
+
+fn allocate_and_panic(edit heap: Heap) {
+  _ = heap.allocate(5)
+  panic("a bug in the search")
+}
+
+test "work that's stopped leaves its heap open for good, and the others carry on" {
+  sim.allow_panics(1)
+  kept = with_heap(1, heap => heap.allocate(5))
+  expect tasks.isolated(() => with_heap(0, allocate_and_panic)) fails tasks.StopReport { .. }
+  expect with_heap(0, _ => {}) fails :already_open
+  expect with_heap(1, heap => heap.free(kept)) succeeds
 }
 
 test "all of a small budget can be used, by one class after another" {
