@@ -3,7 +3,8 @@ fn plain_next_free(row: [u16], from: Int) -> Int? {
 }
 
 test "a search finds what a plain one does" (runs: List<(u8, u16?)>, pick: u16, after: u8) {
-  row = runs.flat_map(((length, tag)) => List.filled(length, tag else 0))
+  drawn = runs.flat_map(((length, tag)) => List.filled(length, tag else 0))
+  row = drawn.first_items(u16.max_value())  // A page's capacity is a u16.
   var memory = List<u8>()
   for tag in row { memory.put_le16(tag) }
   memory.grow_by(tag_size * lanes, after)
