@@ -1,21 +1,24 @@
 # Notes
 
 ## Open questions about the spec
-- **Should a thread be able to read a block that another running thread owns?** The spec only asks that it can free one. Threads can't share writable memory without a lock, and the owner takes none, so here only the owner reads or writes a block. A worker that hands over a subtree hands over the list of its handles.
-- **What should happen to a heap whose work is stopped?** If a panic or a limit of `tasks.isolated` stops `work` and the program survives, the heap stays open for good. Its blocks, its share of the budget and the frees that it hadn't sent are lost, which breaks rules 2 to 4. The runtime drops a stopped task's memory, and a cleanup can't carry pages out. One could hand the budget back and let the heap open again empty, but its live blocks would then vanish silently, so here it keeps failing with `:already_open`.
-- **Is it acceptable that importers must grant `Random`?** It's how one allocator is told from another. Without it, a heap or a handle that's used under a second allocator silently frees live blocks. The other choice is for each caller to pass in a number of its own.
+- **Does anyone need `Inboxes` that are made inside `tasks.isolated`, over a `Store` from outside it?** A stop would take the inboxes with it, and their pages could never return to the budget. The compiler refuses that program, and one whose isolated work opens heaps of two allocators that are both from outside it.
 
 ## Rules that must always hold
 1. No two live blocks overlap.
-2. A block keeps its contents until it's freed, even if its owner has finished.
-3. Every freed block is reclaimed exactly once, whoever frees it, and even if its owner has finished. Freeing it again never harms another block.
-4. When everything is freed and all batches are drained, every page is back in the store.
-5. The pages never add up to more than the budget, and they're reused, so a long search fits in it. All that's kept about a live block is inside its page, however long it lives.
+2. A block keeps its contents until it's freed, even if its owner has finished. The one exception is a stop of its own heap's work, after which all of that heap's blocks count as freed.
+3. Every freed block is reclaimed exactly once, whoever frees it, and even if its owner has finished. Freeing it again never harms another block. A free that a stopped heap hadn't sent may be lost, and its block stays live until it's freed again.
+4. When everything is freed and all batches are drained, every page is back in the store, however often and wherever work has been stopped.
+5. The pages never add up to more than the budget, even after stops, and they're reused, so a long search fits in it. All that's kept about a live block is inside its page, however long it lives.
 6. Allocating and freeing on my own thread take no lock, except now and then to fetch or return pages.
+7. By the time that a caller learns that a limit or a panic has stopped a heap's work, each page that the heap held is back in the budget, exactly once. The heap can be opened again, and is empty.
+8. No handle from before a stop reads or frees a block that was allocated after it.
+9. Only a block's own heap reads or writes it.
+10. Importers grant `Random`.
 
 ## Other rules
-- The budget is rounded down to whole pages. It doesn't cover the page tables or the batches of handles. The store keeps its pages until it's dropped.
+- The budget is rounded down to whole pages. It doesn't cover the page tables or the batches of handles. The store keeps its pages until it's dropped, and makes new ones in place of those that a stop took. `peak_pages` never falls.
 - There are from 1 to 256 heaps. Opening one that doesn't exist fails with `:no_such_heap`, and one that's open with `:already_open`.
+- A stop counts from when `with_heap` has opened the heap until it has returned the heap's empty pages, which is a little after `work` ends. One that falls earlier or later leaves the heap's blocks and its `stops` as they were.
 - A block may have a size of 0.
 - `allocate` never waits. It fails with `:out_of_memory` even if other heaps have free cells or spare pages, or are about to return some.
 - A running heap may keep an empty page for each size class, and from 2 to 32 spares. Together the heaps' spares stay within an eighth of the budget, unless that's less than 2 each.

@@ -43,7 +43,11 @@ fn main() {
 
 **Use a heap only under the `Store` and `Inboxes` that opened it.** If you nest two allocators' `with`s, don't call the outer heap inside the inner one. It panics once a batch or a page would go to the wrong allocator.
 
-**End a search by returning or failing, and not by a limit of `tasks.isolated`.** Work that's stopped by a limit or a panic never finishes its heap, which can't be opened again and keeps its share of the budget. Opening a heap inside `tasks.isolated` is also slow, at about a millisecond for each 3 MiB that it holds.
+**A stop frees all of a heap's blocks.** If a panic or a limit of `tasks.isolated` stops `with_heap`, the heap's pages are back in the budget by the time that you learn of it. The heap opens again empty, even of blocks from earlier openings, and its old handles are refused like any freed block's. Its `stats().stops` goes up, and its other statistics start from 0. A stop that falls just before or after `with_heap` leaves the heap alone, so look at `stops` to see which happened. To keep the blocks, end the work by returning or failing.
+
+**A stop may lose the frees that the heap hadn't sent.** That's at most one batch for each other heap: up to 4,096 blocks, whose sizes add up to less than 40 KiB. They stay live in their owners' heaps, and can be freed again. Nothing that was freed before the last `sync` is lost.
+
+**Provide `Store` and `Inboxes` on the same side of `tasks.isolated`.** The compiler refuses a program that has one inside and one outside, since a stop couldn't be cleaned up. Opening a heap inside `tasks.isolated` is slow, at about a millisecond for each 3 MiB that it holds.
 
 **Budget for every heap's peak at once.** A running heap reclaims its batches only when it needs a page or syncs, so one that's paused or busy keeps its pages. A block takes its size class (a multiple of 8 up to 128, and then under a quarter more than its size) and 7 bytes more. A page holds only whole blocks, so allow up to a seventh more again for those over 1 KiB: it has room for 7 of the largest. Each class that a heap uses takes at least a page.
 
@@ -61,24 +65,27 @@ Its short loads each allocate, write, check and free 40 million blocks of 16 to 
 The proofs are about one call on one heap, inbox or store, from any state that it can be in. proved.stet puts them together, for any series of calls on one heap.
 
 **Proved**
-- **No two live blocks overlap.** Writing to one changes what no other handle reads. A new block has the size that was asked for, is all zeros, and has a handle that its heap has never given out.
+- **No two live blocks overlap.** Writing to one changes what no other handle reads. A new block has the size that was asked for, is all zeros, and has a handle that its heap hasn't given out since it was last stopped.
 - **A block keeps its contents** and its handle keeps working, until its heap frees it or receives it in a batch. That holds as tags are renewed, and as pages are emptied and divided again.
 - **A block is reclaimed at most once.** After that its handle is refused for good. A free, local or in a batch, ends the block that it names and no other.
-- **No call loses a free.** When a heap frees another's block, it sends the handle once, to its owner, by the end of its next `sync` or its finishing. An inbox hands a batch over once, or reclaims it if the owner has finished, and a heap reclaims all that it receives.
+- **No call loses a free.** When a heap frees another's block, it sends the handle once, to its owner, by the end of its next `sync` or its finishing. An inbox hands a batch over once, or reclaims it if the owner has finished, and a heap reclaims all that it receives. No call leaves a full batch unsent.
 - **Empty pages aren't kept.** A trimmed or finished heap has only pages with live blocks, so it has none once they're all freed. No call takes a running heap over its limit on spares. Its lists never lose a page, and `live_blocks()` is exact.
-- **The budget holds.** The store never makes more pages than its budget holds. It lends as many as it's asked for while the budget allows, and reuses its idle pages before it makes any. A heap's table never has more entries than the most pages that it has held.
+- **The budget holds.** The store never has more pages, lent and idle, than its budget holds. It lends as many as it's asked for while the budget allows, and reuses its idle pages before it makes any. A heap's table never has more entries than the most pages that it has held.
 - **Local work takes no lock.** If a heap has a spare page, or a free cell of the right class, `allocate` succeeds without one. It only runs out of memory if it has neither, has sent its batches, has looked in its inbox and has asked the store for a page. `free` takes a lock only to send a batch that it has filled, which it always does, or when the heap's spares are at their limit.
+- **A stopped heap restarts empty,** with no pages or batches, and the store writes its pages off at most once. Its old handles reach no later block, so long as the pages that it was given were counted rightly, and until its stopped openings have gone through 256 TiB of pages.
 - A request gets the smallest class that holds it, and a handle that's stored in bytes reads back the same.
 
 **Where the proofs stop.** These are only tested:
 - That the pieces add up across threads, so that every freed block does reach its owner. The proofs take the locks for granted.
 - That pages get from one holder to the next. A proof can't follow a page through a port, so it doesn't show that a heap passes on each page that it gives up or is given, or that `with_heap` hands the same pages to and from the inbox. So "every page returns to the store" and "a block outlasts its owner's finishing" are proved on each side of that step, and tested as a whole.
+- That a stop is cleaned up, and that the store's and the inboxes' counts add up to the pages that it took. The tests stop a heap before each call that changes a port, and stop its cleanup too.
+- That an old handle is still refused after those 256 TiB. From then on it's like another allocator's.
 - That `with_heap` finishes its heap whatever `work` it's given. That's proved for the closures in this repository.
 - That a handle which is damaged, or comes from another allocator, matches no block.
 - That calls don't panic. The claims are about those that return or fail.
 - That locks are rare in a real search, and the other statistics.
 
-The tests compare three heaps with a plain list of blocks and count their pages after each step, compare a heap with a plain one at a search's sizes, and simulate generated races between threads. test/stress.stet runs 86 million allocations on real threads.
+The tests compare three heaps with a plain list of blocks and count their pages after each step, compare a heap with a plain one at a search's sizes, and simulate generated races between threads. test/stress.stet runs 86 million allocations on real threads, and has limits on time and memory stop their searches.
 
 **Checked by the compiler:** a page or a heap can't be copied. The code that hands out and takes back a heap's cells can't take a lock. A page allocates no memory as it's divided, renews its tags, or hands out or takes back a cell.
 

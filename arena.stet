@@ -33,7 +33,7 @@ internal unique type Arena {
 
 // This is apart from Arena so that its methods can each do a part of a change.
 unique type PageTable {
-  // A handle's page number indexes this list. `vacant` lists the numbers that aren't in use, which
+  // A page's number indexes this list. `vacant` lists the numbers that aren't in use, which
   // have placeholders, so that looking up a handle needs no test for them.
   pages: List<Page> = [],
   vacant: List<u32> = [],
@@ -47,9 +47,22 @@ unique type PageTable {
   // Which inboxes the heap belongs to, and its number there.
   home: Identity,
   owner: u8,
+  past: Past,
 }
 
-// What has happened to one heap's blocks, over all the times that it has been open.
+// What keeps a heap's handles apart from those that it gave out before it was stopped.
+//
+// A stop loses the stamps, and nothing limits how far they'd got. But a table only grows as it's
+// given pages, which are counted. So a handle has its page's number plus an offset, and each stop
+// moves that past all that the lost table could have used. The offset comes round again after
+// 256 TiB of pages, so each stop also starts the stamps somewhere else.
+internal type Past { stops: Size = 0, page_offset: u32 = 0 }
+
+internal fn Past.skipping(self, pages: Size) -> Past {
+  Past { ..self, page_offset: @page_offset +% u32.wrap(pages) }
+}
+
+// What has happened to one heap's blocks, over all its openings since it was last stopped.
 pub data Stats {
   allocations: Int = 0,
   local_frees: Int = 0,
@@ -58,15 +71,22 @@ pub data Stats {
   // Handles in those batches that named no live block, and were ignored. Any at all means that the
   // program freed a block twice, or made up a handle.
   refused_frees: Int = 0,
+  // How often a panic or a limit has stopped the heap's work, and so freed all of its blocks.
+  stops: Int = 0,
 }
 
 // This includes the blocks that are still on their way back from other heaps.
 pub fn Stats.live_blocks(self) -> Int { @allocations - @local_frees - @remote_frees }
 
-internal fn Arena.new(home: Identity, owner: u8) -> Arena {
-  claim result.owner() == owner and result.has_no_empty_page()
+internal fn Arena.new(home: Identity, owner: u8, past: Past = Past {}) -> Arena {
+  claim result.owner() == owner and result.has_no_empty_page() and result.starts_from(past)
 
-  Arena { table: PageTable { home, owner } }
+  Arena { table: PageTable { home, owner, past } }
+}
+
+// This has yet to skip the pages that the arena is given from now on.
+internal fn Arena.past_if_stopped(self) -> Past {
+  Past { ..@table.past, stops: @table.past.stops + 1 }.skipping(@table.pages.size)
 }
 
 internal fn Arena.home(self) -> Identity { @table.home }
@@ -91,9 +111,10 @@ internal fn Arena.allocate(edit self, size: BlockSize) -> Block? uses nothing {
     number = try @table.change_current(class)
   }
 
+  label = @table.label(number)
   edit page = @table.pages[number]
   if not page.has_run() { @counts.allocations += page.start_run() }
-  page.allocate(number, size)
+  page.allocate(label, size)
 }
 
 // This is the part of `allocate` that's worth inlining. It returns none if it would take a new run.
@@ -101,13 +122,14 @@ internal inline fn Arena.allocate_from_run(edit self, size: BlockSize) -> Block?
   claim @has_added(result, size, old self)
 
   number = @table.current[size_class.class_for(size)]
+  label = @table.label(number)
   edit page = try @table.pages.get(number)
-  if page.has_run() { page.allocate(number, size) } else { none }
+  if page.has_run() { page.allocate(label, size) } else { none }
 }
 
 // Returns a block's bytes, or none if it isn't live in this arena.
 internal inline fn Arena.bytes(self, block: Block) -> edit [u8]? {
-  edit page = try @table.pages.get(block.page)
+  edit page = try @table.pages.get(@table.number_in(block))
   page.bytes(block)
 }
 
@@ -182,7 +204,12 @@ internal fn Arena.stats(self) -> Stats {
     if number != no_page { stats.allocations -= @table.pages[number].run_size() }
   }
 
-  stats
+  Stats { ..stats, stops: @table.past.stops }
+}
+
+// Returns how many of the pages in the table this store has lent.
+internal fn Arena.pages_from(self, store: Identity) -> Int {
+  @table.pages.count(page => page.is_from(store))
 }
 
 internal fn Arena.page_count(self) -> Int {
@@ -234,6 +261,10 @@ internal fn Arena.remove_empty_pages(edit self) -> List<Page> {
   @remove_spares(0)
 }
 
+// These turn a page's number into what its handles say, and back.
+fn PageTable.label(self, number: u32) -> u32 { number +% @past.page_offset }
+fn PageTable.number_in(self, block: Block) -> u32 { block.page -% @past.page_offset }
+
 inline fn PageTable.release(edit self, block: Block) -> Bool {
   proved require @is_tidy()
 
@@ -244,10 +275,11 @@ inline fn PageTable.release(edit self, block: Block) -> Bool {
     @read(other) == if result and other.is_same(block) { none } else { (old self).read(other) }
   }
 
-  edit page = @pages.get(block.page) else return false
+  number = @number_in(block)
+  edit page = @pages.get(number) else return false
   was_full = page.is_all_taken()
   if not page.free(block) { return false }
-  if was_full or page.is_all_free() { @refile(block.page) }
+  if was_full or page.is_all_free() { @refile(number) }
   true
 }
 
@@ -275,7 +307,8 @@ fn PageTable.install_spare(edit self, class: SizeClass) -> u32? {
   number = @vacant.pop() else {
     unused = u32(@pages.size)
     if unused == no_page { panic("a heap has less than 256 TiB of pages") }
-    @pages.push(Page.placeholder(block.first_stamp(@home, @owner, unused)))
+    base = block.first_stamp(identity.nth(@home, @past.stops), @owner, unused)
+    @pages.push(Page.placeholder(base))
     @positions.push(0)
     unused
   }
@@ -317,13 +350,37 @@ pub proof fn no_blocks_no_pages(arena: Arena) {
 
   prove every number, page in arena.table.pages { page.block_count() == 0 } by {
     if page.block_count() > 0 {
-      block = page.some_block(u32(number))
+      block = page.some_block(arena.table.label(u32(number)))
       prove arena.is_live(block)
     }
   }
 }
 
+// No handle from before a stop reaches a block that's allocated after it. `opened` is the arena as
+// its last opening found it, `lost` is what that had made of it when it was stopped, and `later` is
+// any arena since, whose other stops have skipped `more`.
+pub proof fn old_handles_are_refused(
+  opened: Arena,
+  lost: Arena,
+  later: Arena,
+  gained: Size,
+  more: Size,
+  block: Block,
+) {
+  require lost.comes_after(opened), lost.table.pages.size <= opened.table.pages.size + gained
+  require later.table.past.page_offset
+    == opened.past_if_stopped().skipping(gained).skipping(more).page_offset
+  require opened.table.pages.size + gained + more + later.table.pages.size <= 1 << 32
+
+  claim if lost.has_issued(block) { not later.is_live(block) }
+}
+
 // The claims above are written in terms of these definitions.
+
+// Whether it has this past, and no page, block or count.
+internal spec fn Arena.starts_from(self, past: Past) -> Bool {
+  @table.past == past and @table.pages.is_empty() and @held_pages() == 0 and @counts == Stats {}
+}
 
 // What a handle reads, or none if it's refused.
 internal spec fn Arena.read(self, block: Block) -> [u8]? { @table.read(block) }
@@ -363,16 +420,19 @@ internal spec fn Arena.frees(self, batch: [Block], block: Block) -> Bool {
 }
 
 spec fn PageTable.read(self, block: Block) -> [u8]? {
-  if block.page < @pages.size { @pages[block.page].read(block) } else { none }
+  number = @number_in(block)
+  if number < @pages.size { @pages[number].read(block) } else { none }
 }
 
 spec fn PageTable.has_issued(self, block: Block) -> Bool {
-  block.page < @pages.size and block.stamp < @pages[block.page].next_stamp()
+  number = @number_in(block)
+  number < @pages.size and block.stamp < @pages[number].next_stamp()
 }
 
-// Each page number's stamps have only gone up, and they have the same owner.
+// Each page number's stamps have only gone up, and they have the same owner and past.
 spec fn PageTable.comes_after(self, earlier: PageTable) -> Bool {
   @owner == earlier.owner
+    and @past == earlier.past
     and @pages.size >= earlier.pages.size
     and every number, page in earlier.pages { @pages[number].next_stamp() >= page.next_stamp() }
 }

@@ -97,3 +97,17 @@ test "no two blocks share a stamp, so a damaged page or slot names nothing" {
   blocks = arena.fill_up(4096)
   expect Set.of(blocks.map(block => block.stamp)).size == blocks.size
 }
+
+test "an old handle is still refused once the page offset has come round again" {
+  var lost = arena_with(2), later = Arena.new(0, 3, Past { stops: each(1, 2, 1 << 20, 1 << 32) })
+  later.add_spares([Page.new(0), Page.new(0)])
+  expect later.fill_up(64).size > 0
+  for block in lost.fill_up(64) { expect not later.free(block) }
+}
+
+test "a table's pages can lie on both sides of where the offset comes round" {
+  var arena = Arena.new(0, 3, Past { stops: 1, page_offset: u32.max_value() })
+  arena.add_spares([Page.new(0), Page.new(0)])
+  for block in arena.fill_up(8192) { expect arena.free(block) }
+  expect arena.remove_empty_pages().size == 2
+}

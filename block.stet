@@ -27,7 +27,7 @@ internal fn stamp_after(stamp: Stamp, steps: u16) -> Stamp {
 // block has been reclaimed, the handle never names anything again.
 pub type Block {
   internal stamp: Stamp,
-  internal page: u32,  // The page's number in its owner's table.
+  internal page: u32,  // The page's number in its owner's table, plus that table's offset.
   internal slot: u16,
   internal requested: BlockSize,
 }

@@ -10,9 +10,9 @@
 
 pub module
 
-part store, inbox
+part store, inbox, opening
 
-import ./arena as arenas { Arena }
+import ./arena as arenas { Arena, Past }
 import ./block as blocks
 import ./identity { Identity }
 import ./page { Page }
@@ -74,11 +74,16 @@ pub unique type Heap {
   refill: Refill,
   // The batch that's being gathered for each heap.
   outgoing: List<Outgoing>,
+  opening: Opening,
 }
   claim @number == @arena.owner()
   // It doesn't sit on pages that another heap could use.
   claim every method except [bytes] {
     if (old self).has_few_spares() { @has_few_spares() }
+  }
+  // It holds back less than a batch for each heap, which limits the frees that a stop can lose.
+  claim every method except [bytes] {
+    if (old self).has_no_full_batch() { @has_no_full_batch() }
   }
   // No stamp is given out twice, and a freed block's handle is refused for good.
   claim every method except [bytes] {
@@ -93,6 +98,9 @@ type Outgoing { batch: Batch = [], bytes: Int = 0 }
 // Opens a heap, calls `work` with it, and finishes it, even if `work` fails. Finishing sends its
 // batches and returns its empty pages. Blocks that are still live stay so: other heaps can free
 // them, and any thread can open this heap again, to read them and to fill its pages further.
+//
+// If a panic or a limit stops the call, all of the heap's blocks count as freed, and its pages are
+// back in the budget. It can be opened again, and its `stops` has gone up.
 pub fn with_heap<T: Owned, E>(number: Int, work: fn(edit Heap) -> T fails E) -> T
     fails OpenError | E uses Store, Inboxes {
   claim after Heap.open returned _ { Heap.finish returned _ } except [work]
@@ -108,12 +116,14 @@ pub fn with_heap<T: Owned, E>(number: Int, work: fn(edit Heap) -> T fails E) -> 
 }
 
 fn Heap.open(number: Int) -> Heap {
-  (arena, heap_count) = Inboxes.open(number)
+  opening = Opening { ticket: Store.open_account(number) }
+  (arena, heap_count) = Inboxes.open(number, opening.ticket)
   Heap {
     number: arena.owner(),
     arena,
     refill: refill_for(Store.usage().budget_pages, heap_count),
     outgoing: List.filled(heap_count, Outgoing {}),
+    opening,
   }
 }
 
@@ -131,7 +141,8 @@ fn Heap.finish(take self) {
   claim before Inboxes.finish(number) { number == @number }
 
   @sync()  // This leaves little to reclaim under the inbox's lock.
-  return_pages(Inboxes.finish(@number, take @arena))
+  return_pages(Inboxes.finish(@number, take @arena), @opening.ticket)
+  (take @opening).close()
 }
 
 // Returns a block of `size` bytes, all zero. It takes no lock unless the heap needs another page.
@@ -188,7 +199,7 @@ fn Heap.allocate_or_refill(edit self, size: BlockSize) -> Block? {
   claim @has_few_spares()
 
   block = @arena.allocate(size) else {
-    @arena.add_spares(Store.lend(@refill))
+    @arena.add_spares(Store.lend(@refill, @opening.ticket))
     @arena.allocate(size)
   }
 
@@ -260,7 +271,7 @@ pub fn Heap.trim(edit self) uses Store, Inboxes {
   claim if every block: Block { not @is_live(block) } { @arena.held_pages() == 0 }
 
   @sync()
-  return_pages(@arena.remove_empty_pages())
+  return_pages(@arena.remove_empty_pages(), @opening.ticket)
   proof if every block: Block { not @arena.is_live(block) } { arenas.no_blocks_no_pages(@arena) }
 }
 
@@ -281,7 +292,7 @@ fn Heap.send_batch(edit self, owner: Int) {
 
   // A finished owner's pages come back one or two at a time, which isn't worth a visit to the
   // store.
-  @arena.add_spares(Inboxes.send(owner, batch, @arena.home()))
+  @arena.add_spares(Inboxes.send(owner, batch, @arena.home(), @opening.ticket))
   @limit_spares()
 }
 
@@ -301,10 +312,10 @@ inline fn Heap.limit_spares(edit self) {
   if @arena.spare_count() > 2 * @refill { @return_spares() }
 }
 
-fn Heap.return_spares(edit self) { return_pages(@arena.remove_spares(@refill)) }
+fn Heap.return_spares(edit self) { return_pages(@arena.remove_spares(@refill), @opening.ticket) }
 
-fn return_pages(take pages: List<Page>) {
-  if not pages.is_empty() { Store.take_back(pages) }
+fn return_pages(take pages: List<Page>, ticket: Ticket) {
+  if not pages.is_empty() { Store.take_back(pages, ticket) }
 }
 
 // The claims above are written in terms of these definitions.
@@ -358,6 +369,10 @@ spec fn Heap.has_passed_on(self, earlier: Heap, freed: Block?) -> Bool {
 
 spec fn Heap.has_few_spares(self) -> Bool { @arena.spare_count() <= 2 * @refill }
 
+spec fn Heap.has_no_full_batch(self) -> Bool {
+  every outgoing in @outgoing { outgoing.bytes < batch_bytes }
+}
+
 spec fn Heap.has_sent_all(self) -> Bool {
   every outgoing in @outgoing { outgoing.batch.is_empty() }
 }
@@ -376,6 +391,15 @@ spec fn took_no_lock() -> Bool {
   not (Store.lend called
     or Store.take_back called
     or Store.usage called
+    or Store.open_account called
+    or Store.borrowed_by called
+    or Store.write_off called
+    or Store.close_account called
+    or Inboxes.release called
+    or Inboxes.restart called
+    or Inboxes.is_held_by called
+    or Inboxes.passed_to called
+    or Inboxes.count called
     or Inboxes.open called
     or Inboxes.send called
     or Inboxes.receive called

@@ -1,9 +1,13 @@
+import sim
+import tasks
+
 test "the store lends up to its budget, and lends again what comes back" {
   var store = new_store(3 * page_size + 100)
-  first = store.lend(2)
-  expect first.size == 2 and store.lend(2).size == 1 and store.lend(2).size == 0
-  store.take_back(first)
-  expect store.lend(1).size == 1
+  ticket = store.open_account(0)
+  first = store.lend(2, ticket)
+  expect first.size == 2 and store.lend(2, ticket).size == 1 and store.lend(2, ticket).size == 0
+  store.take_back(first, ticket)
+  expect store.lend(1, ticket).size == 1
   expect store.usage() == Usage { budget_pages: 3, pages_in_use: 2, peak_pages: 3, visits: 5 }
 }
 
@@ -151,6 +155,183 @@ test "local work takes no lock once the heap has its pages" {
 
       expect before == (1, 1, 0)
       expect (Store.usage().visits, Inboxes.receive.calls.size, Inboxes.send.calls.size) == before
+    })
+  }
+}
+
+// Counts down to a stop.
+type Countdown { left: Int, call: Text = "" }
+
+fn Countdown.is_up(edit self, call: Str) -> Bool {
+  if @left == 0 { @call = call }
+  @left -= 1
+  @left == -1
+}
+
+fn Countdown.stopped_call(self) -> Text { @call }
+
+locked port Fuse = Countdown { is_up, stopped_call }
+
+// Passes each call on, unless the fuse stops the caller first. Just before that, heap 2 frees
+// `last_frees`, as another thread might.
+type Tripwire { last_frees: List<Block> = [], home: Identity = 0 }
+
+fn Tripwire.cross(self, call: Str) {
+  if not Fuse.is_up(call) { return }
+
+  if not @last_frees.is_empty() {
+    ticket = Store.open_account(2)
+    return_pages(Inboxes.send(0, @last_frees, @home, ticket), ticket)
+  }
+
+  panic("the fuse has burnt down")
+}
+
+Tripwire is Store {
+  forward usage, borrowed_by
+
+  fn open_account(self, heap: Int) -> Ticket {
+    @cross("open_account")
+    Store.open_account(heap)
+  }
+
+  fn write_off(self, ticket: Ticket, from_inboxes: Int) {
+    @cross("write_off")
+    Store.write_off(ticket, from_inboxes)
+  }
+
+  fn close_account(self, ticket: Ticket) {
+    @cross("close_account")
+    Store.close_account(ticket)
+  }
+
+  fn lend(self, wanted: Size, ticket: Ticket) -> List<Page> {
+    @cross("lend")
+    Store.lend(wanted, ticket)
+  }
+
+  fn take_back(self, take pages: List<Page>, ticket: Ticket) {
+    @cross("take_back")
+    Store.take_back(pages, ticket)
+  }
+}
+
+Tripwire is Inboxes {
+  forward is_held_by, passed_to, count
+
+  fn open(self, number: Int, ticket: Ticket) -> (Arena, HeapCount) fails OpenError {
+    @cross("open")
+    Inboxes.open(number, ticket)
+  }
+
+  fn send(self, number: Int, take batch: Batch, home: Identity, sender: Ticket) -> List<Page> {
+    @cross("send")
+    Inboxes.send(number, batch, home, sender)
+  }
+
+  fn receive(self, number: Int, home: Identity) -> List<Batch> {
+    @cross("receive")
+    Inboxes.receive(number, home)
+  }
+
+  fn finish(self, number: Int, take arena: Arena) -> List<Page> {
+    @cross("finish")
+    Inboxes.finish(number, arena)
+  }
+
+  fn release(self, number: Int, ticket: Ticket) {
+    @cross("release")
+    Inboxes.release(number, ticket)
+  }
+
+  fn restart(self, number: Int, gained: Size) -> Int {
+    @cross("restart")
+    Inboxes.restart(number, gained)
+  }
+}
+
+fn fill_pages(edit heap: Heap, pages: Size) -> List<Block> {
+  List.filled_by(7 * pages, _ => heap.allocate(8192))
+}
+
+// Returns none if the fuse stopped the work.
+fn tripped<T: Copy + Owned, E: Copy>(work: concurrent fn() -> T fails E) -> T? fails E {
+  sim.allow_panics(1)
+  some(tasks.isolated(work)) catch tasks.StopReport(_) { none }
+}
+
+// Has pages pass in every way: from the heap's inbox, from a finished heap's, and from the store,
+// and then back to the store both while it runs and as it finishes. Returns the blocks that it
+// kept.
+fn pass_pages_about(edit heap: Heap, others: [Block]) -> List<Block> {
+  kept = fill_pages(edit heap, 2)
+  for block in others + fill_pages(edit heap, 4) { heap.free(block) }
+  kept
+}
+
+const most_calls = 50
+
+test "wherever a stop falls, the heap's pages are back in the budget exactly once" {
+  calls = each(0..=most_calls)
+  with Store = new_store(16 * page_size),
+      Inboxes = new_inboxes(3),
+      Fuse = Countdown { left: calls } {
+    own = with_heap(0, heap => fill_pages(edit heap, 2))
+    others = with_heap(1, heap => fill_pages(edit heap, 3))
+    home = with_heap(0, heap => heap.arena.home())
+
+    // allow(unused-provider): it passes the calls outward.
+    kept = with Store, Inboxes = Tripwire { last_frees: own[..7], home } {
+      tripped(() => with_heap(0, heap => pass_pages_about(edit heap, others[7..])))
+    }
+
+    expect calls < most_calls or kept is not none
+    stops = with_heap(0, heap => heap.stats().stops)
+
+    // A stop is too early if the heap isn't open yet, and too late once its account is closed.
+    was_open = calls >= 2 and kept is none and Fuse.stopped_call() != "release"
+    expect stops == Int(was_open)
+    with_heap(2, heap => {
+      for block in others[7..] { heap.free(block) }  // The stop may have lost these frees.
+    })
+
+    own_pages = if was_open { 0 } else if calls < 2 { 1 } else if kept is none { 3 } else { 4 }
+    expect Store.usage().pages_in_use == 1 + own_pages
+    with_heap(0, heap => {
+      _ = fill_pages(edit heap, 15 - own_pages)
+      expect heap.allocate(8192) fails :out_of_memory
+      for block in own[7..] { expect (heap.arena.bytes(block) is none) == was_open }
+    })
+  }
+}
+
+test "a recovery that's stopped can run again, and one that's repeated later does nothing" {
+  calls = each(0..=4)
+  with Store = new_store(16 * page_size),
+      Inboxes = new_inboxes(3),
+      Fuse = Countdown { left: calls } {
+    _ = with_heap(0, heap => fill_pages(edit heap, 2))
+    others = with_heap(1, heap => fill_pages(edit heap, 3))
+    var lost = Heap.open(0)
+    stale = pass_pages_about(edit lost, others[7..]) + fill_pages(edit lost, 6)
+    lost.sync()
+    ticket = lost.opening.ticket
+
+    // allow(unused-provider): it passes the calls outward.
+    with Store, Inboxes = Tripwire {} {
+      expect (tripped(() => recover(ticket)) is none) == (calls < 4)
+    }
+
+    recover(ticket)
+    expect Store.usage().pages_in_use == 1
+    with_heap(0, heap => {
+      fresh = fill_pages(edit heap, 15)
+      recover(ticket)
+      expect Store.usage().pages_in_use == 16 and heap.stats().stops == 1
+      expect with_heap(0, _ => {}) fails :already_open
+
+      // However far the lost stamps had got, an old handle is refused for its page alone.
+      expect fresh.all(block => stale.all(other => other.page != block.page))
     })
   }
 }

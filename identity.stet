@@ -9,3 +9,9 @@ const limit = 1 << 48
 internal type Identity = Int where 0 <= it < limit
 
 internal fn draw() -> Identity { Random.below(limit) }
+
+// Returns the nth of a series that begins with this identity. Steps of the golden ratio keep its
+// members far apart.
+internal fn nth(first: Identity, n: Size) -> Identity {
+  Int((u64(first) +% u64(n) *% 0x9e37_79b9_7f4b) % limit)
+}

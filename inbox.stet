@@ -9,11 +9,26 @@ part of coppice
 // identity of the inboxes that opened the calling heap.
 pub locked port Inboxes = Inbox
 
-pub port type Inbox { home: Identity, number: u8, heap_count: HeapCount, owner: Owner }
+pub port type Inbox {
+  home: Identity,
+  number: u8,
+  heap_count: HeapCount,
+  owner: Owner,
+  // This outlasts the owner's finishing, until its empty pages have reached the store.
+  holder: Holder? = none,
+  // For each other heap, the pages that `send` returned to the last of its openings to get any.
+  passed: Map<Int, Passed> = Map(),
+}
   // A finished heap keeps only the pages that have live blocks.
   claim if @owner is :finished(arena) { arena.has_no_empty_page() }
 
 type Owner = running(waiting: List<Batch>) | finished(Arena)
+
+// The opening that has the heap, how many of the inbox's pages it answers for, and the past that
+// the heap will have if it's stopped.
+type Holder { ticket: Ticket, pages: Int, past: Past }
+
+type Passed { ticket: Ticket, pages: Int }
 
 // A send never waits for room, since two heaps that send to each other could then deadlock.
 type Batch = List<Block>
@@ -33,36 +48,48 @@ pub fn new_inboxes(heap_count: HeapCount) -> List<Inbox> uses Random {
 }
 
 // Hands the heap's pages to the calling thread, along with the number of heaps.
-internal fn Inbox.open(edit self, number: Int) -> (Arena, HeapCount) fails OpenError {
-  claim succeeds == (number == @number and old @owner is :finished(_))
+internal fn Inbox.open(edit self, number: Int, ticket: Ticket) -> (Arena, HeapCount)
+    fails OpenError {
+  claim succeeds == (number == @number and old @holder is none)
   claim if succeeds {
     old @owner is :finished(kept)
       and identical(result.0, kept)
       and @owner is :running(waiting)
       and waiting.is_empty()
+      and @is_held_by(number, ticket)
   } else {
     identical(self, old self)
   }
 
   // A number that's out of range wraps around to some other heap's inbox.
   if number != Int(@number) { fail :no_such_heap }
-  if @owner is :running(_) { fail :already_open }
+  if @holder is not none { fail :already_open }
 
   :finished(arena) = replace(edit @owner, :running([])) else panic("the owner isn't running")
+  @holder = Holder { ticket, pages: arena.pages_from(ticket.store), past: arena.past_if_stopped() }
   (arena, @heap_count)
 }
 
 // Queues a batch for a running owner. For one that has finished, it reclaims the batch at once, and
 // returns the pages that this emptied.
-internal fn Inbox.send(edit self, _number: Int, take batch: Batch, home: Identity) -> List<Page> {
+internal fn Inbox.send(
+  edit self,
+  _number: Int,
+  take batch: Batch,
+  home: Identity,
+  sender: Ticket,
+) -> List<Page> {
   claim match old @owner {
     :running(earlier) =>
       @owner is :running(waiting) and waiting == earlier + [batch] and result.is_empty()
     :finished(earlier) => @keeps(earlier, [batch], result.size)
   }
 
+  // The sender answers for the pages from now on.
+  claim @pages_passed(sender) == (old self).pages_passed(sender) + sender.count_own(result)
+
   @admit(home)
-  match edit @owner {
+  emptied: List<Page> = match edit @owner {
     :running(waiting) => {
       waiting.push(batch)
       []
@@ -72,6 +99,14 @@ internal fn Inbox.send(edit self, _number: Int, take batch: Batch, home: Identit
       arena.remove_empty_pages()
     }
   }
+
+  if not emptied.is_empty() {
+    pages = @pages_passed(sender) + sender.count_own(emptied)
+    @passed[sender.heap] = Passed { ticket: sender, pages }
+    if edit @holder is some(holder) { holder.pages -= holder.ticket.count_own(emptied) }
+  }
+
+  emptied
 }
 
 internal fn Inbox.receive(edit self, _number: Int, home: Identity) -> List<Batch> {
@@ -92,6 +127,46 @@ internal fn Inbox.finish(edit self, _number: Int, take arena: Arena) -> List<Pag
   @owner = :finished(arena)
   empty
 }
+
+// Lets the heap be opened again, unless that has been done already.
+internal fn Inbox.release(edit self, number: Int, ticket: Ticket) {
+  claim if (old self).is_held_by(number, ticket) {
+    @holder is none
+  } else {
+    identical(self, old self)
+  }
+
+  if @holder?.ticket == ticket { @holder = none }
+}
+
+// Leaves a stopped heap empty, and drops its batches. `gained` is at least the number of pages that
+// it has added since it was opened. Returns how many of the inbox's own pages it has lost.
+internal fn Inbox.restart(edit self, _number: Int, gained: Size) -> Int {
+  claim old @holder is some(holder)
+    and @owner is :finished(arena)
+    and arena.starts_from(holder.past.skipping(gained))
+
+  holder = @holder else panic("a stopped heap is held until it's released")
+  @owner = :finished(Arena.new(@home, @number, holder.past.skipping(gained)))
+  holder.pages
+}
+
+internal fn Inbox.is_held_by(self, _number: Int, ticket: Ticket) -> Bool {
+  @holder?.ticket == ticket
+}
+
+// Returns how many pages `send` has returned to this opening.
+internal fn Inbox.passed_to(self, _number: Int, ticket: Ticket) -> Int { @pages_passed(ticket) }
+
+fn Inbox.pages_passed(self, ticket: Ticket) -> Int {
+  if @passed.get(ticket.heap) is some(passed) and passed.ticket == ticket {
+    passed.pages
+  } else {
+    0
+  }
+}
+
+internal fn Inbox.count(self, _number: Int) -> HeapCount { @heap_count }
 
 // Another allocator's heap would take this one's batches, or lose its own here.
 fn Inbox.admit(self, home: Identity) {

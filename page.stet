@@ -139,6 +139,10 @@ internal fn Page.new(lender: Identity) -> Page {
 // Returns what stands in a table for a missing page, and keeps the base for the next.
 internal fn Page.placeholder(base: Stamp) -> Page { Page { memory: [], base } }
 
+internal fn Page.is_from(self, store: Identity) -> Bool {
+  @lender == store and not @memory.is_empty()
+}
+
 // Divides an empty page afresh. Its blocks' stamps will come after `base`.
 internal fn Page.divide(edit self, class: SizeClass, base: Stamp) {
   require @live() == 0
@@ -290,7 +294,7 @@ fn Page.renew_tags(edit self) {
   @next_tag -= tags_per_renewal
 }
 
-// Makes the run's next cell a block of zeros. `number` is the page's number in its owner's table.
+// Makes the run's next cell a block of zeros. `number` is how its handle names the page.
 internal inline fn Page.allocate(edit self, number: u32, size: BlockSize) -> Block {
   require @has_run()
 

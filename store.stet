@@ -5,19 +5,27 @@ part of coppice
 // allow(slow-guard): `take_back` tests two numbers for each page of 64 KiB.
 pub locked port Store = PageStore
 
-// Pages are made when they're first needed, and then kept until the store is dropped.
+// Pages are made when they're first needed, and then kept, unless a stopped heap takes them with
+// it.
 pub port type PageStore {
   identity: Identity,
   budget: Size,
   lent: Size = 0,
   idle: List<Page> = [],
+  peak: Size = 0,
   visits: Int = 0,
+  // Each open heap has an account, under its ticket's serial number.
+  accounts: Map<Int, Account> = Map(),
+  last_serial: Int = 0,
 }
   // The budget covers every page that exists.
-  claim @lent + @idle.size <= @budget
+  claim @lent + @idle.size <= @peak <= @budget
+
+// How many pages one opening has fetched from the store, and how many it has brought back.
+type Account { borrowed: Int = 0, returned: Int = 0 }
 
 // The store's statistics. A page is only made when none is idle, so `peak_pages` is both the most
-// that have been in use at once and the number that take up memory.
+// that have been in use at once and the most that have taken up memory.
 pub data Usage {
   budget_pages: Int,
   pages_in_use: Int,
@@ -36,31 +44,55 @@ pub fn new_store(budget: Size) -> PageStore uses Random {
 pub fn PageStore.usage(self) -> Usage {
   claim result.pages_in_use <= result.peak_pages <= result.budget_pages
 
-  Usage {
-    budget_pages: @budget,
-    pages_in_use: @lent,
-    peak_pages: @lent + @idle.size,
-    visits: @visits,
-  }
+  Usage { budget_pages: @budget, pages_in_use: @lent, peak_pages: @peak, visits: @visits }
+}
+
+internal fn PageStore.open_account(edit self, heap: Int) -> Ticket {
+  @last_serial += 1
+  @accounts[@last_serial] = Account {}
+  Ticket { store: @identity, serial: @last_serial, heap }
+}
+
+// Returns none once the account is closed.
+internal fn PageStore.borrowed_by(self, ticket: Ticket) -> Int? {
+  @accounts.get(ticket.serial)?.borrowed
+}
+
+// Closes a stopped heap's account, and puts the pages that went with it back in the budget. Those
+// are the ones that it borrowed or had from the inboxes, less the ones that it returned.
+internal fn PageStore.write_off(edit self, ticket: Ticket, from_inboxes: Int) {
+  claim not @accounts.has(ticket.serial) and @peak == old @peak and @budget == old @budget
+  claim if not (old @accounts).has(ticket.serial) { @lent == old @lent }
+
+  account = @accounts.swap_remove(ticket.serial) else return
+  lost: Size = account.borrowed + from_inboxes - account.returned
+  @lent -= lost
+}
+
+internal fn PageStore.close_account(edit self, ticket: Ticket) {
+  _ = @accounts.swap_remove(ticket.serial)
 }
 
 // Returns as many of the wanted pages as the budget allows.
-internal fn PageStore.lend(edit self, wanted: Size) -> List<Page> {
+internal fn PageStore.lend(edit self, wanted: Size, ticket: Ticket) -> List<Page> {
   claim result.size == min(wanted, old @budget - old @lent)
   claim @lent == old @lent + result.size and @budget == old @budget
 
   // Pages are reused before any are made.
   claim @idle.size == max(old @idle.size - result.size, 0)
+  claim @peak == max(old @peak, @lent)
 
   count = min(wanted, @budget - @lent)
+  @account(ticket).borrowed += count
   var pages = @idle.split_off(max(@idle.size - count, 0))
   while pages.size < count { pages.push(Page.new(@identity)) }
   @lent += count
+  @peak = max(@peak, @lent)
   @visits += 1
   pages
 }
 
-internal fn PageStore.take_back(edit self, take pages: List<Page>) {
+internal fn PageStore.take_back(edit self, take pages: List<Page>, ticket: Ticket) {
   require pages.all(page => page.live() == 0)
 
   claim @lent == old @lent - (old pages).size and @budget == old @budget
@@ -70,7 +102,13 @@ internal fn PageStore.take_back(edit self, take pages: List<Page>) {
     panic("a page only goes back to the Store that lent it")
   }
 
+  @account(ticket).returned += pages.size
   @lent -= pages.size
   @idle.append(pages)
   @visits += 1
+}
+
+fn PageStore.account(self, ticket: Ticket) -> edit Account {
+  if ticket.store != @identity { panic("a heap is only used under the Store that opened it") }
+  @accounts.get(ticket.serial) else panic("an open heap has an account")
 }

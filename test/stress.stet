@@ -2,6 +2,7 @@
 import ../bench/full_budget
 import ../bench/loads { Load, Report }
 import ../bench/long_search
+import ../bench/stopped_search
 
 fn insist(holds: Bool, rule: Str) {
   if not holds { panic("it isn't true that {rule}") }
@@ -39,6 +40,11 @@ fn main() {
   report = long_search.run(5_000_000)
   Console.print("long search: {report}")
   check_report(report, long_search.workers * 5_000_000, true)
+
+  stopped = stopped_search.run(40)
+  Console.print("stopped searches: {stopped.total(stats => stats.stops)} stops")
+  insist(stopped.heaps.all(stats => stats.stops > 0), "each heap counts its stops")
+  insist(stopped.usage.pages_in_use == 0, "a stopped heap's pages return to the budget")
 
   // Blocks that outlive their tags need no more room than they'd take with 8-byte headers.
   for size in [8, 16, 48] {

@@ -76,11 +76,11 @@ fn allocate_and_panic(edit heap: Heap) {
   panic("a bug in the search")
 }
 
-test "work that's stopped leaves its heap open for good, and the others carry on" {
+test "work that's stopped leaves its heap free to open, and the others carry on" {
   sim.allow_panics(1)
   kept = with_heap(1, heap => heap.allocate(5))
   expect tasks.isolated(() => with_heap(0, allocate_and_panic)) fails tasks.StopReport { .. }
-  expect with_heap(0, _ => {}) fails :already_open
+  expect with_heap(0, _ => {}) succeeds
   expect with_heap(1, heap => heap.free(kept)) succeeds
 }
 
