@@ -12,10 +12,7 @@ fn main() {
 // Fills the budget with blocks that stay live, and allocates and frees each page's last cell over
 // and over before it fills the next page. Returns how many blocks it kept.
 pub fn run(budget: Size, size: Size) -> Int {
-  cells = with Store = coppice.new_store(coppice.page_size), Inboxes = coppice.new_inboxes(1) {
-    coppice.with_heap(0, heap => fill_up(edit heap, size))
-  }
-
+  cells = cells_per_page(size)
   with Store = coppice.new_store(budget), Inboxes = coppice.new_inboxes(1) {
     coppice.with_heap(0, heap => {
       var firsts = List<Block>()
@@ -29,6 +26,12 @@ pub fn run(budget: Size, size: Size) -> Int {
       for block in firsts { _ = heap.bytes(block).size }  // This fails if one has been lost.
       heap.stats().live_blocks()
     })
+  }
+}
+
+pub fn cells_per_page(size: Size) -> Size {
+  with Store = coppice.new_store(coppice.page_size), Inboxes = coppice.new_inboxes(1) {
+    coppice.with_heap(0, heap => fill_up(edit heap, size))
   }
 }
 

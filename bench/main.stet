@@ -1,7 +1,8 @@
 // Times the long search on 400 million allocations, and then each short load on 40 million, on one
-// thread and on four.
+// thread and on four. Last, it times one block that comes and goes beside a nearly full page.
 import ./loads { Load }
 import ./long_search
+import ./nearly_full
 
 const allocations = 40_000_000
 
@@ -12,5 +13,11 @@ fn main() {
       report = loads.run(load, threads, allocations / threads / loads.subtree_size)
       Console.print("{load}, {threads.with_noun("thread", "threads")}: {report}")
     }
+  }
+
+  // A page holds 2,848 blocks of 16 bytes.
+  for kept in [1000, 2847] {
+    elapsed = nearly_full.time_beside(kept, 16, allocations / 2)
+    Console.print("20 million beside {kept.with_commas()} others: {elapsed.ms()} ms")
   }
 }
