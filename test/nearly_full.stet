@@ -1,5 +1,7 @@
 // Checks that a search's speed doesn't hang on how many blocks it happens to hold.
-import ../bench/nearly_full { time_beside }
+import ../bench/full_budget
+import ../bench/nearly_full { time_beside, time_in_gaps }
+import ../size_class
 
 // Other scripts run beside this one, so it takes many short timings, in pairs, and goes by the
 // median of their ratios.
@@ -15,9 +17,25 @@ fn compare<E>(what: Str, usual: fn() -> Duration fails E, crowded: fn() -> Durat
 }
 
 fn main() {
-  compare(
-    "a page with one free cell",
-    () => time_beside(1000, 16, allocations),
-    () => time_beside(2847, 16, allocations),
-  )
+  for class in 0..size_class.class_count {
+    size = size_class.cell_size(u8(class))
+    cells = full_budget.cells_per_page(size)
+    for free in [0, 1, 2, 3, 5, 9, 17, 33, 65, 129].filter(free => free < cells) {
+      for pages in [1, 3] {
+        compare(
+          "size {size}, with {free} free at the end of page {pages},",
+          () => time_beside(cells / 3, size, allocations),
+          () => time_beside(pages * cells - free, size, allocations),
+        )
+      }
+    }
+
+    for gaps in [1, 2, 3, 7] {
+      compare(
+        "size {size}, with {gaps} free all over a page,",
+        () => time_in_gaps(cells, size, allocations),
+        () => time_in_gaps(gaps, size, allocations),
+      )
+    }
+  }
 }
