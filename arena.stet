@@ -117,14 +117,19 @@ internal fn Arena.allocate(edit self, size: BlockSize) -> Block? uses nothing {
   page.allocate(label, size)
 }
 
-// This is the part of `allocate` that's worth inlining. It returns none if it would take a new run.
+// This is the part of `allocate` that's worth inlining. It returns none if it would take a search.
 internal inline fn Arena.allocate_from_run(edit self, size: BlockSize) -> Block? uses nothing {
   claim @has_added(result, size, old self)
 
   number = @table.current[size_class.class_for(size)]
   label = @table.label(number)
   edit page = try @table.pages.get(number)
-  if page.has_run() { page.allocate(label, size) } else { none }
+  if not page.has_run() {
+    if not page.reuse_last_freed() { return none }
+    @counts.allocations += 1
+  }
+
+  page.allocate(label, size)
 }
 
 // Returns a block's bytes, or none if it isn't live in this arena.
@@ -142,7 +147,7 @@ internal inline fn Arena.free(edit self, block: Block) -> Bool uses nothing {
     @read(other) == if result and other.is_same(block) { none } else { (old self).read(other) }
   }
 
-  was_live = @table.release(block)
+  was_live = @table.release(block, is_local: true)
   if was_live { @counts.local_frees += 1 }
   was_live
 }
@@ -165,7 +170,11 @@ internal fn Arena.reclaim(edit self, batch: [Block]) uses nothing {
         == if (old self).frees(batch[..done], other) { none } else { (old self).read(other) }
     }
 
-    if @table.release(block) { @counts.remote_frees += 1 } else { @counts.refused_frees += 1 }
+    if @table.release(block, is_local: false) {
+      @counts.remote_frees += 1
+    } else {
+      @counts.refused_frees += 1
+    }
   }
 
   @counts.batches += 1
@@ -265,7 +274,7 @@ internal fn Arena.remove_empty_pages(edit self) -> List<Page> {
 fn PageTable.label(self, number: u32) -> u32 { number +% @past.page_offset }
 fn PageTable.number_in(self, block: Block) -> u32 { block.page -% @past.page_offset }
 
-inline fn PageTable.release(edit self, block: Block) -> Bool {
+inline fn PageTable.release(edit self, block: Block, is_local: Bool) -> Bool {
   proved require @is_tidy()
 
   claim @is_tidy() and @page_count() == (old self).page_count()
@@ -279,7 +288,10 @@ inline fn PageTable.release(edit self, block: Block) -> Bool {
   edit page = @pages.get(number) else return false
   was_full = page.is_all_taken()
   if not page.free(block) { return false }
-  if was_full or page.is_all_free() { @refile(number) }
+  if is_local { page.remember_free(block.slot) }
+
+  class = page.class
+  if (was_full or page.is_all_free()) and @current[class] != number { @refile(number) }
   true
 }
 
@@ -318,12 +330,10 @@ fn PageTable.install_spare(edit self, class: SizeClass) -> u32? {
   number
 }
 
-// Moves a page that has just stopped being full, or has just become empty. It can't have done both,
-// as every page has several cells.
+// Moves a page that isn't current, and has just stopped being full or become empty. It can't have
+// done both, as every page has several cells.
 fn PageTable.refile(edit self, number: u32) {
   class = @pages[number].class
-  if @current[class] == number { return }
-
   if @pages[number].live() > 0 {
     @positions[number] = u32(@partial[class].size)
     @partial[class].push(number)

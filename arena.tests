@@ -111,3 +111,23 @@ test "a table's pages can lie on both sides of where the offset comes round" {
   for block in arena.fill_up(8192) { expect arena.free(block) }
   expect arena.remove_empty_pages().size == 2
 }
+
+test "a nearly full page of any class reuses its freed cells as zeros, without a search" {
+  size = size_class.cell_size(u8(each(0..class_count)))
+  var arena = arena_with(1)
+  all = arena.fill_up(size)
+  for block in all { (arena.bytes(block) else panic("it's live")).fill(9) }
+
+  freed = [all[0], all[all.size / 2], all[all.size - 1]]
+  for block in freed { expect arena.free(block) }
+  for stale in reverse freed {
+    block = arena.allocate_from_run(size) else panic("it needs no search")
+    expect block.slot == stale.slot and arena.bytes(stale) is none
+    expect arena.bytes(block) is some(bytes) and bytes == List.filled(size, u8(0))
+  }
+
+  expect arena.allocate_from_run(size) is none and arena.stats().live_blocks() == all.size
+  for block in all.filter(block => not freed.has(block)) {
+    expect arena.bytes(block) is some(bytes) and bytes == List.filled(size, u8(9))
+  }
+}

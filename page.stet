@@ -3,7 +3,8 @@
 // Each cell has a tag at the start of the page, which is 0 if it's free, and otherwise stands for
 // its block's stamp. So freeing a block doesn't touch its cell. Cells are handed out in order from
 // a run, which is the free ones in a short stretch of the page, and is zeroed all at once. So
-// blocks that are made together lie together.
+// blocks that are made together lie together. A page that's nearly full can't make a run that's
+// worth a search, so it reuses the cells that it has just freed.
 //
 // A tag says how far the stamp is after a base. When the tags run out, the base moves on and a new
 // era begins. A block that's left behind is an elder, and its cell's era says which base it has.
@@ -23,6 +24,13 @@ const first_recent_tag = tags_per_renewal + 1
 
 // A run spans at most about this part of a page, so that it's still in the cache when it's used.
 const runs_per_page = 16
+
+// A page with no more free cells than this is nearly full.
+const few_free_cells = 64
+
+// A page remembers this many of its last frees.
+const remembered_frees = 16
+const no_slot = u16.max_value()
 
 // Blocks tend to be read in the order that they were made, so a read fetches a later cell.
 const cells_read_ahead = 4
@@ -51,6 +59,9 @@ internal unique type Page {
   next_tag: u16 = first_recent_tag,
   // Where the search for the next run begins.
   search_from: u16 = 0,
+  // A stack of the slots that its own heap has freed since the last search. `taken` picks the top,
+  // and a batch or a new division moves that too, so they're only hints.
+  freed: [u16; remembered_frees] = [no_slot; remembered_frees],
   // For claims, the stamp of each cell's block, or 0 if it has none.
   stamps: ProofOnly<List<u64>> = proof_only([]),
 }
@@ -203,10 +214,59 @@ internal simd fn Page.start_run(edit self) -> u16 {
   proof run_fits(@stamps, start, run)
   (@run, @run_start) = (run, u16(start))
   @taken += size
+  @freed.fill(no_slot)  // Old hints would break up the last runs of a page that is filling.
 
   // Moving on, and not back to a cell that has just been freed, lets longer runs gather behind.
   @search_from = if @is_all_taken() { 0 } else { u16(start + span) }
   size
+}
+
+internal fn Page.remember_free(edit self, slot: u16) { @freed[@taken % remembered_frees] = slot }
+
+// If the page is nearly full, and the cell that it freed last is still free, makes that the run.
+internal inline fn Page.reuse_last_freed(edit self) -> Bool {
+  require not @has_run()
+
+  claim every block: Block { @read(block) == (old self).read(block) }
+  claim if result {
+    @run_size() == 1 and @taken == old @taken + 1
+  } else {
+    identical(self, old self)
+  }
+
+  claim @next_stamp() == (old self).next_stamp()
+  claim never allocates
+
+  // It's `start_run` that renews the tags.
+  if Int(@capacity) - Int(@taken) > few_free_cells or @next_tag == u16.max_value() { return false }
+
+  slot = @freed[@taken % remembered_frees]
+  if slot >= @capacity or tags.get(@memory, slot) != 0 { return false }
+
+  at = @start(slot)
+  zero_one(edit @memory[at..at + @cell])
+  proof run_fits(@stamps, slot, 1)
+  (@run, @run_start) = (1, slot)
+  @taken += 1
+  true
+}
+
+// A fill of a fixed size is a plain store. Any other is a call, which costs a small cell too much.
+inline fn zero_one(edit cell: [u8]) {
+  claim every i in 0..cell.size { cell[i] == 0 }
+
+  if cell.size <= 16 {
+    cell[..8].fill(0)
+    cell[cell.size - 8..].fill(0)
+  } else if cell.size <= 32 {
+    cell[..16].fill(0)
+    cell[cell.size - 16..].fill(0)
+  } else if cell.size <= 64 {
+    cell[..32].fill(0)
+    cell[cell.size - 32..].fill(0)
+  } else {
+    cell.fill(0)
+  }
 }
 
 // Zeroes each group of neighbors in the run with one fill.

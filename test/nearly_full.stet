@@ -6,7 +6,6 @@ import ../size_class
 // Other scripts run beside this one, so it takes many short timings, in pairs, and goes by the
 // median of their ratios.
 const pairs = 21
-const allocations = 20_000
 
 fn compare<E>(what: Str, usual: fn() -> Duration fails E, crowded: fn() -> Duration fails E)
     fails E {
@@ -19,6 +18,7 @@ fn compare<E>(what: Str, usual: fn() -> Duration fails E, crowded: fn() -> Durat
 fn main() {
   for class in 0..size_class.class_count {
     size = size_class.cell_size(u8(class))
+    allocations = 1_000_000 / (40 + Int(size))
     cells = full_budget.cells_per_page(size)
     for free in [0, 1, 2, 3, 5, 9, 17, 33, 65, 129].filter(free => free < cells) {
       for pages in [1, 3] {
