@@ -61,6 +61,8 @@ The benchmark begins with a long search, in which four workers make 400 million 
 
 Its short loads each allocate, write, check and free 40 million blocks of 16 to 128 bytes, in at most about 13 MiB of pages. With over 90% of them freed by another thread, four threads take about 0.4 s, and one thread takes 1.3 s over the same work. Freeing blocks one at a time in random order is slower: 0.8 s on four threads, and 3 s on one.
 
+Last, it allocates and frees one block of 16 bytes 20 million times. That takes about 0.21 s beside 1,000 others, and 0.23 s beside 2,847, which is one short of a page.
+
 ## How sure it is
 The proofs are about one call on one heap, inbox or store, from any state that it can be in. proved.stet puts them together, for any series of calls on one heap.
 
@@ -85,7 +87,7 @@ The proofs are about one call on one heap, inbox or store, from any state that i
 - That calls don't panic. The claims are about those that return or fail.
 - That locks are rare in a real search, and the other statistics.
 
-The tests compare three heaps with a plain list of blocks and count their pages after each step, compare a heap with a plain one at a search's sizes, and simulate generated races between threads. test/stress.stet runs 86 million allocations on real threads, and has limits on time and memory stop their searches.
+The tests compare three heaps with a plain list of blocks and count their pages after each step, compare a heap with a plain one at a search's sizes, and simulate generated races between threads. test/stress.stet runs 86 million allocations on real threads, and has limits on time and memory stop their searches. test/nearly_full.stet times every size class on nearly full pages, and fails if one takes twice as long as usual.
 
 **Checked by the compiler:** a page or a heap can't be copied. The code that hands out and takes back a heap's cells can't take a lock. A page allocates no memory as it's divided, renews its tags, or hands out or takes back a cell.
 

@@ -124,11 +124,10 @@ internal inline fn Arena.allocate_from_run(edit self, size: BlockSize) -> Block?
   number = @table.current[size_class.class_for(size)]
   label = @table.label(number)
   edit page = try @table.pages.get(number)
-  if not page.has_run() {
-    if not page.reuse_last_freed() { return none }
-    @counts.allocations += 1
-  }
+  if page.has_run() { return page.allocate(label, size) }
+  if not page.reuse_last_freed() { return none }
 
+  @counts.allocations += 1
   page.allocate(label, size)
 }
 

@@ -9,6 +9,7 @@
 // A tag says how far the stamp is after a base. When the tags run out, the base moves on and a new
 // era begins. A block that's left behind is an elder, and its cell's era says which base it has.
 // All of that is in the page's own memory, so that the budget covers it.
+import hint
 import masks
 import ./block as blocks { Block, Stamp }
 import ./eras { Era }
@@ -29,11 +30,11 @@ const runs_per_page = 16
 const few_free_cells = 64
 
 // A page remembers this many of its last frees.
-const remembered_frees = 16
+const remembered_frees = 8
 const no_slot = u16.max_value()
 
 // Blocks tend to be read in the order that they were made, so a read fetches a later cell.
-const cells_read_ahead = 4
+const cells_read_ahead = 2
 const cache_line = 64
 
 type Slot = u16 where it < 1 << 13
@@ -255,18 +256,18 @@ internal inline fn Page.reuse_last_freed(edit self) -> Bool {
 inline fn zero_one(edit cell: [u8]) {
   claim every i in 0..cell.size { cell[i] == 0 }
 
-  if cell.size <= 16 {
-    cell[..8].fill(0)
-    cell[cell.size - 8..].fill(0)
-  } else if cell.size <= 32 {
-    cell[..16].fill(0)
-    cell[cell.size - 16..].fill(0)
-  } else if cell.size <= 64 {
-    cell[..32].fill(0)
-    cell[cell.size - 32..].fill(0)
-  } else {
-    cell.fill(0)
+  match cell.size {
+    8..=16 => zero_ends(edit cell, 8)
+    17..=32 => zero_ends(edit cell, 16)
+    33..=64 => zero_ends(edit cell, 32)
+    65..=128 => zero_ends(edit cell, 64)
+    else => cell.fill(0)
   }
+}
+
+inline fn zero_ends(edit cell: [u8], width: Size) {
+  cell[..width].fill(0)
+  cell[cell.size - width..].fill(0)
 }
 
 // Zeroes each group of neighbors in the run with one fill.
@@ -370,7 +371,9 @@ internal inline fn Page.allocate(edit self, number: u32, size: BlockSize) -> Blo
   claim never allocates
 
   slot = @run_start + u16(@run.trailing_zeros())
-  @prefetch(@start(slot) + page_room / runs_per_page)  // The next run is likely to be there.
+
+  // The next run is likely to be there. Memory past the page may not be mapped, which is slow.
+  @prefetch((@start(slot) + page_room / runs_per_page) % size_class.page_size)
   proof first_bit_counts(@run)
   @run = masks.clear_first_set_bit(@run)
   tag = @next_tag
@@ -393,11 +396,13 @@ internal inline fn Page.holds(self, block: Block) -> Bool {
 inline fn Page.stamp_at(self, slot: u16) -> u64? {
   claim if slot < @capacity { (result else 0) == @stamps[slot] }
 
+  // By the claim, the answer is exact. Guards here would be inlined into every lookup, and slow it.
   tag = tags.get(@memory, slot)
-  if tag >= first_recent_tag { return u64(blocks.stamp_after(@base, tag)) }
+  if tag >= first_recent_tag { return @base +% 256 * u64(tag) }
+
+  hint.cold_path()
   if tag == 0 { return none }
 
-  // By the claim, the answer is exact. Guards here would be inlined into every lookup, and slow it.
   eras_behind = u64(@era) -% u64(eras.get(@memory, @capacity, slot))
   @base -% eras_behind *% u64(256 * tags_per_renewal) +% 256 * u64(tag)
 }

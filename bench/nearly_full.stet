@@ -1,6 +1,5 @@
 // Times a few blocks that come and go, beside others that leave their page nearly full.
 import coppice { Block, Heap, Inboxes, Store }
-import ./full_budget
 
 // Keeps this many blocks, and times allocating and freeing one more, over and over.
 pub fn time_beside(kept: Size, size: Size, allocations: Size) -> Duration {
@@ -14,14 +13,13 @@ pub fn time_beside(kept: Size, size: Size, allocations: Size) -> Duration {
   }
 }
 
-// Fills a page but for some cells that are spread evenly over it, and times filling and freeing
-// those, over and over.
-pub fn time_in_gaps(gaps: Size, size: Size, allocations: Size) -> Duration {
-  cells = full_budget.cells_per_page(size)
+// Keeps this many blocks, and times freeing and replacing a few that are spread evenly among them,
+// over and over.
+pub fn time_in_gaps(kept: Size, gaps: Size, size: Size, allocations: Size) -> Duration {
   with Store = coppice.new_store(64 << 20), Inboxes = coppice.new_inboxes(1) {
     coppice.with_heap(0, heap => {
-      all = List.filled_by(cells, _ => heap.allocate(size))
-      var blocks = List.filled_by(gaps, i => all[(i + 1) * cells / gaps - 1])
+      all = List.filled_by(kept, _ => heap.allocate(size))
+      var blocks = List.filled_by(gaps, i => all[(i + 1) * kept / gaps - 1])
       start = Clock.monotonic()
       for _ in 0..allocations / gaps { renew(edit heap, edit blocks, size) }
       Clock.monotonic() - start
