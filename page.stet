@@ -9,7 +9,6 @@
 // A tag says how far the stamp is after a base. When the tags run out, the base moves on and a new
 // era begins. A block that's left behind is an elder, and its cell's era says which base it has.
 // All of that is in the page's own memory, so that the budget covers it.
-import hint
 import masks
 import ./block as blocks { Block, Stamp }
 import ./eras { Era }
@@ -370,7 +369,7 @@ internal inline fn Page.allocate(edit self, number: u32, size: BlockSize) -> Blo
   claim @run_size() == (old self).run_size() - 1
   claim never allocates
 
-  slot = @run_start + u16(@run.trailing_zeros())
+  slot = @run_start + u16(masks.first_set_bit(@run))
 
   // The next run is likely to be there. Memory past the page may not be mapped, which is slow.
   @prefetch((@start(slot) + page_room / runs_per_page) % size_class.page_size)
@@ -398,13 +397,14 @@ inline fn Page.stamp_at(self, slot: u16) -> u64? {
 
   // By the claim, the answer is exact. Guards here would be inlined into every lookup, and slow it.
   tag = tags.get(@memory, slot)
-  if tag >= first_recent_tag { return @base +% 256 * u64(tag) }
+  if tag < first_recent_tag {
+    if tag == 0 { return none }
 
-  hint.cold_path()
-  if tag == 0 { return none }
+    eras_behind = u64(@era) -% u64(eras.get(@memory, @capacity, slot))
+    return @base -% eras_behind *% u64(256 * tags_per_renewal) +% 256 * u64(tag)
+  }
 
-  eras_behind = u64(@era) -% u64(eras.get(@memory, @capacity, slot))
-  @base -% eras_behind *% u64(256 * tags_per_renewal) +% 256 * u64(tag)
+  @base +% 256 * u64(tag)
 }
 
 // Returns a block's bytes, or none if the page doesn't hold it.
@@ -455,7 +455,6 @@ proof fn first_bit_counts(mask: u64) {
   require mask != 0
 
   claim masks.clear_first_set_bit(mask).count_ones() == mask.count_ones() - 1
-  claim mask.trailing_zeros() == masks.first_set_bit(mask)
 }
 
 // A run of free cells and the live ones can't add up to more than the page has.
