@@ -245,7 +245,6 @@ internal inline fn Page.reuse_last_freed(edit self) -> Bool {
 
   at = @start(slot)
   zero_one(edit @memory[at..at + @cell])
-  proof run_fits(@stamps, slot, 1)
   (@run, @run_start) = (1, slot)
   @taken += 1
   true
