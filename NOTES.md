@@ -25,4 +25,5 @@
 - A batch is sent once the sizes that were asked for, with 8 bytes each, add up to 32 KiB. Until its owner reclaims it, a block that another heap has freed still counts as live, and the owner can still read it.
 - A batch for a heap that has finished is reclaimed at once, by the sender.
 - A handle only means something under the `Inboxes` that made it. Others treat it as one that has been freed. They're told apart by a random number, so that goes wrong about once in 2^48.
+- Rule 8 is exact until one heap's stopped openings have gone through 256 TiB of pages since the handle was made. After that, the handle is told apart as another allocator's is.
 - Several `Inboxes` may share one `Store`, and `Inboxes` whose heaps hold no pages may carry on under a new one.

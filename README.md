@@ -47,7 +47,7 @@ fn main() {
 
 **A stop may lose the frees that the heap hadn't sent.** That's at most one batch for each other heap: up to 4,096 blocks, whose sizes add up to less than 40 KiB. They stay live in their owners' heaps, and can be freed again. Nothing that was freed before the last `sync` is lost.
 
-**Provide `Store` and `Inboxes` on the same side of `tasks.isolated`.** The compiler refuses a program that has one inside and one outside, since a stop couldn't be cleaned up. Opening a heap inside `tasks.isolated` is slow, at about a millisecond for each 3 MiB that it holds.
+**Provide `Store` and `Inboxes` on the same side of `tasks.isolated`.** The compiler refuses a program that has one inside and one outside, since a stop couldn't be cleaned up. Opening a heap inside `tasks.isolated` is slow, at about a millisecond for each 3 MiB that it holds. The runtime copies its pages, so they briefly take twice their memory, and count against a limit on it.
 
 **Budget for every heap's peak at once.** A running heap reclaims its batches only when it needs a page or syncs, so one that's paused or busy keeps its pages. A block takes its size class (a multiple of 8 up to 128, and then under a quarter more than its size) and 7 bytes more. A page holds only whole blocks, so allow up to a seventh more again for those over 1 KiB: it has room for 7 of the largest. Each class that a heap uses takes at least a page.
 
@@ -74,7 +74,7 @@ The proofs are about one call on one heap, inbox or store, from any state that i
 - **Empty pages aren't kept.** A trimmed or finished heap has only pages with live blocks, so it has none once they're all freed. No call takes a running heap over its limit on spares. Its lists never lose a page, and `live_blocks()` is exact.
 - **The budget holds.** The store never has more pages, lent and idle, than its budget holds. It lends as many as it's asked for while the budget allows, and reuses its idle pages before it makes any. A heap's table never has more entries than the most pages that it has held.
 - **Local work takes no lock.** If a heap has a spare page, or a free cell of the right class, `allocate` succeeds without one. It only runs out of memory if it has neither, has sent its batches, has looked in its inbox and has asked the store for a page. `free` takes a lock only to send a batch that it has filled, which it always does, or when the heap's spares are at their limit.
-- **A stopped heap restarts empty,** with no pages or batches, and the store writes its pages off at most once. Its old handles reach no later block, so long as the pages that it was given were counted rightly, and until its stopped openings have gone through 256 TiB of pages.
+- **A stopped heap restarts empty,** with no pages or batches, and the store writes its pages off at most once. Its old handles reach no later block, so long as the lost table grew by no more than the pages that were counted for it, and until its stopped openings have gone through 256 TiB of pages.
 - A request gets the smallest class that holds it, and a handle that's stored in bytes reads back the same.
 
 **Where the proofs stop.** These are only tested:

@@ -56,7 +56,9 @@ internal fn Inbox.open(edit self, number: Int, ticket: Ticket) -> (Arena, HeapCo
       and identical(result.0, kept)
       and @owner is :running(waiting)
       and waiting.is_empty()
-      and @is_held_by(number, ticket)
+      and @holder is some(holder)
+      and holder.ticket == ticket
+      and holder.past == kept.past_if_stopped()
   } else {
     identical(self, old self)
   }
