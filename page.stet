@@ -25,8 +25,10 @@ const first_recent_tag = tags_per_renewal + 1
 // A run spans at most about this part of a page, so that it's still in the cache when it's used.
 const runs_per_page = 16
 
-// A page with no more free cells than this is nearly full.
+// A page is nearly full if it has this few free cells, or a search would read this many tags for
+// each.
 const few_free_cells = 64
+const many_tags = 8
 
 // A page remembers this many of its last frees.
 const remembered_frees = 8
@@ -221,6 +223,10 @@ internal simd fn Page.start_run(edit self) -> u16 {
   size
 }
 
+fn Page.is_nearly_full(self) -> Bool {
+  Int(@capacity) - Int(@taken) <= max(few_free_cells, Int(@capacity) / many_tags)
+}
+
 internal fn Page.remember_free(edit self, slot: u16) { @freed[@taken % remembered_frees] = slot }
 
 // If the page is nearly full, and the cell that it freed last is still free, makes that the run.
@@ -238,7 +244,7 @@ internal inline fn Page.reuse_last_freed(edit self) -> Bool {
   claim never allocates
 
   // It's `start_run` that renews the tags.
-  if Int(@capacity) - Int(@taken) > few_free_cells or @next_tag == u16.max_value() { return false }
+  if not @is_nearly_full() or @next_tag == u16.max_value() { return false }
 
   slot = @freed[@taken % remembered_frees]
   if slot >= @capacity or tags.get(@memory, slot) != 0 { return false }

@@ -25,7 +25,7 @@ fn main() {
     size = size_class.cell_size(u8(class))
     allocations = 500 + 1_000_000 / (40 + Int(size))
     cells = full_budget.cells_per_page(size)
-    for free in [0, 1, 2, 3, 5, 9, 17, 33, 65, 129].filter(free => free < cells) {
+    for free in [0, 1, 2, 3, 5, 9, 17, 33, 65, 129, 257, 385, 577].filter(free => free < cells) {
       for pages in [1, 3] {
         compare(
           "size {size}, with {free} free at the end of page {pages},",
