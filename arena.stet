@@ -1,6 +1,7 @@
 // The pages that one heap holds. Nothing here uses a port, so nothing here can take a lock.
 import ./block { Block }
 import ./identity { Identity }
+import ./link_counts { LinkCount }
 import ./page { Page }
 import ./size_class { BlockSize, SizeClass, class_count }
 
@@ -93,7 +94,8 @@ internal fn Arena.home(self) -> Identity { @table.home }
 internal fn Arena.owner(self) -> u8 { @table.owner }
 
 // Returns a block of zeros, or none if that would take another page.
-internal fn Arena.allocate(edit self, size: BlockSize) -> Block? uses nothing {
+internal fn Arena.allocate(edit self, size: BlockSize, links: LinkCount = 0) -> Block?
+    uses nothing {
   claim @has_added(result, size, old self)
   claim (result is not none) == (old self).has_room(size)
   claim if result is none { identical(self, old self) }
@@ -114,21 +116,25 @@ internal fn Arena.allocate(edit self, size: BlockSize) -> Block? uses nothing {
   label = @table.label(number)
   edit page = @table.pages[number]
   if not page.has_run() { @counts.allocations += page.start_run() }
-  page.allocate(label, size)
+  page.allocate(label, size, links)
 }
 
 // This is the part of `allocate` that's worth inlining. It returns none if it would take a search.
-internal inline fn Arena.allocate_from_run(edit self, size: BlockSize) -> Block? uses nothing {
+internal inline fn Arena.allocate_from_run(
+  edit self,
+  size: BlockSize,
+  links: LinkCount = 0,
+) -> Block? uses nothing {
   claim @has_added(result, size, old self)
 
   number = @table.current[size_class.class_for(size)]
   label = @table.label(number)
   edit page = try @table.pages.get(number)
-  if page.has_run() { return page.allocate(label, size) }
+  if page.has_run() { return page.allocate(label, size, links) }
   if not page.reuse_last_freed() { return none }
 
   @counts.allocations += 1
-  page.allocate(label, size)
+  page.allocate(label, size, links)
 }
 
 // Returns a block's bytes, or none if it isn't live in this arena.

@@ -15,6 +15,7 @@ part store, inbox, opening
 import ./arena as arenas { Arena, Past }
 import ./block as blocks
 import ./identity { Identity }
+import ./link_counts { LinkCount }
 import ./page { Page }
 import ./size_class { BlockSize }
 
@@ -36,7 +37,7 @@ const batch_bytes = 32 << 10
 const block_overhead = 8
 
 pub type OpenError = no_such_heap | already_open
-pub type AllocateError = too_large | out_of_memory
+pub type AllocateError = too_large | out_of_memory | too_many_links
 pub type BadBlock = not_live | other_heap
 
 OpenError is Shown {
@@ -53,6 +54,7 @@ AllocateError is Shown {
     match self {
       :too_large => "a block can't be larger than {max_block_size} bytes"
       :out_of_memory => "the store's budget is used up"
+      :too_many_links => "a block needs {handle_size} bytes for each of its links"
     }
   }
 }
@@ -147,10 +149,14 @@ fn Heap.finish(take self) {
 
 // Returns a block of `size` bytes, all zero. It takes no lock unless the heap needs another page.
 // It never waits for memory, so it fails even if another heap is about to give some back.
-pub inline fn Heap.allocate(edit self, size: Size) -> Block fails AllocateError
+//
+// Its first bytes are its `links`, which `prune` follows. Link i is the handle that's stored at
+// `i * handle_size`.
+pub inline fn Heap.allocate(edit self, size: Size, links: Size = 0) -> Block fails AllocateError
     uses Store, Inboxes {
   claim (size > max_block_size) == fails :too_large
-  claim if size <= max_block_size and (old @arena).has_room(u16(size)) {
+  claim (size <= max_block_size and links * handle_size > size) == fails :too_many_links
+  claim if links * handle_size <= size <= max_block_size and (old @arena).has_room(u16(size)) {
     succeeds and took_no_lock()
   }
 
@@ -163,10 +169,11 @@ pub inline fn Heap.allocate(edit self, size: Size) -> Block fails AllocateError
   claim if succeeds { @has_allocated(result, size, old self) } else { @has_synced(old self) }
 
   if size > max_block_size { fail :too_large }
-  @arena.allocate_from_run(u16(size)) else @find_room(u16(size))
+  if links * handle_size > size { fail :too_many_links }
+  @arena.allocate_from_run(u16(size), u16(links)) else @find_room(u16(size), u16(links))
 }
 
-fn Heap.find_room(edit self, size: BlockSize) -> Block fails AllocateError {
+fn Heap.find_room(edit self, size: BlockSize, links: LinkCount) -> Block fails AllocateError {
   claim if fails {
     fails :out_of_memory and Store.lend called and Inboxes.receive called
   }
@@ -178,10 +185,10 @@ fn Heap.find_room(edit self, size: BlockSize) -> Block fails AllocateError {
 
   claim if succeeds { @has_allocated(result, size, old self) } else { @has_synced(old self) }
 
-  if @arena.allocate(size) is some(block) { return block }
+  if @arena.allocate(size, links) is some(block) { return block }
 
   @reclaim_batches()
-  if @allocate_or_refill(size) is some(block) { return block }
+  if @allocate_or_refill(size, links) is some(block) { return block }
   prove @has_synced(old self)
 
   // The store has run dry. Sending what this heap has freed may empty a finished heap's pages, and
@@ -189,18 +196,18 @@ fn Heap.find_room(edit self, size: BlockSize) -> Block fails AllocateError {
   @sync()
   @arena.retire_empty_pages()
   prove @has_synced(old self) and @arena.comes_after(old @arena)
-  @allocate_or_refill(size) else fail :out_of_memory
+  @allocate_or_refill(size, links) else fail :out_of_memory
 }
 
-fn Heap.allocate_or_refill(edit self, size: BlockSize) -> Block? {
+fn Heap.allocate_or_refill(edit self, size: BlockSize, links: LinkCount) -> Block? {
   claim @arena.has_added(result, size, old @arena)
   claim if result is none { Store.lend called and not @arena.has_room(size) }
   claim if result is none and (old @arena).uses_its_pages() { @arena.has_no_empty_page() }
   claim @has_few_spares()
 
-  block = @arena.allocate(size) else {
+  block = @arena.allocate(size, links) else {
     @arena.add_spares(Store.lend(@refill, @opening.ticket))
-    @arena.allocate(size)
+    @arena.allocate(size, links)
   }
 
   @limit_spares()

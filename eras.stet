@@ -7,7 +7,7 @@ internal type Era = Int where 0 <= it < 1 << 40
 internal inline fn get(memory: [u8], capacity: u16, slot: u16) -> Era {
   claim result == of(memory, capacity, slot)
 
-  // This reads a little past the era, at most into the page's first cell.
+  // This reads a little past the era, at most into the row of link counts.
   Int(memory.load_le64(start(capacity, slot)) % (1 << 40))
 }
 

@@ -13,7 +13,8 @@ import masks
 import ./block as blocks { Block, Stamp }
 import ./eras { Era }
 import ./identity { Identity }
-import ./size_class { BlockSize, CellSize, SizeClass, era_size, page_room, tag_size }
+import ./link_counts { LinkCount }
+import ./size_class { BlockSize, CellSize, SizeClass, cell_overhead, page_room, tag_size }
 import ./tags
 
 // When the tags run out, the base moves on by this much, and the recent tags go down by as much.
@@ -68,7 +69,7 @@ internal unique type Page {
   stamps: ProofOnly<List<u64>> = proof_only([]),
 }
   // These let the compiler drop its tests of the offsets of tags and cells.
-  where (tag_size + era_size) * Int(capacity) <= Int(first_cell)
+  where cell_overhead * Int(capacity) <= Int(first_cell)
     and Int(first_cell) + Int(capacity) * Int(cell) <= memory.size
   claim @cell == size_class.cell_size(@class) and @next_tag >= first_recent_tag and @capacity != 1
   claim @memory.size <= page_room
@@ -360,7 +361,12 @@ fn Page.renew_tags(edit self) {
 }
 
 // Makes the run's next cell a block of zeros. `number` is how its handle names the page.
-internal inline fn Page.allocate(edit self, number: u32, size: BlockSize) -> Block {
+internal inline fn Page.allocate(
+  edit self,
+  number: u32,
+  size: BlockSize,
+  links: LinkCount,
+) -> Block {
   require @has_run()
 
   claim result.page == number and result.requested == size
@@ -383,6 +389,7 @@ internal inline fn Page.allocate(edit self, number: u32, size: BlockSize) -> Blo
   tag = @next_tag
   @next_tag += 1
   tags.set(edit @memory, slot, tag)
+  link_counts.set(edit @memory, @capacity, slot, links)
   stamp = blocks.stamp_after(@base, tag)
   @stamps = proof_only(@stamps.with_item_at(slot, stamp))
   Block { stamp, page: number, slot, requested: size }

@@ -6,7 +6,7 @@ fn page_for(size: BlockSize) -> Page {
 
 fn Page.add(edit self, size: BlockSize) -> Block {
   if not @has_run() { _ = @start_run() }
-  @allocate(0, size)
+  @allocate(0, size, 0)
 }
 
 fn Page.live_bytes(self, block: Block) -> edit [u8] {
@@ -22,7 +22,7 @@ test "a full page of any class keeps its blocks apart" {
     blocks.push(block)
   }
 
-  expect blocks.size == page_room / (tag_size + era_size + Int(size))
+  expect blocks.size == page_room / (cell_overhead + Int(size))
   for i, block in blocks {
     expect page.holds(block) and page.live_bytes(block) == List.filled(size, u8.wrap(i))
   }
@@ -77,16 +77,16 @@ test "a cell that's freed behind the run is reused once those ahead are gone" {
 
 test "a stale handle isn't revived by data that looks like its tag" {
   // This slot's tag is where the larger class has its first cell.
-  slot = size_class.first_cell(64) / tag_size
+  slot = size_class.first_cell(72) / tag_size
   var page = page_for(8)
   all = List.filled_by(slot + 1, _ => page.add(8))
   stale = all[slot]
   for block in all { expect page.free(block) }
 
   // The base stays the same, so that the stale handle's tag would still stand for its stamp.
-  page.divide(size_class.class_for(64), 256)
-  cover = page.add(64)
-  for at in 0..64 by tag_size {
+  page.divide(size_class.class_for(72), 256)
+  cover = page.add(72)
+  for at in 0..72 by tag_size {
     page.live_bytes(cover).store_le16(at, first_recent_tag + stale.slot)
   }
 

@@ -1,7 +1,8 @@
 // The size classes, and how a page of each class is divided.
 //
 // A page ends with a row of equal cells, each with room for one block. It starts with a row of
-// their tags, and then one of their eras, which only long-lived blocks use.
+// their tags, then one of their eras, which only long-lived blocks use, and then one that says how
+// many links each has.
 
 internal const page_size = 64 << 10
 
@@ -11,6 +12,8 @@ internal const page_room = page_size - 16
 
 internal const tag_size = 2
 internal const era_size = 5
+internal const link_count_size = 2
+internal const cell_overhead = tag_size + era_size + link_count_size
 internal const max_block_size = 8 << 10
 
 // Sizes go up by 8 to 128, and then in four steps to each doubling.
@@ -56,9 +59,7 @@ fn compute_class(size: BlockSize) -> SizeClass {
 
 internal fn cell_size(class: SizeClass) -> CellSize { block_sizes[class] }
 
-internal fn cells_per_page(cell: CellSize) -> u16 {
-  u16(page_room / (tag_size + era_size + Int(cell)))
-}
+internal fn cells_per_page(cell: CellSize) -> u16 { u16(page_room / (cell_overhead + Int(cell))) }
 
 // Returns where in a page its cells begin.
 internal fn first_cell(cell: CellSize) -> u16 {
@@ -70,14 +71,14 @@ internal fn cell_start(first: u16, cell: CellSize, slot: u16) -> Int {
   Int(first) + Int(slot) * Int(cell)
 }
 
-// A block begins after the tags and eras, and ends inside its page and before any later cell.
+// A block begins after the link counts, and ends inside its page and before any later cell.
 pub proof fn cells_are_apart(size: BlockSize, slot: u16, later: u16) {
   require slot < cells_per_page(cell_size(class_for(size))), slot < later
 
   spec cell = cell_size(class_for(size))
   spec start = cell_start(first_cell(cell), cell, slot)
 
-  claim start >= (tag_size + era_size) * cells_per_page(cell)
+  claim start >= cell_overhead * cells_per_page(cell)
   claim start + size <= page_room
   claim start + size <= cell_start(first_cell(cell), cell, later)
 }

@@ -19,8 +19,8 @@ test "cells with their tags and eras fill at least seven eighths of a page" {
   }
 }
 
-test "a page holds at least as many blocks as it would with 8-byte headers" {
+test "a page holds at least as many blocks as it would with 10-byte headers" {
   for size in block_sizes {
-    expect Int(cells_per_page(size)) >= (64 << 10) / (8 + Int(size))
+    expect Int(cells_per_page(size)) >= (64 << 10) / (10 + Int(size))
   }
 }

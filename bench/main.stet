@@ -15,8 +15,8 @@ fn main() {
     }
   }
 
-  // A page holds 2,848 blocks of 16 bytes.
-  for kept in [1000, 2847] {
+  // A page holds 2,620 blocks of 16 bytes.
+  for kept in [1000, 2619] {
     elapsed = nearly_full.time_beside(kept, 16, allocations / 2)
     Console.print("20 million beside {kept.with_commas()} others: {elapsed.ms()} ms")
   }

@@ -46,9 +46,9 @@ fn main() {
   insist(stopped.heaps.all(stats => stats.stops > 0), "each heap counts its stops")
   insist(stopped.usage.pages_in_use == 0, "a stopped heap's pages return to the budget")
 
-  // Blocks that outlive their tags need no more room than they'd take with 8-byte headers.
+  // Blocks that outlive their tags need no more room than they'd take with 10-byte headers.
   for size in [8, 16, 48] {
     kept = full_budget.run(128 << 10, size)
-    insist(kept >= (128 << 10) / (8 + size), "a budget can be filled with long-lived blocks")
+    insist(kept >= (128 << 10) / (10 + size), "a budget can be filled with long-lived blocks")
   }
 }

@@ -24,6 +24,24 @@ test "an oversized request is refused" {
   with_heap(0, heap => { expect heap.allocate(size) fails :too_large })
 }
 
+test "a block's links count toward its size, and start as zeros" {
+  (size, links) = each((32, 2), (8192, 512))
+  with_heap(0, heap => {
+    node = heap.allocate(size, links)
+    expect heap.bytes(node) == List.filled(size, u8(0))
+  })
+}
+
+test "links that don't fit are refused, unless the block is too large anyway" {
+  with_heap(0, heap => {
+    expect heap.allocate(31, links: 2) fails :too_many_links
+    expect heap.allocate(0, links: 1) fails :too_many_links
+    expect heap.allocate(8192, links: each(513, 1 << 16, 1 << 56)) fails :too_many_links
+    expect heap.allocate(8193, links: 513) fails :too_large
+    expect heap.stats().allocations == 0 and Store.usage().pages_in_use == 0
+  })
+}
+
 test "a freed block can't be read or freed again, even once its cell is reused" {
   with_heap(0, heap => {
     stale = heap.allocate(4)
