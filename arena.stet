@@ -3,7 +3,9 @@ import ./block { Block }
 import ./identity { Identity }
 import ./link_counts { LinkCount }
 import ./page { Page }
+import ./request { Batch, Request }
 import ./size_class { BlockSize, SizeClass, class_count }
+import ./walk { Walk }
 
 // This is past the end of any table, so that one test finds a class without a page.
 const no_page = u32.max_value()
@@ -20,7 +22,15 @@ internal unique type Arena {
   // So once a block is freed, its handle is refused for good.
   claim every method except [bytes] { @revives_nothing(old self) }
   // Nothing but a free ends a block, and nothing at all changes one.
-  claim every method except [bytes, allocate, allocate_from_run, free, reclaim, reclaim_all] {
+  claim every method except [
+    bytes,
+    allocate,
+    allocate_from_run,
+    free,
+    prune,
+    reclaim,
+    reclaim_all,
+  ] {
     every block: Block { @read(block) == (old self).read(block) }
   }
   // The table is outside the budget, and never outgrows the most pages that the arena has held.
@@ -72,6 +82,9 @@ pub data Stats {
   // Handles in those batches that named no live block, and were ignored. Any at all means that the
   // program freed a block twice, or made up a handle.
   refused_frees: Int = 0,
+  // Links that a prune skipped, because they named no live block of this heap, or no heap at all.
+  // Shared nodes and cycles leave these too.
+  stale_links: Int = 0,
   // How often a panic or a limit has stopped the heap's work, and so freed all of its blocks.
   stops: Int = 0,
 }
@@ -157,8 +170,30 @@ internal inline fn Arena.free(edit self, block: Block) -> Bool uses nothing {
   was_live
 }
 
-// Frees the blocks that another heap has sent.
-internal fn Arena.reclaim(edit self, batch: [Block]) uses nothing {
+// Frees a block and all that its links lead to in this arena, or returns false and changes nothing
+// if it isn't live here.
+internal fn Arena.prune(edit self, root: Block, edit walk: Walk, is_local: Bool) -> Bool
+    uses nothing {
+  if not @free_node(root, edit walk, is_local) { return false }
+
+  while walk.pending.pop() is some(block) {
+    if not @free_node(block, edit walk, is_local) { @counts.stale_links += 1 }
+  }
+
+  true
+}
+
+// Frees one block, and adds its links to the walk. Returns false if it isn't live in this arena.
+inline fn Arena.free_node(edit self, block: Block, edit walk: Walk, is_local: Bool) -> Bool {
+  page = @table.pages.get(@table.number_in(block)) else return false
+  walk.add_links(page.link_bytes(block) else return false)
+  _ = @table.release(block, is_local)
+  if is_local { @counts.local_frees += 1 } else { @counts.remote_frees += 1 }
+  true
+}
+
+// Frees and prunes the blocks that a heap has sent.
+internal fn Arena.reclaim(edit self, batch: [Request], edit walk: Walk) uses nothing {
   claim every other: Block {
     @read(other) == if (old self).frees(batch, other) { none } else { (old self).read(other) }
   }
@@ -169,29 +204,33 @@ internal fn Arena.reclaim(edit self, batch: [Block]) uses nothing {
   claim @counts.allocations == old @counts.allocations
     and @counts.local_frees == old @counts.local_frees
 
-  for done, block in batch {
+  for done, request in batch {
     invariant every other: Block {
       @read(other)
         == if (old self).frees(batch[..done], other) { none } else { (old self).read(other) }
     }
 
-    if @table.release(block, is_local: false) {
-      @counts.remote_frees += 1
-    } else {
-      @counts.refused_frees += 1
+    if request.kind == :free {
+      if @table.release(request.block, is_local: false) {
+        @counts.remote_frees += 1
+      } else {
+        @counts.refused_frees += 1
+      }
+    } else if not @prune(request.block, edit walk, is_local: false) {
+      if request.kind == :root { @counts.refused_frees += 1 } else { @counts.stale_links += 1 }
     }
   }
 
   @counts.batches += 1
 }
 
-internal fn Arena.reclaim_all(edit self, batches: [List<Block>]) uses nothing {
+internal fn Arena.reclaim_all(edit self, batches: [Batch], edit walk: Walk) uses nothing {
   claim @has_reclaimed(batches, old self)
 
   for done, batch in batches {
     invariant @has_reclaimed(batches[..done], old self)
 
-    @reclaim(batch)
+    @reclaim(batch, edit walk)
   }
 }
 
@@ -430,8 +469,8 @@ internal spec fn Arena.has_added(self, added: Block?, size: Int, earlier: Arena)
 }
 
 // Whether the batch has a live handle for this block.
-internal spec fn Arena.frees(self, batch: [Block], block: Block) -> Bool {
-  any sent in batch { sent.is_same(block) and @is_live(sent) }
+internal spec fn Arena.frees(self, batch: [Request], block: Block) -> Bool {
+  any sent in batch { sent.block.is_same(block) and @is_live(sent.block) }
 }
 
 spec fn PageTable.read(self, block: Block) -> [u8]? {
@@ -453,7 +492,7 @@ spec fn PageTable.comes_after(self, earlier: PageTable) -> Bool {
 }
 
 // Whether this is `earlier` without the blocks that these batches free.
-internal spec fn Arena.has_reclaimed(self, batches: [List<Block>], earlier: Arena) -> Bool {
+internal spec fn Arena.has_reclaimed(self, batches: [Batch], earlier: Arena) -> Bool {
   @comes_after(earlier) and every block: Block {
     @read(block)
       == if batches.any(batch => earlier.frees(batch, block)) { none } else { earlier.read(block) }

@@ -17,7 +17,9 @@ import ./block as blocks
 import ./identity { Identity }
 import ./link_counts { LinkCount }
 import ./page { Page }
+import ./request { Batch, Request }
 import ./size_class { BlockSize }
+import ./walk { Walk }
 
 pub type Block = blocks.Block
 pub type Stats = arenas.Stats
@@ -74,7 +76,7 @@ pub unique type Heap {
   arena: Arena,
   // How many pages it fetches at a time. It keeps at most twice as many spares.
   refill: Refill,
-  // The batch that's being gathered for each heap.
+  // The batch that's being gathered for each heap. Its own is for links that have led back to it.
   outgoing: List<Outgoing>,
   opening: Opening,
 }
@@ -95,7 +97,14 @@ pub unique type Heap {
   claim every method except [bytes, free] { @has_passed_on(old self, none) }
 
 type Outgoing { batch: Batch = [], bytes: Int = 0 }
-  claim @bytes == @batch.sum(block => block_overhead + block.size())
+  claim @bytes == @batch.sum(request => block_overhead + request.block.size())
+
+inline fn Outgoing.add(edit self, request: Request) {
+  @batch.push(request)
+  @bytes += block_overhead + request.block.size()
+}
+
+fn Outgoing.is_full(self) -> Bool { @bytes >= batch_bytes }
 
 // Opens a heap, calls `work` with it, and finishes it, even if `work` fails. Finishing sends its
 // batches and returns its empty pages. Blocks that are still live stay so: other heaps can free
@@ -143,7 +152,15 @@ fn Heap.finish(take self) {
   claim before Inboxes.finish(number) { number == @number }
 
   @sync()  // This leaves little to reclaim under the inbox's lock.
-  return_pages(Inboxes.finish(@number, take @arena), @opening.ticket)
+
+  // A prune may have arrived since. While the heap carries that on, an empty arena holds the pages
+  // that it frees, and its own inbox treats it as any other sender.
+  stand_in = Arena.new(@arena.home(), @number)
+  Remains { pages, links } = take Inboxes.finish(@number, replace(edit @arena, stand_in))
+  @arena.add_spares(pages)
+  @pass_on(links)
+  @send_all()
+  return_pages(@arena.remove_spares(0), @opening.ticket)
   (take @opening).close()
 }
 
@@ -187,7 +204,7 @@ fn Heap.find_room(edit self, size: BlockSize, links: LinkCount) -> Block fails A
 
   if @arena.allocate(size, links) is some(block) { return block }
 
-  @reclaim_batches()
+  _ = @reclaim_batches()
   if @allocate_or_refill(size, links) is some(block) { return block }
   prove @has_synced(old self)
 
@@ -248,28 +265,38 @@ pub inline fn Heap.free(edit self, block: Block) fails BadBlock uses Store, Inbo
     if not @arena.free(block) { fail :not_live }
     @limit_spares()
   } else {
-    edit outgoing = @outgoing.get(block.owner()) else fail :not_live
-    outgoing.batch.push(block)
-    outgoing.bytes += block_overhead + block.size()
-    if outgoing.bytes >= batch_bytes { @send_batch(block.owner()) }
+    @ask_owner(Request { block, kind: :free })
   }
 }
 
-// Sends the batches that aren't full yet, and reclaims those that have arrived. Call it between
-// jobs, since a heap otherwise only looks in its inbox when it needs a page.
+// Frees any heap's block, and every block that its links lead to. It refuses the root as `free`
+// would, and skips a link that names no live block, which counts in `stale_links`.
+//
+// What it reaches through this heap's blocks alone is freed at once. The rest travels in batches.
+// It takes no lock, except to send a full batch or to return spare pages.
+pub fn Heap.prune(edit self, root: Block) fails BadBlock uses Store, Inboxes {
+  if root.owner() == @number {
+    var walk = @new_walk()
+    if not @arena.prune(root, edit walk, is_local: true) { fail :not_live }
+    @limit_spares()
+    @pass_on(walk.onward)
+  } else {
+    @ask_owner(Request { block: root, kind: :root })
+  }
+}
+
+// Sends the batches that aren't full yet, and reclaims those that have arrived, until every prune
+// has ended or is waiting for another open heap. Call it between jobs, since a heap otherwise only
+// looks in its inbox when it needs a page.
 pub fn Heap.sync(edit self) uses Store, Inboxes {
   claim @has_synced(old self) and @has_sent_all() and Inboxes.receive called
 
-  for owner in 0..@outgoing.size {
-    invariant @has_passed_on(old self, none)
-    invariant every earlier in 0..owner { @outgoing[earlier].batch.is_empty() }
-    invariant @arena.comes_after(old @arena) and @arena.revives_nothing(old @arena)
-    invariant every block: Block { @read(block) == (old self).read(block) }
-
-    if not @outgoing[owner].batch.is_empty() { @send_batch(owner) }
+  // Each further round follows the freeing of one of this heap's blocks, so others can't keep it
+  // here.
+  loop {
+    @send_all()
+    if not @reclaim_batches() { return }
   }
-
-  @reclaim_batches()
 }
 
 // Does a `sync`, and then returns every empty page to the store. Call it before going idle.
@@ -288,7 +315,35 @@ pub fn Heap.stats(self) -> Stats {
   @arena.stats()
 }
 
-fn Heap.send_batch(edit self, owner: Int) {
+fn Heap.new_walk(self) -> Walk { Walk { owner: @number, heap_count: @outgoing.size } }
+
+inline fn Heap.ask_owner(edit self, request: Request) fails BadBlock {
+  owner = Int(request.block.owner())
+  edit outgoing = @outgoing.get(owner) else fail :not_live
+  outgoing.add(request)
+  if outgoing.is_full() { @pass_on(@send_batch(owner)) }
+}
+
+// Adds links to their heaps' batches. Sending one that fills up may bring back more.
+fn Heap.pass_on(edit self, take links: List<Block>) {
+  while links.pop() is some(block) {
+    edit outgoing = @outgoing[block.owner()]
+    outgoing.add(Request { block, kind: :link })
+    if outgoing.is_full() { links.append(@send_batch(block.owner())) }
+  }
+}
+
+// Sends every batch, and then those for the links that come back, until none do.
+fn Heap.send_all(edit self) {
+  while @outgoing.any(outgoing => not outgoing.batch.is_empty()) {
+    for owner in 0..@outgoing.size {
+      if not @outgoing[owner].batch.is_empty() { @pass_on(@send_batch(owner)) }
+    }
+  }
+}
+
+// If the owner has finished, this returns the links that the batch's prunes lead on to.
+fn Heap.send_batch(edit self, owner: Int) -> List<Block> {
   claim every block: Block { @read(block) == (old self).read(block) }
 
   // Sending a copy keeps this list in the cache, and saves growing a new one.
@@ -296,19 +351,27 @@ fn Heap.send_batch(edit self, owner: Int) {
   batch = copy outgoing.batch
   outgoing.batch.clear()
   outgoing.bytes = 0
+  Remains { pages, links } = take Inboxes.send(owner, batch, @arena.home(), @opening.ticket)
 
   // A finished owner's pages come back one or two at a time, which isn't worth a visit to the
   // store.
-  @arena.add_spares(Inboxes.send(owner, batch, @arena.home(), @opening.ticket))
+  @arena.add_spares(pages)
   @limit_spares()
+  links
 }
 
-fn Heap.reclaim_batches(edit self) {
+// Returns whether their prunes lead on into other heaps.
+fn Heap.reclaim_batches(edit self) -> Bool {
   claim @has_synced(old self)
   claim before Inboxes.receive(number) { number == old @number }
 
-  @arena.reclaim_all(Inboxes.receive(@number, @arena.home()))
+  var walk = @new_walk()
+  @arena.reclaim_all(Inboxes.receive(@number, @arena.home()), edit walk)
   @limit_spares()
+  if walk.onward.is_empty() { return false }
+
+  @pass_on(walk.onward)
+  true
 }
 
 // It keeps one refill's worth, so that the next allocation doesn't go straight back to the store.
@@ -369,7 +432,12 @@ spec fn Heap.has_passed_on(self, earlier: Heap, freed: Block?) -> Bool {
   @outgoing.size == earlier.outgoing.size
     and (every Inboxes.send(owner) returned _ { 0 <= owner < @outgoing.size })
     and every owner, outgoing in @outgoing {
-      added = if freed is some(block) and block.owner() == owner { [block] } else { [] }
+      added = if freed is some(block) and block.owner() == owner {
+        [Request { block, kind: :free }]
+      } else {
+        []
+      }
+
       sent_to(owner) + outgoing.batch == earlier.outgoing[owner].batch + added
     }
 }
@@ -385,7 +453,7 @@ spec fn Heap.has_sent_all(self) -> Bool {
 }
 
 // The handles that the call has sent to a heap, in order.
-spec fn sent_to(owner: Int) -> [Block] {
+spec fn sent_to(owner: Int) -> [Request] {
   Inboxes.send.calls.flat_map(call => if call.args._number == owner { call.args.batch } else { [] })
 }
 

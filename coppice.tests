@@ -181,7 +181,8 @@ fn Tripwire.cross(self, call: Str) {
 
   if not @last_frees.is_empty() {
     ticket = Store.open_account(2)
-    return_pages(Inboxes.send(0, @last_frees, @home, ticket), ticket)
+    batch = @last_frees.map(block => Request { block, kind: :free })
+    return_pages(Inboxes.send(0, batch, @home, ticket).pages, ticket)
   }
 
   panic("the fuse has burnt down")
@@ -224,7 +225,7 @@ Tripwire is Inboxes {
     Inboxes.open(number, ticket)
   }
 
-  fn send(self, number: Int, take batch: Batch, home: Identity, sender: Ticket) -> List<Page> {
+  fn send(self, number: Int, take batch: Batch, home: Identity, sender: Ticket) -> Remains {
     @cross("send")
     Inboxes.send(number, batch, home, sender)
   }
@@ -234,7 +235,7 @@ Tripwire is Inboxes {
     Inboxes.receive(number, home)
   }
 
-  fn finish(self, number: Int, take arena: Arena) -> List<Page> {
+  fn finish(self, number: Int, take arena: Arena) -> Remains {
     @cross("finish")
     Inboxes.finish(number, arena)
   }

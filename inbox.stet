@@ -22,6 +22,7 @@ pub port type Inbox {
   // A finished heap keeps only the pages that have live blocks.
   claim if @owner is :finished(arena) { arena.has_no_empty_page() }
 
+// A send never waits for room, since two heaps that send to each other could then deadlock.
 type Owner = running(waiting: List<Batch>) | finished(Arena)
 
 // The opening that has the heap, how many of the inbox's pages it answers for, and the past that
@@ -30,8 +31,9 @@ type Holder { ticket: Ticket, pages: Int, past: Past }
 
 type Passed { ticket: Ticket, pages: Int }
 
-// A send never waits for room, since two heaps that send to each other could then deadlock.
-type Batch = List<Block>
+// What a finished heap leaves to whoever has reclaimed its batches: the pages that they emptied,
+// and the links into other heaps. An inbox never calls another, so no thread holds two locks.
+type Remains { pages: List<Page>, links: List<Block> }
 
 // A handle has one byte for its owner, and `cores.each` starts at most this many threads.
 pub type HeapCount = Int where 1 <= it <= 256
@@ -72,32 +74,34 @@ internal fn Inbox.open(edit self, number: Int, ticket: Ticket) -> (Arena, HeapCo
   (arena, @heap_count)
 }
 
-// Queues a batch for a running owner. For one that has finished, it reclaims the batch at once, and
-// returns the pages that this emptied.
+// Queues a batch for a running owner. For one that has finished, it reclaims the batch at once.
 internal fn Inbox.send(
   edit self,
   _number: Int,
   take batch: Batch,
   home: Identity,
   sender: Ticket,
-) -> List<Page> {
+) -> Remains {
   claim match old @owner {
-    :running(earlier) =>
-      @owner is :running(waiting) and waiting == earlier + [batch] and result.is_empty()
-    :finished(earlier) => @keeps(earlier, [batch], result.size)
+    :running(earlier) => @owner is :running(waiting)
+      and waiting == earlier + [batch]
+      and result.pages.is_empty()
+      and result.links.is_empty()
+    :finished(earlier) => @keeps(earlier, [batch], result.pages.size)
   }
 
   // The sender answers for the pages from now on.
-  claim @pages_passed(sender) == (old self).pages_passed(sender) + sender.count_own(result)
+  claim @pages_passed(sender) == (old self).pages_passed(sender) + sender.count_own(result.pages)
 
   @admit(home)
+  var walk = Walk { owner: @number, heap_count: @heap_count }
   emptied: List<Page> = match edit @owner {
     :running(waiting) => {
       waiting.push(batch)
       []
     }
     :finished(arena) => {
-      arena.reclaim(batch)
+      arena.reclaim(batch, edit walk)
       arena.remove_empty_pages()
     }
   }
@@ -108,7 +112,7 @@ internal fn Inbox.send(
     if edit @holder is some(holder) { holder.pages -= holder.ticket.count_own(emptied) }
   }
 
-  emptied
+  Remains { pages: emptied, links: walk.onward }
 }
 
 internal fn Inbox.receive(edit self, _number: Int, home: Identity) -> List<Batch> {
@@ -120,14 +124,15 @@ internal fn Inbox.receive(edit self, _number: Int, home: Identity) -> List<Batch
 }
 
 // Keeps the pages that have live blocks, and returns the rest for the store.
-internal fn Inbox.finish(edit self, _number: Int, take arena: Arena) -> List<Page> {
-  claim old @owner is :running(waiting) and @keeps(old arena, waiting, result.size)
+internal fn Inbox.finish(edit self, _number: Int, take arena: Arena) -> Remains {
+  claim old @owner is :running(waiting) and @keeps(old arena, waiting, result.pages.size)
 
   @admit(arena.home())
-  arena.reclaim_all(@take_waiting())
+  var walk = Walk { owner: @number, heap_count: @heap_count }
+  arena.reclaim_all(@take_waiting(), edit walk)
   empty = arena.remove_empty_pages()
   @owner = :finished(arena)
-  empty
+  Remains { pages: empty, links: walk.onward }
 }
 
 // Lets the heap be opened again, unless that has been done already.

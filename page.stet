@@ -428,6 +428,15 @@ internal inline fn Page.bytes(self, block: Block) -> edit [u8]? {
   @memory[at..at + block.requested]
 }
 
+// Returns the bytes of a block's links, or none if the page doesn't hold it.
+internal inline fn Page.link_bytes(self, block: Block) -> [u8]? {
+  if not @holds(block) { return none }
+
+  at = @start(block.slot)
+  @prefetch(at + cells_read_ahead * Int(@cell))
+  @memory[at..at + blocks.handle_size * Int(link_counts.get(@memory, @capacity, block.slot))]
+}
+
 // Frees a block, or returns false if the page doesn't hold it.
 internal inline fn Page.free(edit self, block: Block) -> Bool {
   claim result == ((old self).read(block) is not none)

@@ -81,6 +81,6 @@ spec fn Step.names(self, block: Block) -> Bool {
 
 spec fn was_received(block: Block) -> Bool {
   any Inboxes.receive returned batches {
-    batches.any(batch => batch.any(sent => sent.is_same(block)))
+    batches.any(batch => batch.any(sent => sent.block.is_same(block)))
   }
 }
