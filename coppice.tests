@@ -1,5 +1,6 @@
 import sim
 import tasks
+import ./tests/nodes { node }
 
 test "the store lends up to its budget, and lends again what comes back" {
   var store = new_store(3 * page_size + 100)
@@ -159,6 +160,42 @@ test "local work takes no lock once the heap has its pages" {
   }
 }
 
+test "a prune of a heap's own blocks takes no lock" {
+  with Store = new_store(1024 * page_size), Inboxes = new_inboxes(2) {
+    leaf = with_heap(1, heap => heap.allocate(8))
+    with_heap(0, heap => {
+      var root = leaf
+      for _ in 0..10_000 { root = node(edit heap, [root]) }
+      before = (Store.usage().visits, Inboxes.receive.calls.size, Inboxes.send.calls.size)
+      heap.prune(root)
+      expect heap.stats().local_frees == 10_000
+      expect (Store.usage().visits, Inboxes.receive.calls.size, Inboxes.send.calls.size) == before
+    })
+  }
+}
+
+// Returns a chain that's in heaps 0 and 1 by turns, and fills two pages of each.
+fn zigzag() -> List<Block> {
+  var chain: List<Block> = [with_heap(1, heap => heap.allocate(8192))]
+  for i in 0..27 {
+    chain.insert(0, with_heap(i % 2, heap => node(edit heap, chain[..1], 8192)))
+  }
+
+  chain
+}
+
+test "a prune that arrives after a heap's last sync is carried on as it finishes" {
+  with Store = new_store(16 * page_size), Inboxes = new_inboxes(3) {
+    root = zigzag()[0]
+    with_heap(0, _ => {
+      with_heap(2, pruner => pruner.prune(root))
+      Inboxes.receive.answer_next([])
+    })
+
+    expect Store.usage().pages_in_use == 0
+  }
+}
+
 // Counts down to a stop.
 type Countdown { left: Int, call: Text = "" }
 
@@ -173,8 +210,9 @@ fn Countdown.stopped_call(self) -> Text { @call }
 locked port Fuse = Countdown { is_up, stopped_call }
 
 // Passes each call on, unless the fuse stops the caller first. Just before that, heap 2 frees
-// `last_frees`, as another thread might.
-type Tripwire { last_frees: List<Block> = [], home: Identity = 0 }
+// `last_frees`, as another thread might. With `has_late_batches`, no batch arrives in time for a
+// sync.
+type Tripwire { last_frees: List<Block> = [], home: Identity = 0, has_late_batches: Bool = false }
 
 fn Tripwire.cross(self, call: Str) {
   if not Fuse.is_up(call) { return }
@@ -232,7 +270,7 @@ Tripwire is Inboxes {
 
   fn receive(self, number: Int, home: Identity) -> List<Batch> {
     @cross("receive")
-    Inboxes.receive(number, home)
+    if @has_late_batches { [] } else { Inboxes.receive(number, home) }
   }
 
   fn finish(self, number: Int, take arena: Arena) -> Remains {
@@ -302,6 +340,32 @@ test "wherever a stop falls, the heap's pages are back in the budget exactly onc
       _ = fill_pages(edit heap, 15 - own_pages)
       expect heap.allocate(8192) fails :out_of_memory
       for block in own[7..] { expect (heap.arena.bytes(block) is none) == was_open }
+    })
+  }
+}
+
+const most_calls_in_prune = 70
+
+test "wherever a stop falls in a prune, the budget is exact and the rest can be pruned" {
+  (calls, has_late_batches) = (each(2..=most_calls_in_prune), each(false, true))
+  with Store = new_store(16 * page_size),
+      Inboxes = new_inboxes(3),
+      Fuse = Countdown { left: calls } {
+    chain = zigzag()
+
+    // allow(unused-provider): it passes the calls outward.
+    ended = with Store, Inboxes = Tripwire { has_late_batches } {
+      tripped(() => with_heap(0, heap => heap.prune(chain[0])))
+    }
+
+    expect calls < most_calls_in_prune or ended is not none
+    left = with_heap(1, heap => chain.filter(block => heap.arena.bytes(block) is not none))
+    expect left.is_empty() or ended is none
+    expect Store.usage().pages_in_use == left.size.ceil_div(7)
+    with_heap(0, heap => {
+      for block in left { heap.prune(block) }
+      _ = fill_pages(edit heap, 16)
+      expect heap.allocate(8192) fails :out_of_memory
     })
   }
 }

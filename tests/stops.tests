@@ -3,6 +3,7 @@ import coppice { Block, Heap, Inboxes, Stats, Store, page_size, with_heap }
 import cores
 import sim
 import tasks
+import ./nodes { node, stats_of }
 
 with Store = coppice.new_store(64 * page_size), Inboxes = coppice.new_inboxes(3)
 
@@ -38,8 +39,6 @@ test "a stopped heap's pages are back in the budget" {
     expect heap.allocate(8192) fails :out_of_memory
   })
 }
-
-fn stats_of(number: Int) -> Stats { with_heap(number, heap => heap.stats()) }
 
 test "a stopped heap opens empty, and its old handles reach no new block" {
   a = with_heap(0, heap => heap.allocate(48))
@@ -120,6 +119,54 @@ test "a stop under the wrong store writes none of the heap's old pages off that 
     stop(0, :bug, _ => {})
     expect Store.usage().pages_in_use == 1
   }
+}
+
+fn mark_end(edit heap: Heap, block: Block, mark: u8) { heap.bytes(block)[47] = mark }
+
+test "a stale link reaches no newer block, whether a free or a stop took its own" {
+  with Store = coppice.new_store(128 << 20) {
+    b = with_heap(2, heap => marked(edit heap, 9))
+    a = with_heap(1, heap => node(edit heap, [b]))
+    r = with_heap(0, heap => node(edit heap, [a]))
+    if each(true, false) {
+      stop(1, :bug, _ => {})
+    } else {
+      with_heap(1, heap => heap.free(a))
+    }
+
+    newer = with_heap(1, heap => List.filled_by(100_000, _ => {
+      block = node(edit heap, [b])
+      mark_end(edit heap, block, 7)
+      block
+    }))
+
+    with_heap(0, heap => heap.prune(r))
+    with_heap(1, heap => {
+      expect heap.stats().stale_links == 1 and heap.stats().live_blocks() == 100_000
+      expect heap.stats().refused_frees == 0
+      for block in newer { expect heap.bytes(block)[47] == 7 }
+    })
+
+    expect with_heap(2, heap => heap.bytes(b)[0]) == 9
+  }
+}
+
+type Involvement = no_prune | carrying | waited_for
+
+test "a stop follows no links, and what it cuts off from a prune can be pruned again" {
+  involvement = each(Involvement.all)
+  leaf = with_heap(1, heap => marked(edit heap, 9))
+  root = with_heap(0, heap => node(edit heap, [leaf]))
+  stop(0, :bug, heap => match involvement {
+    :no_prune => {}
+    :carrying => heap.prune(root)
+    :waited_for => with_heap(2, pruner => pruner.prune(root))
+  })
+
+  expect stats_of(1) == Stats { allocations: 1 }
+  expect with_heap(1, heap => heap.bytes(leaf)[0]) == 9
+  with_heap(2, heap => heap.prune(leaf))
+  expect Store.usage().pages_in_use == 0
 }
 
 // Blocks wait here for another worker to free them, by when their heap may have been stopped.

@@ -36,12 +36,12 @@ test "a heap can't take the batches of another allocator's heap" {
 }
 
 // Every way in which a heap reaches its ports.
-type Call = allocate | free_own | free_others | sync | trim
+type Call = allocate | free_own | free_others | prune_others | sync | trim
 
 // Enough blocks that freeing them sends batches, and makes more spares than a heap keeps.
 fn grow(edit heap: Heap) -> List<Block> { List.filled_by(5 * 7, _ => heap.allocate(8192)) }
 
-fn prune(edit heap: Heap, blocks: [Block]) {
+fn free_all(edit heap: Heap, blocks: [Block]) {
   for block in blocks { heap.free(block) }
 }
 
@@ -51,8 +51,9 @@ type Live { own: List<Block>, others: List<Block> }
 fn Live.make(edit self, call: Call, edit heap: Heap) {
   match call {
     :allocate => @own.append(grow(edit heap) + grow(edit heap))
-    :free_own => prune(edit heap, @own.take())
-    :free_others => prune(edit heap, @others.take())
+    :free_own => free_all(edit heap, @own.take())
+    :free_others => free_all(edit heap, @others.take())
+    :prune_others => for block in @others.take() { heap.prune(block) }
     :sync => heap.sync()
     :trim => heap.trim()
   }
@@ -76,7 +77,7 @@ fn call_under(replaced: Replaced, call: Call) -> Int {
     with_heap(0, heap => {
       var live = Live { own: grow(edit heap), others: with_heap(1, grow) }
       arriving = grow(edit heap)
-      with_heap(1, pruner => prune(edit pruner, arriving))
+      with_heap(1, pruner => free_all(edit pruner, arriving))
 
       match replaced {
         :nothing => live.make(call, edit heap)
@@ -90,7 +91,7 @@ fn call_under(replaced: Replaced, call: Call) -> Int {
         }
       }
 
-      prune(edit heap, live.own + live.others)
+      free_all(edit heap, live.own + live.others)
     })
 
     Store.usage().pages_in_use
@@ -135,7 +136,7 @@ test "inboxes that hold no pages can carry on under a new store" {
   with Inboxes = coppice.new_inboxes(1) {
     for _ in 0..2 {
       with Store = coppice.new_store(5 * page_size) {
-        with_heap(0, heap => prune(edit heap, grow(edit heap)))
+        with_heap(0, heap => free_all(edit heap, grow(edit heap)))
         expect Store.usage().pages_in_use == 0
       }
     }
@@ -160,7 +161,7 @@ fn blocks_of_a_search(size: Size) -> List<Block> {
   List
     .filled_by(3, number => with_heap(number, heap => {
       pruned = List.filled_by(30, _ => heap.allocate(size))
-      prune(edit heap, pruned)
+      free_all(edit heap, pruned)
       heap.trim()
       pruned + List.filled_by(30, _ => heap.allocate(size))
     }))
