@@ -1,29 +1,28 @@
 // One worker's alpha-beta search, which keeps its tree in the worker's heap.
 //
-// A node is a block. Its first byte says which of the position's moves was best last time, and then
-// comes a link to a child for each move. Each round of deepening tries the best moves first.
+// A node is a block. It has a link to a child for each of the position's moves, and then a byte
+// that says which was best last time. Each round of deepening tries the best moves first.
 import coppice { Block, Heap, handle_size }
 import ./board { Board, Column }
 
-// Only the heap that grew a subtree can follow its links, so `nodes` lists them all for whoever
-// prunes it. A game that's over has no root.
-pub data Subtree { score: Int, root: Block?, nodes: List<Block> }
+// A game that's over has no root.
+pub data Subtree { score: Int, root: Block? }
 
 const unbounded = 10 * board.win_score
 
 // Searches a position, and scores it for the player whose turn it is.
 pub fn grow(edit heap: Heap, position: Board, depth: Size) -> Subtree {
-  var nodes = List<Block>(), root: Block? = none, score = position.score()
+  var root: Block? = none, score = position.score()
   for round in 1..=depth {
-    (score, root) = explore(edit heap, edit nodes, root, position, round, -unbounded, unbounded)
+    (score, root) = explore(edit heap, root, position, round, -unbounded, unbounded)
   }
 
-  Subtree { score, root, nodes }
+  Subtree { score, root }
 }
 
 // Any heap can do this, whichever one grew the subtree.
 pub fn Subtree.prune(self, edit heap: Heap) {
-  for node in @nodes { heap.free(node) }
+  if @root is some(root) { heap.prune(root) }
 }
 
 // Returns the moves that the search expects. The heap has to be the one that grew the subtree.
@@ -31,10 +30,11 @@ pub fn Subtree.best_line(self, heap: Heap, start: Board) -> List<Column> {
   var line = List<Column>(), position = start, next = @root
   while next is some(node) {
     bytes = heap.bytes(node)
-    column = position.moves()[bytes[0]]
+    favorite = Int(bytes[favorite_at(node)])
+    column = position.moves()[favorite]
     line.push(column)
     position = position.after(column)
-    next = Block.load(bytes, link_at(Int(bytes[0])))
+    next = Block.load(bytes, link_at(favorite))
   }
 
   line
@@ -44,7 +44,6 @@ pub fn Subtree.best_line(self, heap: Heap, start: Board) -> List<Column> {
 // allow(may-not-terminate): each call adds a stone, and the board holds 42.
 fn explore(
   edit heap: Heap,
-  edit nodes: List<Block>,
   known: Block?,
   position: Board,
   depth: Int,
@@ -54,21 +53,19 @@ fn explore(
   if depth == 0 or position.is_over() { return (position.score(), none) }
 
   moves = position.moves()
-  node = known else heap.allocate(link_at(moves.size))
-  if known is none { nodes.push(node) }
-
-  favorite = Int(heap.bytes(node)[0])
+  node = known else heap.allocate(link_at(moves.size) + 1, links: moves.size)
+  favorite = Int(heap.bytes(node)[favorite_at(node)])
   var best = -unbounded
   for turn in 0..moves.size {
     move = if turn == 0 { favorite } else if turn <= favorite { turn - 1 } else { turn }
     link = Block.load(heap.bytes(node), link_at(move))
     next = position.after(moves[move])
-    (reply, child) = explore(edit heap, edit nodes, link, next, depth - 1, -beta, -max(alpha, best))
+    (reply, child) = explore(edit heap, link, next, depth - 1, -beta, -max(alpha, best))
     if child is some(grown) { grown.store(edit heap.bytes(node), link_at(move)) }
 
     if -reply > best {
       best = -reply
-      heap.bytes(node)[0] = u8(move)
+      heap.bytes(node)[favorite_at(node)] = u8(move)
     }
 
     if best >= beta { break }
@@ -77,4 +74,5 @@ fn explore(
   (best, node)
 }
 
-fn link_at(move: Size) -> Size { 1 + move * handle_size }
+fn link_at(move: Size) -> Size { move * handle_size }
+fn favorite_at(node: Block) -> Size { node.size() - 1 }
