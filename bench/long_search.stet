@@ -10,13 +10,13 @@ import ./loads { Report }
 
 pub const workers = 4
 
-const budget = 256 << 20
-const live_blocks_per_worker = 250_000
-const subtrees_per_opening = 200
-const mark_size = 4
+pub const budget = 256 << 20
+pub const live_blocks_per_worker = 250_000
+pub const subtrees_per_opening = 200
+pub const mark_size = 4
 
 // A mark's low bits say how many children its block has.
-const max_children = 7
+pub const max_children = 7
 
 // `checksum` is the sum of the blocks' marks, and the root is the first block.
 type Subtree { blocks: List<Block> = [], checksum: Int = 0 }
@@ -128,7 +128,7 @@ fn link(edit heap: Heap, parent: Block, position: Size, child: Block) {
 }
 
 // Nine in ten are nodes, one in a thousand is a table, and the rest are move lists.
-fn block_size(bits: u64) -> Size {
+pub fn block_size(bits: u64) -> Size {
   (low, high) = match (Int(bits & 0xffff) * 1000) >> 16 {
     0 => (1024, 8192)
     1..=99 => (129, 512)
