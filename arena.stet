@@ -1,5 +1,5 @@
 // The pages that one heap holds. Nothing here uses a port, so nothing here can take a lock.
-import ./block { Block }
+import ./block { Block, handle_size }
 import ./identity { Identity }
 import ./link_counts { LinkCount }
 import ./page { Page }
@@ -31,7 +31,7 @@ internal unique type Arena {
     reclaim,
     reclaim_all,
   ] {
-    every block: Block { @read(block) == (old self).read(block) }
+    every block: Block { @keeps(block, old self) }
   }
   // The table is outside the budget, and never outgrows the most pages that the arena has held.
   claim every method except [bytes] {
@@ -109,7 +109,9 @@ internal fn Arena.owner(self) -> u8 { @table.owner }
 // Returns a block of zeros, or none if that would take another page.
 internal fn Arena.allocate(edit self, size: BlockSize, links: LinkCount = 0) -> Block?
     uses nothing {
-  claim @has_added(result, size, old self)
+  proved require handle_size * links <= size
+
+  claim @has_added(result, size, links, old self)
   claim (result is not none) == (old self).has_room(size)
   claim if result is none { identical(self, old self) }
 
@@ -138,7 +140,9 @@ internal inline fn Arena.allocate_from_run(
   size: BlockSize,
   links: LinkCount = 0,
 ) -> Block? uses nothing {
-  claim @has_added(result, size, old self)
+  proved require handle_size * links <= size
+
+  claim @has_added(result, size, links, old self)
 
   number = @table.current[size_class.class_for(size)]
   label = @table.label(number)
@@ -162,7 +166,7 @@ internal inline fn Arena.free(edit self, block: Block) -> Bool uses nothing {
   claim @counts == Stats { ..old @counts, local_frees: @counts.local_frees }
   claim @counts.local_frees == old @counts.local_frees + Int(result)
   claim every other: Block {
-    @read(other) == if result and other.is_same(block) { none } else { (old self).read(other) }
+    if result and other.is_same(block) { @lacks(other) } else { @keeps(other, old self) }
   }
 
   was_live = @table.release(block, is_local: true)
@@ -328,6 +332,11 @@ inline fn PageTable.release(edit self, block: Block, is_local: Bool) -> Bool {
     @read(other) == if result and other.is_same(block) { none } else { (old self).read(other) }
   }
 
+  claim every other: Block {
+    @link_count(other)
+      == if result and other.is_same(block) { none } else { (old self).link_count(other) }
+  }
+
   number = @number_in(block)
   edit page = @pages.get(number) else return false
   was_full = page.is_all_taken()
@@ -346,6 +355,7 @@ fn PageTable.change_current(edit self, class: SizeClass) -> u32? {
   claim @is_tidy() and @page_count() == (old self).page_count()
   claim @comes_after(old self) and @taken() == (old self).taken()
   claim every block: Block { @read(block) == (old self).read(block) }
+  claim every block: Block { @link_count(block) == (old self).link_count(block) }
   claim (result is not none) == (old @partial[class].size > 0 or old @spares.size > 0)
   claim @pages.size <= max(old @pages.size, @page_count())
   claim if result is none { identical(self, old self) }
@@ -441,6 +451,18 @@ internal spec fn Arena.read(self, block: Block) -> [u8]? { @table.read(block) }
 
 internal spec fn Arena.is_live(self, block: Block) -> Bool { @read(block) is not none }
 
+internal spec fn Arena.link_count(self, block: Block) -> LinkCount? { @table.link_count(block) }
+
+// Whether the block is as it was, with the same bytes and as many links, or is still missing.
+internal spec fn Arena.keeps(self, block: Block, earlier: Arena) -> Bool {
+  @read(block) == earlier.read(block) and @link_count(block) == earlier.link_count(block)
+}
+
+// Whether the block is missing, whatever size its handle says.
+internal spec fn Arena.lacks(self, block: Block) -> Bool {
+  @read(block) is none and @link_count(block) is none
+}
+
 // Whether the handle has been given out, or else never will be.
 internal spec fn Arena.has_issued(self, block: Block) -> Bool { @table.has_issued(block) }
 
@@ -457,15 +479,23 @@ internal spec fn Arena.revives_nothing(self, earlier: Arena) -> Bool {
 }
 
 // Whether this is `earlier` with one new block of zeros, or with the same blocks if there's none.
-internal spec fn Arena.has_added(self, added: Block?, size: Int, earlier: Arena) -> Bool {
-  block = added else return every other: Block { @read(other) == earlier.read(other) }
+internal spec fn Arena.has_added(
+  self,
+  added: Block?,
+  size: Int,
+  links: Int,
+  earlier: Arena,
+) -> Bool {
+  block = added else return every other: Block { @keeps(other, earlier) }
 
   block.size() == size
+    and @link_count(block) is some(count)
+    and count == links
     and block.owner() == @table.owner
     and @read(block) == repeated_byte(0, size)
     and @has_issued(block)
     and not earlier.has_issued(block)
-    and every other: Block { other.is_same(block) or @read(other) == earlier.read(other) }
+    and every other: Block { other.is_same(block) or @keeps(other, earlier) }
 }
 
 // Whether the batch has a live handle for this block.
@@ -476,6 +506,11 @@ internal spec fn Arena.frees(self, batch: [Request], block: Block) -> Bool {
 spec fn PageTable.read(self, block: Block) -> [u8]? {
   number = @number_in(block)
   if number < @pages.size { @pages[number].read(block) } else { none }
+}
+
+spec fn PageTable.link_count(self, block: Block) -> LinkCount? {
+  number = @number_in(block)
+  if number < @pages.size { @pages[number].link_count(block) } else { none }
 }
 
 spec fn PageTable.has_issued(self, block: Block) -> Bool {

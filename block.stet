@@ -42,6 +42,13 @@ pub spec fn Block.is_same(self, other: Block) -> Bool {
 // How many bytes a handle takes when it's stored.
 internal const handle_size = 16
 
+// The handle that reads just the block's first `count` links.
+internal spec fn Block.cut_to_links(self, count: Int) -> Block {
+  require 0 <= count * handle_size <= size_class.max_block_size
+
+  Block { ..self, requested: u16(count * handle_size) }
+}
+
 // Returns the number of the heap that allocated the block.
 pub fn Block.owner(self) -> u8 { u8.wrap(@stamp) }
 

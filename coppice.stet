@@ -183,7 +183,7 @@ pub inline fn Heap.allocate(edit self, size: Size, links: Size = 0) -> Block fai
     not @arena.has_room(u16(size)) and @has_sent_all() and @arena.has_no_empty_page()
   }
 
-  claim if succeeds { @has_allocated(result, size, old self) } else { @has_synced(old self) }
+  claim if succeeds { @has_allocated(result, size, links, old self) } else { @has_synced(old self) }
 
   if size > max_block_size { fail :too_large }
   if links * handle_size > size { fail :too_many_links }
@@ -191,6 +191,8 @@ pub inline fn Heap.allocate(edit self, size: Size, links: Size = 0) -> Block fai
 }
 
 fn Heap.find_room(edit self, size: BlockSize, links: LinkCount) -> Block fails AllocateError {
+  proved require handle_size * links <= size
+
   claim if fails {
     fails :out_of_memory and Store.lend called and Inboxes.receive called
   }
@@ -200,7 +202,7 @@ fn Heap.find_room(edit self, size: BlockSize, links: LinkCount) -> Block fails A
     not @arena.has_room(size) and @has_sent_all() and @arena.has_no_empty_page()
   }
 
-  claim if succeeds { @has_allocated(result, size, old self) } else { @has_synced(old self) }
+  claim if succeeds { @has_allocated(result, size, links, old self) } else { @has_synced(old self) }
 
   if @arena.allocate(size, links) is some(block) { return block }
 
@@ -217,7 +219,9 @@ fn Heap.find_room(edit self, size: BlockSize, links: LinkCount) -> Block fails A
 }
 
 fn Heap.allocate_or_refill(edit self, size: BlockSize, links: LinkCount) -> Block? {
-  claim @arena.has_added(result, size, old @arena)
+  proved require handle_size * links <= size
+
+  claim @arena.has_added(result, size, links, old @arena)
   claim if result is none { Store.lend called and not @arena.has_room(size) }
   claim if result is none and (old @arena).uses_its_pages() { @arena.has_no_empty_page() }
   claim @has_few_spares()
@@ -395,6 +399,11 @@ pub spec fn Heap.read(self, block: Block) -> [u8]? { @arena.read(block) }
 
 pub spec fn Heap.is_live(self, block: Block) -> Bool { @read(block) is not none }
 
+// How many links the block was allocated with, or none if it has been freed.
+pub spec fn Heap.link_count(self, block: Block) -> Int? {
+  @arena.link_count(block).map(count => Int(count))
+}
+
 // Whether the handle has been given out, or else never will be.
 pub spec fn Heap.has_issued(self, block: Block) -> Bool { @arena.has_issued(block) }
 
@@ -402,8 +411,9 @@ pub spec fn Heap.has_issued(self, block: Block) -> Bool { @arena.has_issued(bloc
 pub spec fn Heap.has_expired(self, block: Block) -> Bool { @arena.has_expired(block) }
 
 // Whether this is `earlier` with a new block of zeros, less the blocks that other heaps have freed.
-pub spec fn Heap.has_allocated(self, block: Block, size: Int, earlier: Heap) -> Bool {
+pub spec fn Heap.has_allocated(self, block: Block, size: Int, links: Int, earlier: Heap) -> Bool {
   block.size() == size
+    and @link_count(block) == links
     and block.owner() == @number
     and @read(block) == repeated_byte(0, size)
     and @has_issued(block)

@@ -67,6 +67,8 @@ internal unique type Page {
   freed: [u16; remembered_frees] = [no_slot; remembered_frees],
   // For claims, the stamp of each cell's block, or 0 if it has none.
   stamps: ProofOnly<List<u64>> = proof_only([]),
+  // And how many links that block was allocated with.
+  links: ProofOnly<List<LinkCount>> = proof_only([]),
 }
   // These let the compiler drop its tests of the offsets of tags and cells.
   where cell_overhead * Int(capacity) <= Int(first_cell)
@@ -83,6 +85,14 @@ internal unique type Page {
   }
   // Each is a real stamp, of the heap that has the page.
   claim every stamp in @stamps { stamp == 0 or (stamp >= 256 and stamp % 256 == @base % 256) }
+  // The row of link counts has each block's, and its links lie inside its cell.
+  claim @links.size == @capacity
+  claim every slot in 0..@links.size {
+    if @stamps[slot] != 0 {
+      @links[slot] == link_counts.of(@memory, @capacity, slot)
+        and blocks.handle_size * @links[slot] <= @cell
+    }
+  }
   // The run has only free cells, all zeros, and the count is right.
   claim every k in 0..64 {
     if has_bit(@run, k) {
@@ -129,6 +139,11 @@ internal spec fn Page.read(self, block: Block) -> [u8]? {
   @memory[at..at + block.requested]
 }
 
+// How many links a block has, whatever size its handle says, or none if it isn't here.
+internal spec fn Page.link_count(self, block: Block) -> LinkCount? {
+  if @stamps.get(block.slot) == u64(block.stamp) { @links[block.slot] } else { none }
+}
+
 internal spec fn Page.block_count(self) -> Int { @stamps.count(stamp => stamp != 0) }
 
 // A handle of one of the blocks that are counted.
@@ -161,7 +176,7 @@ internal fn Page.is_from(self, store: Identity) -> Bool {
 internal fn Page.divide(edit self, class: SizeClass, base: Stamp) {
   require @live() == 0
 
-  claim every block: Block { @read(block) is none }
+  claim every block: Block { @read(block) is none and @link_count(block) is none }
   claim @next_stamp() == base + 256 * first_recent_tag
   claim @class == class and @capacity == size_class.cells_per_page(@cell) and @capacity > 1
   claim never allocates
@@ -174,6 +189,7 @@ internal fn Page.divide(edit self, class: SizeClass, base: Stamp) {
   (@base, @era, @next_tag) = (base, 0, first_recent_tag)
   @memory[..tag_size * Int(@capacity)].fill(0)
   @stamps = proof_only(range_list(0, @capacity).map(_ => u64(0)))
+  @links = proof_only(range_list(0, @capacity).map(_ => LinkCount(0)))
 }
 
 // Returns the base from which another page would carry on with this one's stamps.
@@ -347,7 +363,9 @@ fn Page.renew_tags(edit self) {
         and eras.of(@memory, @capacity, i) == eras.of(old @memory, @capacity, i)
     }
 
-    invariant every i in @first_cell..@memory.size { @memory[i] == (old @memory)[i] }
+    invariant every i in (tag_size + size_class.era_size) * Int(@capacity)..@memory.size {
+      @memory[i] == (old @memory)[i]
+    }
 
     tag = tags.get(@memory, slot)
     if tag >= first_recent_tag {
@@ -368,13 +386,15 @@ internal inline fn Page.allocate(
   links: LinkCount,
 ) -> Block {
   require @has_run()
+  proved require blocks.handle_size * links <= @cell
 
-  claim result.page == number and result.requested == size
+  claim result.page == number and result.requested == size and @link_count(result) == links
   claim if size <= @cell { @read(result) == repeated_byte(0, size) }
   claim result.stamp == (old self).next_stamp() and @next_stamp() == result.stamp + 256
   claim every other: Block {
     (other.stamp == result.stamp and other.slot == result.slot)
-      or @read(other) == (old self).read(other)
+      or (@read(other) == (old self).read(other)
+        and @link_count(other) == (old self).link_count(other))
   }
 
   claim @run_size() == (old self).run_size() - 1
@@ -392,6 +412,7 @@ internal inline fn Page.allocate(
   link_counts.set(edit @memory, @capacity, slot, links)
   stamp = blocks.stamp_after(@base, tag)
   @stamps = proof_only(@stamps.with_item_at(slot, stamp))
+  @links = proof_only(@links.with_item_at(slot, links))
   Block { stamp, page: number, slot, requested: size }
 }
 
@@ -430,6 +451,11 @@ internal inline fn Page.bytes(self, block: Block) -> edit [u8]? {
 
 // Returns the bytes of a block's links, or none if the page doesn't hold it.
 internal inline fn Page.link_bytes(self, block: Block) -> [u8]? {
+  claim (result is not none) == (@read(block) is not none)
+  claim if result is not none {
+    @link_count(block) is some(count) and result == @read(block.cut_to_links(count))
+  }
+
   if not @holds(block) { return none }
 
   at = @start(block.slot)
