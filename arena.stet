@@ -1,11 +1,13 @@
 // The pages that one heap holds. Nothing here uses a port, so nothing here can take a lock.
+part reach
+
 import ./block { Block, handle_size }
 import ./identity { Identity }
 import ./link_counts { LinkCount }
 import ./page { Page }
 import ./request { Batch, Request }
 import ./size_class { BlockSize, SizeClass, class_count }
-import ./walk { Walk }
+import ./walk as walks { Walk }
 
 // This is past the end of any table, so that one test finds a class without a page.
 const no_page = u32.max_value()
@@ -21,12 +23,13 @@ internal unique type Arena {
   claim every method except [bytes] { @table.comes_after(old @table) }
   // So once a block is freed, its handle is refused for good.
   claim every method except [bytes] { @revives_nothing(old self) }
-  // Nothing but a free ends a block, and nothing at all changes one.
+  // Nothing but a free or a prune ends a block, and nothing at all changes one.
   claim every method except [
     bytes,
     allocate,
     allocate_from_run,
     free,
+    free_node,
     prune,
     reclaim,
     reclaim_all,
@@ -131,7 +134,19 @@ internal fn Arena.allocate(edit self, size: BlockSize, links: LinkCount = 0) -> 
   label = @table.label(number)
   edit page = @table.pages[number]
   if not page.has_run() { @counts.allocations += page.start_run() }
-  page.allocate(label, size, links)
+  block = page.allocate(label, size, links)
+
+  prove @table.number_in(block) == number and @read(block) == repeated_byte(0, size)
+  prove not (old self).has_issued(block)
+  prove every other: Block {
+    other.is_same(block) or @read(other) == (old self).read(other)
+  }
+
+  prove every other: Block {
+    other.is_same(block) or @link_count(other) == (old self).link_count(other)
+  }
+
+  block
 }
 
 // This is the part of `allocate` that's worth inlining. It returns none if it would take a search.
@@ -178,9 +193,22 @@ internal inline fn Arena.free(edit self, block: Block) -> Bool uses nothing {
 // if it isn't live here.
 internal fn Arena.prune(edit self, root: Block, edit walk: Walk, is_local: Bool) -> Bool
     uses nothing {
+  proved require walk.pending.is_empty()
+
+  claim result == (old self).is_live(root) and walk.pending.is_empty()
+  claim if result { @lacks(root) } else { identical(self, old self) and walk == old walk }
+  claim @has_only_pruned(root, old self)
+  claim if result { @counts.has_freed_more(is_local, old @counts) }
+
   if not @free_node(root, edit walk, is_local) { return false }
+  proof root_leads_to_itself(old self, root)
 
   while walk.pending.pop() is some(block) {
+    invariant @lacks(root) and @counts.has_freed_more(is_local, old @counts)
+    invariant @has_only_pruned(root, old self)
+    invariant every link in walk.pending { (old self).leads_to(root, link) }
+
+    proof links_stay(self, old self)
     if not @free_node(block, edit walk, is_local) { @counts.stale_links += 1 }
   }
 
@@ -189,6 +217,25 @@ internal fn Arena.prune(edit self, root: Block, edit walk: Walk, is_local: Bool)
 
 // Frees one block, and adds its links to the walk. Returns false if it isn't live in this arena.
 inline fn Arena.free_node(edit self, block: Block, edit walk: Walk, is_local: Bool) -> Bool {
+  claim result == (old self).is_live(block)
+  claim if result {
+    @counts.has_freed_more(is_local, old @counts)
+  } else {
+    identical(self, old self) and walk == old walk
+  }
+
+  claim every other: Block {
+    if result and other.is_same(block) { @lacks(other) } else { @keeps(other, old self) }
+  }
+
+  claim every link: Block {
+    is_new = (old self).links_to(block, link)
+    walk.pending.has(link)
+        == ((old walk.pending).has(link) or (is_new and not walk.leads_away(link)))
+      and walk.onward.has(link)
+        == ((old walk.onward).has(link) or (is_new and walk.leads_away(link)))
+  }
+
   page = @table.pages.get(@table.number_in(block)) else return false
   walk.add_links(page.link_bytes(block) else return false)
   _ = @table.release(block, is_local)
@@ -198,22 +245,19 @@ inline fn Arena.free_node(edit self, block: Block, edit walk: Walk, is_local: Bo
 
 // Frees and prunes the blocks that a heap has sent.
 internal fn Arena.reclaim(edit self, batch: [Request], edit walk: Walk) uses nothing {
-  claim every other: Block {
-    @read(other) == if (old self).frees(batch, other) { none } else { (old self).read(other) }
-  }
+  proved require walk.pending.is_empty()
 
-  // Each handle is counted, either as a block that it freed or as one that was refused.
-  claim @counts.remote_frees + @counts.refused_frees
-    == old @counts.remote_frees + old @counts.refused_frees + batch.size
-  claim @counts.allocations == old @counts.allocations
-    and @counts.local_frees == old @counts.local_frees
+  claim @has_reclaimed_batch(batch, old self) and walk.pending.is_empty()
+
+  // Each handle is counted, as a block that it freed or as one that was skipped. A link is never
+  // refused, and only a prune counts for more than one.
+  claim @counts.has_counted(batch, old @counts)
 
   for done, request in batch {
-    invariant every other: Block {
-      @read(other)
-        == if (old self).frees(batch[..done], other) { none } else { (old self).read(other) }
-    }
+    invariant @has_reclaimed_batch(batch[..done], old self) and walk.pending.is_empty()
+    invariant @counts.has_counted(batch[..done], old @counts)
 
+    proof reach_only_shrinks(self, old self)
     if request.kind == :free {
       if @table.release(request.block, is_local: false) {
         @counts.remote_frees += 1
@@ -229,11 +273,14 @@ internal fn Arena.reclaim(edit self, batch: [Request], edit walk: Walk) uses not
 }
 
 internal fn Arena.reclaim_all(edit self, batches: [Batch], edit walk: Walk) uses nothing {
-  claim @has_reclaimed(batches, old self)
+  proved require walk.pending.is_empty()
+
+  claim @has_reclaimed(batches, old self) and @is_part_of(old self)
 
   for done, batch in batches {
-    invariant @has_reclaimed(batches[..done], old self)
+    invariant @has_reclaimed(batches[..done], old self) and walk.pending.is_empty()
 
+    proof reach_only_shrinks(self, old self)
     @reclaim(batch, edit walk)
   }
 }
@@ -503,6 +550,11 @@ internal spec fn Arena.frees(self, batch: [Request], block: Block) -> Bool {
   any sent in batch { sent.block.is_same(block) and @is_live(sent.block) }
 }
 
+// Whether one of the batch's prunes reaches this block.
+internal spec fn Arena.prunes(self, batch: [Request], block: Block) -> Bool {
+  any sent in batch { sent.kind != :free and @reaches(sent.block, block) }
+}
+
 spec fn PageTable.read(self, block: Block) -> [u8]? {
   number = @number_in(block)
   if number < @pages.size { @pages[number].read(block) } else { none }
@@ -526,12 +578,65 @@ spec fn PageTable.comes_after(self, earlier: PageTable) -> Bool {
     and every number, page in earlier.pages { @pages[number].next_stamp() >= page.next_stamp() }
 }
 
-// Whether this is `earlier` without the blocks that these batches free.
+// Whether this is `earlier` without the blocks that these batches name, and with every other block
+// that their prunes don't reach.
 internal spec fn Arena.has_reclaimed(self, batches: [Batch], earlier: Arena) -> Bool {
   @comes_after(earlier) and every block: Block {
-    @read(block)
-      == if batches.any(batch => earlier.frees(batch, block)) { none } else { earlier.read(block) }
+    @has_settled(
+      block,
+      is_named: batches.any(batch => earlier.frees(batch, block)),
+      is_reached: batches.any(batch => earlier.prunes(batch, block)),
+      earlier,
+    )
   }
+}
+
+spec fn Arena.has_reclaimed_batch(self, batch: [Request], earlier: Arena) -> Bool {
+  every block: Block {
+    @has_settled(block, earlier.frees(batch, block), earlier.prunes(batch, block), earlier)
+  }
+}
+
+// Whether this is `earlier` with every block that the root doesn't reach.
+internal spec fn Arena.has_only_pruned(self, root: Block, earlier: Arena) -> Bool {
+  every block: Block {
+    @has_settled(block, is_named: false, earlier.reaches(root, block), earlier)
+  }
+}
+
+// A block that a request names has to be gone. One that a prune reaches may be, unless a free has
+// cut the path to it first. Any other is as it was.
+internal spec fn Arena.has_settled(
+  self,
+  block: Block,
+  is_named: Bool,
+  is_reached: Bool,
+  earlier: Arena,
+) -> Bool {
+  if is_named { @lacks(block) } else { @keeps(block, earlier) or (is_reached and @lacks(block)) }
+}
+
+// Whether a prune has added at least one free of the right kind, and otherwise only stale links.
+spec fn Stats.has_freed_more(self, is_local: Bool, earlier: Stats) -> Bool {
+  @allocations == earlier.allocations
+    and @refused_frees == earlier.refused_frees
+    and @stale_links >= earlier.stale_links
+    and if is_local {
+      @local_frees > earlier.local_frees and @remote_frees == earlier.remote_frees
+    } else {
+      @remote_frees > earlier.remote_frees and @local_frees == earlier.local_frees
+    }
+}
+
+spec fn Stats.has_counted(self, batch: [Request], earlier: Stats) -> Bool {
+  refused = @refused_frees - earlier.refused_frees
+  stale = @stale_links - earlier.stale_links
+  total = @remote_frees - earlier.remote_frees + refused + stale
+  @allocations == earlier.allocations
+    and @local_frees == earlier.local_frees
+    and refused <= batch.count(request => request.kind != :link)
+    and total >= batch.size
+    and if batch.all(request => request.kind == :free) { total == batch.size and stale == 0 }
 }
 
 internal spec fn Arena.comes_after(self, earlier: Arena) -> Bool {

@@ -93,8 +93,8 @@ pub unique type Heap {
   claim every method except [bytes] {
     @arena.comes_after(old @arena) and @arena.revives_nothing(old @arena)
   }
-  // A handle that's waiting to be sent is sent once, to its own heap, or else is still waiting.
-  claim every method except [bytes, free] { @has_passed_on(old self, none) }
+  // A free or a root that's waiting to be sent is sent once, to its own heap, or is still waiting.
+  claim every method except [bytes, free, prune, ask_owner] { @has_passed_on(old self, none) }
 
 type Outgoing { batch: Batch = [], bytes: Int = 0 }
   claim @bytes == @batch.sum(request => block_overhead + request.block.size())
@@ -147,7 +147,7 @@ fn refill_for(budget_pages: Int, heap_count: HeapCount) -> Size {
 }
 
 fn Heap.finish(take self) {
-  claim every owner, outgoing in @outgoing { sent_to(owner) == outgoing.batch }
+  claim every owner, outgoing in @outgoing { asked_of(owner) == asked(outgoing.batch) }
   claim Inboxes.finish.calls.size == 1
   claim before Inboxes.finish(number) { number == @number }
 
@@ -205,6 +205,7 @@ fn Heap.find_room(edit self, size: BlockSize, links: LinkCount) -> Block fails A
   claim if succeeds { @has_allocated(result, size, links, old self) } else { @has_synced(old self) }
 
   if @arena.allocate(size, links) is some(block) { return block }
+  prove not (old @arena).has_room(size)
 
   _ = @reclaim_batches()
   if @allocate_or_refill(size, links) is some(block) { return block }
@@ -212,6 +213,7 @@ fn Heap.find_room(edit self, size: BlockSize, links: LinkCount) -> Block fails A
 
   // The store has run dry. Sending what this heap has freed may empty a finished heap's pages, and
   // another class may be holding on to an empty page.
+  proof arenas.reach_only_shrinks(@arena, old @arena)
   @sync()
   @arena.retire_empty_pages()
   prove @has_synced(old self) and @arena.comes_after(old @arena)
@@ -254,15 +256,21 @@ pub inline fn Heap.free(edit self, block: Block) fails BadBlock uses Store, Inbo
   claim succeeds
     == if is_mine { (old self).is_live(block) } else { block.owner() < old @outgoing.size }
   claim every other: Block {
-    @read(other)
-      == if succeeds and is_mine and other.is_same(block) { none } else { (old self).read(other) }
+    if succeeds and is_mine and other.is_same(block) {
+      @arena.lacks(other)
+    } else {
+      @keeps(other, old self)
+    }
   }
 
-  claim @has_passed_on(old self, if succeeds and not is_mine { block } else { none })
+  claim @has_passed_on(
+    old self,
+    if succeeds and not is_mine { Request { block, kind: :free } } else { none },
+  )
   claim if is_mine and (old @arena).spare_count() < 2 * @refill { took_no_lock() }
   claim if not is_mine and not (old self).fills_batch(block) { took_no_lock() }
   claim if not is_mine and (old self).fills_batch(block) {
-    @outgoing.get(block.owner()) is some(outgoing) and outgoing.batch.is_empty()
+    @outgoing.get(block.owner()) is some(outgoing) and asked(outgoing.batch).is_empty()
   }
 
   if block.owner() == @number {
@@ -279,6 +287,21 @@ pub inline fn Heap.free(edit self, block: Block) fails BadBlock uses Store, Inbo
 // What it reaches through this heap's blocks alone is freed at once. The rest travels in batches.
 // It takes no lock, except to send a full batch or to return spare pages.
 pub fn Heap.prune(edit self, root: Block) fails BadBlock uses Store, Inboxes {
+  spec is_mine = root.owner() == old @number
+
+  claim succeeds
+    == if is_mine { (old self).is_live(root) } else { root.owner() < old @outgoing.size }
+  claim if succeeds and is_mine {
+    @arena.lacks(root) and @arena.has_only_pruned(root, old @arena)
+  } else {
+    @keeps_all(old self)
+  }
+
+  claim @has_passed_on(
+    old self,
+    if succeeds and not is_mine { Request { block: root, kind: :root } } else { none },
+  )
+
   if root.owner() == @number {
     var walk = @new_walk()
     if not @arena.prune(root, edit walk, is_local: true) { fail :not_live }
@@ -298,7 +321,11 @@ pub fn Heap.sync(edit self) uses Store, Inboxes {
   // Each further round follows the freeing of one of this heap's blocks, so others can't keep it
   // here.
   loop {
+    invariant @has_synced(old self) and @has_passed_on(old self, none)
+    invariant @arena.comes_after(old @arena) and @arena.revives_nothing(old @arena)
+
     @send_all()
+    proof arenas.reach_only_shrinks(@arena, old @arena)
     if not @reclaim_batches() { return }
   }
 }
@@ -322,6 +349,13 @@ pub fn Heap.stats(self) -> Stats {
 fn Heap.new_walk(self) -> Walk { Walk { owner: @number, heap_count: @outgoing.size } }
 
 inline fn Heap.ask_owner(edit self, request: Request) fails BadBlock {
+  claim succeeds == (request.block.owner() < old @outgoing.size) and @keeps_all(old self)
+  claim @has_passed_on(old self, if succeeds { request } else { none })
+  claim if not (old self).fills_batch(request.block) { took_no_lock() }
+  claim if (old self).fills_batch(request.block) {
+    @outgoing.get(request.block.owner()) is some(outgoing) and asked(outgoing.batch).is_empty()
+  }
+
   owner = Int(request.block.owner())
   edit outgoing = @outgoing.get(owner) else fail :not_live
   outgoing.add(request)
@@ -330,7 +364,12 @@ inline fn Heap.ask_owner(edit self, request: Request) fails BadBlock {
 
 // Adds links to their heaps' batches. Sending one that fills up may bring back more.
 fn Heap.pass_on(edit self, take links: List<Block>) {
+  claim @keeps_all(old self)
+
   while links.pop() is some(block) {
+    invariant @keeps_all(old self) and @has_passed_on(old self, none)
+    invariant @arena.comes_after(old @arena) and @arena.revives_nothing(old @arena)
+
     edit outgoing = @outgoing[block.owner()]
     outgoing.add(Request { block, kind: :link })
     if outgoing.is_full() { links.append(@send_batch(block.owner())) }
@@ -339,8 +378,16 @@ fn Heap.pass_on(edit self, take links: List<Block>) {
 
 // Sends every batch, and then those for the links that come back, until none do.
 fn Heap.send_all(edit self) {
+  claim @keeps_all(old self) and @has_sent_all()
+
   while @outgoing.any(outgoing => not outgoing.batch.is_empty()) {
+    invariant @keeps_all(old self) and @has_passed_on(old self, none)
+    invariant @arena.comes_after(old @arena) and @arena.revives_nothing(old @arena)
+
     for owner in 0..@outgoing.size {
+      invariant @keeps_all(old self) and @has_passed_on(old self, none)
+      invariant @arena.comes_after(old @arena) and @arena.revives_nothing(old @arena)
+
       if not @outgoing[owner].batch.is_empty() { @pass_on(@send_batch(owner)) }
     }
   }
@@ -348,7 +395,8 @@ fn Heap.send_all(edit self) {
 
 // If the owner has finished, this returns the links that the batch's prunes lead on to.
 fn Heap.send_batch(edit self, owner: Int) -> List<Block> {
-  claim every block: Block { @read(block) == (old self).read(block) }
+  claim @keeps_all(old self)
+  claim @outgoing == (old @outgoing).with_item_at(owner, Outgoing {})
 
   // Sending a copy keeps this list in the cache, and saves growing a new one.
   edit outgoing = @outgoing[owner]
@@ -367,6 +415,7 @@ fn Heap.send_batch(edit self, owner: Int) -> List<Block> {
 // Returns whether their prunes lead on into other heaps.
 fn Heap.reclaim_batches(edit self) -> Bool {
   claim @has_synced(old self)
+  claim if not result { @outgoing == old @outgoing }
   claim before Inboxes.receive(number) { number == old @number }
 
   var walk = @new_walk()
@@ -404,13 +453,16 @@ pub spec fn Heap.link_count(self, block: Block) -> Int? {
   @arena.link_count(block).map(count => Int(count))
 }
 
+// Whether the block is the root, or its links lead there through this heap's live blocks.
+pub spec fn Heap.reaches(self, root: Block, block: Block) -> Bool { @arena.reaches(root, block) }
+
 // Whether the handle has been given out, or else never will be.
 pub spec fn Heap.has_issued(self, block: Block) -> Bool { @arena.has_issued(block) }
 
 // Whether the handle has been given out, and its block isn't live.
 pub spec fn Heap.has_expired(self, block: Block) -> Bool { @arena.has_expired(block) }
 
-// Whether this is `earlier` with a new block of zeros, less the blocks that other heaps have freed.
+// Whether this is `earlier` with a new block of zeros, less what its batches have freed or pruned.
 pub spec fn Heap.has_allocated(self, block: Block, size: Int, links: Int, earlier: Heap) -> Bool {
   block.size() == size
     and @link_count(block) == links
@@ -418,37 +470,49 @@ pub spec fn Heap.has_allocated(self, block: Block, size: Int, links: Int, earlie
     and @read(block) == repeated_byte(0, size)
     and @has_issued(block)
     and not earlier.has_issued(block)
-    and every other: Block {
-      other.is_same(block) or @read(other) == earlier.read_after_batches(other)
-    }
+    and every other: Block { other.is_same(block) or @has_settled(other, earlier) }
 }
 
-// Whether this is `earlier`, less the blocks that other heaps have freed.
+// Whether the block is as it was, with the same bytes and as many links, or is still missing.
+pub spec fn Heap.keeps(self, block: Block, earlier: Heap) -> Bool {
+  @arena.keeps(block, earlier.arena)
+}
+
+spec fn Heap.keeps_all(self, earlier: Heap) -> Bool {
+  every block: Block { @keeps(block, earlier) }
+}
+
+// Whether this is `earlier`, less the blocks that the batches it has received free or prune.
 pub spec fn Heap.has_synced(self, earlier: Heap) -> Bool {
-  every block: Block { @read(block) == earlier.read_after_batches(block) }
+  @arena.is_part_of(earlier.arena) and every block: Block { @has_settled(block, earlier) }
 }
 
-// What a handle should read once the batches that the call has received are reclaimed.
-spec fn Heap.read_after_batches(self, block: Block) -> [u8]? {
-  is_freed = any Inboxes.receive returned batches {
-    batches.any(batch => @arena.frees(batch, block))
+// Whether the block is as it should be once the batches that the call has received are reclaimed.
+spec fn Heap.has_settled(self, block: Block, earlier: Heap) -> Bool {
+  is_named = any Inboxes.receive returned batches {
+    batches.any(batch => earlier.arena.frees(batch, block))
   }
 
-  if is_freed { none } else { @read(block) }
+  is_reached = any Inboxes.receive returned batches {
+    batches.any(batch => earlier.arena.prunes(batch, block))
+  }
+
+  @arena.has_settled(block, is_named, is_reached, earlier.arena)
 }
 
-// Whether the handles that were waiting, and this one, have each been sent or are waiting still.
-spec fn Heap.has_passed_on(self, earlier: Heap, freed: Block?) -> Bool {
+// Whether the frees and roots that were waiting, and this one, have each been sent or are waiting
+// still.
+spec fn Heap.has_passed_on(self, earlier: Heap, latest: Request?) -> Bool {
   @outgoing.size == earlier.outgoing.size
     and (every Inboxes.send(owner) returned _ { 0 <= owner < @outgoing.size })
     and every owner, outgoing in @outgoing {
-      added = if freed is some(block) and block.owner() == owner {
-        [Request { block, kind: :free }]
+      added = if latest is some(request) and request.block.owner() == owner {
+        [request]
       } else {
         []
       }
 
-      sent_to(owner) + outgoing.batch == earlier.outgoing[owner].batch + added
+      asked_of(owner) + asked(outgoing.batch) == asked(earlier.outgoing[owner].batch) + asked(added)
     }
 }
 
@@ -462,9 +526,16 @@ spec fn Heap.has_sent_all(self) -> Bool {
   every outgoing in @outgoing { outgoing.batch.is_empty() }
 }
 
-// The handles that the call has sent to a heap, in order.
-spec fn sent_to(owner: Int) -> [Request] {
-  Inboxes.send.calls.flat_map(call => if call.args._number == owner { call.args.batch } else { [] })
+// The frees and roots in a batch, which are what callers have asked for.
+spec fn asked(batch: [Request]) -> [Request] { batch.filter(request => request.kind != :link) }
+
+// The frees and roots that the call has sent to a heap, in order.
+spec fn asked_of(owner: Int) -> [Request] {
+  Inboxes.send.calls.flat_map(call => if call.args._number == owner {
+    asked(call.args.batch)
+  } else {
+    []
+  })
 }
 
 spec fn Heap.fills_batch(self, block: Block) -> Bool {

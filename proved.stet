@@ -20,6 +20,7 @@ pub fn overwrite(edit heap: Heap, block: Block, contents: [u8]) {
   }
 
   claim every other: Block { heap.is_live(other) == (old heap).is_live(other) }
+  claim every other: Block { heap.link_count(other) == (old heap).link_count(other) }
   claim every other: Block { heap.has_issued(other) == (old heap).has_issued(other) }
 
   claim every other: Block { heap.has_expired(other) == (old heap).has_expired(other) }
@@ -27,7 +28,13 @@ pub fn overwrite(edit heap: Heap, block: Block, contents: [u8]) {
   heap.bytes(block).copy_from(contents)
 }
 
-pub type Step = allocate(Size) | free(Block) | write(Block, List<u8>) | sync | trim
+pub type Step =
+  | allocate(Size, links: Size)
+  | free(Block)
+  | prune(Block)
+  | write(Block, List<u8>)
+  | sync
+  | trim
 
 // A block that has been freed is never read or freed again, whatever takes its cell or its page.
 pub fn free_and_carry_on(edit heap: Heap, block: Block, steps: [Step]) {
@@ -43,19 +50,30 @@ pub fn free_and_carry_on(edit heap: Heap, block: Block, steps: [Step]) {
   }
 }
 
-// A block keeps its contents until its own heap frees it or receives it from another.
+// Where nothing is pruned, a block keeps its contents until its own heap frees it or receives it
+// from another.
 pub fn leave_alone(edit heap: Heap, block: Block, steps: [Step]) {
   proved require heap.is_live(block)
-  proved require every step in steps { not step.names(block) }
+  proved require every step in steps { not step.names(block) and step is not :prune(_) }
 
-  claim heap.read(block) == (old heap).read(block) or was_received(block)
+  claim heap.keeps(block, old heap) or was_received(block) or has_received_prune()
 
   for step in steps {
     invariant heap.has_issued(block)
-    invariant heap.read(block) == (old heap).read(block) or was_received(block)
+    invariant heap.keeps(block, old heap) or was_received(block) or has_received_prune()
 
     take_step(edit heap, step) catch _ {}
   }
+}
+
+// A prune frees no other block: no call changes one that it isn't given, and that no root leads to.
+pub fn spare_the_unreached(edit heap: Heap, block: Block, step: Step) {
+  proved require heap.is_live(block), not step.names(block)
+  proved require if step is :prune(root) { not heap.reaches(root, block) }
+
+  claim heap.keeps(block, old heap) or was_received(block) or was_reached(block, old heap)
+
+  take_step(edit heap, step)
 }
 
 fn take_step(edit heap: Heap, step: Step) {
@@ -64,8 +82,9 @@ fn take_step(edit heap: Heap, step: Step) {
   }
 
   match step {
-    :allocate(size) => _ = heap.allocate(size)
+    :allocate(size, links) => _ = heap.allocate(size, links)
     :free(block) => heap.free(block)
+    :prune(root) => heap.prune(root)
     :write(block, contents) => overwrite(edit heap, block, contents)
     :sync => heap.sync()
     :trim => heap.trim()
@@ -82,5 +101,17 @@ spec fn Step.names(self, block: Block) -> Bool {
 spec fn was_received(block: Block) -> Bool {
   any Inboxes.receive returned batches {
     batches.any(batch => batch.any(sent => sent.block.is_same(block)))
+  }
+}
+
+spec fn has_received_prune() -> Bool {
+  any Inboxes.receive returned batches {
+    batches.any(batch => batch.any(sent => sent.kind != :free))
+  }
+}
+
+spec fn was_reached(block: Block, heap: Heap) -> Bool {
+  any Inboxes.receive returned batches {
+    batches.any(batch => batch.any(sent => sent.kind != :free and heap.reaches(sent.block, block)))
   }
 }

@@ -13,7 +13,11 @@ internal data Walk {
 // Adds a node's links, and skips those that can't be handles. The first ends up on top, since a
 // tree that was grown depth first lies in that order.
 internal inline fn Walk.add_links(edit self, links: [u8]) {
+  claim @has_gained(links, 0, old self)
+
   for i in reverse 0..links.size / handle_size {
+    invariant @has_gained(links, i, old self)
+
     link = Block.load(links, i * handle_size) else continue
     if @leads_away(link) { @onward.push(link) } else { @pending.push(link) }
   }
@@ -22,4 +26,17 @@ internal inline fn Walk.add_links(edit self, links: [u8]) {
 // A link to a heap that doesn't exist stays here, where it's found to be stale.
 internal fn Walk.leads_away(self, link: Block) -> Bool {
   link.owner() != @owner and Int(link.owner()) < @heap_count
+}
+
+// Whether one of these links, from the one at `first` on, holds this handle.
+internal spec fn holds_link(links: [u8], link: Block, first: Int) -> Bool {
+  any i in first..links.size / handle_size { i >= 0 and Block.load(links, i * handle_size) == link }
+}
+
+spec fn Walk.has_gained(self, links: [u8], first: Int, earlier: Walk) -> Bool {
+  every link: Block {
+    is_new = holds_link(links, link, first)
+    @pending.has(link) == (earlier.pending.has(link) or (is_new and not @leads_away(link)))
+      and @onward.has(link) == (earlier.onward.has(link) or (is_new and @leads_away(link)))
+  }
 }
