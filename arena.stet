@@ -193,11 +193,20 @@ internal inline fn Arena.free(edit self, block: Block) -> Bool uses nothing {
 // if it isn't live here.
 internal fn Arena.prune(edit self, root: Block, edit walk: Walk, is_local: Bool) -> Bool
     uses nothing {
-  proved require walk.pending.is_empty()
+  proved require @can_start(walk)
 
-  claim result == (old self).is_live(root) and walk.pending.is_empty()
-  claim if result { @lacks(root) } else { identical(self, old self) and walk == old walk }
-  claim @has_only_pruned(root, old self)
+  claim result == (old self).is_live(root) and @can_start(walk) and @has_followed(walk, old self)
+  claim if result {
+    @lacks(root) and @has_pruned(root, old self)
+  } else {
+    identical(self, old self) and walk == old walk
+  }
+
+  claim every link: Block {
+    is_new = result and (old self).leads_to(root, link) and @is_elsewhere(link, walk.heap_count)
+    walk.onward.has(link) == ((old walk.onward).has(link) or is_new)
+  }
+
   claim if result { @counts.has_freed_more(is_local, old @counts) }
 
   if not @free_node(root, edit walk, is_local) { return false }
@@ -205,13 +214,28 @@ internal fn Arena.prune(edit self, root: Block, edit walk: Walk, is_local: Bool)
 
   while walk.pending.pop() is some(block) {
     invariant @lacks(root) and @counts.has_freed_more(is_local, old @counts)
-    invariant @has_only_pruned(root, old self)
-    invariant every link in walk.pending { (old self).leads_to(root, link) }
+    invariant @has_followed(walk, old self) and @owner() == walk.owner
+    invariant every other: Block {
+      @keeps(other, old self) or ((old self).reaches(root, other) and @lacks(other))
+    }
+
+    invariant every link in walk.pending {
+      (old self).leads_to(root, link) and not walk.leads_away(link)
+    }
+
+    invariant every link: Block {
+      if (old walk.onward).has(link) {
+        walk.onward.has(link)
+      } else if walk.onward.has(link) {
+        (old self).leads_to(root, link) and walk.leads_away(link)
+      }
+    }
 
     proof links_stay(self, old self)
     if not @free_node(block, edit walk, is_local) { @counts.stale_links += 1 }
   }
 
+  proof nothing_is_missed(self, old self, walk, root)
   true
 }
 
@@ -226,6 +250,10 @@ inline fn Arena.free_node(edit self, block: Block, edit walk: Walk, is_local: Bo
 
   claim every other: Block {
     if result and other.is_same(block) { @lacks(other) } else { @keeps(other, old self) }
+  }
+
+  claim every node: Block, link: Block {
+    if (old self).links_to(node, link) and not @is_live(node) { (old self).links_to(block, link) }
   }
 
   claim every link: Block {
@@ -245,16 +273,16 @@ inline fn Arena.free_node(edit self, block: Block, edit walk: Walk, is_local: Bo
 
 // Frees and prunes the blocks that a heap has sent.
 internal fn Arena.reclaim(edit self, batch: [Request], edit walk: Walk) uses nothing {
-  proved require walk.pending.is_empty()
+  proved require @can_start(walk)
 
-  claim @has_reclaimed_batch(batch, old self) and walk.pending.is_empty()
+  claim @has_reclaimed_batch(batch, old self) and @can_start(walk)
 
   // Each handle is counted, as a block that it freed or as one that was skipped. A link is never
   // refused, and only a prune counts for more than one.
   claim @counts.has_counted(batch, old @counts)
 
   for done, request in batch {
-    invariant @has_reclaimed_batch(batch[..done], old self) and walk.pending.is_empty()
+    invariant @has_reclaimed_batch(batch[..done], old self) and @can_start(walk)
     invariant @counts.has_counted(batch[..done], old @counts)
 
     proof reach_only_shrinks(self, old self)
@@ -273,12 +301,12 @@ internal fn Arena.reclaim(edit self, batch: [Request], edit walk: Walk) uses not
 }
 
 internal fn Arena.reclaim_all(edit self, batches: [Batch], edit walk: Walk) uses nothing {
-  proved require walk.pending.is_empty()
+  proved require @can_start(walk)
 
   claim @has_reclaimed(batches, old self) and @is_part_of(old self)
 
   for done, batch in batches {
-    invariant @has_reclaimed(batches[..done], old self) and walk.pending.is_empty()
+    invariant @has_reclaimed(batches[..done], old self) and @can_start(walk)
 
     proof reach_only_shrinks(self, old self)
     @reclaim(batch, edit walk)
@@ -597,11 +625,15 @@ spec fn Arena.has_reclaimed_batch(self, batch: [Request], earlier: Arena) -> Boo
   }
 }
 
-// Whether this is `earlier` with every block that the root doesn't reach.
-internal spec fn Arena.has_only_pruned(self, root: Block, earlier: Arena) -> Bool {
+// Whether this is `earlier` without just the blocks that the root reaches.
+internal spec fn Arena.has_pruned(self, root: Block, earlier: Arena) -> Bool {
   every block: Block {
-    @has_settled(block, is_named: false, earlier.reaches(root, block), earlier)
+    if earlier.reaches(root, block) { @lacks(block) } else { @keeps(block, earlier) }
   }
+}
+
+spec fn Arena.can_start(self, walk: Walk) -> Bool {
+  walk.owner == @owner() and walk.pending.is_empty()
 }
 
 // A block that a request names has to be gone. One that a prune reaches may be, unless a free has

@@ -292,7 +292,7 @@ pub fn Heap.prune(edit self, root: Block) fails BadBlock uses Store, Inboxes {
   claim succeeds
     == if is_mine { (old self).is_live(root) } else { root.owner() < old @outgoing.size }
   claim if succeeds and is_mine {
-    @arena.lacks(root) and @arena.has_only_pruned(root, old @arena)
+    @arena.lacks(root) and @arena.has_pruned(root, old @arena)
   } else {
     @keeps_all(old self)
   }

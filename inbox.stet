@@ -94,14 +94,16 @@ internal fn Inbox.send(
   claim @pages_passed(sender) == (old self).pages_passed(sender) + sender.count_own(result.pages)
 
   @admit(home)
-  var walk = Walk { owner: @number, heap_count: @heap_count }
+  var links = List<Block>()
   emptied: List<Page> = match edit @owner {
     :running(waiting) => {
       waiting.push(batch)
       []
     }
     :finished(arena) => {
+      var walk = Walk { owner: arena.owner(), heap_count: @heap_count }
       arena.reclaim(batch, edit walk)
+      links = walk.onward
       arena.remove_empty_pages()
     }
   }
@@ -112,7 +114,7 @@ internal fn Inbox.send(
     if edit @holder is some(holder) { holder.pages -= holder.ticket.count_own(emptied) }
   }
 
-  Remains { pages: emptied, links: walk.onward }
+  Remains { pages: emptied, links }
 }
 
 internal fn Inbox.receive(edit self, _number: Int, home: Identity) -> List<Batch> {
@@ -128,7 +130,7 @@ internal fn Inbox.finish(edit self, _number: Int, take arena: Arena) -> Remains 
   claim old @owner is :running(waiting) and @keeps(old arena, waiting, result.pages.size)
 
   @admit(arena.home())
-  var walk = Walk { owner: @number, heap_count: @heap_count }
+  var walk = Walk { owner: arena.owner(), heap_count: @heap_count }
   arena.reclaim_all(@take_waiting(), edit walk)
   empty = arena.remove_empty_pages()
   @owner = :finished(arena)

@@ -35,6 +35,25 @@ internal spec fn Arena.reaches(self, root: Block, block: Block) -> Bool {
   }
 }
 
+// Whether a link names another of the heaps.
+internal spec fn Arena.is_elsewhere(self, link: Block, heap_count: Int) -> Bool {
+  link.owner() != @owner() and link.owner() < heap_count
+}
+
+// Whether the walk has dealt with a link: it's to be sent on, or it names no live block any more.
+spec fn Arena.is_done_with(self, link: Block, walk: Walk) -> Bool {
+  if @is_elsewhere(link, walk.heap_count) { walk.onward.has(link) } else { not @is_live(link) }
+}
+
+// Whether the walk has dealt with, or has yet to follow, each link of the nodes that have gone.
+spec fn Arena.has_followed(self, walk: Walk, earlier: Arena) -> Bool {
+  every node: Block, link: Block {
+    if earlier.links_to(node, link) and not @is_live(node) {
+      @is_done_with(link, walk) or walk.pending.has(link)
+    }
+  }
+}
+
 // Whether this is `earlier` less some blocks.
 internal spec fn Arena.is_part_of(self, earlier: Arena) -> Bool {
   every block: Block { @keeps(block, earlier) or @lacks(block) }
@@ -104,5 +123,46 @@ internal proof fn reach_only_shrinks(later: Arena, earlier: Arena) {
   } by {
     no_new_path(later, earlier, steps.count, root)
     steps_lead(earlier, steps, root, end)
+  }
+}
+
+proof fn no_path_is_left(later: Arena, earlier: Arena, walk: Walk, steps: Int, root: Block) {
+  require later.has_followed(walk, earlier), walk.pending.is_empty()
+  require later.owner() == earlier.owner(), later.is_done_with(root, walk)
+
+  decreases max(steps, 0)
+
+  claim every end: Block {
+    if earlier.leads_in(steps, root, end) { later.is_done_with(end, walk) }
+  }
+
+  prove every node: Block, link: Block {
+    if earlier.links_to(node, link) { node.owner() == earlier.owner() }
+  }
+
+  if steps > 0 { no_path_is_left(later, earlier, walk, steps - 1, root) }
+}
+
+// A walk that has followed each link of each node that it freed has missed nothing.
+proof fn nothing_is_missed(later: Arena, earlier: Arena, walk: Walk, root: Block) {
+  require later.has_followed(walk, earlier), walk.pending.is_empty(), later.is_part_of(earlier)
+  require later.owner() == earlier.owner(), earlier.is_live(root), not later.is_live(root)
+
+  claim every end: Block {
+    if earlier.leads_to(root, end) { later.is_done_with(end, walk) }
+  }
+
+  claim every block: Block {
+    if earlier.reaches(root, block) { later.lacks(block) }
+  }
+
+  prove every end: Block {
+    if earlier.is_live(end) { end.owner() == earlier.owner() }
+  }
+
+  prove every steps: Steps, end: Block {
+    if earlier.leads_in(steps.count, root, end) { later.is_done_with(end, walk) }
+  } by {
+    no_path_is_left(later, earlier, walk, steps.count, root)
   }
 }
