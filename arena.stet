@@ -276,6 +276,7 @@ internal fn Arena.reclaim(edit self, batch: [Request], edit walk: Walk) uses not
   proved require @can_start(walk)
 
   claim @has_reclaimed_batch(batch, old self) and @can_start(walk)
+  claim @has_carried([batch], walk, old self, old walk)
 
   // Each handle is counted, as a block that it freed or as one that was skipped. A link is never
   // refused, and only a prune counts for more than one.
@@ -283,8 +284,10 @@ internal fn Arena.reclaim(edit self, batch: [Request], edit walk: Walk) uses not
 
   for done, request in batch {
     invariant @has_reclaimed_batch(batch[..done], old self) and @can_start(walk)
+    invariant @has_carried([batch[..done]], walk, old self, old walk)
     invariant @counts.has_counted(batch[..done], old @counts)
 
+    proof links_stay(self, old self)
     proof reach_only_shrinks(self, old self)
     if request.kind == :free {
       if @table.release(request.block, is_local: false) {
@@ -304,10 +307,13 @@ internal fn Arena.reclaim_all(edit self, batches: [Batch], edit walk: Walk) uses
   proved require @can_start(walk)
 
   claim @has_reclaimed(batches, old self) and @is_part_of(old self)
+  claim @has_carried(batches, walk, old self, old walk)
 
   for done, batch in batches {
     invariant @has_reclaimed(batches[..done], old self) and @can_start(walk)
+    invariant @has_carried(batches[..done], walk, old self, old walk)
 
+    proof links_stay(self, old self)
     proof reach_only_shrinks(self, old self)
     @reclaim(batch, edit walk)
   }

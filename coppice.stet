@@ -95,9 +95,11 @@ pub unique type Heap {
   }
   // A free or a root that's waiting to be sent is sent once, to its own heap, or is still waiting.
   claim every method except [bytes, free, prune, ask_owner] { @has_passed_on(old self, none) }
+  // Nor is a link lost, whether it was waiting or a finished heap has handed it back.
+  claim every method except [bytes, send_batch] { @has_lost_no_link(old self) }
 
 type Outgoing { batch: Batch = [], bytes: Int = 0 }
-  claim @bytes == @batch.sum(request => block_overhead + request.block.size())
+  claim @bytes == weight(@batch)
 
 inline fn Outgoing.add(edit self, request: Request) {
   @batch.push(request)
@@ -148,6 +150,11 @@ fn refill_for(budget_pages: Int, heap_count: HeapCount) -> Size {
 
 fn Heap.finish(take self) {
   claim every owner, outgoing in @outgoing { asked_of(owner) == asked(outgoing.batch) }
+  claim every link: Block {
+    is_left = any Inboxes.finish returned remains { remains.links.has(link) }
+    if @is_waiting(link) or came_back(link) or is_left { was_sent(link) }
+  }
+
   claim Inboxes.finish.calls.size == 1
   claim before Inboxes.finish(number) { number == @number }
 
@@ -183,6 +190,7 @@ pub inline fn Heap.allocate(edit self, size: Size, links: Size = 0) -> Block fai
     not @arena.has_room(u16(size)) and @has_sent_all() and @arena.has_no_empty_page()
   }
 
+  claim if fails :out_of_memory { @has_carried(old self) }
   claim if succeeds { @has_allocated(result, size, links, old self) } else { @has_synced(old self) }
 
   if size > max_block_size { fail :too_large }
@@ -202,6 +210,7 @@ fn Heap.find_room(edit self, size: BlockSize, links: LinkCount) -> Block fails A
     not @arena.has_room(size) and @has_sent_all() and @arena.has_no_empty_page()
   }
 
+  claim if fails { @has_carried(old self) }
   claim if succeeds { @has_allocated(result, size, links, old self) } else { @has_synced(old self) }
 
   if @arena.allocate(size, links) is some(block) { return block }
@@ -209,14 +218,16 @@ fn Heap.find_room(edit self, size: BlockSize, links: LinkCount) -> Block fails A
 
   _ = @reclaim_batches()
   if @allocate_or_refill(size, links) is some(block) { return block }
-  prove @has_synced(old self)
+  prove @has_synced(old self) and @has_carried(old self)
 
   // The store has run dry. Sending what this heap has freed may empty a finished heap's pages, and
   // another class may be holding on to an empty page.
+  proof arenas.links_stay(@arena, old @arena)
   proof arenas.reach_only_shrinks(@arena, old @arena)
   @sync()
   @arena.retire_empty_pages()
   prove @has_synced(old self) and @arena.comes_after(old @arena)
+  prove @has_carried(old self)
   @allocate_or_refill(size, links) else fail :out_of_memory
 }
 
@@ -267,6 +278,7 @@ pub inline fn Heap.free(edit self, block: Block) fails BadBlock uses Store, Inbo
     old self,
     if succeeds and not is_mine { Request { block, kind: :free } } else { none },
   )
+  claim @has_relayed([], old self)
   claim if is_mine and (old @arena).spare_count() < 2 * @refill { took_no_lock() }
   claim if not is_mine and not (old self).fills_batch(block) { took_no_lock() }
   claim if not is_mine and (old self).fills_batch(block) {
@@ -302,6 +314,15 @@ pub fn Heap.prune(edit self, root: Block) fails BadBlock uses Store, Inboxes {
     if succeeds and not is_mine { Request { block: root, kind: :root } } else { none },
   )
 
+  claim every link: Block {
+    is_found = succeeds and is_mine and (old @arena).leads_to(root, link) and @is_elsewhere(link)
+    @has_posted(link) == (is_found or (old self).owes(link))
+  }
+
+  claim before Inboxes.send(_, batch) { weight(batch) >= batch_bytes }
+  claim never uses Store except [Store.take_back]
+  claim never uses Inboxes except [Inboxes.send]
+
   if root.owner() == @number {
     var walk = @new_walk()
     if not @arena.prune(root, edit walk, is_local: true) { fail :not_live }
@@ -317,14 +338,17 @@ pub fn Heap.prune(edit self, root: Block) fails BadBlock uses Store, Inboxes {
 // looks in its inbox when it needs a page.
 pub fn Heap.sync(edit self) uses Store, Inboxes {
   claim @has_synced(old self) and @has_sent_all() and Inboxes.receive called
+  claim @has_carried(old self)
 
   // Each further round follows the freeing of one of this heap's blocks, so others can't keep it
   // here.
   loop {
     invariant @has_synced(old self) and @has_passed_on(old self, none)
+    invariant @has_carried(old self) and @has_lost_no_link(old self)
     invariant @arena.comes_after(old @arena) and @arena.revives_nothing(old @arena)
 
     @send_all()
+    proof arenas.links_stay(@arena, old @arena)
     proof arenas.reach_only_shrinks(@arena, old @arena)
     if not @reclaim_batches() { return }
   }
@@ -333,6 +357,7 @@ pub fn Heap.sync(edit self) uses Store, Inboxes {
 // Does a `sync`, and then returns every empty page to the store. Call it before going idle.
 pub fn Heap.trim(edit self) uses Store, Inboxes {
   claim @has_synced(old self) and @has_sent_all() and @arena.has_no_empty_page()
+  claim @has_carried(old self)
   claim if every block: Block { not @is_live(block) } { @arena.held_pages() == 0 }
 
   @sync()
@@ -351,6 +376,7 @@ fn Heap.new_walk(self) -> Walk { Walk { owner: @number, heap_count: @outgoing.si
 inline fn Heap.ask_owner(edit self, request: Request) fails BadBlock {
   claim succeeds == (request.block.owner() < old @outgoing.size) and @keeps_all(old self)
   claim @has_passed_on(old self, if succeeds { request } else { none })
+  claim if request.kind != :link { @has_relayed([], old self) }
   claim if not (old self).fills_batch(request.block) { took_no_lock() }
   claim if (old self).fills_batch(request.block) {
     @outgoing.get(request.block.owner()) is some(outgoing) and asked(outgoing.batch).is_empty()
@@ -364,9 +390,13 @@ inline fn Heap.ask_owner(edit self, request: Request) fails BadBlock {
 
 // Adds links to their heaps' batches. Sending one that fills up may bring back more.
 fn Heap.pass_on(edit self, take links: List<Block>) {
-  claim @keeps_all(old self)
+  claim @keeps_all(old self) and @has_relayed(old links, old self)
 
   while links.pop() is some(block) {
+    invariant every link: Block {
+      (@has_posted(link) or links.has(link)) == ((old links).has(link) or (old self).owes(link))
+    }
+
     invariant @keeps_all(old self) and @has_passed_on(old self, none)
     invariant @arena.comes_after(old @arena) and @arena.revives_nothing(old @arena)
 
@@ -378,14 +408,15 @@ fn Heap.pass_on(edit self, take links: List<Block>) {
 
 // Sends every batch, and then those for the links that come back, until none do.
 fn Heap.send_all(edit self) {
-  claim @keeps_all(old self) and @has_sent_all()
+  claim @keeps_all(old self) and @has_sent_all() and @has_relayed([], old self)
 
   while @outgoing.any(outgoing => not outgoing.batch.is_empty()) {
-    invariant @keeps_all(old self) and @has_passed_on(old self, none)
+    invariant @keeps_all(old self) and @has_passed_on(old self, none) and @has_relayed([], old self)
     invariant @arena.comes_after(old @arena) and @arena.revives_nothing(old @arena)
 
     for owner in 0..@outgoing.size {
       invariant @keeps_all(old self) and @has_passed_on(old self, none)
+      invariant @has_relayed([], old self)
       invariant @arena.comes_after(old @arena) and @arena.revives_nothing(old @arena)
 
       if not @outgoing[owner].batch.is_empty() { @pass_on(@send_batch(owner)) }
@@ -397,6 +428,9 @@ fn Heap.send_all(edit self) {
 fn Heap.send_batch(edit self, owner: Int) -> List<Block> {
   claim @keeps_all(old self)
   claim @outgoing == (old @outgoing).with_item_at(owner, Outgoing {})
+  claim every link: Block {
+    @has_posted(link) == (old self).is_waiting(link) and result.has(link) == came_back(link)
+  }
 
   // Sending a copy keeps this list in the cache, and saves growing a new one.
   edit outgoing = @outgoing[owner]
@@ -414,7 +448,12 @@ fn Heap.send_batch(edit self, owner: Int) -> List<Block> {
 
 // Returns whether their prunes lead on into other heaps.
 fn Heap.reclaim_batches(edit self) -> Bool {
-  claim @has_synced(old self)
+  claim @has_synced(old self) and @has_carried(old self)
+  claim every link: Block {
+    is_found = any Inboxes.receive returned batches { (old @arena).sends_on(batches, link) }
+    is_found or (old self).owes(link) or not @has_posted(link)
+  }
+
   claim if not result { @outgoing == old @outgoing }
   claim before Inboxes.receive(number) { number == old @number }
 
@@ -514,6 +553,55 @@ spec fn Heap.has_passed_on(self, earlier: Heap, latest: Request?) -> Bool {
 
       asked_of(owner) + asked(outgoing.batch) == asked(earlier.outgoing[owner].batch) + asked(added)
     }
+}
+
+spec fn Heap.is_elsewhere(self, link: Block) -> Bool { @arena.is_elsewhere(link, @outgoing.size) }
+
+// Whether each link of the nodes that have gone has been posted, or names no live block any more.
+// A node that was in a batch as a plain free is let off.
+spec fn Heap.has_carried(self, earlier: Heap) -> Bool {
+  every node: Block, link: Block {
+    is_just_freed = any Inboxes.receive returned batches { arenas.just_frees(batches, node) }
+    if earlier.arena.links_to(node, link) and not @is_live(node) and not is_just_freed {
+      if @is_elsewhere(link) { @has_posted(link) } else { not @is_live(link) }
+    }
+  }
+}
+
+spec fn Heap.has_lost_no_link(self, earlier: Heap) -> Bool {
+  every link: Block {
+    if earlier.owes(link) { @has_posted(link) }
+  }
+}
+
+// Whether it has posted the links that it owed and these, and no others.
+spec fn Heap.has_relayed(self, found: [Block], earlier: Heap) -> Bool {
+  every link: Block { @has_posted(link) == (found.has(link) or earlier.owes(link)) }
+}
+
+// Whether a call that began with this heap has to post the link, whatever else it finds.
+spec fn Heap.owes(self, link: Block) -> Bool { @is_waiting(link) or came_back(link) }
+
+// Whether the link has been sent to the heap that it names, or is in the batch for it.
+spec fn Heap.has_posted(self, link: Block) -> Bool { was_sent(link) or @is_waiting(link) }
+
+spec fn Heap.is_waiting(self, link: Block) -> Bool {
+  @outgoing.get(link.owner()) is some(outgoing)
+    and outgoing.batch.has(Request { block: link, kind: :link })
+}
+
+spec fn was_sent(link: Block) -> Bool {
+  any Inboxes.send(owner, batch) returned _ {
+    owner == link.owner() and batch.has(Request { block: link, kind: :link })
+  }
+}
+
+spec fn came_back(link: Block) -> Bool {
+  any Inboxes.send returned remains { remains.links.has(link) }
+}
+
+spec fn weight(batch: [Request]) -> Int {
+  batch.sum(request => block_overhead + request.block.size())
 }
 
 spec fn Heap.has_few_spares(self) -> Bool { @arena.spare_count() <= 2 * @refill }

@@ -87,7 +87,7 @@ internal fn Inbox.send(
       and waiting == earlier + [batch]
       and result.pages.is_empty()
       and result.links.is_empty()
-    :finished(earlier) => @keeps(earlier, [batch], result.pages.size)
+    :finished(earlier) => @keeps(earlier, [batch], result)
   }
 
   // The sender answers for the pages from now on.
@@ -127,7 +127,7 @@ internal fn Inbox.receive(edit self, _number: Int, home: Identity) -> List<Batch
 
 // Keeps the pages that have live blocks, and returns the rest for the store.
 internal fn Inbox.finish(edit self, _number: Int, take arena: Arena) -> Remains {
-  claim old @owner is :running(waiting) and @keeps(old arena, waiting, result.pages.size)
+  claim old @owner is :running(waiting) and @keeps(old arena, waiting, result)
 
   @admit(arena.home())
   var walk = Walk { owner: arena.owner(), heap_count: @heap_count }
@@ -189,10 +189,12 @@ fn Inbox.take_waiting(edit self) -> List<Batch> {
   panic("an open heap's inbox is running")
 }
 
-// Whether the inbox has this arena, less the blocks in these batches and the pages that it
-// returned.
-spec fn Inbox.keeps(self, earlier: Arena, batches: [Batch], returned: Int) -> Bool {
+// Whether the inbox has this arena, less what these batches free and the pages that it returned,
+// and has returned the links that their prunes lead on to.
+spec fn Inbox.keeps(self, earlier: Arena, batches: [Batch], returned: Remains) -> Bool {
+  start = Walk { owner: earlier.owner(), heap_count: @heap_count }
   @owner is :finished(arena)
     and arena.has_reclaimed(batches, earlier)
-    and arena.held_pages() == earlier.held_pages() - returned
+    and arena.held_pages() == earlier.held_pages() - returned.pages.size
+    and arena.has_carried(batches, Walk { ..start, onward: returned.links }, earlier, start)
 }

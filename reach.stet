@@ -54,6 +54,34 @@ spec fn Arena.has_followed(self, walk: Walk, earlier: Arena) -> Bool {
   }
 }
 
+// Whether the walk has dealt with each link of the nodes that have gone, unless a plain free named
+// them, and has found no link out but those that the batches' prunes lead to.
+internal spec fn Arena.has_carried(
+  self,
+  batches: [Batch],
+  walk: Walk,
+  earlier: Arena,
+  start: Walk,
+) -> Bool {
+  (every node: Block, link: Block {
+    if earlier.links_to(node, link) and not @is_live(node) {
+      @is_done_with(link, walk) or just_frees(batches, node)
+    }
+  })
+    and (every link in start.onward { walk.onward.has(link) })
+    and every link in walk.onward { start.onward.has(link) or earlier.sends_on(batches, link) }
+}
+
+// Whether the batches have a plain free of this node, which follows none of its links.
+internal spec fn just_frees(batches: [Batch], node: Block) -> Bool {
+  batches.any(batch => batch.any(sent => sent.kind == :free and sent.block.is_same(node)))
+}
+
+// Whether one of the batches' prunes leads to this link.
+internal spec fn Arena.sends_on(self, batches: [Batch], link: Block) -> Bool {
+  batches.any(batch => batch.any(sent => sent.kind != :free and @leads_to(sent.block, link)))
+}
+
 // Whether this is `earlier` less some blocks.
 internal spec fn Arena.is_part_of(self, earlier: Arena) -> Bool {
   every block: Block { @keeps(block, earlier) or @lacks(block) }
@@ -85,7 +113,7 @@ proof fn links_lead_on(arena: Arena, root: Block, node: Block, link: Block) {
 }
 
 // Freeing blocks leaves the others' links alone.
-proof fn links_stay(later: Arena, earlier: Arena) {
+internal proof fn links_stay(later: Arena, earlier: Arena) {
   require later.is_part_of(earlier)
 
   claim every node: Block, link: Block {
