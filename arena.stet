@@ -158,6 +158,7 @@ internal inline fn Arena.allocate_from_run(
   proved require handle_size * links <= size
 
   claim @has_added(result, size, links, old self)
+  claim if result is none { identical(self, old self) }
 
   number = @table.current[size_class.class_for(size)]
   label = @table.label(number)
@@ -694,6 +695,8 @@ spec fn counted(page: Page, class: Int) -> Int {
 
 // Whether there's a spare page, or a free cell of this size's class on any page.
 internal spec fn Arena.has_room(self, size: BlockSize) -> Bool {
+  opaque
+
   @table.spares.size > 0 or any page in @table.pages {
     page.class == size_class.class_for(size) and not page.is_full()
   }

@@ -190,7 +190,7 @@ pub inline fn Heap.allocate(edit self, size: Size, links: Size = 0) -> Block fai
     not @arena.has_room(u16(size)) and @has_sent_all() and @arena.has_no_empty_page()
   }
 
-  claim if fails :out_of_memory { @has_carried(old self) }
+  claim if fails :out_of_memory { Heap.sync returned _ }
   claim if succeeds { @has_allocated(result, size, links, old self) } else { @has_synced(old self) }
 
   if size > max_block_size { fail :too_large }
@@ -210,7 +210,7 @@ fn Heap.find_room(edit self, size: BlockSize, links: LinkCount) -> Block fails A
     not @arena.has_room(size) and @has_sent_all() and @arena.has_no_empty_page()
   }
 
-  claim if fails { @has_carried(old self) }
+  claim if fails { Heap.sync returned _ }
   claim if succeeds { @has_allocated(result, size, links, old self) } else { @has_synced(old self) }
 
   if @arena.allocate(size, links) is some(block) { return block }
@@ -218,16 +218,14 @@ fn Heap.find_room(edit self, size: BlockSize, links: LinkCount) -> Block fails A
 
   _ = @reclaim_batches()
   if @allocate_or_refill(size, links) is some(block) { return block }
-  prove @has_synced(old self) and @has_carried(old self)
+  prove @has_synced(old self)
 
   // The store has run dry. Sending what this heap has freed may empty a finished heap's pages, and
   // another class may be holding on to an empty page.
-  proof arenas.links_stay(@arena, old @arena)
   proof arenas.reach_only_shrinks(@arena, old @arena)
   @sync()
   @arena.retire_empty_pages()
   prove @has_synced(old self) and @arena.comes_after(old @arena)
-  prove @has_carried(old self)
   @allocate_or_refill(size, links) else fail :out_of_memory
 }
 

@@ -86,8 +86,7 @@ internal unique type Page {
   // Each is a real stamp, of the heap that has the page.
   claim every stamp in @stamps { stamp == 0 or (stamp >= 256 and stamp % 256 == @base % 256) }
   // The row of link counts has each block's, and its links lie inside its cell.
-  claim @links.size == @capacity
-  claim every slot in 0..@links.size {
+  claim @links.size == @stamps.size and every slot in 0..@stamps.size {
     if @stamps[slot] != 0 {
       @links[slot] == link_counts.of(@memory, @capacity, slot)
         and blocks.handle_size * @links[slot] <= @cell
