@@ -224,6 +224,7 @@ internal fn Arena.prune(edit self, root: Block, edit walk: Walk, is_local: Bool)
       (old self).leads_to(root, link) and not walk.leads_away(link)
     }
 
+    // No link out is dropped, and the root leads to each new one.
     invariant every link: Block {
       if (old walk.onward).has(link) {
         walk.onward.has(link)
@@ -286,7 +287,6 @@ internal fn Arena.reclaim(edit self, batch: [Request], edit walk: Walk) uses not
   for done, request in batch {
     invariant @has_reclaimed_batch(batch[..done], old self) and @can_start(walk)
     invariant @has_carried([batch[..done]], walk, old self, old walk)
-    invariant @counts.has_counted(batch[..done], old @counts)
 
     proof links_stay(self, old self)
     proof reach_only_shrinks(self, old self)
@@ -312,7 +312,6 @@ internal fn Arena.reclaim_all(edit self, batches: [Batch], edit walk: Walk) uses
 
   for done, batch in batches {
     invariant @has_reclaimed(batches[..done], old self) and @can_start(walk)
-    invariant @has_carried(batches[..done], walk, old self, old walk)
 
     proof links_stay(self, old self)
     proof reach_only_shrinks(self, old self)

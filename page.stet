@@ -403,7 +403,6 @@ internal inline fn Page.allocate(
 
   // The next run is likely to be there. Memory past the page may not be mapped, which is slow.
   @prefetch((@start(slot) + page_room / runs_per_page) % size_class.page_size)
-  proof first_bit_counts(@run)
   @run = masks.clear_first_set_bit(@run)
   tag = @next_tag
   @next_tag += 1

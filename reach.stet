@@ -93,11 +93,7 @@ proof fn steps_lead(arena: Arena, steps: Steps, root: Block, end: Block) {
   claim arena.leads_to(root, end)
 }
 
-proof fn root_leads_to_itself(arena: Arena, root: Block) {
-  claim arena.leads_to(root, root)
-
-  steps_lead(arena, Steps { count: 0 }, root, root)
-}
+proof fn root_leads_to_itself(arena: Arena, root: Block) { claim arena.leads_to(root, root) }
 
 proof fn links_lead_on(arena: Arena, root: Block, node: Block, link: Block) {
   about arena.leads_to(root, node), arena.links_to(node, link)
@@ -150,7 +146,6 @@ internal proof fn reach_only_shrinks(later: Arena, earlier: Arena) {
     if later.leads_in(steps.count, root, end) { earlier.leads_to(root, end) }
   } by {
     no_new_path(later, earlier, steps.count, root)
-    steps_lead(earlier, steps, root, end)
   }
 }
 

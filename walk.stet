@@ -16,6 +16,7 @@ internal inline fn Walk.add_links(edit self, links: [u8]) {
   claim @has_gained(links, 0, old self)
 
   for i in reverse 0..links.size / handle_size {
+    // The links from `i` on have been added.
     invariant @has_gained(links, i, old self)
 
     link = Block.load(links, i * handle_size) else continue
