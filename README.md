@@ -13,14 +13,17 @@ fn main() {
   // A budget of 64 MiB, for the heaps 0 to 3.
   with Store = coppice.new_store(64 << 20), Inboxes = coppice.new_inboxes(4) {
     // Heap 0 makes a block for each worker, and finishes. The blocks stay live.
-    blocks = coppice.with_heap(0, heap => List.filled_by(4, _ => heap.allocate(48)))
+    leaves = coppice.with_heap(0, heap => List.filled_by(4, _ => heap.allocate(48)))
 
     cores.each(4, worker => coppice.with_heap(worker, heap => {
-      node = heap.allocate(24)
-      heap.bytes(node).store_le32(0, 7)
-      heap.free(node)
+      scratch = heap.allocate(24)
+      heap.bytes(scratch).store_le32(0, 7)
+      heap.free(scratch)
 
-      heap.free(blocks[worker])  // Any heap can free any block.
+      // A node's first bytes are its links.
+      root = heap.allocate(24, links: 1)
+      leaves[worker].store(edit heap.bytes(root), 0)
+      heap.prune(root)  // This frees heap 0's leaf too. Any heap can free or prune any block.
     }))
 
     Console.print("{Store.usage().pages_in_use} pages in use")  // 0 pages in use
@@ -32,14 +35,20 @@ fn main() {
 |-|-|
 | `with_heap(number, work)` | Lends a heap to one thread. When `work` ends or fails, the heap's batches are sent and its empty pages returned. It can be opened again, with its live blocks as they were. |
 | `heap.allocate(size)` | Returns a `Block`, the handle of `size` zeros. It fails with `:too_large` over 8,192 bytes, or with `:out_of_memory`. |
+| `heap.allocate(size, links)` | Returns a node, whose first `16 * links` bytes are links that a prune follows. They count toward `size`, and it fails with `:too_many_links` if they don't fit. |
 | `heap.bytes(block)` | Returns the bytes, to read or change in place. It fails with `:not_live` or `:other_heap`. |
-| `heap.free(block)` | Frees any heap's block. A second free fails with `:not_live` on the owner's heap. From another, it's ignored, and counted in the owner's `refused_frees`. |
-| `heap.sync()` | Sends unfilled batches, and reclaims those that have arrived. Call it between jobs. |
+| `heap.free(block)` | Frees any heap's block, and follows no links. A second free fails with `:not_live` on the owner's heap. From another, it's ignored, and counted in the owner's `refused_frees`. |
+| `heap.prune(root)` | Frees any heap's block, and all that its links lead to, in any heap. It refuses a root as `free` would. It skips a link that can't be a handle, such as zeros, and counts one that names no live block in `stale_links`. |
+| `heap.sync()` | Sends unfilled batches, reclaims those that have arrived, and carries their prunes as far as they can go. Call it between jobs. |
 | `heap.trim()` | Also returns every empty page. Call it before going idle. |
-| `block.store(edit bytes, at)`, `Block.load(bytes, at)` | Write and read a handle as 16 bytes, to link blocks into a tree. |
+| `block.store(edit bytes, at)`, `Block.load(bytes, at)` | Write and read a handle as 16 bytes. A node's link `i` is at `i * coppice.handle_size`. |
 | `block.owner()`, `block.size()`, `heap.stats()`, `Store.usage()` | Say whose a block is, how large, and how the heap and the store have been used. |
 
-**Only a block's own heap can read it.** To let another worker prune a subtree, give it the list of handles, as demo/tree.stet does.
+**Only a block's own heap can read it.** To let another worker prune a subtree, give it the root, as demo/search.stet does.
+
+**A prune frees a shared node even if another tree links to it.** Nothing counts references. Shared nodes and cycles are freed once, and the other links to them are then stale. To keep a node, zero the links to it before you prune.
+
+**A prune that leaves the pruner's heap ends later.** What it reaches through the pruner's own blocks is freed before the call returns. The rest travels in batches, and each open heap on the way carries it on as it syncs, trims or finishes, or before it runs out of memory. A finished heap needn't be opened again. A node's links count as they stand when it's reclaimed.
 
 **Use a heap only under the `Store` and `Inboxes` that opened it.** If you nest two allocators' `with`s, don't call the outer heap inside the inner one. It panics once a batch or a page would go to the wrong allocator.
 
@@ -47,38 +56,45 @@ fn main() {
 
 **A stop may lose the frees that the heap hadn't sent.** That's at most one batch for each other heap: up to 4,096 blocks, whose sizes add up to less than 40 KiB. They stay live in their owners' heaps, and can be freed again. Nothing that was freed before the last `sync` is lost.
 
+**A stop may cut prunes short.** The stopped heap's links aren't followed, and the prunes that it was carrying, or that were waiting for it, go no further, whoever began them. The other heaps' blocks that weren't reached stay live and unharmed, however many there are. Only a handle that you've kept can free them.
+
 **Provide `Store` and `Inboxes` on the same side of `tasks.isolated`.** The compiler refuses a program that has one inside and one outside, since a stop couldn't be cleaned up. Opening a heap inside `tasks.isolated` is slow, at about a millisecond for each 3 MiB that it holds. The runtime copies its pages, so they briefly take twice their memory, and count against a limit on it.
 
-**Budget for every heap's peak at once.** A running heap reclaims its batches only when it needs a page or syncs, so one that's paused or busy keeps its pages. A block takes its size class (a multiple of 8 up to 128, and then under a quarter more than its size) and 7 bytes more. A page holds only whole blocks, so allow up to a seventh more again for those over 1 KiB: it has room for 7 of the largest. Each class that a heap uses takes at least a page.
+**Budget for every heap's peak at once.** A running heap reclaims its batches only when it needs a page or syncs, so one that's paused or busy keeps its pages. A block takes its size class (a multiple of 8 up to 128, and then under a quarter more than its size) and 9 bytes more. A page holds only whole blocks, so allow up to a seventh more again for those over 1 KiB: it has room for 7 of the largest. Each class that a heap uses takes at least a page.
 
 ## The demo and the benchmark
     stet build demo/main.stet -o tmp/demo && tmp/demo
     stet build bench/main.stet -o tmp/bench && tmp/bench
 
-In the demo, four workers play Connect Four, growing and pruning 8 million nodes in under 32 MiB of pages.
+In the demo, four workers play Connect Four, growing 8 million nodes and pruning them by their roots, in under 32 MiB of pages.
 
 The benchmark begins with a long search, in which four workers make 400 million blocks, keep about a million live, and prune three subtrees in four for one another. On four cores of a virtual Xeon, that takes about 12 s, much of it in the search's own code. It needs about 135 MiB of pages, and 195 MiB in all, and visits the store under a thousand times.
 
-Its short loads each allocate, write, check and free 40 million blocks of 16 to 128 bytes, in at most about 13 MiB of pages. With over 90% of them freed by another thread, four threads take about 0.4 s, and one thread takes 1.3 s over the same work. Freeing blocks one at a time in random order is slower: 0.8 s on four threads, and 3 s on one.
+A second long search is as large, but keeps only the roots, and prunes trees that several workers have extended. It takes about 12 s, and needs about 142 MiB of pages, and 146 MiB in all.
 
-Last, it allocates and frees one block of 16 bytes 20 million times. That takes about 0.21 s beside 1,000 others, and 0.23 s beside 2,847, which is one short of a page.
+The short loads each allocate, write, check and free 40 million blocks of 16 to 128 bytes, in at most about 13 MiB of pages. With over 90% of them freed by another thread, four threads take about 0.4 s, and one thread takes 1.3 s over the same work. Freeing blocks one at a time in random order is slower: 0.8 s on four threads, and 3 s on one.
+
+Last, it allocates and frees one block of 16 bytes 20 million times. That takes about 0.21 s beside 1,000 others, and 0.23 s beside 2,619, which is one short of a page.
 
 ## How sure it is
 The proofs are about one call on one heap, inbox or store, from any state that it can be in. proved.stet puts them together, for any series of calls on one heap.
 
 **Proved**
 - **No two live blocks overlap.** Writing to one changes what no other handle reads. A new block has the size that was asked for, is all zeros, and has a handle that its heap hasn't given out since it was last stopped.
-- **A block keeps its contents** and its handle keeps working, until its heap frees it or receives it in a batch. That holds as tags are renewed, and as pages are emptied and divided again.
+- **A block keeps its contents** and its number of links, and its handle keeps working, until its heap frees it, receives it in a batch, or reaches it in a prune. That holds as tags are renewed, and as pages are emptied and divided again.
 - **A block is reclaimed at most once.** After that its handle is refused for good. A free, local or in a batch, ends the block that it names and no other.
-- **No call loses a free.** When a heap frees another's block, it sends the handle once, to its owner, by the end of its next `sync` or its finishing. An inbox hands a batch over once, or reclaims it if the owner has finished, and a heap reclaims all that it receives. No call leaves a full batch unsent.
+- **A prune frees no other block.** In one heap, it ends just the blocks that its root leads to through that heap's live nodes: all of them, at any depth. A batch ends only the blocks that it names, and those that its roots and links lead to. A freed block's handle leads nowhere, so a stale link reaches no newer block.
+- **No call loses a link.** Each link into another heap that a prune reaches joins the batch for that heap, and a prune makes up none. By the end of a `sync` or a `trim`, each link of each node that the heap has pruned has been sent, or names no live block. That leaves out a node that also came in a batch as a plain free. A finished heap's inbox hands its links back to the sender, which sends them on by the end of its own `sync` or its finishing.
+- **No call loses a free.** When a heap frees or prunes another's block, it sends the handle once, to its owner, by the end of its next `sync` or its finishing. An inbox hands a batch over once, or reclaims it if the owner has finished, and a heap reclaims all that it receives. No call leaves a full batch unsent.
 - **Empty pages aren't kept.** A trimmed or finished heap has only pages with live blocks, so it has none once they're all freed. No call takes a running heap over its limit on spares. Its lists never lose a page, and `live_blocks()` is exact.
 - **The budget holds.** The store never has more pages, lent and idle, than its budget holds. It lends as many as it's asked for while the budget allows, and reuses its idle pages before it makes any. A heap's table never has more entries than the most pages that it has held.
-- **Local work takes no lock.** If a heap has a spare page, or a free cell of the right class, `allocate` succeeds without one. It only runs out of memory if it has neither, has sent its batches, has looked in its inbox and has asked the store for a page. `free` takes a lock only to send a batch that it has filled, which it always does, or when the heap's spares are at their limit.
+- **Local work takes no lock.** If a heap has a spare page, or a free cell of the right class, `allocate` succeeds without one. It only runs out of memory if it has neither, has synced, has sent its batches and has asked the store for a page. `free` takes a lock only to send a batch that it has filled, which it always does, or when the heap's spares are at their limit. `prune` takes one only to send a full batch or to return pages.
 - **A stopped heap restarts empty,** with no pages or batches, and the store writes its pages off at most once. Its old handles reach no later block, so long as the lost table grew by no more than the pages that were counted for it, and until its stopped openings have gone through 256 TiB of pages.
 - A request gets the smallest class that holds it, and a handle that's stored in bytes reads back the same.
 
 **Where the proofs stop.** These are only tested:
-- That the pieces add up across threads, so that every freed block does reach its owner. The proofs take the locks for granted.
+- That the pieces add up across threads, so that every freed block does reach its owner, and a prune that crosses heaps frees all that its root leads to and nothing else. The proofs take the locks for granted.
+- That a prune ends, without deadlock, in time that's in proportion to its blocks and links, and that it sends and counts each link just once.
 - That pages get from one holder to the next. A proof can't follow a page through a port, so it doesn't show that a heap passes on each page that it gives up or is given, or that `with_heap` hands the same pages to and from the inbox. So "every page returns to the store" and "a block outlasts its owner's finishing" are proved on each side of that step, and tested as a whole.
 - That a stop is cleaned up, and that the store's and the inboxes' counts add up to the pages that it took. The tests stop a heap before each call that changes a port, and stop its cleanup too.
 - That an old handle is still refused after those 256 TiB. From then on it's like another allocator's.
@@ -87,9 +103,9 @@ The proofs are about one call on one heap, inbox or store, from any state that i
 - That calls don't panic. The claims are about those that return or fail.
 - That locks are rare in a real search, and the other statistics.
 
-The tests compare three heaps with a plain list of blocks and count their pages after each step, compare a heap with a plain one at a search's sizes, and simulate generated races between threads. test/stress.stet runs 86 million allocations on real threads, and has limits on time and memory stop their searches. test/nearly_full.stet times every size class on nearly full pages, and fails if one takes twice as long as usual.
+The tests compare three heaps with a plain list of blocks and count their pages after each step, compare a heap with a plain one at a search's sizes, compare prunes of generated graphs with a plain search, and simulate generated races between threads. test/long_chains.stet prunes chains of 2 million nodes. test/stress.stet runs 106 million allocations on real threads, and has limits on time and memory stop their searches. test/nearly_full.stet times every size class on nearly full pages, and fails if one takes twice as long as usual.
 
-**Checked by the compiler:** a page or a heap can't be copied. The code that hands out and takes back a heap's cells can't take a lock. A page allocates no memory as it's divided, renews its tags, or hands out or takes back a cell.
+**Checked by the compiler:** a page or a heap can't be copied. The code that hands out, takes back and prunes a heap's cells can't take a lock. A page allocates no memory as it's divided, renews its tags, or hands out or takes back a cell.
 
 **Checked on every call:** a handle is compared with its cell's tag before the block is read or freed, and only an empty page can be divided or returned to the store. A store takes back only its own pages, and inboxes serve only the heaps that they opened.
 
