@@ -1,15 +1,15 @@
 # Notes
 
 ## Open questions about the spec
-None.
+- What should a budget below the pages in use do? The ticket has it take effect at once, but that would break rule 5, or else rule 2. So `set_budget` lowers it only as far as the pages in use, and returns that. It stays there until it's set again. Should it instead go on falling, as pages come back, to what was asked for?
 
 ## Rules that must always hold
 1. No two live blocks overlap.
 2. A block keeps its contents until it's freed or a prune reaches it, even if its owner has finished. The one exception is a stop of its own heap's work, after which all of that heap's blocks count as freed.
 3. Every freed block is reclaimed exactly once, whoever frees it, and even if its owner has finished. Freeing it again never harms another block. A free that a stopped heap hadn't sent may be lost, and its block stays live until it's freed again.
 4. When everything is freed and all batches are drained, every page is back in the store, however often and wherever work has been stopped.
-5. The pages never add up to more than the budget, even after stops, and they're reused, so a long search fits in it. All that's kept about a live block, including how many links it has, is inside its page, however long it lives.
-6. Allocating, freeing and pruning on my own thread take no lock, except now and then to fetch or return pages, or to send a full batch.
+5. The pages never add up to more than the budget in force, even after stops or a change of budget, and they're reused, so a long search fits in it. All that's kept about a live block, including how many links it has, is inside its page, however long it lives.
+6. Allocating, freeing and pruning on my own thread take no lock, except now and then to fetch or return pages, or to send a full batch. That the budget can change adds no lock to them.
 7. By the time that a caller learns that a limit or a panic has stopped a heap's work, each page that the heap held is back in the budget, exactly once. The heap can be opened again, and is empty.
 8. No handle from before a stop reads or frees a block that was allocated after it.
 9. Only a block's own heap reads or writes it.
@@ -17,14 +17,17 @@ None.
 11. Unless a stop cuts it short, a prune has reclaimed every block that it leads to, exactly once, by the time that all heaps have finished, in whatever order they finish. Heaps that prune into one another never deadlock.
 12. A prune frees no other block. A stale link never reaches a newer block in the same place.
 13. The compiler refuses a program that makes its `Inboxes` inside `tasks.isolated` over a `Store` from outside it, and one whose isolated work opens heaps of two allocators that are both from outside it. Their stops couldn't be cleaned up.
+14. Once the budget is raised, the added pages can all be allocated, by any heap, without opening it again.
 
 ## Other rules
-- The budget is rounded down to whole pages. It doesn't cover the page tables, the batches of handles, or the links that a prune has yet to follow. The store keeps its pages until it's dropped, and makes new ones in place of those that a stop took. `peak_pages` never falls.
+- The budget is rounded down to whole pages. It doesn't cover the page tables, the batches of handles, or the links that a prune has yet to follow. The store keeps its pages until it's dropped or a lower budget has no room for them, and makes new ones in place of those that a stop took. `peak_pages` never falls, so it may be more than the budget.
+- Any thread can set the budget at any time, even to 0. The call waits for no heap, takes no page from one, and doesn't count in `visits`. A stop doesn't undo it.
+- The pages in use, which a budget can't go below, include open heaps' spares and empty pages.
 - There are from 1 to 256 heaps. Opening one that doesn't exist fails with `:no_such_heap`, and one that's open with `:already_open`.
 - A stop counts from when `with_heap` has opened the heap until it has returned the heap's empty pages, which is a little after `work` ends. One that falls earlier or later leaves the heap's blocks and its `stops` as they were.
 - A block may have a size of 0.
 - `allocate` never waits. It fails with `:out_of_memory` even if other heaps have free cells or spare pages, or are about to return some.
-- A running heap may keep an empty page for each size class, and from 2 to 32 spares. Together the heaps' spares stay within an eighth of the budget, unless that's less than 2 each.
+- A running heap may keep an empty page for each size class, and from 2 to 32 spares. Together the heaps' spares stay within an eighth of the budget, unless that's less than 2 each. Each heap goes by the budget as it was when the heap was opened.
 - A batch is sent once the sizes that were asked for, with 8 bytes each, add up to 32 KiB. Until its owner reclaims it, a block that another heap has freed still counts as live, and the owner can still read it.
 - A batch for a heap that has finished is reclaimed at once, by the sender, which also carries on the prunes in it.
 - Frees, roots and links share the same batches, and each counts toward a full one by its own handle's size. One heap's frees and prunes of another's blocks are reclaimed in the order that it made them. The order in which links are followed isn't promised.
