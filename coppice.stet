@@ -633,6 +633,7 @@ spec fn took_no_lock() -> Bool {
   not (Store.lend called
     or Store.take_back called
     or Store.usage called
+    or Store.set_budget called
     or Store.open_account called
     or Store.borrowed_by called
     or Store.write_off called

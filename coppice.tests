@@ -12,6 +12,16 @@ test "the store lends up to its budget, and lends again what comes back" {
   expect store.usage() == Usage { budget_pages: 3, pages_in_use: 2, peak_pages: 3, visits: 5 }
 }
 
+test "a lower budget drops just the idle pages that don't fit" {
+  (pages, idle) = each((9, 6), (8, 6), (5, 3), (2, 0), (0, 0))
+  var store = new_store(8 * page_size)
+  ticket = store.open_account(0)
+  _ = store.lend(2, ticket)
+  store.take_back(store.lend(6, ticket), ticket)
+  _ = store.set_budget(pages * page_size)
+  expect store.idle.size == idle
+}
+
 type Worker = first | second | third
 
 // With the large sizes, a few steps fill pages and batches, and use up the budget.
@@ -227,7 +237,7 @@ fn Tripwire.cross(self, call: Str) {
 }
 
 Tripwire is Store {
-  forward usage, borrowed_by
+  forward usage, set_budget, borrowed_by
 
   fn open_account(self, heap: Int) -> Ticket {
     @cross("open_account")

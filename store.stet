@@ -6,7 +6,7 @@ part of coppice
 pub locked port Store = PageStore
 
 // Pages are made when they're first needed, and then kept, unless a stopped heap takes them with
-// it.
+// it, or a lower budget has no room for them.
 pub port type PageStore {
   identity: Identity,
   budget: Size,
@@ -19,13 +19,14 @@ pub port type PageStore {
   last_serial: Int = 0,
 }
   // The budget covers every page that exists.
-  claim @lent + @idle.size <= @peak <= @budget
+  claim @lent + @idle.size <= min(@peak, @budget)
 
 // How many pages one opening has fetched from the store, and how many it has brought back.
 type Account { borrowed: Int = 0, returned: Int = 0 }
 
 // The store's statistics. A page is only made when none is idle, so `peak_pages` is both the most
-// that have been in use at once and the most that have taken up memory.
+// that have been in use at once and the most that have taken up memory. It may be more than a
+// budget that has since been lowered.
 pub data Usage {
   budget_pages: Int,
   pages_in_use: Int,
@@ -42,9 +43,19 @@ pub fn new_store(budget: Size) -> PageStore uses Random {
 }
 
 pub fn PageStore.usage(self) -> Usage {
-  claim result.pages_in_use <= result.peak_pages <= result.budget_pages
+  claim result.pages_in_use <= min(result.peak_pages, result.budget_pages)
 
   Usage { budget_pages: @budget, pages_in_use: @lent, peak_pages: @peak, visits: @visits }
+}
+
+// Sets the budget to `budget` bytes, rounded down to whole pages, and drops the idle pages that no
+// longer fit. Returns the budget that's now in force, in pages.
+//
+// It takes no page from a heap, so the budget goes no lower than the pages that are in use.
+pub fn PageStore.set_budget(edit self, budget: Size) -> Int {
+  @budget = max(budget / page_size, @lent)
+  @idle.truncate(@budget - @lent)
+  @budget
 }
 
 internal fn PageStore.open_account(edit self, heap: Int) -> Ticket {

@@ -1,0 +1,136 @@
+// A budget that changes while the allocator is in use.
+import coppice { Block, Heap, Inboxes, Store, Usage, page_size, with_heap }
+import sim
+import tasks
+import ./nodes { chain }
+
+with Inboxes = coppice.new_inboxes(3)
+
+// A page holds 7 of these blocks.
+fn grow(edit heap: Heap, count: Size) -> List<Block> {
+  List.filled_by(count, _ => heap.allocate(8192))
+}
+
+// Allocates blocks until memory runs out, and returns them.
+fn fill(edit heap: Heap) -> List<Block> {
+  var blocks = List<Block>()
+  loop {
+    blocks.push(heap.allocate(8192) catch :out_of_memory { return blocks })
+  }
+}
+
+fn free_all(edit heap: Heap, blocks: [Block]) {
+  for block in blocks { heap.free(block) }
+}
+
+fn write_number(edit heap: Heap, block: Block, number: Int) {
+  heap.bytes(block).store_le32(0, u32(number))
+}
+
+fn expect_numbers(heap: Heap, blocks: [Block]) {
+  for number, block in blocks { expect heap.bytes(block).load_le32(0) == u32(number) }
+}
+
+test "an open heap can fill a raised budget, and keeps its blocks"
+    with Store = coppice.new_store(4 * page_size) {
+  with_heap(0, heap => {
+    first = fill(edit heap)
+    expect first.size == 28
+    for number, block in first { write_number(edit heap, block, number) }
+
+    expect Store.set_budget(524_288) == 8
+    expect fill(edit heap).size == 28
+    expect_numbers(heap, first)
+  })
+}
+
+test "a budget is rounded down to whole pages, and setting it isn't a visit"
+    with Store = coppice.new_store(64 * page_size) {
+  expect Store.set_budget(65_535) == 0 and Store.usage().visits == 0
+  expect with_heap(0, fill).size == 0
+
+  visits = Store.usage().visits
+  expect Store.set_budget(131_077) == 2 and Store.usage().visits == visits
+  expect with_heap(0, fill).size == 14
+}
+
+test "a budget can be lowered below the peak, and raised again"
+    with Store = coppice.new_store(64 * page_size) {
+  with_heap(0, heap => {
+    blocks = fill(edit heap)
+    expect blocks.size == 448
+    free_all(edit heap, blocks)
+  })
+
+  expect Store.set_budget(16 * page_size) == 16
+  expect Store.usage() is Usage { budget_pages: 16, pages_in_use: 0, peak_pages: 64, .. }
+  with_heap(1, heap => {
+    expect fill(edit heap).size == 112
+    expect Store.set_budget(64 * page_size) == 64
+    expect fill(edit heap).size == 336
+  })
+}
+
+test "a prune makes room within a lowered budget" with Store = coppice.new_store(64 * page_size) {
+  first = with_heap(0, heap => chain(edit heap, 70, 8192))
+  expect Store.set_budget(12 * page_size) == 12
+  with_heap(1, heap => {
+    expect fill(edit heap).size == 14
+    heap.prune(first)
+    expect fill(edit heap).size == 70
+  })
+}
+
+test "a budget outlasts a stop of the work that set it"
+    with Store = coppice.new_store(8 * page_size) {
+  sim.allow_panics(1)
+  expect tasks.isolated(() => with_heap(0, heap => {
+    _ = grow(edit heap, 56)
+    _ = Store.set_budget(16 * page_size)
+    _ = grow(edit heap, 56)
+    panic("a bug in the search")
+  })) fails tasks.StopReport { .. }
+
+  expect Store.usage() is Usage { budget_pages: 16, pages_in_use: 0, peak_pages: 16, .. }
+  expect with_heap(1, fill).size == 112
+}
+
+test "a budget goes no lower than the pages in use, until they're back and it's set again"
+    with Store = coppice.new_store(64 * page_size) {
+  pages = each(0, 4, 9, 10)
+  blocks = with_heap(0, heap => grow(edit heap, 70))
+  with_heap(0, heap => {
+    for number, block in blocks { write_number(edit heap, block, number) }
+  })
+
+  expect Store.set_budget(pages * page_size) == 10
+  expect Store.usage() is Usage { budget_pages: 10, pages_in_use: 10, .. }
+  expect with_heap(1, fill).size == 0
+  with_heap(0, heap => {
+    expect_numbers(heap, blocks)
+    free_all(edit heap, blocks)
+  })
+
+  expect Store.usage() is Usage { budget_pages: 10, pages_in_use: 0, .. }
+  expect Store.set_budget(pages * page_size) == pages
+  expect with_heap(1, fill).size == 7 * pages
+}
+
+test "an open heap's spares hold the budget up until it trims"
+    with Store = coppice.new_store(1024 * page_size) {
+  with_heap(0, heap => {
+    heap.free(heap.allocate(8192))
+    expect Store.set_budget(0) == 16
+    heap.trim()
+    expect Store.set_budget(0) == 0 and fill(edit heap).size == 0
+  })
+}
+
+test "a heap takes its limit on spares from the budget that it's opened under"
+    with Store = coppice.new_store(1024 * page_size) {
+  expect Store.set_budget(16 * page_size) == 16
+  with_heap(0, heap => {
+    free_all(edit heap, fill(edit heap))
+    expect Store.usage().pages_in_use <= 3  // That's two spares, and its class's page.
+  })
+}
