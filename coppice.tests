@@ -150,6 +150,33 @@ test "three heaps agree with a plain list of blocks" (steps: List<Step>, is_room
   }
 }
 
+test "the heaps agree with it as the budget changes" (steps: List<(Step, u8?)>) {
+  with Store = new_store(6 * page_size), Inboxes = new_inboxes(3) {
+    var world = World {}, budget = 6, peak = 0
+    for (step, new_budget) in steps {
+      if new_budget is some(number) {
+        (pages, before) = (Int(number % 20), Store.usage())
+        budget = if pages < before.pages_in_use { before.pages_in_use } else { pages }
+        expect Store.set_budget(pages * page_size + Int(number)) == budget
+        expect Store.usage() == Usage { ..before, budget_pages: budget }
+      }
+
+      world.take_step(step)
+      world.expect_contents()
+      world.expect_no_lost_page()
+
+      usage = Store.usage()
+      expect usage.budget_pages == budget and usage.pages_in_use <= budget
+      expect usage.peak_pages >= max(peak, usage.pages_in_use)
+      peak = usage.peak_pages
+    }
+
+    while not world.model.live.is_empty() { world.free(:second, 0) }
+    for worker in Worker.all { world.take_step(:finish(worker)) }
+    expect Store.usage().pages_in_use == 0
+  }
+}
+
 test "local work takes no lock once the heap has its pages" {
   with Store = new_store(1024 * page_size), Inboxes = new_inboxes(2) {
     with_heap(0, heap => {

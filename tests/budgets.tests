@@ -1,5 +1,6 @@
 // A budget that changes while the allocator is in use.
 import coppice { Block, Heap, Inboxes, Store, Usage, page_size, with_heap }
+import cores
 import sim
 import tasks
 import ./nodes { chain }
@@ -133,4 +134,61 @@ test "a heap takes its limit on spares from the budget that it's opened under"
     free_all(edit heap, fill(edit heap))
     expect Store.usage().pages_in_use <= 3  // That's two spares, and its class's page.
   })
+}
+
+test "heaps that have run out can share all of a raised budget" with Store = coppice.new_store(0) {
+  with_heap(0, zero => with_heap(1, one => {
+    expect fill(edit zero).size == 0 and fill(edit one).size == 0
+    expect Store.set_budget(3 * page_size) == 3
+    _ = grow(edit zero, 7)
+    expect fill(edit one).size == 14 and fill(edit zero).size == 0
+  }))
+}
+
+type Ending = free | keep | stop
+type Pages = Int where 0 <= it <= 6
+
+// Takes all the blocks that it can get, and returns those that are still live afterward.
+fn take_turn(worker: Int, ending: Ending) -> List<Block> {
+  sim.allow_panics(3)  // Each thread may be in here at once.
+  tasks.isolated(() => with_heap(worker, heap => {
+    blocks = fill(edit heap)
+    for number, block in blocks { write_number(edit heap, block, number) }
+    if ending == :stop { panic("a bug in the search") }
+    if ending == :keep { return blocks }
+
+    free_all(edit heap, blocks)
+    List<Block>()
+  })) catch tasks.StopReport(_) {
+    expect ending == :stop
+    List<Block>()
+  }
+}
+
+test "however changes race with heaps and their stops, the last budget is exact" (
+  endings: [Ending; 3],
+  budgets: [Pages; 4],
+) with Store = coppice.new_store(3 * page_size) {
+  kept = simulate(only: [], () => cores.map([0, 1, 2, 3], thread => {
+    if thread < 3 { return take_turn(thread, endings[thread]) }
+
+    for pages in budgets {
+      in_force = Store.set_budget(pages * page_size)
+      usage = Store.usage()
+      expect in_force >= pages and usage.budget_pages == in_force
+      expect usage.pages_in_use <= in_force
+    }
+
+    List<Block>()
+  }))
+
+  for worker in 0..3 {
+    with_heap(worker, heap => {
+      expect_numbers(heap, kept[worker])
+      free_all(edit heap, kept[worker])
+    })
+  }
+
+  expect Store.usage().pages_in_use == 0
+  expect with_heap(0, fill).size == 7 * Store.usage().budget_pages
 }
