@@ -20,6 +20,9 @@ pub port type PageStore {
 }
   // The budget covers every page that exists.
   claim @lent + @idle.size <= min(@peak, @budget)
+  // The peak is the most pages that have been in use, whatever the budget has been.
+  claim every method except [account] { @peak == max(old @peak, @lent) }
+  claim every method except [account, set_budget] { @budget == old @budget }
 
 // How many pages one opening has fetched from the store, and how many it has brought back.
 type Account { borrowed: Int = 0, returned: Int = 0 }
@@ -53,6 +56,22 @@ pub fn PageStore.usage(self) -> Usage {
 //
 // It takes no page from a heap, so the budget goes no lower than the pages that are in use.
 pub fn PageStore.set_budget(edit self, budget: Size) -> Int {
+  spec before = (old self).usage()
+
+  claim if budget >= before.pages_in_use * page_size {
+    0 <= budget - result * page_size < page_size
+  } else {
+    result == before.pages_in_use
+  }
+
+  claim @usage() == Usage { ..before, budget_pages: result }
+
+  // No page that exists is outside the budget, and none that fits is dropped.
+  claim @lent + @idle.size == min(old @lent + old @idle.size, result)
+
+  // A stop is still cleaned up as it would have been.
+  claim @accounts == old @accounts and @last_serial == old @last_serial
+
   @budget = max(budget / page_size, @lent)
   @idle.truncate(@budget - @lent)
   @budget
