@@ -20,9 +20,8 @@
 14. Once the budget is raised, the added pages can all be allocated, by any heap, without opening it again.
 
 ## Other rules
-- The budget is rounded down to whole pages. It doesn't cover the page tables, the batches of handles, or the links that a prune has yet to follow. The store keeps its pages until it's dropped or a lower budget has no room for them, and makes new ones in place of those that a stop took. `peak_pages` never falls, so it may be more than the budget.
-- Any thread can set the budget at any time, even to 0. The call waits for no heap, takes no page from one, and doesn't count in `visits`. A stop doesn't undo it.
-- The pages in use, which a budget can't go below, include open heaps' spares and empty pages.
+- The budget is rounded down to whole pages. It doesn't cover the page tables, the batches of handles, or the links that a prune has yet to follow. The store keeps its pages until it's dropped or a lower budget has no room for them, and makes new ones in place of those that a stop took.
+- A stop doesn't undo a change of budget that the stopped work made.
 - There are from 1 to 256 heaps. Opening one that doesn't exist fails with `:no_such_heap`, and one that's open with `:already_open`.
 - A stop counts from when `with_heap` has opened the heap until it has returned the heap's empty pages, which is a little after `work` ends. One that falls earlier or later leaves the heap's blocks and its `stops` as they were.
 - A block may have a size of 0.

@@ -1,7 +1,7 @@
 # coppice
 A size-class allocator for threads that free one another's memory, as the workers of a game search do when they prune.
 
-Each thread has its own heap of 64 KiB pages, where it allocates and frees with no lock. A block that another thread frees joins a batch, which is sent to its owner's inbox. A locked store lends pages, up to a fixed budget, and takes back the empty ones.
+Each thread has its own heap of 64 KiB pages, where it allocates and frees with no lock. A block that another thread frees joins a batch, which is sent to its owner's inbox. A locked store lends pages, up to a budget that you can change, and takes back the empty ones.
 
 Add it to a program with `stet add PATH/TO/coppice games/coppice`, and put `may use Random` below its entry in package.stet, which is how it tells one allocator from another. Then:
 
@@ -41,6 +41,7 @@ fn main() {
 | `heap.prune(root)` | Frees any heap's block, and all that its links lead to, in any heap. It refuses a root as `free` would. It skips a link that can't be a handle, such as zeros, and counts one that names no live block in `stale_links`. |
 | `heap.sync()` | Sends unfilled batches, reclaims those that have arrived, and carries their prunes as far as they can go. Call it between jobs. |
 | `heap.trim()` | Also returns every empty page. Call it before going idle. |
+| `Store.set_budget(bytes)` | Raises or lowers the budget, rounded down to whole pages, and returns the budget that's now in force, in pages. Any thread can call it at any time, and it waits for no heap. |
 | `block.store(edit bytes, at)`, `Block.load(bytes, at)` | Write and read a handle as 16 bytes. A node's link `i` is at `i * coppice.handle_size`. |
 | `block.owner()`, `block.size()`, `heap.stats()`, `Store.usage()` | Say whose a block is, how large, and how the heap and the store have been used. |
 
@@ -49,6 +50,10 @@ fn main() {
 **A prune frees a shared node even if another tree links to it.** Nothing counts references. Shared nodes and cycles are freed once, and the other links to them are then stale. To keep a node, zero the links to it before you prune.
 
 **A prune that leaves the pruner's heap ends later.** What it reaches through the pruner's own blocks is freed before the call returns. The rest travels in batches, and each open heap on the way carries it on as it syncs, trims or finishes, or before it runs out of memory. A finished heap needn't be opened again. A node's links count as they stand when it's reclaimed.
+
+**A budget goes no lower than the pages in use, so look at what `set_budget` returns.** It takes no page from a heap. If you ask for less than `pages_in_use`, the budget becomes `pages_in_use`, and stays there even after those pages come back. To go lower, free or prune blocks, have the open heaps `trim`, since their spares count as in use, and set it again. A budget of 0 is allowed.
+
+**A new budget takes effect at once.** Open heaps can use added pages straight away, though each keeps its old limit on spares until it's next opened. A lower budget frees the idle pages that no longer fit, for the rest of your program to use. The runtime may keep that memory for reuse, so the process needn't shrink at once. The store is locked meanwhile, for about 8 ms a GiB. `peak_pages` never falls, so it may be more than the budget, and the call doesn't count in `visits`.
 
 **Use a heap only under the `Store` and `Inboxes` that opened it.** If you nest two allocators' `with`s, don't call the outer heap inside the inner one. It panics once a batch or a page would go to the wrong allocator.
 
@@ -88,6 +93,7 @@ The proofs are about one call on one heap, inbox or store, from any state that i
 - **No call loses a free.** When a heap frees or prunes another's block, it sends the handle once, to its owner, by the end of its next `sync` or its finishing. An inbox hands a batch over once, or reclaims it if the owner has finished, and a heap reclaims all that it receives. No call leaves a full batch unsent.
 - **Empty pages aren't kept.** A trimmed or finished heap has only pages with live blocks, so it has none once they're all freed. No call takes a running heap over its limit on spares. Its lists never lose a page, and `live_blocks()` is exact.
 - **The budget holds.** The store never has more pages, lent and idle, than its budget holds. It lends as many as it's asked for while the budget allows, and reuses its idle pages before it makes any. A heap's table never has more entries than the most pages that it has held.
+- **Setting the budget does just that.** The budget becomes what was asked for, in whole pages, or the pages in use if that's more. The store drops exactly the idle pages that don't fit, and the rest of its usage is as it was. No other call changes the budget, and `peak_pages` is always the most pages that have been in use.
 - **Local work takes no lock.** If a heap has a spare page, or a free cell of the right class, `allocate` succeeds without one. It only runs out of memory if it has neither, has synced, has sent its batches and has asked the store for a page. `free` takes a lock only to send a batch that it has filled, which it always does, or when the heap's spares are at their limit. `prune` takes one only to send a full batch or to return pages.
 - **A stopped heap restarts empty,** with no pages or batches, and the store writes its pages off at most once. Its old handles reach no later block, so long as the lost table grew by no more than the pages that were counted for it, and until its stopped openings have gone through 256 TiB of pages.
 - A request gets the smallest class that holds it, and a handle that's stored in bytes reads back the same.
@@ -96,6 +102,7 @@ The proofs are about one call on one heap, inbox or store, from any state that i
 - That the pieces add up across threads, so that every freed block does reach its owner, and a prune that crosses heaps frees all that its root leads to and nothing else. The proofs take the locks for granted.
 - That a prune ends, without deadlock, in time that's in proportion to its blocks and links, and that it sends and counts each link just once.
 - That pages get from one holder to the next. A proof can't follow a page through a port, so it doesn't show that a heap passes on each page that it gives up or is given, or that `with_heap` hands the same pages to and from the inbox. So "every page returns to the store" and "a block outlasts its owner's finishing" are proved on each side of that step, and tested as a whole.
+- That the rest of the program can use the memory of the pages that a lower budget drops.
 - That a stop is cleaned up, and that the store's and the inboxes' counts add up to the pages that it took. The tests stop a heap before each call that changes a port, and stop its cleanup too.
 - That an old handle is still refused after those 256 TiB. From then on it's like another allocator's.
 - That `with_heap` finishes its heap whatever `work` it's given. That's proved for the closures in this repository.
@@ -103,7 +110,7 @@ The proofs are about one call on one heap, inbox or store, from any state that i
 - That calls don't panic. The claims are about those that return or fail.
 - That locks are rare in a real search, and the other statistics.
 
-The tests compare three heaps with a plain list of blocks and count their pages after each step, compare a heap with a plain one at a search's sizes, compare prunes of generated graphs with a plain search, and simulate generated races between threads. test/long_chains.stet prunes chains of 2 million nodes. test/stress.stet runs 106 million allocations on real threads, and has limits on time and memory stop their searches. test/nearly_full.stet times every size class on nearly full pages, and fails if one takes twice as long as usual.
+The tests compare three heaps with a plain list of blocks and count their pages after each step, compare a heap with a plain one at a search's sizes, compare prunes of generated graphs with a plain search, and simulate generated races between threads, with and without changes of budget. test/changing_budget.stet changes the budget 10,000 times beside three real threads. test/lowered_budget.stet lowers a full 256 MiB to 16, fills another 240, and fails if the program takes over 320 MiB. test/long_chains.stet prunes chains of 2 million nodes. test/stress.stet runs 106 million allocations on real threads, and has limits on time and memory stop their searches. test/nearly_full.stet times every size class on nearly full pages, and fails if one takes twice as long as usual.
 
 **Checked by the compiler:** a page or a heap can't be copied. The code that hands out, takes back and prunes a heap's cells can't take a lock. A page allocates no memory as it's divided, renews its tags, or hands out or takes back a cell.
 
