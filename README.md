@@ -82,33 +82,37 @@ The short loads each allocate, write, check and free 40 million blocks of 16 to 
 Last, it allocates and frees one block of 16 bytes 20 million times. That takes about 0.21 s beside 1,000 others, and 0.23 s beside 2,619, which is one short of a page.
 
 ## How sure it is
-The proofs are about one call on one heap, inbox or store, from any state that it can be in. proved.stet puts them together, for any series of calls on one heap.
+Each proof is about one call on one heap, inbox or store, from any state that it can be in. Some also cover any series of calls on one heap (proved.stet). None covers a call that panics or is stopped.
 
 **Proved**
-- **No two live blocks overlap.** Writing to one changes what no other handle reads. A new block has the size that was asked for, is all zeros, and has a handle that its heap hasn't given out since it was last stopped.
-- **A block keeps its contents** and its number of links, and its handle keeps working, until its heap frees it, receives it in a batch, or reaches it in a prune. That holds as tags are renewed, and as pages are emptied and divided again.
-- **A block is reclaimed at most once.** After that its handle is refused for good. A free, local or in a batch, ends the block that it names and no other.
-- **A prune frees no other block.** In one heap, it ends just the blocks that its root leads to through that heap's live nodes: all of them, at any depth. A batch ends only the blocks that it names, and those that its roots and links lead to. A freed block's handle leads nowhere, so a stale link reaches no newer block.
-- **No call loses a link.** Each link into another heap that a prune reaches joins the batch for that heap, and a prune makes up none. By the end of a `sync` or a `trim`, each link of each node that the heap has pruned has been sent, or names no live block. That leaves out a node that also came in a batch as a plain free. A finished heap's inbox hands its links back to the sender, which sends them on by the end of its own `sync` or its finishing.
+- **No two live blocks overlap.** Writing to one changes no other. A new block has the size that was asked for, is all zeros, and has a handle that its heap hasn't given out since it was last stopped.
+- **A block keeps its contents** and its number of links, and its handle keeps working, until it's freed or pruned, or its heap is stopped.
+- **A block is reclaimed at most once.** After that its handle is refused, whatever takes its place. A free, local or in a batch, ends the block that it names and no other.
+- **A prune frees no other block.** Within the pruner's own heap, it frees exactly the blocks that its root leads to through live nodes, at any depth. A batch frees only the blocks that it names, and those that its prunes lead to. A stale link reaches no newer block.
+- **`prune`, `sync` and `trim` lose no link.** Each link into another heap that they reach joins the batch for that heap, and a prune makes up none. No call drops a link that's in a batch, or that a finished heap has handed back, and it's sent by the end of the next `sync` or `trim`, or as the heap finishes. If a node is both freed and pruned, its links needn't be followed.
 - **No call loses a free.** When a heap frees or prunes another's block, it sends the handle once, to its owner, by the end of its next `sync` or its finishing. An inbox hands a batch over once, or reclaims it if the owner has finished, and a heap reclaims all that it receives. No call leaves a full batch unsent.
-- **Empty pages aren't kept.** A trimmed or finished heap has only pages with live blocks, so it has none once they're all freed. No call takes a running heap over its limit on spares. Its lists never lose a page, and `live_blocks()` is exact.
-- **The budget holds.** The store never has more pages, lent and idle, than its budget holds. It lends as many as it's asked for while the budget allows, and reuses its idle pages before it makes any. A heap's table never has more entries than the most pages that it has held.
-- **Setting the budget does just that.** The budget becomes what was asked for, in whole pages, or the pages in use if that's more. The store drops exactly the idle pages that don't fit, and the rest of its usage is as it was. No other call changes the budget, and `peak_pages` is always the most pages that have been in use.
-- **Local work takes no lock.** If a heap has a spare page, or a free cell of the right class, `allocate` succeeds without one. It only runs out of memory if it has neither, has synced, has sent its batches and has asked the store for a page. `free` takes a lock only to send a batch that it has filled, which it always does, or when the heap's spares are at their limit. `prune` takes one only to send a full batch or to return pages.
-- **A stopped heap restarts empty,** with no pages or batches, and the store writes its pages off at most once. Its old handles reach no later block, so long as the lost table grew by no more than the pages that were counted for it, and until its stopped openings have gone through 256 TiB of pages.
+- **Empty pages aren't kept.** A trimmed or finished heap has only pages with live blocks, so it has none once they're all freed. No call takes a running heap over its limit on spares, and `live_blocks()` is exact.
+- **The store keeps to its budget.** Its count of pages, lent and idle, is never more than the budget. It lends as many as it's asked for while the budget allows, and reuses its idle pages before it makes any. A heap's table of pages, which is outside the budget, never has more entries than the most pages that it has held.
+- **Setting the budget does just that.** The budget becomes what was asked for, in whole pages, or the pages in use if that's more. The store drops exactly the idle pages that don't fit, and the rest of its usage is as it was. None of the store's other calls changes the budget.
+- **Local work takes no lock.** If a heap has a spare page, or a free cell of the right class, `allocate` succeeds without one. It only runs out of memory if it has neither, has synced, and has asked the store for a page. `free` takes a lock only to send a full batch, or when the heap's spares are at their limit. `prune` locks an inbox only to send a full batch, and never fetches a page.
+- **Restarting a stopped heap leaves it empty,** with no pages or batches, and its pages go back in the budget at most once. Its old handles reach no later block, if the pages that it lost were counted correctly, until its stopped openings have gone through 256 TiB of pages.
 - A request gets the smallest class that holds it, and a handle that's stored in bytes reads back the same.
+
+**The budget counts pages, and not the copies that the runtime makes of them.** Inside `tasks.isolated`, those can briefly double a program's memory, even if it only prunes a finished heap's tree. REVIEWS.md has an example, in which that stops the pruner.
 
 **Where the proofs stop.** These are only tested:
 - That the pieces add up across threads, so that every freed block does reach its owner, and a prune that crosses heaps frees all that its root leads to and nothing else. The proofs take the locks for granted.
+- That `allocate`, which reclaims batches when it needs a page, passes on the links that their prunes reach.
 - That a prune ends, without deadlock, in time that's in proportion to its blocks and links, and that it sends and counts each link just once.
-- That pages get from one holder to the next. A proof can't follow a page through a port, so it doesn't show that a heap passes on each page that it gives up or is given, or that `with_heap` hands the same pages to and from the inbox. So "every page returns to the store" and "a block outlasts its owner's finishing" are proved on each side of that step, and tested as a whole.
+- That no page is lost as it passes between a heap, its inbox and the store. The proofs cover each side of that step, but not the step. So these are only tested as a whole: every page returns to the store, a block outlasts its owner's finishing, and heaps can allocate all of the budget, including pages that were added to it.
 - That the rest of the program can use the memory of the pages that a lower budget drops.
-- That a stop is cleaned up, and that the store's and the inboxes' counts add up to the pages that it took. The tests stop a heap before each call that changes a port, and stop its cleanup too.
+- That a stopped heap is restarted at all, and that exactly the pages that it lost go back in the budget. The tests stop a heap before each call that changes the store or an inbox, and stop its cleanup too.
 - That an old handle is still refused after those 256 TiB. From then on it's like another allocator's.
 - That `with_heap` finishes its heap whatever `work` it's given. That's proved for the closures in this repository.
-- That a handle which is damaged, or comes from another allocator, matches no block.
-- That calls don't panic. The claims are about those that return or fail.
-- That locks are rare in a real search, and the other statistics.
+- That a damaged handle reaches no block but its own, and another allocator's reaches none.
+- That calls don't panic.
+- That locks are rare in a real search, and that `prune` locks the store only when it has pages to return.
+- That `peak_pages` and the other statistics are right.
 
 The tests compare three heaps with a plain list of blocks and count their pages after each step, compare a heap with a plain one at a search's sizes, compare prunes of generated graphs with a plain search, and simulate generated races between threads, with and without changes of budget. test/changing_budget.stet changes the budget 10,000 times beside three real threads. test/lowered_budget.stet lowers a full 256 MiB to 16, fills another 240, and fails if the program takes over 320 MiB. test/long_chains.stet prunes chains of 2 million nodes. test/stress.stet runs 106 million allocations on real threads, and has limits on time and memory stop their searches. test/nearly_full.stet times every size class on nearly full pages, and fails if one takes twice as long as usual.
 
