@@ -62,3 +62,49 @@ In a scratch copy, `stet prove` still passed with all four of these slips made a
 - `Store.usage()` reports the pages in use as `peak_pages`.
 - `prune` takes the store's lock on every local prune, to return no pages.
 - A stopped heap is never restarted.
+
+## 2027-01-07, at d2f3270
+This second review looked where the one above didn't, and found one more bug. The code is the same, so all of the above still stands.
+
+### Bug: when several `Inboxes` share a `Store`, their spares can take the whole budget
+Seventeen games share 16 MiB. Each has `Inboxes` of its own, and allocates one block of 48 bytes:
+
+```stet
+import coppice { Inboxes, Store, with_heap }
+import cores
+import tasks
+
+fn main() {
+  with Store = coppice.new_store(16 << 20) {
+    cores.each(17, _ => with Inboxes = coppice.new_inboxes(1) {
+      with_heap(0, heap => {
+        node = heap.allocate(48)
+        _ = tasks.sleep(1s)  // The game goes on.
+        heap.free(node)
+      }) catch e { Console.print("{e}: {Store.usage()}") }
+    })
+  }
+}
+```
+
+**The right answer** is that every allocation succeeds, and nothing is printed. NOTES.md says that "Several `Inboxes` may share one `Store`", and that "Together the heaps' spares stay within an eighth of the budget, unless that's less than 2 each". That allows 34 spares here, beside 17 pages with blocks, out of 256. The same 17 heaps under one `Inboxes` all succeed, and peak at 17 pages.
+
+**What it did,** on every run: it printed `the store's budget is used up`, with `pages_in_use` at 256. The live blocks added up to 768 bytes, and 240 of the pages were spares.
+- It's the same with tasks on one thread.
+- Two games are enough to break the rule. With a budget of 1,024 pages, and four heaps in each game that have filled 32 pages and freed every block, one game's open heaps kept 128 pages, two games' kept 256, and eight games' kept all 1,024. None of a ninth game's heaps could then get its blocks. The same 36 heaps under one `Inboxes` kept 72.
+
+### For the owner to decide
+Each of these was seen, and could hurt a user.
+1. **An engine that frees a node whenever `allocate` fails takes the store's lock on nearly every allocation.** Four threads made 20 million blocks that way in 64 MiB. It took 15 s and 37.6 million visits. Freeing by their own count, just short of the budget, took 1.4 s and 64 visits. README.md says that a failing `allocate` asks the store, but SPEC.md wants the lock visited rarely in a long search on a fixed budget, and this is an obvious way to write one.
+2. **Batches that wait for a busy heap can outweigh the budget, and can stop that heap.** NOTES.md leaves them out of the budget, but README.md doesn't warn of it. Both of these had a budget of 256 MiB, and heap 1 was open while heap 0 pruned.
+   - With a tree of a million nodes, and 7 million leaves of 8 bytes in heap 1, the program peaked at 477 MiB.
+   - With 1.9 million nodes that each linked to 7 of 1,000 shared leaves in heap 1, it peaked at 694 MiB. When heap 1 ran inside `tasks.isolated` with a limit of 64 MiB, its `sync` stopped it and it lost its blocks, though it held just one page. Unlike the first review's bug, this stops the owner, and needs no finished heap.
+3. **A pool of `tasks.workers` is as slow to open a heap as `tasks.isolated` is,** and README.md only names the latter. A hundred jobs that each allocated and freed one block in a heap of 256 MiB took 11.4 s, and the program peaked at 533 MiB. With `tasks.each_index` they took 0.5 ms.
+4. **A prune that goes back and forth between two open heaps needs a `sync` for each crossing.** A line of 100,000 nodes that alternated between them took 50,001 rounds of syncs to free. With a sync between jobs of 10 ms, that would be over eight minutes. README.md allows it.
+
+### What else was tried, and held
+- 80 games on eight real threads, each with three heaps of its own over one `Store`, with grafted chains of mixed sizes, random budgets, and 2,454 stops by panics and memory limits. No contents changed, and the budget was exact after each round.
+- A whole allocator made inside `tasks.isolated` and stopped there, while a heap of another was open outside. The outer one was unharmed, though the runtime logs that it skipped the inner one's cleanup. The compiler refuses isolated work that opens heaps of both, which README.md doesn't mention.
+- Four threads that stayed alive, asleep or busy, and took turns to fill 256 MiB, with stops or a lowered and restored budget between turns. The program never took over 282 MiB.
+- Every size from 16 to 8,192 bytes with as many links as fit, the largest size and number of links, the extreme heap numbers, and swapping two open heaps.
+- `stet release` of README.md's example in a new program, and `stet prove deps` there, which passes without the saved proofs.
