@@ -1,19 +1,12 @@
 // Checks that the rest of a program can use the memory that a lower budget lets go of.
 import coppice { Block, Heap, Inboxes, Store, with_heap }
-import io
+import ../bench/peak_memory
 
 fn fill(edit heap: Heap) -> List<Block> {
   var blocks = List<Block>()
   loop {
     blocks.push(heap.allocate(coppice.max_block_size) catch :out_of_memory { return blocks })
   }
-}
-
-// Returns the most memory that the process has had, in KiB. Only Linux says so in this way.
-fn peak_kib() -> Int? {
-  status = io.read_text("/proc/self/status") catch io.Error { reason: :missing, .. } { return none }
-  line = try status.lines().first_where(line => line.starts_with("VmHWM:"))
-  (try line.words().get(1)).to_int()
 }
 
 fn main() {
@@ -31,12 +24,5 @@ fn main() {
     if Store.usage().peak_pages != 4096 { panic("the first allocator was never full") }
   }
 
-  peak = peak_kib() else {
-    skip_file = Env.get("SKIP_FILE") else panic("this system doesn't report its peak memory")
-    io.save("{skip_file}", "this system doesn't report its peak memory")
-    return
-  }
-
-  Console.print("the program took at most {peak >> 10} MiB")
-  if peak > 320 << 10 { panic("the lower budget kept its pages") }
+  peak_memory.insist_on(most_mib: 320)
 }
