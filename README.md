@@ -98,8 +98,6 @@ Each proof is about one call on one heap, inbox or store, from any state that it
 - **Restarting a stopped heap leaves it empty,** with no pages or batches, and its pages go back in the budget at most once. Its old handles reach no later block, if the pages that it lost were counted correctly, until its stopped openings have gone through 256 TiB of pages.
 - A request gets the smallest class that holds it, and a handle that's stored in bytes reads back the same.
 
-**The budget counts pages, and not the copies that the runtime makes of them.** Inside `tasks.isolated`, those can briefly double a program's memory, even if it only prunes a finished heap's tree. REVIEWS.md has an example, in which that stops the pruner.
-
 **Where the proofs stop.** These are only tested:
 - That the pieces add up across threads, so that every freed block does reach its owner, and a prune that crosses heaps frees all that its root leads to and nothing else. The proofs take the locks for granted.
 - That `allocate`, which reclaims batches when it needs a page, passes on the links that their prunes reach.

@@ -96,7 +96,7 @@ pub unique type Heap {
   // A free or a root that's waiting to be sent is sent once, to its own heap, or is still waiting.
   claim every method except [bytes, free, prune, ask_owner] { @has_passed_on(old self, none) }
   // Nor is a link lost, whether it was waiting or a finished heap has handed it back.
-  claim every method except [bytes, send_batch] { @has_lost_no_link(old self) }
+  claim every method except [bytes, collect] { @has_lost_no_link(old self) }
 
 type Outgoing { batch: Batch = [], bytes: Int = 0 }
   claim @bytes == weight(@batch)
@@ -152,7 +152,7 @@ fn Heap.finish(take self) {
   claim every owner, outgoing in @outgoing { asked_of(owner) == asked(outgoing.batch) }
   claim every link: Block {
     is_left = any Inboxes.finish returned remains { remains.links.has(link) }
-    if @is_waiting(link) or came_back(link) or is_left { was_sent(link) }
+    not (@is_waiting(link) or came_back(link) or is_left) or was_sent(link)
   }
 
   claim Inboxes.finish.calls.size == 1
@@ -318,8 +318,9 @@ pub fn Heap.prune(edit self, root: Block) fails BadBlock uses Store, Inboxes {
   }
 
   claim before Inboxes.send(_, batch) { weight(batch) >= batch_bytes }
+  claim before Inboxes.collect(_) { Inboxes.send called }
   claim never uses Store except [Store.take_back]
-  claim never uses Inboxes except [Inboxes.send]
+  claim never uses Inboxes except [Inboxes.send, Inboxes.collect]
 
   if root.owner() == @number {
     var walk = @new_walk()
@@ -383,14 +384,15 @@ inline fn Heap.ask_owner(edit self, request: Request) fails BadBlock {
   owner = Int(request.block.owner())
   edit outgoing = @outgoing.get(owner) else fail :not_live
   outgoing.add(request)
-  if outgoing.is_full() { @pass_on(@send_batch(owner)) }
+  if outgoing.is_full() and @send_batch(owner) { @pass_on([], [owner]) }
 }
 
-// Adds links to their heaps' batches. Sending one that fills up may bring back more.
-fn Heap.pass_on(edit self, take links: List<Block>) {
+// Adds links to their heaps' batches, and then collects all that these finished heaps, and any
+// that it sends to, have left it. It holds only one portion of their links at a time.
+fn Heap.pass_on(edit self, take links: List<Block>, take to_collect: List<Int> = []) {
   claim @keeps_all(old self) and @has_relayed(old links, old self)
 
-  while links.pop() is some(block) {
+  loop {
     invariant every link: Block {
       (@has_posted(link) or links.has(link)) == ((old links).has(link) or (old self).owes(link))
     }
@@ -398,9 +400,15 @@ fn Heap.pass_on(edit self, take links: List<Block>) {
     invariant @keeps_all(old self) and @has_passed_on(old self, none)
     invariant @arena.comes_after(old @arena) and @arena.revives_nothing(old @arena)
 
-    edit outgoing = @outgoing[block.owner()]
-    outgoing.add(Request { block, kind: :link })
-    if outgoing.is_full() { links.append(@send_batch(block.owner())) }
+    if links.pop() is some(block) {
+      owner = Int(block.owner())
+      edit outgoing = @outgoing[owner]
+      outgoing.add(Request { block, kind: :link })
+      if outgoing.is_full() and @send_batch(owner) { to_collect.push_unique(owner) }
+    } else {
+      owner = to_collect.last() else return
+      if @collect(owner, edit links) { to_collect.pop() }
+    }
   }
 }
 
@@ -417,31 +425,40 @@ fn Heap.send_all(edit self) {
       invariant @has_relayed([], old self)
       invariant @arena.comes_after(old @arena) and @arena.revives_nothing(old @arena)
 
-      if not @outgoing[owner].batch.is_empty() { @pass_on(@send_batch(owner)) }
+      if not @outgoing[owner].batch.is_empty() and @send_batch(owner) { @pass_on([], [owner]) }
     }
   }
 }
 
-// If the owner has finished, this returns the links that the batch's prunes lead on to.
-fn Heap.send_batch(edit self, owner: Int) -> List<Block> {
-  claim @keeps_all(old self)
+// Returns whether the owner has finished, and has left this heap something to collect.
+fn Heap.send_batch(edit self, owner: Int) -> Bool {
+  claim identical(@arena, old @arena)
   claim @outgoing == (old @outgoing).with_item_at(owner, Outgoing {})
-  claim every link: Block {
-    @has_posted(link) == (old self).is_waiting(link) and result.has(link) == came_back(link)
-  }
+  claim every link: Block { @has_posted(link) == (old self).is_waiting(link) }
 
   // Sending a copy keeps this list in the cache, and saves growing a new one.
   edit outgoing = @outgoing[owner]
   batch = copy outgoing.batch
   outgoing.batch.clear()
   outgoing.bytes = 0
-  Remains { pages, links } = take Inboxes.send(owner, batch, @arena.home(), @opening.ticket)
+  Inboxes.send(owner, batch, @arena.home(), @opening.ticket)
+}
 
-  // A finished owner's pages come back one or two at a time, which isn't worth a visit to the
+// Takes a portion of what a finished heap has left it, and returns whether that was the last.
+fn Heap.collect(edit self, owner: Int, edit links: List<Block>) -> Bool {
+  claim @keeps_all(old self) and @outgoing == old @outgoing
+  claim every link: Block {
+    links.has(link) == ((old links).has(link) or came_back(link))
+  }
+
+  Portion { remains, is_last } = take Inboxes.collect(owner, @opening.ticket)
+  links.append(remains.links)
+
+  // A finished owner's pages often come back one or two at a time, which isn't worth a visit to the
   // store.
-  @arena.add_spares(pages)
+  @arena.add_spares(take remains.pages)
   @limit_spares()
-  links
+  is_last
 }
 
 // Returns whether their prunes lead on into other heaps.
@@ -567,9 +584,7 @@ spec fn Heap.has_carried(self, earlier: Heap) -> Bool {
 }
 
 spec fn Heap.has_lost_no_link(self, earlier: Heap) -> Bool {
-  every link: Block {
-    if earlier.owes(link) { @has_posted(link) }
-  }
+  every link: Block { not earlier.owes(link) or @has_posted(link) }
 }
 
 // Whether it has posted the links that it owed and these, and no others.
@@ -595,7 +610,7 @@ spec fn was_sent(link: Block) -> Bool {
 }
 
 spec fn came_back(link: Block) -> Bool {
-  any Inboxes.send returned remains { remains.links.has(link) }
+  any Inboxes.collect returned portion { portion.remains.links.has(link) }
 }
 
 spec fn weight(batch: [Request]) -> Int {
@@ -641,10 +656,11 @@ spec fn took_no_lock() -> Bool {
     or Inboxes.release called
     or Inboxes.restart called
     or Inboxes.is_held_by called
-    or Inboxes.passed_to called
+    or Inboxes.abandon called
     or Inboxes.count called
     or Inboxes.open called
     or Inboxes.send called
+    or Inboxes.collect called
     or Inboxes.receive called
     or Inboxes.finish called)
 }

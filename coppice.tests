@@ -257,7 +257,9 @@ fn Tripwire.cross(self, call: Str) {
   if not @last_frees.is_empty() {
     ticket = Store.open_account(2)
     batch = @last_frees.map(block => Request { block, kind: :free })
-    return_pages(Inboxes.send(0, batch, @home, ticket).pages, ticket)
+    if Inboxes.send(0, batch, @home, ticket) {
+      return_pages(Inboxes.collect(0, ticket).remains.pages, ticket)
+    }
   }
 
   panic("the fuse has burnt down")
@@ -293,16 +295,26 @@ Tripwire is Store {
 }
 
 Tripwire is Inboxes {
-  forward is_held_by, passed_to, count
+  forward is_held_by, count
 
   fn open(self, number: Int, ticket: Ticket) -> (Arena, HeapCount) fails OpenError {
     @cross("open")
     Inboxes.open(number, ticket)
   }
 
-  fn send(self, number: Int, take batch: Batch, home: Identity, sender: Ticket) -> Remains {
+  fn send(self, number: Int, take batch: Batch, home: Identity, sender: Ticket) -> Bool {
     @cross("send")
     Inboxes.send(number, batch, home, sender)
+  }
+
+  fn collect(self, number: Int, sender: Ticket) -> Portion {
+    @cross("collect")
+    Inboxes.collect(number, sender)
+  }
+
+  fn abandon(self, number: Int, ticket: Ticket) -> Int {
+    @cross("abandon")
+    Inboxes.abandon(number, ticket)
   }
 
   fn receive(self, number: Int, home: Identity) -> List<Batch> {
@@ -407,8 +419,46 @@ test "wherever a stop falls in a prune, the budget is exact and the rest can be 
   }
 }
 
+// Returns the nodes of a chain, root last, that fills 40 pages. Each also links to the leaf 16
+// times, so there are several portions of pages, and of links.
+fn long_chain(edit heap: Heap, leaf: Block) -> List<Block> {
+  var nodes = List<Block>()
+  for _ in 0..7 * 40 {
+    nodes.push(node(edit heap, List.filled(16, leaf) + [nodes.last() else leaf], 8192))
+  }
+
+  nodes
+}
+
+test "wherever a stop falls between portions, each page goes back exactly once" {
+  calls = each(2..=most_calls)
+  with Store = new_store(48 * page_size),
+      Inboxes = new_inboxes(3),
+      Fuse = Countdown { left: calls } {
+    leaf = with_heap(2, heap => heap.allocate(8))
+    nodes = with_heap(0, heap => long_chain(edit heap, leaf))
+
+    // allow(unused-provider): it passes the calls outward.
+    ended = with Store, Inboxes = Tripwire {} {
+      tripped(() => with_heap(1, heap => heap.prune(nodes[nodes.size - 1])))
+    }
+
+    expect calls < most_calls or ended is not none
+    expect ended is none or Store.usage().pages_in_use == 0
+    for block in nodes + [leaf] {
+      with_heap(block.owner(), heap => heap.free(block)) catch :not_live {}
+    }
+
+    expect Store.usage().pages_in_use == 0
+    with_heap(0, heap => {
+      _ = fill_pages(edit heap, 48)
+      expect heap.allocate(8192) fails :out_of_memory
+    })
+  }
+}
+
 test "a recovery that's stopped can run again, and one that's repeated later does nothing" {
-  calls = each(0..=4)
+  calls = each(0..=7)
   with Store = new_store(16 * page_size),
       Inboxes = new_inboxes(3),
       Fuse = Countdown { left: calls } {
@@ -421,7 +471,7 @@ test "a recovery that's stopped can run again, and one that's repeated later doe
 
     // allow(unused-provider): it passes the calls outward.
     with Store, Inboxes = Tripwire {} {
-      expect (tripped(() => recover(ticket)) is none) == (calls < 4)
+      expect (tripped(() => recover(ticket)) is none) == (calls < 7)
     }
 
     recover(ticket)

@@ -2,7 +2,14 @@
 //
 // The inbox also keeps the heap's pages while no thread has it open. One lock covers both, so a
 // batch can't slip in between the owner's last look and its finishing.
+//
+// What an inbox returns is copied into the caller's memory, where it counts against any limit. So
+// whatever other heaps can make large is handed over in portions.
 part of coppice
+
+// A portion has at most 1 MiB of pages, and 64 KiB of links.
+const portion_pages = 16
+const portion_links = 4096
 
 // Provide this around all the threads, with `new_inboxes`. Each inbox has a lock of its own, and an
 // operation's first argument is the number of the heap whose inbox it's for. Its `home` is the
@@ -16,7 +23,7 @@ pub port type Inbox {
   owner: Owner,
   // This outlasts the owner's finishing, until its empty pages have reached the store.
   holder: Holder? = none,
-  // For each other heap, the pages that `send` returned to the last of its openings to get any.
+  // For each other heap, what `send` left to the last of its openings to be left anything.
   passed: Map<Int, Passed> = Map(),
 }
   // A finished heap keeps only the pages that have live blocks.
@@ -29,11 +36,16 @@ type Owner = running(waiting: List<Batch>) | finished(Arena)
 // the heap will have if it's stopped.
 type Holder { ticket: Ticket, pages: Int, past: Past }
 
-type Passed { ticket: Ticket, pages: Int }
+// `pages` counts all that the opening has been left, whether or not it has collected them yet.
+type Passed { ticket: Ticket, pages: Int = 0, uncollected: Remains = Remains {} }
 
 // What a finished heap leaves to whoever has reclaimed its batches: the pages that they emptied,
 // and the links into other heaps. An inbox never calls another, so no thread holds two locks.
-type Remains { pages: List<Page>, links: List<Block> }
+type Remains { pages: List<Page> = [], links: List<Block> = [] }
+
+fn Remains.is_empty(self) -> Bool { @pages.is_empty() and @links.is_empty() }
+
+type Portion { remains: Remains, is_last: Bool }
 
 // A handle has one byte for its owner, and `cores.each` starts at most this many threads.
 pub type HeapCount = Int where 1 <= it <= 256
@@ -75,46 +87,78 @@ internal fn Inbox.open(edit self, number: Int, ticket: Ticket) -> (Arena, HeapCo
 }
 
 // Queues a batch for a running owner. For one that has finished, it reclaims the batch at once.
+// Returns whether that leaves the sender anything to collect.
 internal fn Inbox.send(
   edit self,
   _number: Int,
   take batch: Batch,
   home: Identity,
   sender: Ticket,
-) -> Remains {
+) -> Bool {
+  spec pages_before = (old self).pages_left(sender)
+  spec links_before = (old self).links_left(sender)
+
   claim match old @owner {
     :running(earlier) => @owner is :running(waiting)
       and waiting == earlier + [batch]
-      and result.pages.is_empty()
-      and result.links.is_empty()
-    :finished(earlier) => @keeps(earlier, [batch], result)
+      and identical(@passed, old @passed)
+      and not result
+    :finished(earlier) => {
+      (pages, links) = (@pages_left(sender), @links_left(sender))
+      @keeps(earlier, [batch], pages.size - pages_before.size, links, links_before)
+        and result == (pages.size > 0 or links.size > 0)
+    }
   }
 
   // The sender answers for the pages from now on.
-  claim @pages_passed(sender) == (old self).pages_passed(sender) + sender.count_own(result.pages)
+  claim @pages_passed(sender) - sender.count_own(@pages_left(sender))
+    == (old self).pages_passed(sender) - sender.count_own(pages_before)
 
   @admit(home)
-  var links = List<Block>()
-  emptied: List<Page> = match edit @owner {
+  match edit @owner {
     :running(waiting) => {
       waiting.push(batch)
-      []
+      false
     }
     :finished(arena) => {
-      var walk = Walk { owner: arena.owner(), heap_count: @heap_count }
+      edit passed = @passed.get_or_insert(sender.heap, Passed { ticket: sender })
+      if passed.ticket != sender { passed = Passed { ticket: sender } }
+
+      onward = passed.uncollected.links.take()
+      var walk = Walk { owner: arena.owner(), heap_count: @heap_count, onward }
       arena.reclaim(batch, edit walk)
-      links = walk.onward
-      arena.remove_empty_pages()
+      passed.uncollected.links = walk.onward
+
+      emptied = arena.remove_empty_pages()
+      passed.pages += sender.count_own(emptied)
+      if edit @holder is some(holder) { holder.pages -= holder.ticket.count_own(emptied) }
+      passed.uncollected.pages.append(emptied)
+      not passed.uncollected.is_empty()
     }
   }
+}
 
-  if not emptied.is_empty() {
-    pages = @pages_passed(sender) + sender.count_own(emptied)
-    @passed[sender.heap] = Passed { ticket: sender, pages }
-    if edit @holder is some(holder) { holder.pages -= holder.ticket.count_own(emptied) }
-  }
+// Hands over some of what `send` has left to this opening.
+internal fn Inbox.collect(edit self, _number: Int, sender: Ticket) -> Portion {
+  claim result.remains.pages.size <= portion_pages and result.remains.links.size <= portion_links
+  claim identical(@pages_left(sender) + result.remains.pages, (old self).pages_left(sender))
+  claim @links_left(sender) + result.remains.links == (old self).links_left(sender)
+  claim result.is_last == (@pages_left(sender).is_empty() and @links_left(sender).is_empty())
+  claim result.is_last or not result.remains.is_empty()
+  claim @pages_passed(sender) == (old self).pages_passed(sender) and identical(@owner, old @owner)
 
-  Remains { pages: emptied, links }
+  edit passed = @passed[sender.heap]
+  if passed.ticket != sender { panic("an opening collects only after it has sent") }
+
+  edit left = passed.uncollected
+  pages = split_last(edit left.pages, portion_pages)
+  links = split_last(edit left.links, portion_links)
+  Portion { remains: Remains { pages, links }, is_last: left.is_empty() }
+}
+
+// Taking the whole list at the end leaves none of its memory behind.
+fn split_last<T: Owned>(edit items: List<T>, most: Size) -> List<T> {
+  if items.size <= most { items.take() } else { items.split_off(items.size - most) }
 }
 
 internal fn Inbox.receive(edit self, _number: Int, home: Identity) -> List<Batch> {
@@ -127,7 +171,8 @@ internal fn Inbox.receive(edit self, _number: Int, home: Identity) -> List<Batch
 
 // Keeps the pages that have live blocks, and returns the rest for the store.
 internal fn Inbox.finish(edit self, _number: Int, take arena: Arena) -> Remains {
-  claim old @owner is :running(waiting) and @keeps(old arena, waiting, result)
+  claim old @owner is :running(waiting)
+    and @keeps(old arena, waiting, result.pages.size, result.links, [])
 
   @admit(arena.home())
   var walk = Walk { owner: arena.owner(), heap_count: @heap_count }
@@ -164,8 +209,17 @@ internal fn Inbox.is_held_by(self, _number: Int, ticket: Ticket) -> Bool {
   @holder?.ticket == ticket
 }
 
-// Returns how many pages `send` has returned to this opening.
-internal fn Inbox.passed_to(self, _number: Int, ticket: Ticket) -> Int { @pages_passed(ticket) }
+// Drops what a stopped opening had yet to collect. Returns how many pages it has been left in all.
+internal fn Inbox.abandon(edit self, _number: Int, ticket: Ticket) -> Int {
+  claim result == (old self).pages_passed(ticket) and @pages_passed(ticket) == result
+  claim @pages_left(ticket).is_empty() and @links_left(ticket).is_empty()
+
+  if edit @passed.get(ticket.heap) is some(passed) and passed.ticket == ticket {
+    passed.uncollected = Remains {}
+  }
+
+  @pages_passed(ticket)
+}
 
 fn Inbox.pages_passed(self, ticket: Ticket) -> Int {
   if @passed.get(ticket.heap) is some(passed) and passed.ticket == ticket {
@@ -189,12 +243,36 @@ fn Inbox.take_waiting(edit self) -> List<Batch> {
   panic("an open heap's inbox is running")
 }
 
-// Whether the inbox has this arena, less what these batches free and the pages that it returned,
-// and has returned the links that their prunes lead on to.
-spec fn Inbox.keeps(self, earlier: Arena, batches: [Batch], returned: Remains) -> Bool {
-  start = Walk { owner: earlier.owner(), heap_count: @heap_count }
+// Whether the inbox has this arena, less what these batches free and this many pages, and `links`
+// has gained those that their prunes lead on to.
+spec fn Inbox.keeps(
+  self,
+  earlier: Arena,
+  batches: [Batch],
+  pages: Int,
+  links: List<Block>,
+  earlier_links: List<Block>,
+) -> Bool {
+  start = Walk { owner: earlier.owner(), heap_count: @heap_count, onward: earlier_links }
   @owner is :finished(arena)
     and arena.has_reclaimed(batches, earlier)
-    and arena.held_pages() == earlier.held_pages() - returned.pages.size
-    and arena.has_carried(batches, Walk { ..start, onward: returned.links }, earlier, start)
+    and arena.held_pages() == earlier.held_pages() - pages
+    and arena.has_carried(batches, Walk { ..start, onward: links }, earlier, start)
+}
+
+// These two are what an opening has yet to collect.
+spec fn Inbox.pages_left(self, ticket: Ticket) -> [Page] {
+  if @passed.get(ticket.heap) is some(passed) and passed.ticket == ticket {
+    passed.uncollected.pages
+  } else {
+    []
+  }
+}
+
+spec fn Inbox.links_left(self, ticket: Ticket) -> List<Block> {
+  if @passed.get(ticket.heap) is some(passed) and passed.ticket == ticket {
+    passed.uncollected.links
+  } else {
+    []
+  }
 }

@@ -20,7 +20,7 @@ fn Opening.close(take self) {
 fn recover(ticket: Ticket) {
   if Store.borrowed_by(ticket) is some(borrowed) and Inboxes.is_held_by(ticket.heap, ticket) {
     var passed = 0
-    for owner in 0..Inboxes.count(ticket.heap) { passed += Inboxes.passed_to(owner, ticket) }
+    for owner in 0..Inboxes.count(ticket.heap) { passed += Inboxes.abandon(owner, ticket) }
     own = Inboxes.restart(ticket.heap, borrowed + passed)
     Store.write_off(ticket, own + passed)
   }

@@ -1,6 +1,7 @@
 // Several threads at once, in many orders.
 import coppice { Block, Heap, Inboxes, Store, page_size, with_heap }
 import cores
+import ./nodes { chain }
 
 const workers = 3
 
@@ -66,6 +67,19 @@ test "blocks that two threads both free are reclaimed once" {
 
     stats = with_heap(0, heap => heap.stats())
     expect stats.remote_frees == 2 and stats.refused_frees == 2
+    expect Store.usage().pages_in_use == 0
+  }
+}
+
+test "threads that prune one finished heap's trees at once return every page" {
+  with Store = coppice.new_store(64 * page_size), Inboxes = coppice.new_inboxes(workers + 1) {
+    roots = with_heap(workers, heap => List.filled_by(workers, _ => chain(edit heap, 130, 8192)))
+    _ = simulate(only: [], () => cores.map([0, 1, 2], worker => with_heap(worker, heap => {
+      heap.prune(roots[worker])
+      worker
+    })))
+
+    expect with_heap(workers, heap => heap.stats()).remote_frees == workers * 130
     expect Store.usage().pages_in_use == 0
   }
 }

@@ -1,0 +1,61 @@
+// Has limits stop the prune of a finished heap's large tree, and checks that the budget is exact.
+import coppice { Block, Heap, Inboxes, Store, with_heap }
+import tasks
+import ../bench/root_search { link }
+
+const nodes = 1_000_000
+const rounds = 16
+
+// Returns `end`, and then each node of a chain that leads to it.
+fn chain_to(edit heap: Heap, end: Block) -> List<Block> {
+  var blocks: List<Block> = [end]
+  for i in 0..nodes {
+    blocks.push(heap.allocate(48, links: 1))
+    link(edit heap, blocks[i + 1], 0, blocks[i])
+  }
+
+  blocks
+}
+
+fn room(edit heap: Heap) -> Int {
+  var count = 0
+  loop {
+    _ = heap.allocate(8192) catch :out_of_memory { return count }
+    count += 1
+  }
+}
+
+fn check(limits: tasks.Limits) {
+  with Store = coppice.new_store(256 << 20), Inboxes = coppice.new_inboxes(3) {
+    end = with_heap(2, heap => heap.allocate(48))
+    chain = with_heap(0, heap => chain_to(edit heap, end))
+    own = with_heap(1, heap => heap.allocate(48))
+    tasks.isolated(limits: limits, () => with_heap(1, heap => {
+      heap.prune(chain[nodes])
+      heap.sync()
+    })) catch tasks.StopReport(report) {
+      if report.reason == :panic { panic("the pruner panicked before it reached a limit") }
+    }
+
+    for number in 0..3 {
+      with_heap(number, heap => {
+        for block in chain + [own] {
+          if block.owner() == heap.number {
+            heap.free(block) catch :not_live {}
+          }
+        }
+      })
+    }
+
+    if Store.usage().pages_in_use != 0 or with_heap(0, room) != 28_672 {
+      panic("a stop at {limits.cpu} or {limits.memory} bytes has changed the budget")
+    }
+  }
+}
+
+fn main() {
+  for _ in 0..rounds / 2 {
+    check(tasks.Limits { cpu: :total(Duration.from_ms(1 + Random.below(40))) })
+    check(tasks.Limits { memory: Random.below(4 << 20) })
+  }
+}
