@@ -99,3 +99,34 @@ test "whatever finished heaps hold, discarding it fits a small limit" {
 
   expect_unharmed(own)
 }
+
+// How requests come to be waiting for heap 1.
+type Flood = frees | roots | links | links_of_its_own_prune
+
+const flood_nodes = 1500
+
+fn Flood.send(self, leaf: Block, first: Block) {
+  with_heap(2, heap => match self {
+    :frees => for _ in 0..flood_nodes * 511 + 1 { heap.free(leaf) }
+    :roots => for _ in 0..flood_nodes * 511 + 1 { heap.prune(leaf) }
+    :links => heap.prune(first)
+    :links_of_its_own_prune => {}
+  })
+}
+
+test "however many batches wait for a heap, reclaiming them fits a small limit" {
+  set_time_limit(120s)
+  (flood, ending) = (each(Flood.all), each(Ending.all))
+  (own, leaf) = with_heap(1, heap => (holding(edit heap, 7), heap.allocate(8)))
+  first = with_heap(0, heap => fan_in(edit heap, leaf, flood_nodes))
+  tasks.isolated(limits: limits, () => with_heap(1, heap => {
+    flood.send(leaf, first)
+    if flood == :links_of_its_own_prune { heap.prune(first) }
+    ending.make(edit heap)
+  }))
+
+  stats = stats_of(1)
+  expect stats.remote_frees == 1 and stats.refused_frees + stats.stale_links == flood_nodes * 511
+  with_heap(2, heap => heap.prune(first))
+  expect_unharmed(own)
+}
