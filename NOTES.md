@@ -18,7 +18,7 @@
 12. A prune frees no other block. A stale link never reaches a newer block in the same place.
 13. The compiler refuses a program that makes its `Inboxes` inside `tasks.isolated` over a `Store` from outside it, and one whose isolated work opens heaps of two allocators that are both from outside it. Their stops couldn't be cleaned up.
 14. Once the budget is raised, the added pages can all be allocated, by any heap, without opening it again.
-15. The pages that my prunes and frees empty in other heaps take no more than a few MiB of my work's limit on memory. Nor do the links out of a finished heap's nodes.
+15. The pages that my prunes and frees empty in other heaps take no more than a few MiB of my work's limit on memory. Nor do the links out of a finished heap's nodes, or the batches that wait for me. A sender never waits for the owner.
 
 ## Other rules
 - The budget is rounded down to whole pages. It doesn't cover the page tables, the batches of handles, or the links that a prune has yet to follow. The store keeps its pages until it's dropped or a lower budget has no room for them, and makes new ones in place of those that a stop took.

@@ -473,12 +473,25 @@ fn Heap.reclaim_batches(edit self) -> Bool {
   claim before Inboxes.receive(number) { number == old @number }
 
   var walk = @new_walk()
-  @arena.reclaim_all(Inboxes.receive(@number, @arena.home()), edit walk)
+  if @reclaim_portion(edit walk) {
+    // It stops at those that have arrived by now, so that senders can't keep it here.
+    for _ in 0..Inboxes.waiting_count(@number).ceil_div(portion_batches) {
+      _ = @reclaim_portion(edit walk)
+    }
+  }
+
   @limit_spares()
   if walk.onward.is_empty() { return false }
 
   @pass_on(walk.onward)
   true
+}
+
+// Returns whether the portion was full, so that more may be waiting.
+fn Heap.reclaim_portion(edit self, edit walk: Walk) -> Bool {
+  batches = Inboxes.receive(@number, @arena.home())
+  @arena.reclaim_all(batches, edit walk)
+  batches.size == portion_batches
 }
 
 // It keeps one refill's worth, so that the next allocation doesn't go straight back to the store.
@@ -662,5 +675,6 @@ spec fn took_no_lock() -> Bool {
     or Inboxes.send called
     or Inboxes.collect called
     or Inboxes.receive called
+    or Inboxes.waiting_count called
     or Inboxes.finish called)
 }

@@ -233,6 +233,20 @@ test "a prune that arrives after a heap's last sync is carried on as it finishes
   }
 }
 
+test "a sync leaves the batches that arrive meanwhile, so senders can't keep it going" {
+  with Store = new_store(page_size), Inboxes = new_inboxes(1) {
+    with_heap(0, heap => {
+      for _ in 0..3 {
+        Inboxes.receive.answer_next(List.filled(portion_batches, []))
+      }
+
+      Inboxes.waiting_count.answer_next(portion_batches + 1)
+      heap.sync()
+      expect Inboxes.receive.calls.size == 3
+    })
+  }
+}
+
 // Counts down to a stop.
 type Countdown { left: Int, call: Text = "" }
 
@@ -295,7 +309,7 @@ Tripwire is Store {
 }
 
 Tripwire is Inboxes {
-  forward is_held_by, count
+  forward is_held_by, waiting_count, count
 
   fn open(self, number: Int, ticket: Ticket) -> (Arena, HeapCount) fails OpenError {
     @cross("open")

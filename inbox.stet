@@ -7,9 +7,10 @@
 // whatever other heaps can make large is handed over in portions.
 part of coppice
 
-// A portion has at most 1 MiB of pages, and 64 KiB of links.
+// A portion has at most 1 MiB of pages and 64 KiB of links, or else about 1 MiB of batches.
 const portion_pages = 16
 const portion_links = 4096
+const portion_batches = 16
 
 // Provide this around all the threads, with `new_inboxes`. Each inbox has a lock of its own, and an
 // operation's first argument is the number of the heap whose inbox it's for. Its `home` is the
@@ -30,7 +31,7 @@ pub port type Inbox {
   claim if @owner is :finished(arena) { arena.has_no_empty_page() }
 
 // A send never waits for room, since two heaps that send to each other could then deadlock.
-type Owner = running(waiting: List<Batch>) | finished(Arena)
+type Owner = running(waiting: Deque<Batch>) | finished(Arena)
 
 // The opening that has the heap, how many of the inbox's pages it answers for, and the past that
 // the heap will have if it's stopped.
@@ -81,7 +82,7 @@ internal fn Inbox.open(edit self, number: Int, ticket: Ticket) -> (Arena, HeapCo
   if number != Int(@number) { fail :no_such_heap }
   if @holder is not none { fail :already_open }
 
-  :finished(arena) = replace(edit @owner, :running([])) else panic("the owner isn't running")
+  :finished(arena) = replace(edit @owner, :running(Deque())) else panic("the owner isn't running")
   @holder = Holder { ticket, pages: arena.pages_from(ticket.store), past: arena.past_if_stopped() }
   (arena, @heap_count)
 }
@@ -100,7 +101,7 @@ internal fn Inbox.send(
 
   claim match old @owner {
     :running(earlier) => @owner is :running(waiting)
-      and waiting == earlier + [batch]
+      and waiting.into_list() == earlier.into_list() + [batch]
       and identical(@passed, old @passed)
       and not result
     :finished(earlier) => {
@@ -117,7 +118,7 @@ internal fn Inbox.send(
   @admit(home)
   match edit @owner {
     :running(waiting) => {
-      waiting.push(batch)
+      waiting.push_back(batch)
       false
     }
     :finished(arena) => {
@@ -161,22 +162,33 @@ fn split_last<T: Owned>(edit items: List<T>, most: Size) -> List<T> {
   if items.size <= most { items.take() } else { items.split_off(items.size - most) }
 }
 
+// Hands over the batches that have waited longest.
 internal fn Inbox.receive(edit self, _number: Int, home: Identity) -> List<Batch> {
-  claim old @owner is :running(earlier) and result == earlier
-  claim @owner is :running(waiting) and waiting.is_empty()
+  claim old @owner is :running(earlier)
+    and @owner is :running(waiting)
+    and result + waiting.into_list() == earlier.into_list()
+    and result.size == min(earlier.size, portion_batches)
 
   @admit(home)
-  @take_waiting()
+  edit waiting = @waiting()
+  var batches = List<Batch>()
+  while batches.size < portion_batches and waiting.pop_front() is some(batch) {
+    batches.push(batch)
+  }
+
+  batches
 }
+
+internal fn Inbox.waiting_count(self, _number: Int) -> Size { @waiting().size }
 
 // Keeps the pages that have live blocks, and returns the rest for the store.
 internal fn Inbox.finish(edit self, _number: Int, take arena: Arena) -> Remains {
   claim old @owner is :running(waiting)
-    and @keeps(old arena, waiting, result.pages.size, result.links, [])
+    and @keeps(old arena, waiting.into_list(), result.pages.size, result.links, [])
 
   @admit(arena.home())
   var walk = Walk { owner: arena.owner(), heap_count: @heap_count }
-  arena.reclaim_all(@take_waiting(), edit walk)
+  arena.reclaim_all(replace(edit @waiting(), Deque()).into_list(), edit walk)
   empty = arena.remove_empty_pages()
   @owner = :finished(arena)
   Remains { pages: empty, links: walk.onward }
@@ -238,8 +250,8 @@ fn Inbox.admit(self, home: Identity) {
   }
 }
 
-fn Inbox.take_waiting(edit self) -> List<Batch> {
-  if edit @owner is :running(waiting) { return replace(edit waiting, []) }
+fn Inbox.waiting(self) -> edit Deque<Batch> {
+  if edit @owner is :running(waiting) { return waiting }
   panic("an open heap's inbox is running")
 }
 

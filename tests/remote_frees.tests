@@ -1,5 +1,6 @@
 // Blocks that are freed far from where they were allocated. One thread plays each heap in turn.
 import coppice { Block, Heap, Inboxes, Stats, Store, page_size, with_heap }
+import ./nodes { link }
 
 with Store = coppice.new_store(8 * page_size), Inboxes = coppice.new_inboxes(3)
 
@@ -26,6 +27,23 @@ test "frees travel in batches, and a sync sends the rest" {
     expect owner.stats() == Stats { allocations: 1100, remote_frees: 1100, batches: 3 }
     expect owner.stats().live_blocks() == 0 and Store.usage().pages_in_use == 0
   }))
+}
+
+test "one sync reclaims every batch that's waiting, in the order that they were sent" {
+  count = each(7, 8, 9, 16, 17, 100)
+  with_heap(0, owner => {
+    for _ in 0..count {
+      (leaf, root) = (owner.allocate(8), owner.allocate(16, links: 1))
+      link(edit owner, root, 0, leaf)
+
+      // The other way round, the prune would be refused, and the leaf would stay.
+      with_heap(1, pruner => pruner.prune(root))
+      free_on(1, [root])
+    }
+
+    owner.sync()
+    expect owner.stats().live_blocks() == 0 and owner.stats().batches == 2 * count
+  })
 }
 
 test "a heap reclaims its batches before it asks for another page" {
