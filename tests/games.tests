@@ -1,5 +1,8 @@
 // Games that share one store, each with inboxes of its own.
 import coppice { Block, Heap, Inboxes, Store, page_size, with_heap }
+import cores
+import sim
+import tasks
 
 // Allocates blocks until memory runs out, and returns them. A page holds 7.
 fn fill(edit heap: Heap) -> List<Block> {
@@ -35,5 +38,48 @@ test "ending a game leaves another's blocks alone"
   blocks = with_heap(0, heap => List.filled_by(70, number => numbered(edit heap, number)))
   expect room_in_a_new_game() == 378 and Store.usage().pages_in_use == 10
   expect room_in_a_new_game() == 378
+  with_heap(0, heap => expect_numbers(heap, blocks))
+}
+
+type Number = Int where 0 <= it < 3
+
+// One opening of a heap, which frees some of the blocks that its game has, and makes more.
+type Turn { heap: Number, frees: u8, allocations: u8, is_stopped: Bool }
+type Game = List<Turn> where it.size <= 4
+
+// Returns the blocks that it made, unless it's stopped.
+fn Turn.play(self, earlier: [Block]) -> List<Block> {
+  sim.allow_panics(3)  // Each thread may be in here at once.
+  tasks.isolated(() => with_heap(@heap, heap => {
+    for block in earlier.first_items(@frees % 24) {
+      heap.free(block) catch :not_live {}
+    }
+
+    blocks = List.filled_by(@allocations % 24, _ => heap.allocate(8192))
+    if @is_stopped { panic("a bug in the search") }
+    blocks
+  })) catch tasks.StopReport(_) {
+    expect @is_stopped
+    List<Block>()
+  }
+}
+
+fn play_to_the_end(game: Game) {
+  with Inboxes = coppice.new_inboxes(3) {
+    var blocks = List<Block>()
+    for turn in game { blocks = turn.play(blocks) + blocks }
+  }
+}
+
+test "whatever three games at once did before they ended, each of their pages is back once" (
+  games: [Game; 3],
+) with Store = coppice.new_store(64 * page_size), Inboxes = coppice.new_inboxes(1) {
+  blocks = with_heap(0, heap => List.filled_by(14, number => numbered(edit heap, number)))
+  _ = simulate(only: [], () => cores.map(games, game => {
+    play_to_the_end(game)
+    game.size
+  }))
+
+  expect Store.usage().pages_in_use == 2 and room_in_a_new_game() == 7 * 62
   with_heap(0, heap => expect_numbers(heap, blocks))
 }
