@@ -7,7 +7,7 @@
 1. No two live blocks overlap.
 2. A block keeps its contents until it's freed or a prune reaches it, even if its owner has finished. The one exception is a stop of its own heap's work, after which all of that heap's blocks count as freed.
 3. Every freed block is reclaimed exactly once, whoever frees it, and even if its owner has finished. Freeing it again never harms another block. A free that a stopped heap hadn't sent may be lost, and its block stays live until it's freed again.
-4. When everything is freed and all batches are drained, every page is back in the store, however often and wherever work has been stopped.
+4. When everything is freed and all batches are drained, every page is back in the store. Wherever a stop falls, and whichever games have been ended by `free_all`, each page goes back in the budget exactly once.
 5. The pages never add up to more than the budget in force, even after stops or a change of budget, and they're reused, so a long search fits in it. All that's kept about a live block, including how many links it has, is inside its page, however long it lives.
 6. Allocating, freeing and pruning on my own thread take no lock, except now and then to fetch or return pages, or to send a full batch. That the budget can change adds no lock to them.
 7. By the time that a caller learns that a limit or a panic has stopped a heap's work, each page that the heap held is back in the budget, exactly once. The heap can be opened again, and is empty.
@@ -21,7 +21,8 @@
 15. The pages that my prunes and frees empty in other heaps take no more than a few MiB of my work's limit on memory. Nor do the links out of a finished heap's nodes, or the batches that wait for me. A sender never waits for the owner.
 
 ## Other rules
-- The budget is rounded down to whole pages. It doesn't cover the page tables, the batches of handles, or the links that a prune has yet to follow. The store keeps its pages until it's dropped or a lower budget has no room for them, and makes new ones in place of those that a stop took.
+- The budget is rounded down to whole pages. It doesn't cover the page tables, the batches of handles, or the links that a prune has yet to follow. The store keeps its pages until it's dropped or a lower budget has no room for them, and makes new ones in place of those that a stop or `free_all` took.
+- `free_all` frees all or nothing, even if it's stopped. It counts the blocks in `remote_frees`, and isn't a stop or a visit. The heaps can be opened again, and refuse their old handles. It panics, changing nothing, under a `Store` that didn't lend their pages.
 - A stop doesn't undo a change of budget that the stopped work made.
 - There are from 1 to 256 heaps. Opening one that doesn't exist fails with `:no_such_heap`, and one that's open with `:already_open`.
 - A stop counts from when `with_heap` has opened the heap until it has returned the heap's empty pages, which is a little after `work` ends. One that falls earlier or later leaves the heap's blocks and its `stops` as they were.

@@ -42,6 +42,7 @@ fn main() {
 | `heap.sync()` | Sends unfilled batches, reclaims those that have arrived, and carries their prunes as far as they can go. Call it between jobs. |
 | `heap.trim()` | Also returns every empty page. Call it before going idle. |
 | `Store.set_budget(bytes)` | Raises or lowers the budget, rounded down to whole pages, and returns the budget that's now in force, in pages. Any thread can call it at any time, and it waits for no heap. |
+| `free_all()` | Frees every block of every heap of these `Inboxes`, and puts their pages back in the budget. If a heap is open, it fails with `StillOpen` and changes nothing. |
 | `block.store(edit bytes, at)`, `Block.load(bytes, at)` | Write and read a handle as 16 bytes. A node's link `i` is at `i * coppice.handle_size`. |
 | `block.owner()`, `block.size()`, `heap.stats()`, `Store.usage()` | Say whose a block is, how large, and how the heap and the store have been used. |
 
@@ -54,6 +55,15 @@ fn main() {
 **A budget goes no lower than the pages in use, so look at what `set_budget` returns.** It takes no page from a heap. If you ask for less than `pages_in_use`, the budget becomes `pages_in_use`, and stays there even after those pages come back. To go lower, free or prune blocks, have the open heaps `trim`, since their spares count as in use, and set it again. A budget of 0 is allowed.
 
 **A new budget takes effect at once.** Open heaps can use added pages straight away, though each keeps its old limit on spares until it's next opened. A lower budget frees the idle pages that no longer fit, for the rest of your program to use. The runtime may keep that memory for reuse, so the process needn't shrink at once. The store is locked meanwhile, for about 8 ms a GiB. `peak_pages` never falls, so it may be more than the budget, and the call doesn't count in `visits`.
+
+**You must call `free_all` before you drop `Inboxes` whose `Store` carries on,** unless all of their blocks are freed. Dropping them gives no page back, and those pages would stay in use for good. Call it once their heaps have finished, however the game has ended. It leaves alone the other games that share the store.
+
+```stet
+with Inboxes = coppice.new_inboxes(4) {
+  play() catch e { Log.line("the game failed: {e}") }
+  coppice.free_all()
+}
+```
 
 **Use a heap only under the `Store` and `Inboxes` that opened it.** If you nest two allocators' `with`s, don't call the outer heap inside the inner one. It panics once a batch or a page would go to the wrong allocator.
 

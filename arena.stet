@@ -29,6 +29,7 @@ internal unique type Arena {
     allocate,
     allocate_from_run,
     free,
+    free_all,
     free_node,
     prune,
     reclaim,
@@ -41,7 +42,7 @@ internal unique type Arena {
     @table.pages.size <= max(old @table.pages.size, @table.page_count())
   }
   // No page is lost, or made up.
-  claim every method except [bytes, add_spares, remove_spares, remove_empty_pages] {
+  claim every method except [bytes, add_spares, remove_spares, remove_empty_pages, free_all] {
     @table.page_count() == (old @table).page_count()
   }
 
@@ -80,7 +81,7 @@ internal fn Past.skipping(self, pages: Size) -> Past {
 pub data Stats {
   allocations: Int = 0,
   local_frees: Int = 0,
-  remote_frees: Int = 0,  // Blocks that other heaps freed, once they've been reclaimed.
+  remote_frees: Int = 0,  // Blocks that other heaps or `free_all` freed, once they're reclaimed.
   batches: Int = 0,       // How many batches those came in.
   // Handles in those batches that named no live block, and were ignored. Any at all means that the
   // program freed a block twice, or made up a handle.
@@ -319,6 +320,23 @@ internal fn Arena.reclaim_all(edit self, batches: [Batch], edit walk: Walk) uses
   }
 }
 
+// Frees every block, and drops every page. Placeholders keep the stamps, so old handles stay stale.
+internal fn Arena.free_all(edit self) {
+  claim @has_freed_all(old self)
+
+  stats = @stats()
+  @counts.allocations = stats.allocations
+  @counts.remote_frees = stats.allocations - stats.local_frees
+  @table = PageTable {
+    pages: @table.pages.map(page => Page.placeholder(page.next_base())),
+    vacant: List.filled_by(@table.pages.size, number => u32(number)),
+    positions: @table.positions,
+    home: @table.home,
+    owner: @table.owner,
+    past: @table.past,
+  }
+}
+
 internal fn Arena.stats(self) -> Stats {
   claim result.allocations - result.local_frees - result.remote_frees == @block_count()
 
@@ -525,6 +543,11 @@ pub proof fn old_handles_are_refused(
 // Whether it has this past, and no page, block or count.
 internal spec fn Arena.starts_from(self, past: Past) -> Bool {
   @table.past == past and @table.pages.is_empty() and @held_pages() == 0 and @counts == Stats {}
+}
+
+// Whether it has no page or block, and will give out none of the handles that `earlier` did.
+internal spec fn Arena.has_freed_all(self, earlier: Arena) -> Bool {
+  @held_pages() == 0 and @comes_after(earlier) and every block: Block { @lacks(block) }
 }
 
 // What a handle reads, or none if it's refused.

@@ -10,7 +10,7 @@
 
 pub module
 
-part store, inbox, opening
+part store, inbox, opening, ending
 
 import ./arena as arenas { Arena, Past }
 import ./block as blocks
@@ -671,6 +671,11 @@ spec fn took_no_lock() -> Bool {
     or Inboxes.is_held_by called
     or Inboxes.abandon called
     or Inboxes.count called
+    or Inboxes.is_open called
+    or Inboxes.has_only_pages_from called
+    or Inboxes.free_all called
+    or Inboxes.dropped_by called
+    or Inboxes.forget called
     or Inboxes.open called
     or Inboxes.send called
     or Inboxes.collect called

@@ -309,7 +309,17 @@ Tripwire is Store {
 }
 
 Tripwire is Inboxes {
-  forward is_held_by, waiting_count, count
+  forward is_held_by, waiting_count, count, is_open, has_only_pages_from, free_all
+
+  fn dropped_by(self, number: Int, ticket: Ticket) -> Int {
+    @cross("dropped_by")
+    Inboxes.dropped_by(number, ticket)
+  }
+
+  fn forget(self, number: Int, ticket: Ticket) {
+    @cross("forget")
+    Inboxes.forget(number, ticket)
+  }
 
   fn open(self, number: Int, ticket: Ticket) -> (Arena, HeapCount) fails OpenError {
     @cross("open")
@@ -499,5 +509,25 @@ test "a recovery that's stopped can run again, and one that's repeated later doe
       // However far the lost stamps had got, an old handle is refused for its page alone.
       expect fresh.all(block => stale.all(other => other.page != block.page))
     })
+  }
+}
+
+test "wherever a stop falls in free_all, it frees all or nothing, and the budget is exact" {
+  calls = each(0..=8)
+  with Store = new_store(16 * page_size), Fuse = Countdown { left: calls } {
+    with Inboxes = new_inboxes(1) { _ = with_heap(0, heap => fill_pages(edit heap, 7)) }
+    with Inboxes = new_inboxes(3) {
+      for number in 0..3 { _ = with_heap(number, heap => fill_pages(edit heap, 2)) }
+
+      // allow(unused-provider): it passes the calls outward.
+      ended = with Store, Inboxes = Tripwire {} { tripped(() => free_all()) }
+
+      expect (ended is none) == (calls < 8)
+      expect Store.usage().pages_in_use == if calls == 0 { 13 } else { 7 }
+      for number in 0..3 {
+        stats = with_heap(number, heap => heap.stats())
+        expect stats.stops == 0 and stats.live_blocks() == if calls == 0 { 14 } else { 0 }
+      }
+    }
   }
 }

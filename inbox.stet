@@ -26,6 +26,8 @@ pub port type Inbox {
   holder: Holder? = none,
   // For each other heap, what `send` left to the last of its openings to be left anything.
   passed: Map<Int, Passed> = Map(),
+  // The pages that each call of `free_all` has dropped, until the store has written them off.
+  dropped: Map<Ticket, Int> = Map(),
 }
   // A finished heap keeps only the pages that have live blocks.
   claim if @owner is :finished(arena) { arena.has_no_empty_page() }
@@ -242,6 +244,32 @@ fn Inbox.pages_passed(self, ticket: Ticket) -> Int {
 }
 
 internal fn Inbox.count(self, _number: Int) -> HeapCount { @heap_count }
+
+internal fn Inbox.is_open(self, _number: Int) -> Bool { @holder is not none }
+
+internal fn Inbox.has_only_pages_from(self, _number: Int, store: Identity) -> Bool {
+  @owner is :finished(arena) and arena.pages_from(store) == arena.page_count()
+}
+
+// Frees all of a finished heap's blocks, and drops its pages.
+internal fn Inbox.free_all(edit self, number: Int, ticket: Ticket) {
+  claim old @owner is :finished(earlier)
+    and @owner is :finished(arena)
+    and arena.has_freed_all(earlier)
+    and @dropped_by(number, ticket) == earlier.held_pages()
+
+  :finished(arena) = edit @owner else panic("a heap that isn't open has finished")
+  @dropped[ticket] = arena.page_count()
+  arena.free_all()
+}
+
+internal fn Inbox.dropped_by(self, _number: Int, ticket: Ticket) -> Int {
+  @dropped.get(ticket) else 0
+}
+
+internal fn Inbox.forget(edit self, _number: Int, ticket: Ticket) {
+  _ = @dropped.swap_remove(ticket)
+}
 
 // Another allocator's heap would take this one's batches, or lose its own here.
 fn Inbox.admit(self, home: Identity) {

@@ -5,7 +5,7 @@
 // each inbox count the pages that they pass to an opening, under the lock that passes them.
 part of coppice
 
-// Names one opening of a heap. A store never gives out a serial number twice.
+// Names one opening of a heap, or one `free_all`. A store never gives out a serial number twice.
 type Ticket { store: Identity, serial: Int, heap: Int }
 
 // This is made before the heap has any page, and closed after it has handed over its last.

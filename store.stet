@@ -5,8 +5,8 @@ part of coppice
 // allow(slow-guard): `take_back` tests two numbers for each page of 64 KiB.
 pub locked port Store = PageStore
 
-// Pages are made when they're first needed, and then kept, unless a stopped heap takes them with
-// it, or a lower budget has no room for them.
+// Pages are made when they're first needed, and then kept, unless a stop or `free_all` drops them,
+// or a lower budget has no room for them.
 pub port type PageStore {
   identity: Identity,
   budget: Size,
@@ -88,8 +88,8 @@ internal fn PageStore.borrowed_by(self, ticket: Ticket) -> Int? {
   @accounts.get(ticket.serial)?.borrowed
 }
 
-// Closes a stopped heap's account, and puts the pages that went with it back in the budget. Those
-// are the ones that it borrowed or had from the inboxes, less the ones that it returned.
+// Closes a stopped heap's or a `free_all`'s account, and puts the pages that went with it back in
+// the budget. Those are the ones that it borrowed or had from the inboxes, less any it returned.
 internal fn PageStore.write_off(edit self, ticket: Ticket, from_inboxes: Int) {
   claim not @accounts.has(ticket.serial) and @peak == old @peak and @budget == old @budget
   claim if not (old @accounts).has(ticket.serial) { @lent == old @lent }

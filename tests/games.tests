@@ -1,8 +1,9 @@
 // Games that share one store, each with inboxes of its own.
-import coppice { Block, Heap, Inboxes, Store, page_size, with_heap }
+import coppice { Block, Heap, Inboxes, Stats, StillOpen, Store, page_size, with_heap }
 import cores
 import sim
 import tasks
+import ./nodes { is_live, stats_of }
 
 // Allocates blocks until memory runs out, and returns them. A page holds 7.
 fn fill(edit heap: Heap) -> List<Block> {
@@ -14,7 +15,11 @@ fn fill(edit heap: Heap) -> List<Block> {
 
 // Returns how many blocks fit in a new game, which then ends.
 fn room_in_a_new_game() -> Int {
-  with Inboxes = coppice.new_inboxes(1) { with_heap(0, fill).size }
+  with Inboxes = coppice.new_inboxes(1) {
+    blocks = with_heap(0, fill)
+    coppice.free_all()
+    blocks.size
+  }
 }
 
 fn numbered(edit heap: Heap, number: Int) -> Block {
@@ -39,6 +44,61 @@ test "ending a game leaves another's blocks alone"
   expect room_in_a_new_game() == 378 and Store.usage().pages_in_use == 10
   expect room_in_a_new_game() == 378
   with_heap(0, heap => expect_numbers(heap, blocks))
+}
+
+test "a game with an open heap can't be ended, and keeps all that it has"
+    with Store = coppice.new_store(64 * page_size), Inboxes = coppice.new_inboxes(3) {
+  open = each(0..3)
+  blocks = List.filled_by(3, number => with_heap(number, heap => [numbered(edit heap, 0)]))
+  with_heap(open, _ => {
+    before = Store.usage()
+    expect coppice.free_all() fails StillOpen { heap: open }
+    expect Store.usage() == before
+  })
+
+  for number, own in blocks {
+    expect stats_of(number) == Stats { allocations: 1 }
+    with_heap(number, heap => expect_numbers(heap, own))
+  }
+}
+
+test "an ended game's heaps open empty, and their old handles reach no new block"
+    with Store = coppice.new_store(4 * page_size), Inboxes = coppice.new_inboxes(256) {
+  stale = with_heap(255, heap => List.filled_by(20, _ => heap.allocate(8192)))
+  for _ in 0..each(1, 2) { coppice.free_all() }
+  expect stats_of(255) == Stats { allocations: 20, remote_frees: 20 }
+
+  fresh = with_heap(255, fill)
+  with_heap(0, heap => {
+    for block in stale { heap.free(block) }
+  })
+
+  with_heap(255, heap => {
+    expect fresh.size == 28 and fresh.all(block => is_live(heap, block))
+    expect heap.stats().refused_frees == 20 and not stale.any(block => is_live(heap, block))
+  })
+}
+
+test "calls that end a game race with one another, and with a heap that opens"
+    with Store = coppice.new_store(8 * page_size), Inboxes = coppice.new_inboxes(2) {
+  _ = with_heap(0, heap => heap.allocate(8))
+  ended = simulate(only: [], () => cores.map([0, 1, 2], thread => {
+    if thread == 0 {
+      with_heap(1, heap => {
+        blocks = List.filled_by(9, number => numbered(edit heap, number))
+        expect_numbers(heap, blocks)
+      })
+
+      return false
+    }
+
+    coppice.free_all() catch StillOpen(_) { return false }
+    true
+  }))
+
+  live = (stats_of(0).live_blocks(), stats_of(1).live_blocks())
+  expect if ended.has(true) { live == (0, 0) or live == (0, 9) } else { live == (1, 9) }
+  expect Store.usage().pages_in_use == live.0 + live.1.ceil_div(7)
 }
 
 type Number = Int where 0 <= it < 3
@@ -68,6 +128,7 @@ fn play_to_the_end(game: Game) {
   with Inboxes = coppice.new_inboxes(3) {
     var blocks = List<Block>()
     for turn in game { blocks = turn.play(blocks) + blocks }
+    coppice.free_all()
   }
 }
 

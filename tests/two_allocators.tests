@@ -132,6 +132,13 @@ test "a finished heap's pages don't go to another store" {
   expect panic_of(() => free_under_another_store(number)) == other_store
 }
 
+test "nor does freeing them all put them in another store's budget" {
+  expect panic_of(() => with Inboxes = coppice.new_inboxes(1) {
+    with Store = coppice.new_store(page_size) { _ = with_heap(0, heap => heap.allocate(8)) }
+    with Store = coppice.new_store(page_size) { coppice.free_all() }
+  }) == other_store
+}
+
 test "inboxes that hold no pages can carry on under a new store" {
   with Inboxes = coppice.new_inboxes(1) {
     for _ in 0..2 {

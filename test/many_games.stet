@@ -1,0 +1,34 @@
+// Checks that games in a row, on real threads, can each fill a large budget in the same memory.
+import coppice { Heap, Inboxes, Store, with_heap }
+import cores
+import tasks
+import ../bench/peak_memory
+
+const workers = 4
+const games = 8
+
+// Returns how many blocks fit.
+fn fill(edit heap: Heap) -> Int {
+  var count = 0
+  loop {
+    _ = heap.allocate(coppice.max_block_size) catch :out_of_memory { return count }
+    count += 1
+  }
+}
+
+fn main() {
+  with Store = coppice.new_store(256 << 20) {
+    for game in 0..games {
+      with Inboxes = coppice.new_inboxes(workers) {
+        // A different thread makes all the pages each time.
+        cores.each(workers, worker => if worker == game % workers {
+          if with_heap(worker, fill) != 28_672 { panic("a game didn't get the whole budget") }
+        })
+
+        tasks.isolated(limits: tasks.Limits { memory: 4 << 20 }, () => coppice.free_all())
+      }
+    }
+  }
+
+  peak_memory.insist_on(most_mib: 320)
+}
