@@ -45,3 +45,74 @@ test "eight games' idle heaps leave room for a ninth"
     }
   })
 }
+
+test "one game alone fetches and keeps as many pages as its budget allows" {
+  (pages, heaps, refill) = each((256, 1, 16), (1024, 4, 16), (1023, 4, 15), (100, 3, 2), (64, 8, 1))
+  with Store = coppice.new_store(pages * page_size), Inboxes = coppice.new_inboxes(heaps) {
+    tasks.each_index(heaps, number => with_heap(number, heap => {
+      _ = tasks.sleep(1s)
+      before = Store.usage().pages_in_use
+      heap.free(heap.allocate(8192))
+      expect Store.usage().pages_in_use - before == refill
+
+      // Beside its class's page, this leaves it as many spares as two refills can.
+      churn(edit heap, 2 * refill)
+      expect Store.usage().pages_in_use - before == 2 * refill
+      _ = tasks.sleep(1s)
+    }))
+  }
+}
+
+// The spares of each open heap, worked out from how its moves have changed the pages in use.
+type Ledger { spares: Map<(Int, Int), Int> = Map() }
+
+fn Ledger.record(edit self, seat: (Int, Int), spares: Int) { @spares[seat] = spares }
+fn Ledger.strike(edit self, seat: (Int, Int)) { _ = @spares.swap_remove(seat) }
+
+fn Ledger.is_within(self, budget: Int) -> Bool {
+  @spares.values().sum() <= budget / 8 + 2 * @spares.size
+}
+
+shared port Books = Ledger { record, strike, is_within }
+
+type Move = churn(pages: u8) | trim
+type Opening { delay: u8, moves: List<Move> } where moves.size <= 4
+type Game = List<Opening> where 1 <= it.size <= 3
+
+// The heaps take turns, and stay open for a while after their last move.
+fn Opening.play(self, seat: (Int, Int)) {
+  _ = tasks.sleep(1s * Int(@delay % 8))
+  with_heap(seat.1, heap => {
+    var held = 0
+    for move in @moves {
+      before = Store.usage().pages_in_use
+      match move {
+        :churn(pages) => churn(edit heap, 1 + pages % 40)
+        :trim => heap.trim()
+      }
+
+      held += Store.usage().pages_in_use - before
+      Books.record(seat, if move is :churn(_) { held - 1 } else { held })  // One is its class's.
+      expect Books.is_within(Store.usage().budget_pages)
+      _ = tasks.sleep(1s)
+    }
+
+    _ = tasks.sleep(3s)
+    Books.strike(seat)
+  })
+}
+
+type Budget = Int where 128 <= it <= 1024
+
+test "whatever games do, their spares stay within an eighth of the budget, and 2 each" (
+  games: [Game; 5],
+  budget: Budget,
+) with Books = Ledger {} {
+  with Store = coppice.new_store(budget * page_size) {
+    tasks.each_index(games.size, game => with Inboxes = coppice.new_inboxes(games[game].size) {
+      tasks.each_index(games[game].size, number => games[game][number].play((game, number)))
+    })
+
+    expect Store.usage().pages_in_use == 0
+  }
+}
