@@ -19,6 +19,7 @@
 13. The compiler refuses a program that makes its `Inboxes` inside `tasks.isolated` over a `Store` from outside it, and one whose isolated work opens heaps of two allocators that are both from outside it. Their stops couldn't be cleaned up.
 14. Once the budget is raised, the added pages can all be allocated, by any heap, without opening it again.
 15. The pages that my prunes and frees empty in other heaps take no more than a few MiB of my work's limit on memory. Nor do the links out of a finished heap's nodes, or the batches that wait for me. A sender never waits for the owner.
+16. However many games share a store, their open heaps' spares together stay within an eighth of the budget, plus 2 for each open heap.
 
 ## Other rules
 - The budget is rounded down to whole pages. It doesn't cover the page tables, the batches of handles, or the links that a prune has yet to follow. The store keeps its pages until it's dropped or a lower budget has no room for them, and makes new ones in place of those that a stop or `free_all` took.
@@ -28,7 +29,7 @@
 - A stop counts from when `with_heap` has opened the heap until it has returned the heap's empty pages, which is a little after `work` ends. One that falls earlier or later leaves the heap's blocks and its `stops` as they were.
 - A block may have a size of 0.
 - `allocate` never waits. It fails with `:out_of_memory` even if other heaps have free cells or spare pages, or are about to return some.
-- A running heap may keep an empty page for each size class, and from 2 to 32 spares. Together the heaps' spares stay within an eighth of the budget, unless that's less than 2 each. Each heap goes by the budget as it was when the heap was opened.
+- A running heap may keep an empty page for each size class, and from 2 to 32 spares. Its limit is an even share of an eighth of the budget, among its own game's heaps, or all of the store's open heaps if they're more. It gets less if the others' limits leave less. Each heap goes by the budget as it was when the heap was opened.
 - A batch is sent once the sizes that were asked for, with 8 bytes each, add up to 32 KiB. Until its owner reclaims it, a block that another heap has freed still counts as live, and the owner can still read it.
 - A batch for a heap that has finished is reclaimed at once, by the sender, which also carries on the prunes in it.
 - Frees, roots and links share the same batches, and each counts toward a full one by its own handle's size. One heap's frees and prunes of another's blocks are reclaimed in the order that it made them. The order in which links are followed isn't promised.

@@ -18,6 +18,7 @@ import ./identity { Identity }
 import ./link_counts { LinkCount }
 import ./page { Page }
 import ./request { Batch, Request }
+import ./shares { Refill, Shares }
 import ./size_class { BlockSize }
 import ./walk { Walk }
 
@@ -27,11 +28,6 @@ pub type Stats = arenas.Stats
 pub const page_size = size_class.page_size
 pub const max_block_size = size_class.max_block_size
 pub const handle_size = blocks.handle_size
-
-// The most pages that a heap fetches from the store in one visit.
-const max_refill = 16
-
-type Refill = Int where 1 <= it <= max_refill
 
 // A batch is sent once its blocks add up to this, with an overhead for each. Counting bytes and not
 // blocks limits how much freed memory a sender can hold back.
@@ -74,7 +70,7 @@ BadBlock is Shown {
 pub unique type Heap {
   pub readonly number: u8,
   arena: Arena,
-  // How many pages it fetches at a time. It keeps at most twice as many spares.
+  // The store sets this, so that the spares of all its heaps leave most of the budget free.
   refill: Refill,
   // The batch that's being gathered for each heap. Its own is for links that have led back to it.
   outgoing: List<Outgoing>,
@@ -134,18 +130,10 @@ fn Heap.open(number: Int) -> Heap {
   Heap {
     number: arena.owner(),
     arena,
-    refill: refill_for(Store.usage().budget_pages, heap_count),
+    refill: Store.grant_refill(opening.ticket, heap_count),
     outgoing: List.filled(heap_count, Outgoing {}),
     opening,
   }
-}
-
-// A small budget gets small refills, so that one heap's spares don't starve the others.
-fn refill_for(budget_pages: Int, heap_count: HeapCount) -> Size {
-  claim 1 <= result <= max_refill
-  claim result == 1 or heap_count * 2 * result <= budget_pages / 8
-
-  (budget_pages / (16 * heap_count)).clamp(1, max_refill)
 }
 
 fn Heap.finish(take self) {
@@ -663,6 +651,7 @@ spec fn took_no_lock() -> Bool {
     or Store.usage called
     or Store.set_budget called
     or Store.open_account called
+    or Store.grant_refill called
     or Store.borrowed_by called
     or Store.write_off called
     or Store.close_account called

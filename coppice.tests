@@ -287,6 +287,11 @@ Tripwire is Store {
     Store.open_account(heap)
   }
 
+  fn grant_refill(self, ticket: Ticket, heap_count: HeapCount) -> Refill {
+    @cross("grant_refill")
+    Store.grant_refill(ticket, heap_count)
+  }
+
   fn write_off(self, ticket: Ticket, from_inboxes: Int) {
     @cross("write_off")
     Store.write_off(ticket, from_inboxes)

@@ -17,12 +17,17 @@ pub port type PageStore {
   // Each open heap has an account, under its ticket's serial number.
   accounts: Map<Int, Account> = Map(),
   last_serial: Int = 0,
+  shares: Shares = Shares.new(),
 }
   // The budget covers every page that exists.
   claim @lent + @idle.size <= min(@peak, @budget)
   // The peak is the most pages that have been in use, whatever the budget has been.
   claim every method except [account] { @peak == max(old @peak, @lent) }
   claim every method except [account, set_budget] { @budget == old @budget }
+  // Only a lower budget can leave the heaps' limits on spares too high for it.
+  claim every method except [account, set_budget] {
+    if (old @shares).fit(@budget) { @shares.fit(@budget) }
+  }
 
 // How many pages one opening has fetched from the store, and how many it has brought back.
 type Account { borrowed: Int = 0, returned: Int = 0 }
@@ -83,6 +88,12 @@ internal fn PageStore.open_account(edit self, heap: Int) -> Ticket {
   Ticket { store: @identity, serial: @last_serial, heap }
 }
 
+internal fn PageStore.grant_refill(edit self, ticket: Ticket, heap_count: HeapCount) -> Refill {
+  claim @shares.refill_of(ticket.serial) == result
+
+  @shares.grant(ticket.serial, heap_count, @budget)
+}
+
 // Returns none once the account is closed.
 internal fn PageStore.borrowed_by(self, ticket: Ticket) -> Int? {
   @accounts.get(ticket.serial)?.borrowed
@@ -100,7 +111,10 @@ internal fn PageStore.write_off(edit self, ticket: Ticket, from_inboxes: Int) {
 }
 
 internal fn PageStore.close_account(edit self, ticket: Ticket) {
+  claim @shares.refill_of(ticket.serial) is none
+
   _ = @accounts.swap_remove(ticket.serial)
+  @shares.withdraw(ticket.serial)
 }
 
 // Returns as many of the wanted pages as the budget allows.

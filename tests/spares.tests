@@ -1,5 +1,6 @@
 // How much of a store's budget its open heaps keep as spares.
 import coppice { Heap, Inboxes, Store, page_size, with_heap }
+import sim
 import tasks
 
 // Returns how many more blocks fit in the heap. A page holds 7.
@@ -60,6 +61,24 @@ test "one game alone fetches and keeps as many pages as its budget allows" {
       expect Store.usage().pages_in_use - before == 2 * refill
       _ = tasks.sleep(1s)
     }))
+  }
+}
+
+test "a heap that has finished or been stopped leaves its share to the next game"
+    with Store = coppice.new_store(256 * page_size) {
+  is_stopped = each(false, true)
+  sim.allow_panics(1)
+  with Inboxes = coppice.new_inboxes(1) {
+    tasks.isolated(() => with_heap(0, _ => {
+      if is_stopped { panic("a bug in the search") }
+    })) catch tasks.StopReport(_) {}
+  }
+
+  with Inboxes = coppice.new_inboxes(1) {
+    with_heap(0, heap => {
+      _ = heap.allocate(48)
+      expect Store.usage().pages_in_use == 16
+    })
   }
 }
 
