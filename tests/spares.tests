@@ -82,6 +82,15 @@ test "a heap that has finished or been stopped leaves its share to the next game
   }
 }
 
+test "heaps that were opened under a higher budget share the lower one"
+    with Store = coppice.new_store(256 << 20), Inboxes = coppice.new_inboxes(4) {
+  with_heap(0, zero => with_heap(1, one => {
+    expect Store.set_budget(1 << 20) == 16
+    _ = (zero.allocate(48), one.allocate(48))
+    expect Store.usage().pages_in_use <= 8 and room(edit one) >= 56
+  }))
+}
+
 // The spares of each open heap, worked out from how its moves have changed the pages in use.
 type Ledger { spares: Map<(Int, Int), Int> = Map() }
 
