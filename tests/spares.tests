@@ -1,16 +1,20 @@
 // How much of a store's budget its open heaps keep as spares.
-import coppice { Heap, Inboxes, Store, page_size, with_heap }
+import coppice { Block, Heap, Inboxes, Store, page_size, with_heap }
 import sim
 import tasks
+import ./nodes { chain }
 
-// Returns how many more blocks fit in the heap. A page holds 7.
-fn room(edit heap: Heap) -> Int {
-  var count = 0
-  loop {
-    _ = heap.allocate(8192) catch :out_of_memory { return count }
-    count += 1
+// Fills this many pages, or as many as it can get. A page holds 7 blocks.
+fn fill(edit heap: Heap, pages: Size) -> List<Block> {
+  var blocks = List<Block>()
+  while blocks.size < 7 * pages {
+    blocks.push(heap.allocate(8192) catch :out_of_memory { break })
   }
+
+  blocks
 }
+
+fn room(edit heap: Heap) -> Int { fill(edit heap, Store.usage().budget_pages).size }
 
 // Fills this many pages, and frees every block.
 fn churn(edit heap: Heap, pages: Size) {
@@ -91,17 +95,48 @@ test "heaps that were opened under a higher budget share the lower one"
   }))
 }
 
-// The spares of each open heap, worked out from how its moves have changed the pages in use.
+// Every way in which a heap comes to return pages.
+type Return = free | prune | prune_finished | sync | trim
+
+test "however a heap next returns pages, it goes by the lower budget from then on"
+    with Store = coppice.new_store(256 << 20), Inboxes = coppice.new_inboxes(2) {
+  way = each(Return.all)
+  root = with_heap(Int(way == :prune_finished), heap => chain(edit heap, 7 * 34, 8192))
+  with_heap(0, heap => {
+    blocks = fill(edit heap, 34)
+    expect Store.set_budget(96 * page_size) == 96
+
+    // Of the two sets of 34 pages, one stays in use.
+    match way {
+      :free => for block in blocks { heap.free(block) }
+      :prune | :prune_finished => heap.prune(root)
+      :sync => with_heap(1, pruner => pruner.prune(root))
+      :trim => {
+        heap.trim()
+        heap.prune(root)
+      }
+    }
+
+    heap.sync()
+    expect Store.usage().pages_in_use <= 34 + 1 + 96 / 8 / 2
+  })
+}
+
+// The spares of each open heap, worked out from how its moves have changed the pages in use. A heap
+// that hasn't visited the store since the budget was lowered is left out.
 type Ledger { spares: Map<(Int, Int), Int> = Map() }
 
 fn Ledger.record(edit self, seat: (Int, Int), spares: Int) { @spares[seat] = spares }
 fn Ledger.strike(edit self, seat: (Int, Int)) { _ = @spares.swap_remove(seat) }
 
+fn Ledger.has(self, seat: (Int, Int)) -> Bool { @spares.has(seat) }
+fn Ledger.strike_all(edit self) { @spares.clear() }
+
 fn Ledger.is_within(self, budget: Int) -> Bool {
   @spares.values().sum() <= budget / 8 + 2 * @spares.size
 }
 
-shared port Books = Ledger { record, strike, is_within }
+shared port Books = Ledger { record, strike, has, strike_all, is_within }
 
 type Move = churn(pages: u8) | trim
 type Opening { delay: u8, moves: List<Move> } where moves.size <= 4
@@ -112,17 +147,21 @@ fn Opening.play(self, seat: (Int, Int)) {
   _ = tasks.sleep(1s * Int(@delay % 8))
   with_heap(seat.1, heap => {
     var held = 0
+    Books.record(seat, 0)
     for move in @moves {
-      before = Store.usage().pages_in_use
+      _ = tasks.sleep(1s)
+      before = Store.usage()
       match move {
-        :churn(pages) => churn(edit heap, 1 + pages % 40)
+        :churn(pages) => for block in fill(edit heap, 1 + pages % 40) { heap.free(block) }
         :trim => heap.trim()
       }
 
-      held += Store.usage().pages_in_use - before
-      Books.record(seat, if move is :churn(_) { held - 1 } else { held })  // One is its class's.
+      held += Store.usage().pages_in_use - before.pages_in_use
+      if Books.has(seat) or Store.usage().visits > before.visits {
+        Books.record(seat, max(held - 1, 0))  // If it has any page, one is its class's.
+      }
+
       expect Books.is_within(Store.usage().budget_pages)
-      _ = tasks.sleep(1s)
     }
 
     _ = tasks.sleep(3s)
@@ -130,17 +169,36 @@ fn Opening.play(self, seat: (Int, Int)) {
   })
 }
 
-type Budget = Int where 128 <= it <= 1024
+type Budget = Int where 0 <= it <= 1024
+
+fn change_budget(budgets: [Budget]) {
+  for pages in budgets {
+    _ = tasks.sleep(1500ms)
+    before = Store.usage().budget_pages
+    if Store.set_budget(pages * page_size) < before { Books.strike_all() }
+  }
+}
+
+fn play_at_once(games: [Game]) {
+  tasks.each_index(games.size, game => with Inboxes = coppice.new_inboxes(games[game].size) {
+    tasks.each_index(games[game].size, number => games[game][number].play((game, number)))
+  })
+}
 
 test "whatever games do, their spares stay within an eighth of the budget, and 2 each" (
   games: [Game; 5],
   budget: Budget,
 ) with Books = Ledger {} {
   with Store = coppice.new_store(budget * page_size) {
-    tasks.each_index(games.size, game => with Inboxes = coppice.new_inboxes(games[game].size) {
-      tasks.each_index(games[game].size, number => games[game][number].play((game, number)))
-    })
-
+    play_at_once(games)
     expect Store.usage().pages_in_use == 0
   }
+}
+
+test "and as the budget changes, so do those of the heaps that have visited since it fell" (
+  games: [Game; 3],
+  budgets: [Budget; 4],
+) with Books = Ledger {}, Store = coppice.new_store(4096 * page_size) {
+  _ = tasks.all(() => play_at_once(games), () => change_budget(budgets))
+  expect Store.usage().pages_in_use == 0
 }
