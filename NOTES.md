@@ -1,7 +1,7 @@
 # Notes
 
 ## Open questions about the spec
-- What should a budget below the pages in use do? The ticket has it take effect at once, but that would break rule 5, or else rule 2. So `set_budget` lowers it only as far as the pages in use, and returns that. It stays there until it's set again. Should it instead go on falling, as pages come back, to what was asked for?
+None.
 
 ## Rules that must always hold
 1. No two live blocks overlap.
@@ -19,7 +19,8 @@
 13. The compiler refuses a program that makes its `Inboxes` inside `tasks.isolated` over a `Store` from outside it, and one whose isolated work opens heaps of two allocators that are both from outside it. Their stops couldn't be cleaned up.
 14. Once the budget is raised, the added pages can all be allocated, by any heap, without opening it again.
 15. The pages that my prunes and frees empty in other heaps take no more than a few MiB of my work's limit on memory. Nor do the links out of a finished heap's nodes, or the batches that wait for me. A sender never waits for the owner.
-16. However many games share a store, their open heaps' spares together stay within an eighth of the budget, plus 2 for each open heap.
+16. However many games share a store, their open heaps' spares together stay within an eighth of the budget, plus 2 for each open heap. After a lower budget, a heap may keep its old limit only until it next fetches or returns pages, and that visit already goes by the lower budget.
+17. A budget that's set below the pages in use stops at the pages in use, and `set_budget` returns that. It doesn't go on falling as pages come back.
 
 ## Other rules
 - The budget is rounded down to whole pages. It doesn't cover the page tables, the batches of handles, or the links that a prune has yet to follow. The store keeps its pages until it's dropped or a lower budget has no room for them, and makes new ones in place of those that a stop or `free_all` took.
@@ -29,7 +30,7 @@
 - A stop counts from when `with_heap` has opened the heap until it has returned the heap's empty pages, which is a little after `work` ends. One that falls earlier or later leaves the heap's blocks and its `stops` as they were.
 - A block may have a size of 0.
 - `allocate` never waits. It fails with `:out_of_memory` even if other heaps have free cells or spare pages, or are about to return some.
-- A running heap may keep an empty page for each size class, and from 2 to 32 spares. Its limit is an even share of an eighth of the budget, among its own game's heaps, or all of the store's open heaps if they're more. It gets less if the others' limits leave less. Each heap goes by the budget as it was when the heap was opened.
+- A running heap may keep an empty page for each size class, and from 2 to 32 spares. Its limit is an even share of an eighth of the budget, among its own game's heaps, or all of the store's open heaps if they're more. It gets less if the others' limits leave less. The limit is worked out as the heap opens, and at each of its visits to the store. If a return cuts it by more than half, the same call visits again with the rest.
 - A batch is sent once the sizes that were asked for, with 8 bytes each, add up to 32 KiB. Until its owner reclaims it, a block that another heap has freed still counts as live, and the owner can still read it.
 - A batch for a heap that has finished is reclaimed at once, by the sender, which also carries on the prunes in it.
 - Frees, roots and links share the same batches, and each counts toward a full one by its own handle's size. One heap's frees and prunes of another's blocks are reclaimed in the order that it made them. The order in which links are followed isn't promised.

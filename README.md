@@ -54,7 +54,7 @@ fn main() {
 
 **A budget goes no lower than the pages in use, so look at what `set_budget` returns.** It takes no page from a heap. If you ask for less than `pages_in_use`, the budget becomes `pages_in_use`, and stays there even after those pages come back. To go lower, free or prune blocks, have the open heaps `trim`, since their spares count as in use, and set it again. A budget of 0 is allowed.
 
-**A new budget takes effect at once.** Open heaps can use added pages straight away, though each keeps its old limit on spares until it's next opened. A lower budget frees the idle pages that no longer fit, for the rest of your program to use. The runtime may keep that memory for reuse, so the process needn't shrink at once. The store is locked meanwhile, for about 8 ms a GiB. `peak_pages` never falls, so it may be more than the budget, and the call doesn't count in `visits`.
+**A new budget takes effect at once.** Open heaps can use added pages straight away, and each gets a new limit on spares when it next fetches or returns pages. A lower budget frees the idle pages that no longer fit, for the rest of your program to use. The runtime may keep that memory for reuse, so the process needn't shrink at once. The store is locked meanwhile, for about 8 ms a GiB. `peak_pages` never falls, so it may be more than the budget, and the call doesn't count in `visits`.
 
 **You must call `free_all` before you drop `Inboxes` whose `Store` carries on,** unless all of their blocks are freed. Dropping them gives no page back, and those pages would stay in use for good. Call it once their heaps have finished, however the game has ended. It leaves alone the other games that share the store.
 

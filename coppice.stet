@@ -70,7 +70,7 @@ BadBlock is Shown {
 pub unique type Heap {
   pub readonly number: u8,
   arena: Arena,
-  // The store sets this, so that the spares of all its heaps leave most of the budget free.
+  // The store sets this at each visit, so that all its heaps' spares leave most of the budget free.
   refill: Refill,
   // The batch that's being gathered for each heap. Its own is for links that have led back to it.
   outgoing: List<Outgoing>,
@@ -78,7 +78,7 @@ pub unique type Heap {
 }
   claim @number == @arena.owner()
   // It doesn't sit on pages that another heap could use.
-  claim every method except [bytes] {
+  claim every method except [bytes, return_pages] {
     if (old self).has_few_spares() { @has_few_spares() }
   }
   // It holds back less than a batch for each heap, which limits the frees that a stop can lose.
@@ -155,7 +155,7 @@ fn Heap.finish(take self) {
   @arena.add_spares(pages)
   @pass_on(links)
   @send_all()
-  return_pages(@arena.remove_spares(0), @opening.ticket)
+  @return_pages(@arena.remove_spares(0))
   (take @opening).close()
 }
 
@@ -172,7 +172,6 @@ pub inline fn Heap.allocate(edit self, size: Size, links: Size = 0) -> Block fai
     succeeds and took_no_lock()
   }
 
-  claim before Store.lend(wanted) { wanted >= 1 }
   claim if fails :out_of_memory { Store.lend called and Inboxes.receive called }
   claim if fails :out_of_memory {
     not @arena.has_room(u16(size)) and @has_sent_all() and @arena.has_no_empty_page()
@@ -226,7 +225,9 @@ fn Heap.allocate_or_refill(edit self, size: BlockSize, links: LinkCount) -> Bloc
   claim @has_few_spares()
 
   block = @arena.allocate(size, links) else {
-    @arena.add_spares(Store.lend(@refill, @opening.ticket))
+    Loan { pages, refill } = take Store.lend(@opening.ticket)
+    @refill = refill
+    @arena.add_spares(pages)
     @arena.allocate(size, links)
   }
 
@@ -265,7 +266,7 @@ pub inline fn Heap.free(edit self, block: Block) fails BadBlock uses Store, Inbo
     if succeeds and not is_mine { Request { block, kind: :free } } else { none },
   )
   claim @has_relayed([], old self)
-  claim if is_mine and (old @arena).spare_count() < 2 * @refill { took_no_lock() }
+  claim if is_mine and (old @arena).spare_count() < 2 * old @refill { took_no_lock() }
   claim if not is_mine and not (old self).fills_batch(block) { took_no_lock() }
   claim if not is_mine and (old self).fills_batch(block) {
     @outgoing.get(block.owner()) is some(outgoing) and asked(outgoing.batch).is_empty()
@@ -348,7 +349,7 @@ pub fn Heap.trim(edit self) uses Store, Inboxes {
   claim if every block: Block { not @is_live(block) } { @arena.held_pages() == 0 }
 
   @sync()
-  return_pages(@arena.remove_empty_pages(), @opening.ticket)
+  @return_pages(@arena.remove_empty_pages())
   proof if every block: Block { not @arena.is_live(block) } { arenas.no_blocks_no_pages(@arena) }
 }
 
@@ -490,10 +491,13 @@ inline fn Heap.limit_spares(edit self) {
   if @arena.spare_count() > 2 * @refill { @return_spares() }
 }
 
-fn Heap.return_spares(edit self) { return_pages(@arena.remove_spares(@refill), @opening.ticket) }
+// If the store has cut the refill, what the heap kept may now be too many.
+fn Heap.return_spares(edit self) {
+  while @arena.spare_count() > 2 * @refill { @return_pages(@arena.remove_spares(@refill)) }
+}
 
-fn return_pages(take pages: List<Page>, ticket: Ticket) {
-  if not pages.is_empty() { Store.take_back(pages, ticket) }
+fn Heap.return_pages(edit self, take pages: List<Page>) {
+  if not pages.is_empty() { @refill = Store.take_back(pages, @opening.ticket) }
 }
 
 // The claims above are written in terms of these definitions.

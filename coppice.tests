@@ -2,22 +2,38 @@ import sim
 import tasks
 import ./tests/nodes { node }
 
+// Opens an account for a game's only heap.
+fn PageStore.enter(edit self) -> Ticket {
+  ticket = @open_account(0)
+  _ = @grant_refill(ticket, 1)
+  ticket
+}
+
+// Borrows this many pages from a store that's small enough to lend them one at a time.
+fn PageStore.borrow(edit self, count: Size, ticket: Ticket) -> List<Page> {
+  var pages = List<Page>()
+  for _ in 0..count { pages.append(@lend(ticket).pages) }
+  pages
+}
+
 test "the store lends up to its budget, and lends again what comes back" {
-  var store = new_store(3 * page_size + 100)
-  ticket = store.open_account(0)
-  first = store.lend(2, ticket)
-  expect first.size == 2 and store.lend(2, ticket).size == 1 and store.lend(2, ticket).size == 0
-  store.take_back(first, ticket)
-  expect store.lend(1, ticket).size == 1
-  expect store.usage() == Usage { budget_pages: 3, pages_in_use: 2, peak_pages: 3, visits: 5 }
+  var store = new_store(33 * page_size + 100)
+  ticket = store.enter()
+  first = store.lend(ticket)
+  for _ in 0..15 { expect store.lend(ticket).pages.size == 2 }
+  expect first.pages.size == 2 and store.lend(ticket).pages.size == 1
+  expect store.lend(ticket).pages.size == 0
+  _ = store.take_back(take first.pages, ticket)
+  expect store.usage().pages_in_use == 31 and store.lend(ticket).pages.size == 2
+  expect store.usage() == Usage { budget_pages: 33, pages_in_use: 33, peak_pages: 33, visits: 20 }
 }
 
 test "a lower budget drops just the idle pages that don't fit" {
   (pages, idle) = each((9, 6), (8, 6), (5, 3), (2, 0), (0, 0))
   var store = new_store(8 * page_size)
-  ticket = store.open_account(0)
-  _ = store.lend(2, ticket)
-  store.take_back(store.lend(6, ticket), ticket)
+  ticket = store.enter()
+  _ = store.borrow(2, ticket)
+  _ = store.take_back(store.borrow(6, ticket), ticket)
   _ = store.set_budget(pages * page_size)
   expect store.idle.size == idle
 }
@@ -270,9 +286,10 @@ fn Tripwire.cross(self, call: Str) {
 
   if not @last_frees.is_empty() {
     ticket = Store.open_account(2)
+    _ = Store.grant_refill(ticket, 3)
     batch = @last_frees.map(block => Request { block, kind: :free })
     if Inboxes.send(0, batch, @home, ticket) {
-      return_pages(Inboxes.collect(0, ticket).remains.pages, ticket)
+      _ = Store.take_back(Inboxes.collect(0, ticket).remains.pages, ticket)
     }
   }
 
@@ -302,12 +319,12 @@ Tripwire is Store {
     Store.close_account(ticket)
   }
 
-  fn lend(self, wanted: Size, ticket: Ticket) -> List<Page> {
+  fn lend(self, ticket: Ticket) -> Loan {
     @cross("lend")
-    Store.lend(wanted, ticket)
+    Store.lend(ticket)
   }
 
-  fn take_back(self, take pages: List<Page>, ticket: Ticket) {
+  fn take_back(self, take pages: List<Page>, ticket: Ticket) -> Refill {
     @cross("take_back")
     Store.take_back(pages, ticket)
   }

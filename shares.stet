@@ -39,6 +39,15 @@ internal fn Shares.grant(edit self, serial: Int, heap_count: Size, budget: Size)
   refill
 }
 
+// Works out an open heap's share again, since the budget or the other heaps may have changed.
+internal fn Shares.renew(edit self, serial: Int, budget: Size) -> Refill {
+  claim @refill_of(serial) == result and @keeps_others(serial, old self)
+  claim result == 1 or @fit(budget)
+  claim if (old self).fit(budget) { @fit(budget) }
+
+  @grant(serial, @open[serial].heap_count, budget)
+}
+
 internal fn Shares.withdraw(edit self, serial: Int) {
   claim @refill_of(serial) is none and @keeps_others(serial, old self)
 

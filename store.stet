@@ -32,6 +32,8 @@ pub port type PageStore {
 // How many pages one opening has fetched from the store, and how many it has brought back.
 type Account { borrowed: Int = 0, returned: Int = 0 }
 
+type Loan { pages: List<Page>, refill: Refill }
+
 // The store's statistics. A page is only made when none is idle, so `peak_pages` is both the most
 // that have been in use at once and the most that have taken up memory. It may be more than a
 // budget that has since been lowered.
@@ -89,7 +91,7 @@ internal fn PageStore.open_account(edit self, heap: Int) -> Ticket {
 }
 
 internal fn PageStore.grant_refill(edit self, ticket: Ticket, heap_count: HeapCount) -> Refill {
-  claim @shares.refill_of(ticket.serial) == result
+  claim @has_granted(result, ticket)
 
   @shares.grant(ticket.serial, heap_count, @budget)
 }
@@ -117,28 +119,32 @@ internal fn PageStore.close_account(edit self, ticket: Ticket) {
   @shares.withdraw(ticket.serial)
 }
 
-// Returns as many of the wanted pages as the budget allows.
-internal fn PageStore.lend(edit self, wanted: Size, ticket: Ticket) -> List<Page> {
-  claim result.size == min(wanted, old @budget - old @lent)
-  claim @lent == old @lent + result.size and @budget == old @budget
+// Renews the heap's refill, and returns as much of one as the budget allows.
+internal fn PageStore.lend(edit self, ticket: Ticket) -> Loan {
+  claim @has_granted(result.refill, ticket)
+  claim result.pages.size == min(result.refill, old @budget - old @lent)
+  claim @lent == old @lent + result.pages.size and @budget == old @budget
 
   // Pages are reused before any are made.
-  claim @idle.size == max(old @idle.size - result.size, 0)
+  claim @idle.size == max(old @idle.size - result.pages.size, 0)
   claim @peak == max(old @peak, @lent)
 
-  count = min(wanted, @budget - @lent)
+  refill = @renew_refill(ticket)
+  count = min(refill, @budget - @lent)
   @account(ticket).borrowed += count
   var pages = @idle.split_off(max(@idle.size - count, 0))
   while pages.size < count { pages.push(Page.new(@identity)) }
   @lent += count
   @peak = max(@peak, @lent)
   @visits += 1
-  pages
+  Loan { pages, refill }
 }
 
-internal fn PageStore.take_back(edit self, take pages: List<Page>, ticket: Ticket) {
+// Returns the heap's renewed refill.
+internal fn PageStore.take_back(edit self, take pages: List<Page>, ticket: Ticket) -> Refill {
   require pages.all(page => page.live() == 0)
 
+  claim @has_granted(result, ticket)
   claim @lent == old @lent - (old pages).size and @budget == old @budget
   claim @idle.size == old @idle.size + (old pages).size
 
@@ -150,9 +156,25 @@ internal fn PageStore.take_back(edit self, take pages: List<Page>, ticket: Ticke
   @lent -= pages.size
   @idle.append(pages)
   @visits += 1
+  @renew_refill(ticket)
+}
+
+fn PageStore.renew_refill(edit self, ticket: Ticket) -> Refill {
+  @admit(ticket)
+  @shares.renew(ticket.serial, @budget)
 }
 
 fn PageStore.account(self, ticket: Ticket) -> edit Account {
-  if ticket.store != @identity { panic("a heap is only used under the Store that opened it") }
+  @admit(ticket)
   @accounts.get(ticket.serial) else panic("an open heap has an account")
+}
+
+fn PageStore.admit(self, ticket: Ticket) {
+  if ticket.store != @identity { panic("a heap is only used under the Store that opened it") }
+}
+
+// Whether the heap has this refill, and it's the least there is unless all the heaps' limits fit
+// the budget that's in force.
+spec fn PageStore.has_granted(self, refill: Refill, ticket: Ticket) -> Bool {
+  @shares.refill_of(ticket.serial) == refill and (refill == 1 or @shares.fit(@budget))
 }

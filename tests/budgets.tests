@@ -136,6 +136,14 @@ test "a heap takes its limit on spares from the budget that it's opened under"
   })
 }
 
+test "an open heap's refills grow with a raised budget" with Store = coppice.new_store(page_size) {
+  with_heap(0, heap => {
+    _ = Store.set_budget(1024 * page_size)
+    _ = heap.allocate(48)
+    expect Store.usage().pages_in_use == 16
+  })
+}
+
 test "heaps that have run out can share all of a raised budget" with Store = coppice.new_store(0) {
   with_heap(0, zero => with_heap(1, one => {
     expect fill(edit zero).size == 0 and fill(edit one).size == 0

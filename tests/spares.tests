@@ -86,6 +86,19 @@ test "a heap that has finished or been stopped leaves its share to the next game
   }
 }
 
+test "a game that came first makes room for a second, so that both visit the store rarely"
+    with Store = coppice.new_store(1024 * page_size) {
+  tasks.each_index(2, game => with Inboxes = coppice.new_inboxes(4) {
+    tasks.each_index(4, number => with_heap(number, heap => {
+      _ = tasks.sleep(1s * (1 + game))
+      before = Store.usage().pages_in_use
+      _ = heap.allocate(48)
+      expect Store.usage().pages_in_use - before == 8
+      _ = tasks.sleep(2s)
+    }))
+  })
+}
+
 test "heaps that were opened under a higher budget share the lower one"
     with Store = coppice.new_store(256 << 20), Inboxes = coppice.new_inboxes(4) {
   with_heap(0, zero => with_heap(1, one => {
