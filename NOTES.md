@@ -30,7 +30,7 @@ None.
 - A stop counts from when `with_heap` has opened the heap until it has returned the heap's empty pages, which is a little after `work` ends. One that falls earlier or later leaves the heap's blocks and its `stops` as they were.
 - A block may have a size of 0.
 - `allocate` never waits. It fails with `:out_of_memory` even if other heaps have free cells or spare pages, or are about to return some.
-- A running heap may keep an empty page for each size class, and from 2 to 32 spares. Its limit is an even share of an eighth of the budget, among its own game's heaps, or all of the store's open heaps if they're more. It gets less if the others' limits leave less. The limit is worked out as the heap opens, and at each of its visits to the store. If a return cuts it by more than half, the same call visits again with the rest.
+- A running heap may keep an empty page for each size class, and from 2 to 32 spares. Its limit is an even share of an eighth of the budget, among its own game's heaps, or all of the store's open heaps if they're more. It gets less if the others' limits leave less. The limit is worked out as the heap opens, and at each of its visits to the store. If a return leaves it over the new limit, the same call visits again, and returns all of its spares.
 - A batch is sent once the sizes that were asked for, with 8 bytes each, add up to 32 KiB. Until its owner reclaims it, a block that another heap has freed still counts as live, and the owner can still read it.
 - A batch for a heap that has finished is reclaimed at once, by the sender, which also carries on the prunes in it.
 - Frees, roots and links share the same batches, and each counts toward a full one by its own handle's size. One heap's frees and prunes of another's blocks are reclaimed in the order that it made them. The order in which links are followed isn't promised.

@@ -661,7 +661,7 @@ internal spec fn Arena.has_pruned(self, root: Block, earlier: Arena) -> Bool {
   }
 }
 
-spec fn Arena.can_start(self, walk: Walk) -> Bool {
+internal spec fn Arena.can_start(self, walk: Walk) -> Bool {
   walk.owner == @owner() and walk.pending.is_empty()
 }
 

@@ -78,7 +78,7 @@ pub unique type Heap {
 }
   claim @number == @arena.owner()
   // It doesn't sit on pages that another heap could use.
-  claim every method except [bytes, return_pages] {
+  claim every method except [bytes, reclaim_portion, return_pages] {
     if (old self).has_few_spares() { @has_few_spares() }
   }
   // It holds back less than a batch for each heap, which limits the frees that a stop can lose.
@@ -93,6 +93,18 @@ pub unique type Heap {
   claim every method except [bytes, free, prune, ask_owner] { @has_passed_on(old self, none) }
   // Nor is a link lost, whether it was waiting or a finished heap has handed it back.
   claim every method except [bytes, collect] { @has_lost_no_link(old self) }
+  // It collects all that its batches leave it in finished heaps' inboxes, before the call returns.
+  // That's the job of `send_batch`'s caller, and the other exceptions send nothing.
+  claim every method except [
+    bytes,
+    send_batch,
+    collect,
+    reclaim_portion,
+    allocate_or_refill,
+    limit_spares,
+    return_spares,
+    return_pages,
+  ] { has_collected(but_for: []) }
 
 type Outgoing { batch: Batch = [], bytes: Int = 0 }
   claim @bytes == weight(@batch)
@@ -192,7 +204,8 @@ fn Heap.find_room(edit self, size: BlockSize, links: LinkCount) -> Block fails A
     fails :out_of_memory and Store.lend called and Inboxes.receive called
   }
 
-  claim if (old @arena).has_room(size) { succeeds and took_no_lock() }
+  claim if (old @arena).has_room(size) { succeeds }
+  claim if succeeds and (old @arena).has_room(size) { took_no_lock() }
   claim if fails {
     not @arena.has_room(size) and @has_sent_all() and @arena.has_no_empty_page()
   }
@@ -307,7 +320,7 @@ pub fn Heap.prune(edit self, root: Block) fails BadBlock uses Store, Inboxes {
   }
 
   claim before Inboxes.send(_, batch) { weight(batch) >= batch_bytes }
-  claim before Inboxes.collect(_) { Inboxes.send called }
+  claim not Inboxes.collect called or Inboxes.send called
   claim never uses Store except [Store.take_back]
   claim never uses Inboxes except [Inboxes.send, Inboxes.collect]
 
@@ -380,8 +393,15 @@ inline fn Heap.ask_owner(edit self, request: Request) fails BadBlock {
 // that it sends to, have left it. It holds only one portion of their links at a time.
 fn Heap.pass_on(edit self, take links: List<Block>, take to_collect: List<Int> = []) {
   claim @keeps_all(old self) and @has_relayed(old links, old self)
+  claim every owner in old to_collect { was_collected(owner) }
+  claim not (old to_collect).is_empty() or not Inboxes.collect called or Inboxes.send called
 
   loop {
+    invariant every owner in old to_collect { to_collect.has(owner) or was_collected(owner) }
+    invariant has_collected(but_for: to_collect)
+    invariant not (old to_collect).is_empty()
+      or Inboxes.send called
+      or (to_collect.is_empty() and not Inboxes.collect called)
     invariant every link: Block {
       (@has_posted(link) or links.has(link)) == ((old links).has(link) or (old self).owes(link))
     }
@@ -465,6 +485,12 @@ fn Heap.reclaim_batches(edit self) -> Bool {
   if @reclaim_portion(edit walk) {
     // It stops at those that have arrived by now, so that senders can't keep it here.
     for _ in 0..Inboxes.waiting_count(@number).ceil_div(portion_batches) {
+      invariant @arena.can_start(walk) and walk.heap_count == @outgoing.size
+      invariant @has_synced(old self) and @has_walked(walk, old self, [])
+      invariant @arena.comes_after(old @arena) and @arena.revives_nothing(old @arena)
+
+      proof arenas.links_stay(@arena, old @arena)
+      proof arenas.reach_only_shrinks(@arena, old @arena)
       _ = @reclaim_portion(edit walk)
     }
   }
@@ -478,6 +504,11 @@ fn Heap.reclaim_batches(edit self) -> Bool {
 
 // Returns whether the portion was full, so that more may be waiting.
 fn Heap.reclaim_portion(edit self, edit walk: Walk) -> Bool {
+  proved require @arena.can_start(walk), walk.heap_count == @outgoing.size
+
+  claim @arena.can_start(walk) and walk.heap_count == @outgoing.size
+  claim @has_synced(old self) and @has_walked(walk, old self, old walk.onward)
+
   batches = Inboxes.receive(@number, @arena.home())
   @arena.reclaim_all(batches, edit walk)
   batches.size == portion_batches
@@ -491,9 +522,11 @@ inline fn Heap.limit_spares(edit self) {
   if @arena.spare_count() > 2 * @refill { @return_spares() }
 }
 
-// If the store has cut the refill, what the heap kept may now be too many.
 fn Heap.return_spares(edit self) {
-  while @arena.spare_count() > 2 * @refill { @return_pages(@arena.remove_spares(@refill)) }
+  @return_pages(@arena.remove_spares(@refill))
+
+  // If the store has just cut the refill, what the heap kept may be too many.
+  if @arena.spare_count() > 2 * @refill { @return_pages(@arena.remove_spares(0)) }
 }
 
 fn Heap.return_pages(edit self, take pages: List<Page>) {
@@ -588,6 +621,22 @@ spec fn Heap.has_carried(self, earlier: Heap) -> Bool {
   }
 }
 
+// The same, while the links out are still in the walk. That has the links that it began with, and
+// no others but those that the batches' prunes lead to.
+spec fn Heap.has_walked(self, walk: Walk, earlier: Heap, first_links: [Block]) -> Bool {
+  (every node: Block, link: Block {
+    is_just_freed = any Inboxes.receive returned batches { arenas.just_frees(batches, node) }
+    if earlier.arena.links_to(node, link) and not @is_live(node) and not is_just_freed {
+      if @is_elsewhere(link) { walk.onward.has(link) } else { not @is_live(link) }
+    }
+  })
+    and (every link in first_links { walk.onward.has(link) })
+    and every link in walk.onward {
+      first_links.has(link)
+        or any Inboxes.receive returned batches { earlier.arena.sends_on(batches, link) }
+    }
+}
+
 spec fn Heap.has_lost_no_link(self, earlier: Heap) -> Bool {
   every link: Block { not earlier.owes(link) or @has_posted(link) }
 }
@@ -616,6 +665,14 @@ spec fn was_sent(link: Block) -> Bool {
 
 spec fn came_back(link: Block) -> Bool {
   any Inboxes.collect returned portion { portion.remains.links.has(link) }
+}
+
+spec fn has_collected(but_for: [Int]) -> Bool {
+  after Inboxes.send(owner) returned true { but_for.has(owner) or was_collected(owner) }
+}
+
+spec fn was_collected(owner: Int) -> Bool {
+  any Inboxes.collect(number) returned portion { number == owner and portion.is_last }
 }
 
 spec fn weight(batch: [Request]) -> Int {
