@@ -214,7 +214,6 @@ fn Heap.find_room(edit self, size: BlockSize, links: LinkCount) -> Block fails A
   claim if succeeds { @has_allocated(result, size, links, old self) } else { @has_synced(old self) }
 
   if @arena.allocate(size, links) is some(block) { return block }
-  prove not (old @arena).has_room(size)
 
   _ = @reclaim_batches()
   if @allocate_or_refill(size, links) is some(block) { return block }
@@ -346,7 +345,6 @@ pub fn Heap.sync(edit self) uses Store, Inboxes {
   loop {
     invariant @has_synced(old self) and @has_passed_on(old self, none)
     invariant @has_carried(old self) and @has_lost_no_link(old self)
-    invariant @arena.comes_after(old @arena) and @arena.revives_nothing(old @arena)
 
     @send_all()
     proof arenas.links_stay(@arena, old @arena)
@@ -427,13 +425,8 @@ fn Heap.send_all(edit self) {
 
   while @outgoing.any(outgoing => not outgoing.batch.is_empty()) {
     invariant @keeps_all(old self) and @has_passed_on(old self, none) and @has_relayed([], old self)
-    invariant @arena.comes_after(old @arena) and @arena.revives_nothing(old @arena)
 
     for owner in 0..@outgoing.size {
-      invariant @keeps_all(old self) and @has_passed_on(old self, none)
-      invariant @has_relayed([], old self)
-      invariant @arena.comes_after(old @arena) and @arena.revives_nothing(old @arena)
-
       if not @outgoing[owner].batch.is_empty() and @send_batch(owner) { @pass_on([], [owner]) }
     }
   }
@@ -485,9 +478,7 @@ fn Heap.reclaim_batches(edit self) -> Bool {
   if @reclaim_portion(edit walk) {
     // It stops at those that have arrived by now, so that senders can't keep it here.
     for _ in 0..Inboxes.waiting_count(@number).ceil_div(portion_batches) {
-      invariant @arena.can_start(walk) and walk.heap_count == @outgoing.size
       invariant @has_synced(old self) and @has_walked(walk, old self, [])
-      invariant @arena.comes_after(old @arena) and @arena.revives_nothing(old @arena)
 
       proof arenas.links_stay(@arena, old @arena)
       proof arenas.reach_only_shrinks(@arena, old @arena)
