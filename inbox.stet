@@ -172,6 +172,10 @@ internal fn Inbox.receive(edit self, _number: Int, home: Identity) -> List<Batch
     and result.size == min(earlier.size, portion_batches)
 
   @admit(home)
+
+  // Taking the whole queue at the end leaves none of its memory behind.
+  if @waiting().size <= portion_batches { return @take_waiting() }
+
   edit waiting = @waiting()
   var batches = List<Batch>()
   while batches.size < portion_batches and waiting.pop_front() is some(batch) {
@@ -190,7 +194,7 @@ internal fn Inbox.finish(edit self, _number: Int, take arena: Arena) -> Remains 
 
   @admit(arena.home())
   var walk = Walk { owner: arena.owner(), heap_count: @heap_count }
-  arena.reclaim_all(replace(edit @waiting(), Deque()).into_list(), edit walk)
+  arena.reclaim_all(@take_waiting(), edit walk)
   empty = arena.remove_empty_pages()
   @owner = :finished(arena)
   Remains { pages: empty, links: walk.onward }
@@ -277,6 +281,8 @@ fn Inbox.admit(self, home: Identity) {
     panic("a heap is only used under the Inboxes that opened it")
   }
 }
+
+fn Inbox.take_waiting(edit self) -> List<Batch> { replace(edit @waiting(), Deque()).into_list() }
 
 fn Inbox.waiting(self) -> edit Deque<Batch> {
   if edit @owner is :running(waiting) { return waiting }
