@@ -9,7 +9,7 @@ None.
 3. Every freed block is reclaimed exactly once, whoever frees it, and even if its owner has finished. Freeing it again never harms another block. A free that a stopped heap hadn't sent may be lost, and its block stays live until it's freed again.
 4. When everything is freed and all batches are drained, every page is back in the store. Wherever a stop falls, and whichever games have been ended by `free_all`, each page goes back in the budget exactly once.
 5. The pages never add up to more than the budget in force, even after stops or a change of budget, and they're reused, so a long search fits in it. All that's kept about a live block, including how many links it has, is inside its page, however long it lives.
-6. Allocating, freeing and pruning on my own thread take no lock, except now and then to fetch or return pages, or to send a full batch. That the budget can change adds no lock to them.
+6. Allocating, freeing and pruning on my own thread take no lock, except now and then to fetch or return pages, or to send a full batch and collect what that leaves. That the budget can change adds no lock to them.
 7. By the time that a caller learns that a limit or a panic has stopped a heap's work, each page that the heap held is back in the budget, exactly once. The heap can be opened again, and is empty.
 8. No handle from before a stop reads or frees a block that was allocated after it.
 9. Only a block's own heap reads or writes it.
@@ -23,7 +23,7 @@ None.
 17. A budget that's set below the pages in use stops at the pages in use, and `set_budget` returns that. It doesn't go on falling as pages come back.
 
 ## Other rules
-- The budget is rounded down to whole pages. It doesn't cover the page tables, the batches of handles, or the links that a prune has yet to follow. The store keeps its pages until it's dropped or a lower budget has no room for them, and makes new ones in place of those that a stop or `free_all` took.
+- The budget is rounded down to whole pages. It doesn't cover the page tables, the batches of handles, the links that a prune has yet to follow, or the runtime's copies of pages. The store keeps its pages until it's dropped or a lower budget has no room for them, and makes new ones in place of those that a stop or `free_all` took.
 - `free_all` frees all or nothing, even if it's stopped. It counts the blocks in `remote_frees`, and isn't a stop or a visit. The heaps can be opened again, and refuse their old handles. It panics, changing nothing, under a `Store` that didn't lend their pages.
 - A stop doesn't undo a change of budget that the stopped work made.
 - There are from 1 to 256 heaps. Opening one that doesn't exist fails with `:no_such_heap`, and one that's open with `:already_open`.

@@ -75,6 +75,17 @@ with Inboxes = coppice.new_inboxes(4) {
 
 **Provide `Store` and `Inboxes` on the same side of `tasks.isolated`.** The compiler refuses a program that has one inside and one outside, since a stop couldn't be cleaned up. Opening a heap inside `tasks.isolated` is slow, at about a millisecond for each 3 MiB that it holds. The runtime copies its pages, so they briefly take twice their memory, and count against a limit on it.
 
+**Batches that wait for an open heap are outside the budget, and nothing limits them,** since a sender never waits. They take 17 bytes for each handle, and about 40 more for each batch, until their owner syncs or needs a page. A prune sends a handle for each link into another heap, even if they all name the same few blocks. So 11.9 million links wait in about 195 MiB, and with the pruner's own list of them, that program takes about 625 MiB on a budget of 256. Have a busy heap `sync` often.
+
+**Other heaps take only a few MiB of your work's limit on memory.** The pages that it empties in finished heaps, the links out of their nodes and the batches that wait for it all come to it about 1 MiB at a time. With its spares, that needs about 4 MiB, and the tests allow 6. `free_all` copies no pages. These do count against a limit:
+- The heap's own pages, including those that it had when it was opened, and its table of them, at about 100 bytes each.
+- The links that a prune finds in the heap's own nodes, whoever began it, at 16 bytes each until they've been followed or sent. That's at most as much as those nodes take, or twice that while the list grows. A tree needs few, unless many of its links lead into other heaps.
+- A batch for each heap that it sends to, of up to 68 KiB.
+
+The process's own limit, such as `STET_MEMORY`, counts everything. That includes the waiting batches, and the links out of a finished heap's nodes, which wait in its inbox at 16 bytes each until the pruner has passed them on.
+
+**Spares take at most an eighth of the budget, plus 2 pages for each open heap,** however many games share the store. After a lower budget, a heap keeps its old limit until it next fetches or returns pages. A heap that opens while others have all of that eighth fetches fewer pages at a time, until they visit the store or finish.
+
 **Budget for every heap's peak at once.** A running heap reclaims its batches only when it needs a page or syncs, so one that's paused or busy keeps its pages. A block takes its size class (a multiple of 8 up to 128, and then under a quarter more than its size) and 9 bytes more. A page holds only whole blocks, so allow up to a seventh more again for those over 1 KiB: it has room for 7 of the largest. Each class that a heap uses takes at least a page.
 
 ## The demo and the benchmark
@@ -99,12 +110,15 @@ Each proof is about one call on one heap, inbox or store, from any state that it
 - **A block keeps its contents** and its number of links, and its handle keeps working, until it's freed or pruned, or its heap is stopped.
 - **A block is reclaimed at most once.** After that its handle is refused, whatever takes its place. A free, local or in a batch, ends the block that it names and no other.
 - **A prune frees no other block.** Within the pruner's own heap, it frees exactly the blocks that its root leads to through live nodes, at any depth. A batch frees only the blocks that it names, and those that its prunes lead to. A stale link reaches no newer block.
-- **`prune`, `sync` and `trim` lose no link.** Each link into another heap that they reach joins the batch for that heap, and a prune makes up none. No call drops a link that's in a batch, or that a finished heap has handed back, and it's sent by the end of the next `sync` or `trim`, or as the heap finishes. If a node is both freed and pruned, its links needn't be followed.
-- **No call loses a free.** When a heap frees or prunes another's block, it sends the handle once, to its owner, by the end of its next `sync` or its finishing. An inbox hands a batch over once, or reclaims it if the owner has finished, and a heap reclaims all that it receives. No call leaves a full batch unsent.
-- **Empty pages aren't kept.** A trimmed or finished heap has only pages with live blocks, so it has none once they're all freed. No call takes a running heap over its limit on spares, and `live_blocks()` is exact.
-- **The store keeps to its budget.** Its count of pages, lent and idle, is never more than the budget. It lends as many as it's asked for while the budget allows, and reuses its idle pages before it makes any. A heap's table of pages, which is outside the budget, never has more entries than the most pages that it has held.
+- **`prune`, `sync` and `trim` lose no link.** Each link into another heap that they reach joins the batch for that heap, and a prune makes up none. No call drops a link that's in a batch, or that a finished heap has left it, and it's sent by the end of the next `sync` or `trim`, or as the heap finishes. If a node is both freed and pruned, its links needn't be followed.
+- **No call loses a free.** When a heap frees or prunes another's block, it sends the handle once, to its owner, by the end of its next `sync` or its finishing. An inbox hands a batch over once, in order, or reclaims it if the owner has finished, and a heap reclaims all that it receives. No call leaves a full batch unsent.
+- **Empty pages aren't kept.** A trimmed or finished heap has only pages with live blocks, so it has none once they're all freed. No call that begins within a heap's limit on spares ends over it, and `live_blocks()` is exact.
+- **The store keeps to its budget.** Its count of pages, lent and idle, is never more than the budget. It lends a heap's whole refill while the budget allows, and reuses its idle pages before it makes any. A heap's table of pages, which is outside the budget, never has more entries than the most pages that it has held.
+- **The store's limits on spares fit its budget.** Those of all its open heaps add up to at most an eighth of it, plus 2 for each, and only setting the budget can change that. Each visit gives a heap a limit that keeps to the budget in force, or else the least, which is 2.
+- **An inbox hands over little at a time:** at most 16 batches, or 16 pages and 4,096 links of a finished heap. It keeps the rest, and a sender collects all that it's left before its call returns.
+- **When `free_all` empties a heap,** that's left with no block or page, its old handles are refused for good, and its inbox counts the pages that were dropped.
 - **Setting the budget does just that.** The budget becomes what was asked for, in whole pages, or the pages in use if that's more. The store drops exactly the idle pages that don't fit, and the rest of its usage is as it was. None of the store's other calls changes the budget.
-- **Local work takes no lock.** If a heap has a spare page, or a free cell of the right class, `allocate` succeeds without one. It only runs out of memory if it has neither, has synced, and has asked the store for a page. `free` takes a lock only to send a full batch, or when the heap's spares are at their limit. `prune` locks an inbox only to send a full batch, and never fetches a page.
+- **Local work takes no lock.** If a heap has a spare page, or a free cell of the right class, `allocate` succeeds without one. It only runs out of memory if it has neither, has synced, and has asked the store for a page. `free` takes a lock only to send a full batch, or when the heap's spares are at their limit. `prune` locks an inbox only if it sends a full batch, and never fetches a page.
 - **Restarting a stopped heap leaves it empty,** with no pages or batches, and its pages go back in the budget at most once. Its old handles reach no later block, if the pages that it lost were counted correctly, until its stopped openings have gone through 256 TiB of pages.
 - A request gets the smallest class that holds it, and a handle that's stored in bytes reads back the same.
 
@@ -113,6 +127,9 @@ Each proof is about one call on one heap, inbox or store, from any state that it
 - That `allocate`, which reclaims batches when it needs a page, passes on the links that their prunes reach.
 - That a prune ends, without deadlock, in time that's in proportion to its blocks and links, and that it sends and counts each link just once.
 - That no page is lost as it passes between a heap, its inbox and the store. The proofs cover each side of that step, but not the step. So these are only tested as a whole: every page returns to the store, a block outlasts its owner's finishing, and heaps can allocate all of the budget, including pages that were added to it.
+- That a heap goes by the limit on spares that the store last gave it, and that one game alone gets its full share.
+- That `free_all` reaches every heap or none, refuses while one is open, and puts exactly their pages back in the budget, even if it's stopped.
+- How much of a limit on memory a call takes, and that one `sync` reclaims all the batches that were waiting.
 - That the rest of the program can use the memory of the pages that a lower budget drops.
 - That a stopped heap is restarted at all, and that exactly the pages that it lost go back in the budget. The tests stop a heap before each call that changes the store or an inbox, and stop its cleanup too.
 - That an old handle is still refused after those 256 TiB. From then on it's like another allocator's.
@@ -122,7 +139,7 @@ Each proof is about one call on one heap, inbox or store, from any state that it
 - That locks are rare in a real search, and that `prune` locks the store only when it has pages to return.
 - That `peak_pages` and the other statistics are right.
 
-The tests compare three heaps with a plain list of blocks and count their pages after each step, compare a heap with a plain one at a search's sizes, compare prunes of generated graphs with a plain search, and simulate generated races between threads, with and without changes of budget. test/changing_budget.stet changes the budget 10,000 times beside three real threads. test/lowered_budget.stet lowers a full 256 MiB to 16, fills another 240, and fails if the program takes over 320 MiB. test/long_chains.stet prunes chains of 2 million nodes. test/stress.stet runs 106 million allocations on real threads, and has limits on time and memory stop their searches. test/nearly_full.stet times every size class on nearly full pages, and fails if one takes twice as long as usual.
+The tests compare three heaps with a plain list of blocks and count their pages after each step, compare a heap with a plain one at a search's sizes, compare prunes of generated graphs with a plain search, and simulate generated races between threads, with and without changes of budget. They also check the spares and the ends of generated games that share a store. test/changing_budget.stet changes the budget 10,000 times beside three real threads. test/lowered_budget.stet lowers a full 256 MiB to 16, fills another 240, and fails if the program takes over 320 MiB. test/finished_tree.stet, test/stopped_prune.stet and test/waiting_batches.stet prune millions of nodes under limits on memory and time. test/many_games.stet has eight games in a row fill 256 MiB. test/long_chains.stet prunes chains of 2 million nodes. test/stress.stet runs 106 million allocations on real threads, and has limits on time and memory stop their searches. test/nearly_full.stet times every size class on nearly full pages, and fails if one takes twice as long as usual.
 
 **Checked by the compiler:** a page or a heap can't be copied. The code that hands out, takes back and prunes a heap's cells can't take a lock. A page allocates no memory as it's divided, renews its tags, or hands out or takes back a cell.
 
