@@ -155,6 +155,7 @@ fn Heap.finish(take self) {
     not (@is_waiting(link) or came_back(link) or is_left) or was_sent(link)
   }
 
+  claim has_collected(but_for: [])
   claim Inboxes.finish.calls.size == 1
   claim before Inboxes.finish(number) { number == @number }
 
