@@ -24,7 +24,7 @@ None.
 
 ## Other rules
 - The budget is rounded down to whole pages. It doesn't cover the page tables, the batches of handles, the links that a prune has yet to follow, or the runtime's copies of pages. The store keeps its pages until it's dropped or a lower budget has no room for them, and makes new ones in place of those that a stop or `free_all` took.
-- `free_all` frees all or nothing, even if it's stopped. It counts the blocks in `remote_frees`, and isn't a stop or a visit. The heaps can be opened again, and refuse their old handles. It panics, changing nothing, under a `Store` that didn't lend their pages.
+- `free_all` frees all or nothing, even if it's stopped. The heaps count as open while it runs, so a `with_heap` or a second call that races with it may be refused. It counts the blocks in `remote_frees`, and isn't a stop or a visit. The heaps can be opened again, and refuse their old handles. It panics, changing nothing, under a `Store` that didn't lend their pages.
 - A stop doesn't undo a change of budget that the stopped work made.
 - There are from 1 to 256 heaps. Opening one that doesn't exist fails with `:no_such_heap`, and one that's open with `:already_open`.
 - A stop counts from when `with_heap` has opened the heap until it has returned the heap's empty pages, which is a little after `work` ends. One that falls earlier or later leaves the heap's blocks and its `stops` as they were.

@@ -56,7 +56,7 @@ fn main() {
 
 **A new budget takes effect at once.** Open heaps can use added pages straight away, and each gets a new limit on spares when it next fetches or returns pages. A lower budget frees the idle pages that no longer fit, for the rest of your program to use. The runtime may keep that memory for reuse, so the process needn't shrink at once. The store is locked meanwhile, for about 8 ms a GiB. `peak_pages` never falls, so it may be more than the budget, and the call doesn't count in `visits`.
 
-**You must call `free_all` before you drop `Inboxes` whose `Store` carries on,** unless all of their blocks are freed. Dropping them gives no page back, and those pages would stay in use for good. Call it once their heaps have finished, however the game has ended. It leaves alone the other games that share the store.
+**You must call `free_all` before you drop `Inboxes` whose `Store` carries on,** unless all of their blocks are freed. Dropping them gives no page back, and those pages would stay in use for good. Call it once their heaps have finished, however the game has ended. They count as open until it returns. It leaves alone the other games that share the store.
 
 ```stet
 with Inboxes = coppice.new_inboxes(4) {
@@ -116,7 +116,7 @@ Each proof is about one call on one heap, inbox or store, from any state that it
 - **The store keeps to its budget.** Its count of pages, lent and idle, is never more than the budget. It lends a heap's whole refill while the budget allows, and reuses its idle pages before it makes any. A heap's table of pages, which is outside the budget, never has more entries than the most pages that it has held.
 - **The store's limits on spares fit its budget.** Those of all its open heaps add up to at most an eighth of it, plus 2 for each, and only setting the budget can change that. Each visit gives a heap a limit that keeps to the budget in force, or else the least, which is 2.
 - **An inbox hands over little at a time:** at most 16 batches, or 16 pages and 4,096 links of a finished heap. It keeps the rest, and a sender collects all that it's left before its call returns.
-- **When `free_all` empties a heap,** that's left with no block or page, its old handles are refused for good, and its inbox counts the pages that were dropped.
+- **When `free_all` empties a heap,** that's left with no block or page, and its old handles are refused for good.
 - **Setting the budget does just that.** The budget becomes what was asked for, in whole pages, or the pages in use if that's more. The store drops exactly the idle pages that don't fit, and the rest of its usage is as it was. None of the store's other calls changes the budget.
 - **Local work takes no lock.** If a heap has a spare page, or a free cell of the right class, `allocate` succeeds without one. It only runs out of memory if it has neither, has synced, and has asked the store for a page. `free` takes a lock only to send a full batch, or when the heap's spares are at their limit. `prune` locks an inbox only if it sends a full batch, and never fetches a page.
 - **Restarting a stopped heap leaves it empty,** with no pages or batches, and its pages go back in the budget at most once. Its old handles reach no later block, if the pages that it lost were counted correctly, until its stopped openings have gone through 256 TiB of pages.
@@ -139,7 +139,7 @@ Each proof is about one call on one heap, inbox or store, from any state that it
 - That locks are rare in a real search, and that `prune` locks the store only when it has pages to return.
 - That `peak_pages` and the other statistics are right.
 
-The tests compare three heaps with a plain list of blocks and count their pages after each step, compare a heap with a plain one at a search's sizes, compare prunes of generated graphs with a plain search, and simulate generated races between threads, with and without changes of budget. They also check the spares and the ends of generated games that share a store. test/changing_budget.stet changes the budget 10,000 times beside three real threads. test/lowered_budget.stet lowers a full 256 MiB to 16, fills another 240, and fails if the program takes over 320 MiB. test/finished_tree.stet, test/stopped_prune.stet and test/waiting_batches.stet prune millions of nodes under limits on memory and time. test/many_games.stet has eight games in a row fill 256 MiB. test/long_chains.stet prunes chains of 2 million nodes. test/stress.stet runs 106 million allocations on real threads, and has limits on time and memory stop their searches. test/nearly_full.stet times every size class on nearly full pages, and fails if one takes twice as long as usual.
+The tests compare three heaps with a plain list of blocks and count their pages after each step, compare a heap with a plain one at a search's sizes, compare prunes of generated graphs with a plain search, and simulate generated races between threads, with and without changes of budget. They also check the spares and the ends of generated games that share a store. test/changing_budget.stet changes the budget 10,000 times beside three real threads. test/lowered_budget.stet lowers a full 256 MiB to 16, fills another 240, and fails if the program takes over 320 MiB. test/finished_tree.stet, test/stopped_prune.stet and test/waiting_batches.stet prune millions of nodes under limits on memory and time. test/many_games.stet has eight games in a row fill 256 MiB. test/importable.sh adds the package to a new program. test/long_chains.stet prunes chains of 2 million nodes. test/stress.stet runs 106 million allocations on real threads, and has limits on time and memory stop their searches. test/nearly_full.stet times every size class on nearly full pages, and fails if one takes twice as long as usual.
 
 **Checked by the compiler:** a page or a heap can't be copied. The code that hands out, takes back and prunes a heap's cells can't take a lock. A page allocates no memory as it's divided, renews its tags, or hands out or takes back a cell.
 

@@ -715,9 +715,8 @@ spec fn took_no_lock() -> Bool {
     or Inboxes.count called
     or Inboxes.is_open called
     or Inboxes.has_only_pages_from called
+    or Inboxes.hold called
     or Inboxes.free_all called
-    or Inboxes.dropped_by called
-    or Inboxes.forget called
     or Inboxes.open called
     or Inboxes.send called
     or Inboxes.collect called

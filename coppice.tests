@@ -331,16 +331,16 @@ Tripwire is Store {
 }
 
 Tripwire is Inboxes {
-  forward is_held_by, waiting_count, count, is_open, has_only_pages_from, free_all
+  forward is_held_by, waiting_count, count, is_open, has_only_pages_from
 
-  fn dropped_by(self, number: Int, ticket: Ticket) -> Int {
-    @cross("dropped_by")
-    Inboxes.dropped_by(number, ticket)
+  fn hold(self, number: Int, ticket: Ticket) -> Bool {
+    @cross("hold")
+    Inboxes.hold(number, ticket)
   }
 
-  fn forget(self, number: Int, ticket: Ticket) {
-    @cross("forget")
-    Inboxes.forget(number, ticket)
+  fn free_all(self, number: Int, ticket: Ticket) -> Int {
+    @cross("free_all")
+    Inboxes.free_all(number, ticket)
   }
 
   fn open(self, number: Int, ticket: Ticket) -> (Arena, HeapCount) fails OpenError {
@@ -535,7 +535,7 @@ test "a recovery that's stopped can run again, and one that's repeated later doe
 }
 
 test "wherever a stop falls in free_all, it frees all or nothing, and the budget is exact" {
-  calls = each(0..=8)
+  calls = each(0..=12)
   with Store = new_store(16 * page_size), Fuse = Countdown { left: calls } {
     with Inboxes = new_inboxes(1) { _ = with_heap(0, heap => fill_pages(edit heap, 7)) }
     with Inboxes = new_inboxes(3) {
@@ -544,11 +544,12 @@ test "wherever a stop falls in free_all, it frees all or nothing, and the budget
       // allow(unused-provider): it passes the calls outward.
       ended = with Store, Inboxes = Tripwire {} { tripped(() => free_all()) }
 
-      expect (ended is none) == (calls < 8)
-      expect Store.usage().pages_in_use == if calls == 0 { 13 } else { 7 }
+      // It goes ahead once it has opened its account and holds the three heaps.
+      expect (ended is none) == (calls < 12)
+      expect Store.usage().pages_in_use == if calls < 4 { 13 } else { 7 }
       for number in 0..3 {
         stats = with_heap(number, heap => heap.stats())
-        expect stats.stops == 0 and stats.live_blocks() == if calls == 0 { 14 } else { 0 }
+        expect stats.stops == 0 and stats.live_blocks() == if calls < 4 { 14 } else { 0 }
       }
     }
   }

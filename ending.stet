@@ -10,38 +10,40 @@ StillOpen is Shown {
   fn text(self) -> Text { "heap {@heap} is still open" }
 }
 
-// The inboxes keep count of the pages that they've dropped under this ticket, until the store has
-// written those off. So a stop between the two loses none.
-unique type Refund { ticket: Ticket } cleanup settle(ticket)
+// The work is done by these two cleanups, so that a stop can't leave it half done. Each may itself
+// be stopped, and run again.
+unique type Holding { ticket: Ticket } cleanup release_heaps(ticket)
+unique type Emptying { ticket: Ticket } cleanup empty_heaps(ticket)
 
 // Frees every block of every heap, and puts their pages back in the budget. If a heap is open, it
 // fails and changes nothing. Call it before you drop `Inboxes` whose `Store` carries on.
 //
-// The heaps can still be opened afterward. They're empty, and refuse their old handles.
+// The heaps count as open while it runs. Afterward they're empty, and refuse their old handles.
 pub fn free_all() fails StillOpen uses Store, Inboxes {
-  refund = Refund { ticket: Store.open_account(0) }
-  is_right_store = atomic Inboxes {
-    numbers = List.filled_by(Inboxes.count(0), number => number)
-    if numbers.first_where(number => Inboxes.is_open(number)) is some(heap) {
-      fail StillOpen { heap }
-    }
-
-    is_lender = numbers.all(number => Inboxes.has_only_pages_from(number, refund.ticket.store))
-    if is_lender {
-      for number in numbers { Inboxes.free_all(number, refund.ticket) }
-    }
-
-    is_lender
+  // Looking first keeps a call that's refused out of the way of threads that open other heaps.
+  for heap in 0..Inboxes.count(0) {
+    if Inboxes.is_open(heap) { fail StillOpen { heap } }
   }
 
-  // A panic inside the block would end the whole process.
-  if not is_right_store { panic("a page only goes back to the Store that lent it") }
+  holding = Holding { ticket: Store.open_account(0) }
+  for heap in 0..Inboxes.count(0) {
+    if not Inboxes.hold(heap, holding.ticket) { fail StillOpen { heap } }
+    if not Inboxes.has_only_pages_from(heap, holding.ticket.store) {
+      panic("a page only goes back to the Store that lent it")
+    }
+  }
+
+  _ = Emptying { ticket: holding.ticket }
 }
 
-// This may itself be stopped, and run again. The store writes off an account only once.
-fn settle(ticket: Ticket) {
+// The store writes off an account only once.
+fn empty_heaps(ticket: Ticket) {
   var dropped = 0
-  for number in 0..Inboxes.count(0) { dropped += Inboxes.dropped_by(number, ticket) }
+  for heap in 0..Inboxes.count(0) { dropped += Inboxes.free_all(heap, ticket) }
   Store.write_off(ticket, dropped)
-  for number in 0..Inboxes.count(0) { Inboxes.forget(number, ticket) }
+}
+
+fn release_heaps(ticket: Ticket) {
+  Store.close_account(ticket)
+  for heap in 0..Inboxes.count(0) { Inboxes.release(heap, ticket) }
 }

@@ -26,8 +26,6 @@ pub port type Inbox {
   holder: Holder? = none,
   // For each other heap, what `send` left to the last of its openings to be left anything.
   passed: Map<Int, Passed> = Map(),
-  // The pages that each call of `free_all` has dropped, until the store has written them off.
-  dropped: Map<Ticket, Int> = Map(),
 }
   // A finished heap keeps only the pages that have live blocks.
   claim if @owner is :finished(arena) { arena.has_no_empty_page() }
@@ -35,8 +33,8 @@ pub port type Inbox {
 // A send never waits for room, since two heaps that send to each other could then deadlock.
 type Owner = running(waiting: Deque<Batch>) | finished(Arena)
 
-// The opening that has the heap, how many of the inbox's pages it answers for, and the past that
-// the heap will have if it's stopped.
+// The opening or the `free_all` that has the heap, how many of the inbox's pages it answers for,
+// and the past that the heap will have if an opening is stopped.
 type Holder { ticket: Ticket, pages: Int, past: Past }
 
 // `pages` counts all that the opening has been left, whether or not it has collected them yet.
@@ -85,8 +83,12 @@ internal fn Inbox.open(edit self, number: Int, ticket: Ticket) -> (Arena, HeapCo
   if @holder is not none { fail :already_open }
 
   :finished(arena) = replace(edit @owner, :running(Deque())) else panic("the owner isn't running")
-  @holder = Holder { ticket, pages: arena.pages_from(ticket.store), past: arena.past_if_stopped() }
+  @holder = Holder.of(arena, ticket)
   (arena, @heap_count)
+}
+
+fn Holder.of(arena: Arena, ticket: Ticket) -> Holder {
+  Holder { ticket, pages: arena.pages_from(ticket.store), past: arena.past_if_stopped() }
 }
 
 // Queues a batch for a running owner. For one that has finished, it reclaims the batch at once.
@@ -255,24 +257,32 @@ internal fn Inbox.has_only_pages_from(self, _number: Int, store: Identity) -> Bo
   @owner is :finished(arena) and arena.pages_from(store) == arena.page_count()
 }
 
-// Frees all of a finished heap's blocks, and drops its pages.
-internal fn Inbox.free_all(edit self, number: Int, ticket: Ticket) {
+// Keeps the heap from being opened until it's released, or returns false if it's open already.
+internal fn Inbox.hold(edit self, number: Int, ticket: Ticket) -> Bool {
+  claim result == (old @holder is none) and identical(@owner, old @owner)
+  claim if result { @is_held_by(number, ticket) } else { identical(self, old self) }
+
+  if @holder is not none { return false }
+
+  :finished(arena) = @owner else panic("a heap that isn't open has finished")
+  @holder = Holder.of(arena, ticket)
+  true
+}
+
+// Frees all of a held heap's blocks, and drops its pages. Returns how many those were, even if it's
+// called again.
+internal fn Inbox.free_all(edit self, _number: Int, ticket: Ticket) -> Int {
   claim old @owner is :finished(earlier)
     and @owner is :finished(arena)
     and arena.has_freed_all(earlier)
-    and @dropped_by(number, ticket) == earlier.held_pages()
+  claim @holder == old @holder and @holder?.pages == result
+
+  holder = @holder else panic("a heap is held while it's emptied")
+  if holder.ticket != ticket { panic("a heap is only emptied by the call that holds it") }
 
   :finished(arena) = edit @owner else panic("a heap that isn't open has finished")
-  @dropped[ticket] = arena.page_count()
   arena.free_all()
-}
-
-internal fn Inbox.dropped_by(self, _number: Int, ticket: Ticket) -> Int {
-  @dropped.get(ticket) else 0
-}
-
-internal fn Inbox.forget(edit self, _number: Int, ticket: Ticket) {
-  _ = @dropped.swap_remove(ticket)
+  holder.pages
 }
 
 // Another allocator's heap would take this one's batches, or lose its own here.

@@ -82,14 +82,16 @@ test "an ended game's heaps open empty, and their old handles reach no new block
 test "calls that end a game race with one another, and with a heap that opens"
     with Store = coppice.new_store(8 * page_size), Inboxes = coppice.new_inboxes(2) {
   _ = with_heap(0, heap => heap.allocate(8))
-  ended = simulate(only: [], () => cores.map([0, 1, 2], thread => {
+  succeeded = simulate(only: [], () => cores.map([0, 1, 2], thread => {
     if thread == 0 {
       with_heap(1, heap => {
         blocks = List.filled_by(9, number => numbered(edit heap, number))
         expect_numbers(heap, blocks)
-      })
+      }) catch :already_open {
+        return false
+      }
 
-      return false
+      return true
     }
 
     coppice.free_all() catch StillOpen(_) { return false }
@@ -97,8 +99,25 @@ test "calls that end a game race with one another, and with a heap that opens"
   }))
 
   live = (stats_of(0).live_blocks(), stats_of(1).live_blocks())
-  expect if ended.has(true) { live == (0, 0) or live == (0, 9) } else { live == (1, 9) }
+  expect match (succeeded[0], succeeded[1] or succeeded[2]) {
+    (true, true) => live == (0, 0) or live == (0, 9)
+    (true, false) => live == (1, 9)
+    (false, true) => live == (0, 0)
+    (false, false) => false
+  }
+
   expect Store.usage().pages_in_use == live.0 + live.1.ceil_div(7)
+}
+
+test "a call that's refused keeps no other heap from opening"
+    with Store = coppice.new_store(page_size), Inboxes = coppice.new_inboxes(2) {
+  with_heap(1, _ => simulate(only: [], () => cores.each(2, thread => {
+    if thread == 0 {
+      expect with_heap(0, _ => {}) succeeds
+    } else {
+      expect coppice.free_all() fails StillOpen { .. }
+    }
+  })))
 }
 
 type Number = Int where 0 <= it < 3
