@@ -425,6 +425,7 @@ fn Heap.send_all(edit self) {
   claim @keeps_all(old self) and @has_sent_all() and @has_relayed([], old self)
 
   while @outgoing.any(outgoing => not outgoing.batch.is_empty()) {
+    // A round only moves requests along, and loses none.
     invariant @keeps_all(old self) and @has_passed_on(old self, none) and @has_relayed([], old self)
 
     for owner in 0..@outgoing.size {

@@ -33,7 +33,8 @@ pub fn free_all() fails StillOpen uses Store, Inboxes {
     }
   }
 
-  _ = Emptying { ticket: holding.ticket }
+  emptying = Emptying { ticket: holding.ticket }
+  _ = take emptying
 }
 
 // The store writes off an account only once.
