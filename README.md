@@ -33,8 +33,8 @@ fn main() {
 
 | Call | What it does |
 |-|-|
-| `with_heap(number, work)` | Lends a heap to one thread. When `work` ends or fails, the heap's batches are sent and its empty pages returned. It can be opened again, with its live blocks as they were. |
-| `heap.allocate(size)` | Returns a `Block`, the handle of `size` zeros. It fails with `:too_large` over 8,192 bytes, or with `:out_of_memory`. |
+| `with_heap(number, work)` | Lends a heap to one thread. When `work` ends or fails, the heap's batches are sent and its empty pages returned. It can be opened again, with its live blocks as they were. There are from 1 to 256 heaps, and it fails with `:no_such_heap` or `:already_open`. |
+| `heap.allocate(size)` | Returns a `Block`, the handle of `size` zeros, which may be 0. It fails with `:too_large` over 8,192 bytes. It never waits, so it fails with `:out_of_memory` even if other heaps have room, or are about to return pages. |
 | `heap.allocate(size, links)` | Returns a node, whose first `16 * links` bytes are links that a prune follows. They count toward `size`, and it fails with `:too_many_links` if they don't fit. |
 | `heap.bytes(block)` | Returns the bytes, to read or change in place. It fails with `:not_live` or `:other_heap`. |
 | `heap.free(block)` | Frees any heap's block, and follows no links. A second free fails with `:not_live` on the owner's heap. From another, it's ignored, and counted in the owner's `refused_frees`. |
@@ -54,9 +54,9 @@ fn main() {
 
 **A budget goes no lower than the pages in use, so look at what `set_budget` returns.** It takes no page from a heap. If you ask for less than `pages_in_use`, the budget becomes `pages_in_use`, and stays there even after those pages come back. To go lower, free or prune blocks, have the open heaps `trim`, since their spares count as in use, and set it again. A budget of 0 is allowed.
 
-**A new budget takes effect at once.** Open heaps can use added pages straight away, and each gets a new limit on spares when it next fetches or returns pages. A lower budget frees the idle pages that no longer fit, for the rest of your program to use. The runtime may keep that memory for reuse, so the process needn't shrink at once. The store is locked meanwhile, for about 8 ms a GiB. `peak_pages` never falls, so it may be more than the budget, and the call doesn't count in `visits`.
+**A new budget takes effect at once.** Open heaps can use added pages straight away, and each gets a new limit on spares when it next fetches or returns pages. A lower budget frees the idle pages that no longer fit, for the rest of your program to use. The runtime may keep that memory for reuse, so the process needn't shrink at once. The store is locked meanwhile, for about 8 ms a GiB. `peak_pages` never falls, so it may be more than the budget, and the call doesn't count in `visits`. A stop doesn't undo it.
 
-**You must call `free_all` before you drop `Inboxes` whose `Store` carries on,** unless all of their blocks are freed. Dropping them gives no page back, and those pages would stay in use for good. Call it once their heaps have finished, however the game has ended. They count as open until it returns. It leaves alone the other games that share the store.
+**You must call `free_all` before you drop `Inboxes` whose `Store` carries on,** unless all of their blocks are freed. Dropping them gives no page back, and those pages would stay in use for good. Call it once their heaps have finished, however the game has ended. They count as open until it returns, so a `with_heap` or a second call that races with it may be refused. It leaves alone the other games that share the store.
 
 ```stet
 with Inboxes = coppice.new_inboxes(4) {
