@@ -13,10 +13,10 @@ fn grow(edit heap: Heap, count: Size) -> List<Block> {
 }
 
 // Allocates blocks until memory runs out, and returns them.
-fn fill(edit heap: Heap) -> List<Block> {
+fn fill(edit heap: Heap, size: Size = 8192) -> List<Block> {
   var blocks = List<Block>()
   loop {
-    blocks.push(heap.allocate(8192) catch :out_of_memory { return blocks })
+    blocks.push(heap.allocate(size) catch :out_of_memory { return blocks })
   }
 }
 
@@ -124,6 +124,21 @@ test "an open heap's spares hold the budget up until it trims"
     expect Store.set_budget(0) == 16
     heap.trim()
     expect Store.set_budget(0) == 0 and fill(edit heap).size == 0
+  })
+}
+
+test "a few survivors keep their pages from other classes, and hold the budget up"
+    with Store = coppice.new_store(4 * page_size) {
+  with_heap(0, heap => {
+    blocks = fill(edit heap, 48)
+    expect blocks.size == 4596
+    for i, block in blocks {
+      if not [0, 1149, 2298, 3447].has(i) { heap.free(block) }
+    }
+
+    heap.trim()
+    expect heap.allocate(64) fails :out_of_memory
+    expect Store.set_budget(0) == 4 and fill(edit heap, 48).size == 4592
   })
 }
 

@@ -1,9 +1,9 @@
 // Games that share one store, each with inboxes of its own.
-import coppice { Block, Heap, Inboxes, Stats, StillOpen, Store, page_size, with_heap }
+import coppice { Block, Heap, Inboxes, Stats, StillOpen, Store, Usage, page_size, with_heap }
 import cores
 import sim
 import tasks
-import ./nodes { is_live, stats_of }
+import ./nodes { chain, is_live, node, stats_of }
 
 // Allocates blocks until memory runs out, and returns them. A page holds 7.
 fn fill(edit heap: Heap) -> List<Block> {
@@ -77,6 +77,62 @@ test "an ended game's heaps open empty, and their old handles reach no new block
     expect fresh.size == 28 and fresh.all(block => is_live(heap, block))
     expect heap.stats().refused_frees == 20 and not stale.any(block => is_live(heap, block))
   })
+}
+
+test "ending a game counts its blocks as remote frees, and isn't a stop or a visit"
+    with Store = coppice.new_store(64 * page_size), Inboxes = coppice.new_inboxes(3) {
+  sim.allow_panics(1)
+  expect tasks.isolated(() => with_heap(0, _ => {
+    panic("a bug in the search")
+  })) fails tasks.StopReport { .. }
+
+  with_heap(0, heap => {
+    blocks = List.filled_by(10, _ => heap.allocate(48))
+    for block in blocks[..3] { heap.free(block) }
+  })
+
+  before = Store.usage()
+  expect before.pages_in_use == 1
+  coppice.free_all()
+  expect Store.usage() == Usage { ..before, pages_in_use: 0 }
+  expect stats_of(0) == Stats { allocations: 10, local_frees: 3, remote_frees: 7, stops: 1 }
+}
+
+test "ending a game frees what a stop cut off from a prune"
+    with Store = coppice.new_store(64 * page_size), Inboxes = coppice.new_inboxes(3) {
+  first = with_heap(1, heap => chain(edit heap, 70, 8192))
+  sim.allow_panics(1)
+  expect tasks.isolated(() => with_heap(0, heap => {
+    heap.prune(node(edit heap, [first]))
+    panic("a bug in the search")
+  })) fails tasks.StopReport { .. }
+
+  expect Store.usage().pages_in_use == 10
+  coppice.free_all()
+  expect Store.usage().pages_in_use == 0 and with_heap(2, fill).size == 448
+}
+
+test "a link from before a game ended is stale, and spares the block that has taken its place"
+    with Store = coppice.new_store(64 * page_size), Inboxes = coppice.new_inboxes(3) {
+  a = with_heap(0, heap => heap.allocate(48))
+  coppice.free_all()
+  b = with_heap(0, heap => heap.allocate(48))
+  with_heap(1, heap => heap.prune(node(edit heap, [a])))
+  expect with_heap(0, heap => is_live(heap, b))
+  expect stats_of(0) is Stats { stale_links: 1, refused_frees: 0, .. }
+}
+
+test "an ended game's inboxes can carry on under a new store, and refuse their old handles"
+    with Store = coppice.new_store(4 * page_size), Inboxes = coppice.new_inboxes(3) {
+  stale = with_heap(0, fill)
+  coppice.free_all()
+  expect stale.size == 28 and Store.set_budget(0) == 0
+  with Store = coppice.new_store(2 * page_size) {
+    with_heap(0, heap => {
+      expect fill(edit heap).size == 14
+      for block in stale { expect heap.bytes(block) fails :not_live }
+    })
+  }
 }
 
 test "calls that end a game race with one another, and with a heap that opens"
