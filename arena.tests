@@ -6,7 +6,7 @@ fn arena_with(pages: Size) -> Arena {
   arena
 }
 
-fn Arena.fill_up(edit self, size: BlockSize) -> List<Block> {
+fn Arena.fill(edit self, size: BlockSize) -> List<Block> {
   var blocks = List<Block>()
   while @allocate(size) is some(block) { blocks.push(block) }
   blocks
@@ -31,20 +31,20 @@ fn Arena.expect_tidy(self, live: [Block]) {
 
 test "it runs out when its pages are full, and reuses a freed cell" {
   var arena = arena_with(2)
-  blocks = arena.fill_up(8192)
+  blocks = arena.fill(8192)
   expect blocks.size == 14 and blocks.all(block => block.owner() == 3)
   expect arena.free(blocks[2])
   expect arena.bytes(blocks[2]) is none
-  expect arena.fill_up(8000).size == 1
+  expect arena.fill(8000).size == 1
   expect not arena.free(blocks[2])
 }
 
 test "a page that one class has emptied serves another" {
   var arena = arena_with(2)
-  for block in arena.fill_up(8192) { expect arena.free(block) }
-  expect arena.fill_up(4096).size == 15
+  for block in arena.fill(8192) { expect arena.free(block) }
+  expect arena.fill(4096).size == 15
   arena.retire_empty_pages()
-  expect arena.fill_up(4096).size == 15
+  expect arena.fill(4096).size == 15
 }
 
 // The sizes are large so that a few steps fill and empty several pages.
@@ -73,7 +73,7 @@ test "its lists stay in step with its pages" (steps: List<Step>) {
 
 test "partly used pages can empty in any order" (seed: u64) {
   var arena = arena_with(6), rng = random.new(seed)
-  var live = arena.fill_up(8192)
+  var live = arena.fill(8192)
   rng.shuffle(edit live)
   while live.pop() is some(block) {
     expect arena.free(block)
@@ -85,37 +85,37 @@ test "partly used pages can empty in any order" (seed: u64) {
 
 test "a page number's next page doesn't revive its handles" {
   var arena = arena_with(1)
-  stale = arena.fill_up(64)
+  stale = arena.fill(64)
   for block in stale { expect arena.free(block) }
   arena.retire_empty_pages()
-  expect arena.fill_up(64).size == stale.size
+  expect arena.fill(64).size == stale.size
   for block in stale { expect not arena.free(block) }
 }
 
 test "no two blocks share a stamp, so a damaged page or slot names nothing" {
   var arena = arena_with(300)
-  blocks = arena.fill_up(4096)
+  blocks = arena.fill(4096)
   expect Set.of(blocks.map(block => block.stamp)).size == blocks.size
 }
 
 test "an old handle is still refused once the page offset has come round again" {
   var lost = arena_with(2), later = Arena.new(0, 3, Past { stops: each(1, 2, 1 << 20, 1 << 32) })
   later.add_spares([Page.new(0), Page.new(0)])
-  expect later.fill_up(64).size > 0
-  for block in lost.fill_up(64) { expect not later.free(block) }
+  expect later.fill(64).size > 0
+  for block in lost.fill(64) { expect not later.free(block) }
 }
 
 test "a table's pages can lie on both sides of where the offset comes round" {
   var arena = Arena.new(0, 3, Past { stops: 1, page_offset: u32.max_value() })
   arena.add_spares([Page.new(0), Page.new(0)])
-  for block in arena.fill_up(8192) { expect arena.free(block) }
+  for block in arena.fill(8192) { expect arena.free(block) }
   expect arena.remove_empty_pages().size == 2
 }
 
 test "a nearly full page of any class reuses its freed cells as zeros, without a search" {
   size = size_class.cell_size(u8(each(0..class_count)))
   var arena = arena_with(1)
-  all = arena.fill_up(size)
+  all = arena.fill(size)
   for block in all { (arena.bytes(block) else panic("it's live")).fill(9) }
 
   freed = [all[0], all[all.size / 2], all[all.size - 1]]

@@ -1,6 +1,6 @@
 import sim
 import tasks
-import ./tests/nodes { node }
+import ./support/helpers { allocate_many, blocks_per_page, free_each, node }
 
 // Opens an account for a game's only heap.
 fn PageStore.enter(edit self) -> Ticket {
@@ -384,10 +384,6 @@ Tripwire is Inboxes {
   }
 }
 
-fn fill_pages(edit heap: Heap, pages: Size) -> List<Block> {
-  List.filled_by(7 * pages, _ => heap.allocate(8192))
-}
-
 // Returns none if the fuse stopped the work.
 fn tripped<T: Copy + Owned, E: Copy>(work: concurrent fn() -> T fails E) -> T? fails E {
   sim.allow_panics(1)
@@ -398,8 +394,8 @@ fn tripped<T: Copy + Owned, E: Copy>(work: concurrent fn() -> T fails E) -> T? f
 // and then back to the store both while it runs and as it finishes. Returns the blocks that it
 // kept.
 fn pass_pages_about(edit heap: Heap, others: [Block]) -> List<Block> {
-  kept = fill_pages(edit heap, 2)
-  for block in others + fill_pages(edit heap, 4) { heap.free(block) }
+  kept = allocate_many(edit heap, 2 * blocks_per_page)
+  free_each(edit heap, others + allocate_many(edit heap, 4 * blocks_per_page))
   kept
 }
 
@@ -410,13 +406,13 @@ test "wherever a stop falls, the heap's pages are back in the budget exactly onc
   with Store = new_store(16 * page_size),
       Inboxes = new_inboxes(3),
       Fuse = Countdown { left: calls } {
-    own = with_heap(0, heap => fill_pages(edit heap, 2))
-    others = with_heap(1, heap => fill_pages(edit heap, 3))
+    own = with_heap(0, heap => allocate_many(edit heap, 2 * blocks_per_page))
+    others = with_heap(1, heap => allocate_many(edit heap, 3 * blocks_per_page))
     home = with_heap(0, heap => heap.arena.home())
 
     // allow(unused-provider): it passes the calls outward.
-    kept = with Store, Inboxes = Tripwire { last_frees: own[..7], home } {
-      tripped(() => with_heap(0, heap => pass_pages_about(edit heap, others[7..])))
+    kept = with Store, Inboxes = Tripwire { last_frees: own[..blocks_per_page], home } {
+      tripped(() => with_heap(0, heap => pass_pages_about(edit heap, others[blocks_per_page..])))
     }
 
     expect calls < most_calls or kept is not none
@@ -425,16 +421,16 @@ test "wherever a stop falls, the heap's pages are back in the budget exactly onc
     // A stop is too early if the heap isn't open yet, and too late once its account is closed.
     was_open = calls >= 2 and kept is none and Fuse.stopped_call() != "release"
     expect stops == Int(was_open)
-    with_heap(2, heap => {
-      for block in others[7..] { heap.free(block) }  // The stop may have lost these frees.
-    })
+
+    // The stop may have lost these frees.
+    with_heap(2, heap => free_each(edit heap, others[blocks_per_page..]))
 
     own_pages = if was_open { 0 } else if calls < 2 { 1 } else if kept is none { 3 } else { 4 }
     expect Store.usage().pages_in_use == 1 + own_pages
     with_heap(0, heap => {
-      _ = fill_pages(edit heap, 15 - own_pages)
+      _ = allocate_many(edit heap, (15 - own_pages) * blocks_per_page)
       expect heap.allocate(8192) fails :out_of_memory
-      for block in own[7..] { expect (heap.arena.bytes(block) is none) == was_open }
+      for block in own[blocks_per_page..] { expect (heap.arena.bytes(block) is none) == was_open }
     })
   }
 }
@@ -456,10 +452,10 @@ test "wherever a stop falls in a prune, the budget is exact and the rest can be 
     expect calls < most_calls_in_prune or ended is not none
     left = with_heap(1, heap => chain.filter(block => heap.arena.bytes(block) is not none))
     expect left.is_empty() or ended is none
-    expect Store.usage().pages_in_use == left.size.ceil_div(7)
+    expect Store.usage().pages_in_use == left.size.ceil_div(blocks_per_page)
     with_heap(0, heap => {
       for block in left { heap.prune(block) }
-      _ = fill_pages(edit heap, 16)
+      _ = allocate_many(edit heap, 16 * blocks_per_page)
       expect heap.allocate(8192) fails :out_of_memory
     })
   }
@@ -469,7 +465,7 @@ test "wherever a stop falls in a prune, the budget is exact and the rest can be 
 // times, so there are several portions of pages, and of links.
 fn long_chain(edit heap: Heap, leaf: Block) -> List<Block> {
   var nodes = List<Block>()
-  for _ in 0..7 * 40 {
+  for _ in 0..40 * blocks_per_page {
     nodes.push(node(edit heap, List.filled(16, leaf) + [nodes.last() else leaf], 8192))
   }
 
@@ -497,7 +493,7 @@ test "wherever a stop falls between portions, each page goes back exactly once" 
 
     expect Store.usage().pages_in_use == 0
     with_heap(0, heap => {
-      _ = fill_pages(edit heap, 48)
+      _ = allocate_many(edit heap, 48 * blocks_per_page)
       expect heap.allocate(8192) fails :out_of_memory
     })
   }
@@ -508,10 +504,11 @@ test "a recovery that's stopped can run again, and one that's repeated later doe
   with Store = new_store(16 * page_size),
       Inboxes = new_inboxes(3),
       Fuse = Countdown { left: calls } {
-    _ = with_heap(0, heap => fill_pages(edit heap, 2))
-    others = with_heap(1, heap => fill_pages(edit heap, 3))
+    _ = with_heap(0, heap => allocate_many(edit heap, 2 * blocks_per_page))
+    others = with_heap(1, heap => allocate_many(edit heap, 3 * blocks_per_page))
     var lost = Heap.open(0)
-    stale = pass_pages_about(edit lost, others[7..]) + fill_pages(edit lost, 6)
+    stale = pass_pages_about(edit lost, others[blocks_per_page..])
+      + allocate_many(edit lost, 6 * blocks_per_page)
     lost.sync()
     ticket = lost.opening.ticket
 
@@ -523,7 +520,7 @@ test "a recovery that's stopped can run again, and one that's repeated later doe
     recover(ticket)
     expect Store.usage().pages_in_use == 1
     with_heap(0, heap => {
-      fresh = fill_pages(edit heap, 15)
+      fresh = allocate_many(edit heap, 15 * blocks_per_page)
       recover(ticket)
       expect Store.usage().pages_in_use == 16 and heap.stats().stops == 1
       expect with_heap(0, _ => {}) fails :already_open
@@ -537,9 +534,14 @@ test "a recovery that's stopped can run again, and one that's repeated later doe
 test "wherever a stop falls in free_all, it frees all or nothing, and the budget is exact" {
   calls = each(0..=12)
   with Store = new_store(16 * page_size), Fuse = Countdown { left: calls } {
-    with Inboxes = new_inboxes(1) { _ = with_heap(0, heap => fill_pages(edit heap, 7)) }
+    with Inboxes = new_inboxes(1) {
+      _ = with_heap(0, heap => allocate_many(edit heap, 7 * blocks_per_page))
+    }
+
     with Inboxes = new_inboxes(3) {
-      for number in 0..3 { _ = with_heap(number, heap => fill_pages(edit heap, 2)) }
+      for number in 0..3 {
+        _ = with_heap(number, heap => allocate_many(edit heap, 2 * blocks_per_page))
+      }
 
       // allow(unused-provider): it passes the calls outward.
       ended = with Store, Inboxes = Tripwire {} { tripped(() => free_all()) }

@@ -1,5 +1,6 @@
 // The load that asks the most of a page's tags: a whole budget of blocks that all outlive theirs.
 import coppice { Block, Heap, Inboxes, Store }
+import ../support/helpers { fill }
 
 // This is more allocations than a page has tags.
 const turnovers = 70_000
@@ -31,12 +32,6 @@ pub fn run(budget: Size, size: Size) -> Int {
 
 pub fn cells_per_page(size: Size) -> Size {
   with Store = coppice.new_store(coppice.page_size), Inboxes = coppice.new_inboxes(1) {
-    coppice.with_heap(0, heap => fill_up(edit heap, size))
-  }
-}
-
-fn fill_up(edit heap: Heap, size: Size) -> Int {
-  loop {
-    _ = heap.allocate(size) catch :out_of_memory { return heap.stats().allocations }
+    coppice.with_heap(0, heap => fill(edit heap, size).size)
   }
 }

@@ -4,10 +4,10 @@ import coppice { Block, Heap, Inboxes, Store }
 import cores
 import tasks
 import ./loads { Report }
+import ../support/helpers { blocks_per_page, fill }
 
 const workers = 4
 const budget_pages = 64
-const blocks_per_page = 7
 
 type Shelf { blocks: List<Block> = [] }
 
@@ -37,7 +37,7 @@ pub fn run(searches: Size) -> Report {
     })
 
     report = loads.report(Clock.monotonic() - start, workers)
-    room = coppice.with_heap(0, heap => grow(edit heap, Size.largest()).size)
+    room = coppice.with_heap(0, fill).size
     if room != budget_pages * blocks_per_page { panic("the stops have changed the budget") }
     report
   }
@@ -53,17 +53,7 @@ fn until_stopped<E: Copy>(memory: Int, search: concurrent fn() fails E) fails E 
 }
 
 fn trade(edit heap: Heap) {
-  for block in Leavings.exchange(grow(edit heap, 30)) {
+  for block in Leavings.exchange(fill(edit heap, most: 30)) {
     heap.free(block) catch :not_live {}  // One of its own may have gone in a stop.
   }
-}
-
-// Returns fewer blocks if the budget runs out.
-fn grow(edit heap: Heap, count: Size) -> List<Block> {
-  var blocks = List<Block>()
-  while blocks.size < count {
-    blocks.push(heap.allocate(coppice.max_block_size) catch :out_of_memory { break })
-  }
-
-  blocks
 }

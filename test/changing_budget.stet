@@ -1,6 +1,7 @@
 // Changes the budget over and over, while three real threads allocate and free.
 import coppice { Block, Heap, Inboxes, Store, page_size, with_heap }
 import cores
+import ../support/helpers { allocate_many, free_each }
 
 const workers = 3
 const allocations = 1_000_000
@@ -9,7 +10,7 @@ const changes = 10_000
 
 fn churn(edit heap: Heap) {
   for _ in 0..allocations / most_live {
-    for block in List.filled_by(most_live, _ => heap.allocate(48)) { heap.free(block) }
+    free_each(edit heap, allocate_many(edit heap, most_live, 48))
   }
 }
 

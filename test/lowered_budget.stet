@@ -1,20 +1,11 @@
 // Checks that the rest of a program can use the memory that a lower budget lets go of.
 import coppice { Block, Heap, Inboxes, Store, with_heap }
 import ../bench/peak_memory
-
-fn fill(edit heap: Heap) -> List<Block> {
-  var blocks = List<Block>()
-  loop {
-    blocks.push(heap.allocate(coppice.max_block_size) catch :out_of_memory { return blocks })
-  }
-}
+import ../support/helpers { fill, free_each }
 
 fn main() {
   with Store = coppice.new_store(256 << 20), Inboxes = coppice.new_inboxes(3) {
-    with_heap(0, heap => {
-      for block in fill(edit heap) { heap.free(block) }
-    })
-
+    with_heap(0, heap => free_each(edit heap, fill(edit heap)))
     _ = Store.set_budget(16 << 20)
     with Store = coppice.new_store(240 << 20), Inboxes = coppice.new_inboxes(3) {
       _ = with_heap(0, fill)

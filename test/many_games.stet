@@ -3,18 +3,10 @@ import coppice { Heap, Inboxes, Store, with_heap }
 import cores
 import tasks
 import ../bench/peak_memory
+import ../support/helpers { fill }
 
 const workers = 4
 const games = 8
-
-// Returns how many blocks fit.
-fn fill(edit heap: Heap) -> Int {
-  var count = 0
-  loop {
-    _ = heap.allocate(coppice.max_block_size) catch :out_of_memory { return count }
-    count += 1
-  }
-}
 
 fn main() {
   with Store = coppice.new_store(256 << 20) {
@@ -22,7 +14,7 @@ fn main() {
       with Inboxes = coppice.new_inboxes(workers) {
         // A different thread makes all the pages each time.
         cores.each(workers, worker => if worker == game % workers {
-          if with_heap(worker, fill) != 28_672 { panic("a game didn't get the whole budget") }
+          if with_heap(worker, fill).size != 28_672 { panic("a game didn't get the whole budget") }
         })
 
         tasks.isolated(limits: tasks.Limits { memory: 4 << 20 }, () => coppice.free_all())

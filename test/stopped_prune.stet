@@ -2,6 +2,7 @@
 import coppice { Block, Heap, Inboxes, Store, with_heap }
 import tasks
 import ../bench/root_search { link }
+import ../support/helpers { fill }
 
 const nodes = 1_000_000
 const rounds = 16
@@ -15,14 +16,6 @@ fn chain_to(edit heap: Heap, end: Block) -> List<Block> {
   }
 
   blocks
-}
-
-fn room(edit heap: Heap) -> Int {
-  var count = 0
-  loop {
-    _ = heap.allocate(8192) catch :out_of_memory { return count }
-    count += 1
-  }
 }
 
 fn check(limits: tasks.Limits) {
@@ -47,7 +40,7 @@ fn check(limits: tasks.Limits) {
       })
     }
 
-    if Store.usage().pages_in_use != 0 or with_heap(0, room) != 28_672 {
+    if Store.usage().pages_in_use != 0 or with_heap(0, fill).size != 28_672 {
       panic("a stop at {limits.cpu} or {limits.memory} bytes has changed the budget")
     }
   }

@@ -3,26 +3,9 @@ import coppice { Block, Heap, Inboxes, Store, Usage, page_size, with_heap }
 import cores
 import sim
 import tasks
-import ./nodes { chain }
+import ../support/helpers { allocate_many, blocks_per_page, chain, fill, free_each }
 
 with Inboxes = coppice.new_inboxes(3)
-
-// A page holds 7 of these blocks.
-fn grow(edit heap: Heap, count: Size) -> List<Block> {
-  List.filled_by(count, _ => heap.allocate(8192))
-}
-
-// Allocates blocks until memory runs out, and returns them.
-fn fill(edit heap: Heap, size: Size = 8192) -> List<Block> {
-  var blocks = List<Block>()
-  loop {
-    blocks.push(heap.allocate(size) catch :out_of_memory { return blocks })
-  }
-}
-
-fn free_all(edit heap: Heap, blocks: [Block]) {
-  for block in blocks { heap.free(block) }
-}
 
 fn write_number(edit heap: Heap, block: Block, number: Int) {
   heap.bytes(block).store_le32(0, u32(number))
@@ -60,7 +43,7 @@ test "a budget can be lowered below the peak, and raised again"
   with_heap(0, heap => {
     blocks = fill(edit heap)
     expect blocks.size == 448
-    free_all(edit heap, blocks)
+    free_each(edit heap, blocks)
   })
 
   expect Store.set_budget(16 * page_size) == 16
@@ -86,9 +69,9 @@ test "a budget outlasts a stop of the work that set it"
     with Store = coppice.new_store(8 * page_size) {
   sim.allow_panics(1)
   expect tasks.isolated(() => with_heap(0, heap => {
-    _ = grow(edit heap, 56)
+    _ = allocate_many(edit heap, 56)
     _ = Store.set_budget(16 * page_size)
-    _ = grow(edit heap, 56)
+    _ = allocate_many(edit heap, 56)
     panic("a bug in the search")
   })) fails tasks.StopReport { .. }
 
@@ -99,7 +82,7 @@ test "a budget outlasts a stop of the work that set it"
 test "a budget goes no lower than the pages in use, until they're back and it's set again"
     with Store = coppice.new_store(64 * page_size) {
   pages = each(0, 4, 9, 10)
-  blocks = with_heap(0, heap => grow(edit heap, 70))
+  blocks = with_heap(0, heap => allocate_many(edit heap, 70))
   with_heap(0, heap => {
     for number, block in blocks { write_number(edit heap, block, number) }
   })
@@ -109,12 +92,12 @@ test "a budget goes no lower than the pages in use, until they're back and it's 
   expect with_heap(1, fill).size == 0
   with_heap(0, heap => {
     expect_numbers(heap, blocks)
-    free_all(edit heap, blocks)
+    free_each(edit heap, blocks)
   })
 
   expect Store.usage() is Usage { budget_pages: 10, pages_in_use: 0, .. }
   expect Store.set_budget(pages * page_size) == pages
-  expect with_heap(1, fill).size == 7 * pages
+  expect with_heap(1, fill).size == pages * blocks_per_page
 }
 
 test "an open heap's spares hold the budget up until it trims"
@@ -146,7 +129,7 @@ test "a heap takes its limit on spares from the budget that it's opened under"
     with Store = coppice.new_store(1024 * page_size) {
   expect Store.set_budget(16 * page_size) == 16
   with_heap(0, heap => {
-    free_all(edit heap, fill(edit heap))
+    free_each(edit heap, fill(edit heap))
     expect Store.usage().pages_in_use <= 3  // That's two spares, and its class's page.
   })
 }
@@ -163,7 +146,7 @@ test "heaps that have run out can share all of a raised budget" with Store = cop
   with_heap(0, zero => with_heap(1, one => {
     expect fill(edit zero).size == 0 and fill(edit one).size == 0
     expect Store.set_budget(3 * page_size) == 3
-    _ = grow(edit zero, 7)
+    _ = allocate_many(edit zero, blocks_per_page)
     expect fill(edit one).size == 14 and fill(edit zero).size == 0
   }))
 }
@@ -180,7 +163,7 @@ fn take_turn(worker: Int, ending: Ending) -> List<Block> {
     if ending == :stop { panic("a bug in the search") }
     if ending == :keep { return blocks }
 
-    free_all(edit heap, blocks)
+    free_each(edit heap, blocks)
     List<Block>()
   })) catch tasks.StopReport(_) {
     expect ending == :stop
@@ -208,10 +191,10 @@ test "however changes race with heaps and their stops, the last budget is exact"
   for worker in 0..3 {
     with_heap(worker, heap => {
       expect_numbers(heap, kept[worker])
-      free_all(edit heap, kept[worker])
+      free_each(edit heap, kept[worker])
     })
   }
 
   expect Store.usage().pages_in_use == 0
-  expect with_heap(0, fill).size == 7 * Store.usage().budget_pages
+  expect with_heap(0, fill).size == Store.usage().budget_pages * blocks_per_page
 }

@@ -3,14 +3,8 @@ import coppice { Block, Heap, Inboxes, Stats, StillOpen, Store, Usage, page_size
 import cores
 import sim
 import tasks
-import ./nodes { chain, is_live, node, stats_of }
-
-// Allocates blocks until memory runs out, and returns them. A page holds 7.
-fn fill(edit heap: Heap) -> List<Block> {
-  var blocks = List<Block>()
-  loop {
-    blocks.push(heap.allocate(8192) catch :out_of_memory { return blocks })
-  }
+import ../support/helpers {
+  allocate_many, blocks_per_page, chain, fill, free_each, is_live, node, stats_of,
 }
 
 // Returns how many blocks fit in a new game, which then ends.
@@ -64,15 +58,12 @@ test "a game with an open heap can't be ended, and keeps all that it has"
 
 test "an ended game's heaps open empty, and their old handles reach no new block"
     with Store = coppice.new_store(4 * page_size), Inboxes = coppice.new_inboxes(256) {
-  stale = with_heap(255, heap => List.filled_by(20, _ => heap.allocate(8192)))
+  stale = with_heap(255, heap => allocate_many(edit heap, 20))
   for _ in 0..each(1, 2) { coppice.free_all() }
   expect stats_of(255) == Stats { allocations: 20, remote_frees: 20 }
 
   fresh = with_heap(255, fill)
-  with_heap(0, heap => {
-    for block in stale { heap.free(block) }
-  })
-
+  with_heap(0, heap => free_each(edit heap, stale))
   with_heap(255, heap => {
     expect fresh.size == 28 and fresh.all(block => is_live(heap, block))
     expect heap.stats().refused_frees == 20 and not stale.any(block => is_live(heap, block))
@@ -87,8 +78,8 @@ test "ending a game counts its blocks as remote frees, and isn't a stop or a vis
   })) fails tasks.StopReport { .. }
 
   with_heap(0, heap => {
-    blocks = List.filled_by(10, _ => heap.allocate(48))
-    for block in blocks[..3] { heap.free(block) }
+    blocks = allocate_many(edit heap, 10, 48)
+    free_each(edit heap, blocks[..3])
   })
 
   before = Store.usage()
@@ -162,7 +153,7 @@ test "calls that end a game race with one another, and with a heap that opens"
     (false, false) => false
   }
 
-  expect Store.usage().pages_in_use == live.0 + live.1.ceil_div(7)
+  expect Store.usage().pages_in_use == live.0 + live.1.ceil_div(blocks_per_page)
 }
 
 test "a call that's refused keeps no other heap from opening"
@@ -190,7 +181,7 @@ fn Turn.play(self, earlier: [Block]) -> List<Block> {
       heap.free(block) catch :not_live {}
     }
 
-    blocks = List.filled_by(@allocations % 24, _ => heap.allocate(8192))
+    blocks = allocate_many(edit heap, @allocations % 24)
     if @is_stopped { panic("a bug in the search") }
     blocks
   })) catch tasks.StopReport(_) {
@@ -216,6 +207,6 @@ test "whatever three games at once did before they ended, each of their pages is
     game.size
   }))
 
-  expect Store.usage().pages_in_use == 2 and room_in_a_new_game() == 7 * 62
+  expect Store.usage().pages_in_use == 2 and room_in_a_new_game() == 62 * blocks_per_page
   with_heap(0, heap => expect_numbers(heap, blocks))
 }

@@ -2,7 +2,7 @@
 import coppice { Block, Heap, Inboxes, Store, handle_size, with_heap }
 import cores
 import random
-import ./nodes { is_live, link }
+import ../support/helpers { is_live, link }
 
 with Store = coppice.new_store(128 << 20), Inboxes = coppice.new_inboxes(3)
 

@@ -1,7 +1,7 @@
 // Work that holds next to nothing needs only a few MiB, whatever the other heaps hold or do.
 import coppice { Block, Heap, Inboxes, Store, with_heap }
 import tasks
-import ./nodes { chain, link, node, stats_of }
+import ../support/helpers { allocate_many, chain, link, node, stats_of }
 
 with Store = coppice.new_store(64 << 20), Inboxes = coppice.new_inboxes(3)
 
@@ -50,12 +50,13 @@ fn fan_in(edit heap: Heap, leaf: Block, nodes: Size) -> Block {
 
 // Returns blocks that are each alone on a page.
 fn survivors(edit heap: Heap, pages: Size) -> List<Block> {
-  blocks = List.filled_by(pages * 1149, _ => heap.allocate(48))
+  per_page = 1149
+  blocks = allocate_many(edit heap, pages * per_page, 48)
   for i, block in blocks {
-    if i % 1149 != 0 { heap.free(block) }
+    if i % per_page != 0 { heap.free(block) }
   }
 
-  List.filled_by(pages, page => blocks[page * 1149])
+  List.filled_by(pages, page => blocks[page * per_page])
 }
 
 // What heap 0 leaves behind when it finishes.

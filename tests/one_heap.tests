@@ -2,6 +2,7 @@
 import coppice { Block, Heap, Inboxes, Store, max_block_size, page_size, with_heap }
 import sim
 import tasks
+import ../support/helpers { allocate_many, blocks_per_page, free_each }
 
 with Store = coppice.new_store(1024 * page_size), Inboxes = coppice.new_inboxes(2)
 
@@ -106,10 +107,9 @@ test "all of a small budget can be used, by one class after another" {
   with Store = coppice.new_store(2 * page_size) {
     with_heap(0, heap => {
       for (size, room) in [(8192, 14), (4096, 30), (1024, 126)] {
-        var blocks = List<Block>()
-        for _ in 0..room { blocks.push(heap.allocate(size)) }
+        blocks = allocate_many(edit heap, room, size)
         expect heap.allocate(size) fails :out_of_memory
-        for block in blocks { heap.free(block) }
+        free_each(edit heap, blocks)
       }
     })
   }
@@ -123,10 +123,9 @@ test "a budget of less than a page holds nothing" {
 
 test "a running heap gives back the pages that it has emptied, many at a time" {
   with_heap(0, heap => {
-    var blocks = List<Block>()
-    for _ in 0..7 * 320 { blocks.push(heap.allocate(8192)) }
+    blocks = allocate_many(edit heap, 320 * blocks_per_page)
     expect Store.usage().pages_in_use == 320 and Store.usage().visits == 20
-    for block in blocks { heap.free(block) }
+    free_each(edit heap, blocks)
     expect Store.usage().pages_in_use <= 33 and Store.usage().visits <= 40
   })
 }
@@ -134,7 +133,7 @@ test "a running heap gives back the pages that it has emptied, many at a time" {
 test "a full page of long-lived blocks can reuse its last cell for as long as it likes" {
   with Store = coppice.new_store(page_size) {
     with_heap(0, heap => {
-      kept = List.filled_by(6, _ => heap.allocate(8192))
+      kept = allocate_many(edit heap, blocks_per_page - 1)
       for i, block in kept { heap.bytes(block).fill(u8(i)) }
 
       // These run through the page's tags several times.
@@ -151,9 +150,9 @@ test "a full page of long-lived blocks can reuse its last cell for as long as it
 
       // The page starts again from its first tag, and its cells have the same slots.
       heap.trim()
-      for _ in 0..7 { _ = heap.allocate(8192) }
+      _ = allocate_many(edit heap, blocks_per_page)
       for block in kept + stale { expect heap.free(block) fails :not_live }
-      expect heap.stats().live_blocks() == 7
+      expect heap.stats().live_blocks() == blocks_per_page
     })
   }
 }

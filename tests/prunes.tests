@@ -1,6 +1,6 @@
 // Subtrees that are pruned by their roots. One thread plays each heap in turn.
 import coppice { Block, Inboxes, Stats, Store, page_size, with_heap }
-import ./nodes { chain, is_live, link, node, stats_of }
+import ../support/helpers { chain, is_live, link, node, stats_of }
 
 with Store = coppice.new_store(128 << 20), Inboxes = coppice.new_inboxes(3)
 

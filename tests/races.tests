@@ -1,7 +1,7 @@
 // Several threads at once, in many orders.
 import coppice { Block, Heap, Inboxes, Store, page_size, with_heap }
 import cores
-import ./nodes { chain }
+import ../support/helpers { blocks_per_page, chain, fill }
 
 const workers = 3
 
@@ -84,19 +84,10 @@ test "threads that prune one finished heap's trees at once return every page" {
   }
 }
 
-// Returns how many of the largest blocks the heap could get.
-fn grab_all(worker: Int) -> Int {
-  with_heap(worker, heap => {
-    loop {
-      _ = heap.allocate(8192) catch :out_of_memory { return heap.stats().allocations }
-    }
-  })
-}
-
 test "threads that race for the last pages get exactly the budget" {
   with Store = coppice.new_store(4 * page_size), Inboxes = coppice.new_inboxes(workers) {
-    counts = simulate(only: [], () => cores.map([0, 1, 2], grab_all))
-    expect counts.sum() == 4 * 7 and Store.usage().peak_pages == 4
+    counts = simulate(only: [], () => cores.map([0, 1, 2], worker => with_heap(worker, fill).size))
+    expect counts.sum() == 4 * blocks_per_page and Store.usage().peak_pages == 4
   }
 }
 

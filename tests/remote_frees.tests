@@ -1,20 +1,10 @@
 // Blocks that are freed far from where they were allocated. One thread plays each heap in turn.
 import coppice { Block, Heap, Inboxes, Stats, Store, page_size, with_heap }
-import ./nodes { link }
+import ../support/helpers { allocate_many, blocks_per_page, free_each, link }
 
 with Store = coppice.new_store(8 * page_size), Inboxes = coppice.new_inboxes(3)
 
-fn allocate_many(edit heap: Heap, count: Int, size: Size) -> List<Block> {
-  var blocks = List<Block>()
-  for _ in 0..count { blocks.push(heap.allocate(size)) }
-  blocks
-}
-
-fn free_on(number: Int, blocks: [Block]) {
-  with_heap(number, heap => {
-    for block in blocks { heap.free(block) }
-  })
-}
+fn free_on(number: Int, blocks: [Block]) { with_heap(number, heap => free_each(edit heap, blocks)) }
 
 test "frees travel in batches, and a sync sends the rest" {
   with_heap(0, owner => with_heap(1, pruner => {
@@ -48,14 +38,14 @@ test "one sync reclaims every batch that's waiting, in the order that they were 
 
 test "a heap reclaims its batches before it asks for another page" {
   with_heap(0, owner => {
-    for _ in 0..20 { free_on(1, allocate_many(edit owner, 7, 8192)) }
+    for _ in 0..20 { free_on(1, allocate_many(edit owner, blocks_per_page)) }
   })
 
   expect Store.usage().peak_pages == 1 and Store.usage().pages_in_use == 0
 }
 
 test "a finished owner's pages return as others free its blocks" {
-  blocks = with_heap(0, heap => allocate_many(edit heap, 21, 8192))
+  blocks = with_heap(0, heap => allocate_many(edit heap, 3 * blocks_per_page))
   free_on(1, blocks[..10])
   expect Store.usage().pages_in_use == 2
   free_on(2, blocks[10..])
@@ -73,7 +63,7 @@ test "a batch that was begun before its owner finished still arrives" {
 }
 
 test "a heap that's out of pages sends its own batches to get some" {
-  blocks = with_heap(0, heap => allocate_many(edit heap, 50, 8192))
+  blocks = with_heap(0, heap => allocate_many(edit heap, 50))
   with_heap(1, heap => {
     expect heap.allocate(8) fails :out_of_memory
     heap.free(blocks[49])  // This is alone on its page, and doesn't fill a batch.
@@ -136,7 +126,7 @@ test "a handle with one byte damaged reaches no block but its own" {
 
 test "pages that come back from a finished owner go to the store many at a time" {
   with Store = coppice.new_store(1024 * page_size) {
-    blocks = with_heap(0, heap => allocate_many(edit heap, 7 * 320, 8192))
+    blocks = with_heap(0, heap => allocate_many(edit heap, 320 * blocks_per_page))
     before = Store.usage().visits
     free_on(1, blocks)
     expect Store.usage().pages_in_use == 0 and Store.usage().visits - before <= 20

@@ -2,23 +2,11 @@
 import coppice { Block, Heap, Inboxes, Store, page_size, with_heap }
 import sim
 import tasks
-import ./nodes { chain }
-
-// Fills this many pages, or as many as it can get. A page holds 7 blocks.
-fn fill(edit heap: Heap, pages: Size) -> List<Block> {
-  var blocks = List<Block>()
-  while blocks.size < 7 * pages {
-    blocks.push(heap.allocate(8192) catch :out_of_memory { break })
-  }
-
-  blocks
-}
-
-fn room(edit heap: Heap) -> Int { fill(edit heap, Store.usage().budget_pages).size }
+import ../support/helpers { allocate_many, blocks_per_page, chain, fill, free_each }
 
 // Fills this many pages, and frees every block.
 fn churn(edit heap: Heap, pages: Size) {
-  for block in List.filled_by(7 * pages, _ => heap.allocate(8192)) { heap.free(block) }
+  free_each(edit heap, allocate_many(edit heap, pages * blocks_per_page))
 }
 
 test "seventeen games that share a store can each have a block"
@@ -46,7 +34,7 @@ test "eight games' idle heaps leave room for a ninth"
     } else {
       _ = tasks.sleep(1s)
       expect Store.usage().pages_in_use <= 224
-      expect with_heap(0, room) >= 5600
+      expect with_heap(0, fill).size >= 5600
     }
   })
 }
@@ -104,7 +92,7 @@ test "heaps that were opened under a higher budget share the lower one"
   with_heap(0, zero => with_heap(1, one => {
     expect Store.set_budget(1 << 20) == 16
     _ = (zero.allocate(48), one.allocate(48))
-    expect Store.usage().pages_in_use <= 8 and room(edit one) >= 56
+    expect Store.usage().pages_in_use <= 8 and fill(edit one).size >= 56
   }))
 }
 
@@ -114,14 +102,15 @@ type Return = free | prune | prune_finished | sync | trim
 test "however a heap next returns pages, it goes by the lower budget from then on"
     with Store = coppice.new_store(256 << 20), Inboxes = coppice.new_inboxes(2) {
   way = each(Return.all)
-  root = with_heap(Int(way == :prune_finished), heap => chain(edit heap, 7 * 34, 8192))
+  root =
+    with_heap(Int(way == :prune_finished), heap => chain(edit heap, 34 * blocks_per_page, 8192))
   with_heap(0, heap => {
-    blocks = fill(edit heap, 34)
+    blocks = allocate_many(edit heap, 34 * blocks_per_page)
     expect Store.set_budget(96 * page_size) == 96
 
     // Of the two sets of 34 pages, one stays in use.
     match way {
-      :free => for block in blocks { heap.free(block) }
+      :free => free_each(edit heap, blocks)
       :prune | :prune_finished => heap.prune(root)
       :sync => with_heap(1, pruner => pruner.prune(root))
       :trim => {
@@ -165,7 +154,10 @@ fn Opening.play(self, seat: (Int, Int)) {
       _ = tasks.sleep(1s)
       before = Store.usage()
       match move {
-        :churn(pages) => for block in fill(edit heap, 1 + pages % 40) { heap.free(block) }
+        :churn(pages) => {
+          blocks = fill(edit heap, most: (1 + Int(pages % 40)) * blocks_per_page)
+          free_each(edit heap, blocks)
+        }
         :trim => heap.trim()
       }
 

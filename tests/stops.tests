@@ -3,7 +3,7 @@ import coppice { Block, Heap, Inboxes, Stats, Store, page_size, with_heap }
 import cores
 import sim
 import tasks
-import ./nodes { node, stats_of }
+import ../support/helpers { allocate_many, blocks_per_page, node, stats_of }
 
 with Store = coppice.new_store(64 * page_size), Inboxes = coppice.new_inboxes(3)
 
@@ -20,10 +20,6 @@ fn stop<E: Copy>(number: Int, cause: Cause, first: concurrent fn(edit Heap) fail
   })) fails tasks.StopReport { .. }
 }
 
-fn grow(edit heap: Heap, count: Size) -> List<Block> {
-  List.filled_by(count, _ => heap.allocate(8192))
-}
-
 fn marked(edit heap: Heap, mark: u8) -> Block {
   block = heap.allocate(48)
   heap.bytes(block).fill(mark)
@@ -31,11 +27,11 @@ fn marked(edit heap: Heap, mark: u8) -> Block {
 }
 
 test "a stopped heap's pages are back in the budget" {
-  _ = with_heap(0, heap => grow(edit heap, 420))
+  _ = with_heap(0, heap => allocate_many(edit heap, 420))
   stop(0, each(Cause.all), _ => {})
   expect Store.usage().pages_in_use == 0 and Store.usage().peak_pages >= 60
   with_heap(2, heap => {
-    _ = grow(edit heap, 448)
+    _ = allocate_many(edit heap, 448)
     expect heap.allocate(8192) fails :out_of_memory
   })
 }
@@ -79,7 +75,7 @@ test "a free that a stop lost can be made again" {
 
 test "a heap can fill the budget and be stopped, over and over" {
   for _ in 0..100 {
-    stop(0, :bug, heap => { _ = grow(edit heap, 448) })
+    stop(0, :bug, heap => { _ = allocate_many(edit heap, 448) })
   }
 
   expect stats_of(0) == Stats { stops: 100 }
@@ -103,9 +99,9 @@ test "a stop drops the batches that were waiting, and later ones don't wait" {
 
 test "a stop leaves alone the heaps of other inboxes that share the store" {
   with_heap(0, outer => {
-    _ = grow(edit outer, 14)
+    _ = allocate_many(edit outer, 14)
     with Inboxes = coppice.new_inboxes(3) {
-      stop(0, :bug, heap => { _ = grow(edit heap, 21) })
+      stop(0, :bug, heap => { _ = allocate_many(edit heap, 21) })
     }
 
     expect Store.usage().pages_in_use == 2
@@ -113,9 +109,9 @@ test "a stop leaves alone the heaps of other inboxes that share the store" {
 }
 
 test "a stop under the wrong store writes none of the heap's old pages off that budget" {
-  _ = with_heap(0, heap => grow(edit heap, 7))
+  _ = with_heap(0, heap => allocate_many(edit heap, blocks_per_page))
   with Store = coppice.new_store(page_size) {
-    _ = with_heap(1, heap => grow(edit heap, 7))
+    _ = with_heap(1, heap => allocate_many(edit heap, blocks_per_page))
     stop(0, :bug, _ => {})
     expect Store.usage().pages_in_use == 1
   }
@@ -197,7 +193,10 @@ type Turn { moves: List<Move>, is_stopped: Bool } where moves.size <= 4
 fn play(edit heap: Heap, turn: Turn) {
   for move in turn.moves {
     match move {
-      :trade(count) => for block in Swaps.exchange(grow(edit heap, count % 16), turn.is_stopped) {
+      :trade(count) => for block in Swaps.exchange(
+        allocate_many(edit heap, count % 16),
+        turn.is_stopped,
+      ) {
         heap.free(block) catch :not_live {}  // One of its own may have gone in a stop.
       }
       :sync => heap.sync()

@@ -3,6 +3,7 @@ import coppice { Block, Heap, Inboxes, Store, page_size, with_heap }
 import runtime
 import sim
 import tasks
+import ../support/helpers { allocate_many, blocks_per_page, free_each }
 
 const other_inboxes = "a heap is only used under the Inboxes that opened it"
 const other_store = "a page only goes back to the Store that lent it"
@@ -38,21 +39,17 @@ test "a heap can't take the batches of another allocator's heap" {
 // Every way in which a heap reaches its ports.
 type Call = allocate | free_own | free_others | prune_others | sync | trim
 
-// Enough blocks that freeing them sends batches, and makes more spares than a heap keeps.
-fn grow(edit heap: Heap) -> List<Block> { List.filled_by(5 * 7, _ => heap.allocate(8192)) }
-
-fn free_all(edit heap: Heap, blocks: [Block]) {
-  for block in blocks { heap.free(block) }
-}
+// Freeing this many blocks sends batches, and makes more spares than a heap keeps.
+const plenty = 5 * blocks_per_page
 
 // The live blocks of heap 0, and of heap 1.
 type Live { own: List<Block>, others: List<Block> }
 
 fn Live.make(edit self, call: Call, edit heap: Heap) {
   match call {
-    :allocate => @own.append(grow(edit heap) + grow(edit heap))
-    :free_own => free_all(edit heap, @own.take())
-    :free_others => free_all(edit heap, @others.take())
+    :allocate => @own.append(allocate_many(edit heap, 2 * plenty))
+    :free_own => free_each(edit heap, @own.take())
+    :free_others => free_each(edit heap, @others.take())
     :prune_others => for block in @others.take() { heap.prune(block) }
     :sync => heap.sync()
     :trim => heap.trim()
@@ -62,7 +59,7 @@ fn Live.make(edit self, call: Call, edit heap: Heap) {
 // The other allocator is in use too, so that its own counts don't give the mistake away.
 fn Live.make_beside_twin(edit self, call: Call, edit heap: Heap) {
   with_heap(0, twin => {
-    _ = grow(edit twin)
+    _ = allocate_many(edit twin, plenty)
     @make(call, edit heap)
   })
 }
@@ -75,14 +72,18 @@ fn call_under(replaced: Replaced, call: Call) -> Int {
   budget = 32 * page_size
   with Store = coppice.new_store(budget), Inboxes = coppice.new_inboxes(2) {
     with_heap(0, heap => {
-      var live = Live { own: grow(edit heap), others: with_heap(1, grow) }
-      arriving = grow(edit heap)
-      with_heap(1, pruner => free_all(edit pruner, arriving))
+      own = allocate_many(edit heap, plenty)
+      var live = Live { own, others: with_heap(1, other => allocate_many(edit other, plenty)) }
+      arriving = allocate_many(edit heap, plenty)
+      with_heap(1, pruner => free_each(edit pruner, arriving))
 
       match replaced {
         :nothing => live.make(call, edit heap)
         :store => with Store = coppice.new_store(budget) {
-          with Inboxes = coppice.new_inboxes(1) { _ = with_heap(0, grow) }
+          with Inboxes = coppice.new_inboxes(1) {
+            _ = with_heap(0, other => allocate_many(edit other, plenty))
+          }
+
           live.make(call, edit heap)
         }
         :inboxes => with Inboxes = coppice.new_inboxes(2) { live.make_beside_twin(call, edit heap) }
@@ -91,7 +92,7 @@ fn call_under(replaced: Replaced, call: Call) -> Int {
         }
       }
 
-      free_all(edit heap, live.own + live.others)
+      free_each(edit heap, live.own + live.others)
     })
 
     Store.usage().pages_in_use
@@ -143,7 +144,7 @@ test "inboxes that hold no pages can carry on under a new store" {
   with Inboxes = coppice.new_inboxes(1) {
     for _ in 0..2 {
       with Store = coppice.new_store(5 * page_size) {
-        with_heap(0, heap => free_all(edit heap, grow(edit heap)))
+        with_heap(0, heap => free_each(edit heap, allocate_many(edit heap, plenty)))
         expect Store.usage().pages_in_use == 0
       }
     }
@@ -167,10 +168,10 @@ test "a handle from the last search's allocator doesn't free a block of the next
 fn blocks_of_a_search(size: Size) -> List<Block> {
   List
     .filled_by(3, number => with_heap(number, heap => {
-      pruned = List.filled_by(30, _ => heap.allocate(size))
-      free_all(edit heap, pruned)
+      pruned = allocate_many(edit heap, 30, size)
+      free_each(edit heap, pruned)
       heap.trim()
-      pruned + List.filled_by(30, _ => heap.allocate(size))
+      pruned + allocate_many(edit heap, 30, size)
     }))
     .flatten()
 }
