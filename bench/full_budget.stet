@@ -1,5 +1,5 @@
 // The load that asks the most of a page's tags: a whole budget of blocks that all outlive theirs.
-import coppice { Block, Heap, Inboxes, Store }
+import coppice { Block, Inboxes, Store }
 import ../support/helpers { fill }
 
 // This is more allocations than a page has tags.

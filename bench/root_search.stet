@@ -112,7 +112,7 @@ fn set_mark(edit heap: Heap, block: Block, mark: u32) {
   heap.bytes(block).store_le32(block.size() - mark_size, mark)
 }
 
-pub fn link(edit heap: Heap, parent: Block, position: Size, child: Block) {
+fn link(edit heap: Heap, parent: Block, position: Size, child: Block) {
   child.store(edit heap.bytes(parent), position * handle_size)
 }
 

@@ -27,6 +27,13 @@ pub fn free_each(edit heap: Heap, blocks: [Block]) {
   for block in blocks { heap.free(block) }
 }
 
+// Allocates a block that has this mark in every byte.
+pub fn marked(edit heap: Heap, mark: u8, size: Size = 48) -> Block {
+  block = heap.allocate(size)
+  heap.bytes(block).fill(mark)
+  block
+}
+
 // Allocates a node that links to each of these.
 pub fn node(edit heap: Heap, children: [Block], size: Size = 48) -> Block {
   parent = heap.allocate(size, links: children.size)
@@ -40,8 +47,14 @@ pub fn link(edit heap: Heap, parent: Block, position: Size, child: Block) {
 
 // Returns the first of `count` nodes, each of which links to the next.
 pub fn chain(edit heap: Heap, count: Size, size: Size) -> Block {
-  var first = heap.allocate(size, links: 1)
-  for _ in 1..count { first = node(edit heap, [first], size) }
+  last = heap.allocate(size, links: 1)
+  chain_to(edit heap, last, count - 1, size)
+}
+
+// The same, but the last of them links to `end`.
+pub fn chain_to(edit heap: Heap, end: Block, count: Size, size: Size) -> Block {
+  var first = end
+  for _ in 0..count { first = node(edit heap, [first], size) }
   first
 }
 

@@ -1,5 +1,5 @@
 // Changes the budget over and over, while three real threads allocate and free.
-import coppice { Block, Heap, Inboxes, Store, page_size, with_heap }
+import coppice { Heap, Inboxes, Store, with_heap }
 import cores
 import ../support/helpers { allocate_many, free_each }
 

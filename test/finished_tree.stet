@@ -1,31 +1,14 @@
 // Checks that work with little memory can prune a large tree of a heap that has finished.
-import coppice { Block, Heap, Inboxes, Store, with_heap }
+import coppice { Inboxes, Store, with_heap }
 import tasks
-import ../bench/peak_memory
-import ../bench/root_search { link }
-
-fn chain_to(edit heap: Heap, end: Block, nodes: Size) -> Block {
-  var first = end
-  for _ in 0..nodes {
-    node = heap.allocate(48, links: 1)
-    link(edit heap, node, 0, first)
-    first = node
-  }
-
-  first
-}
-
-fn holding(edit heap: Heap, mark: u8) -> Block {
-  block = heap.allocate(48)
-  heap.bytes(block)[0] = mark
-  block
-}
+import ./peak_memory
+import ../support/helpers { chain_to, marked }
 
 fn check(nodes: Size, memory: Int) {
   with Store = coppice.new_store(256 << 20), Inboxes = coppice.new_inboxes(3) {
     end = with_heap(2, heap => heap.allocate(48))
-    first = with_heap(0, heap => chain_to(edit heap, end, nodes))
-    own = with_heap(1, heap => holding(edit heap, 7))
+    first = with_heap(0, heap => chain_to(edit heap, end, nodes, 48))
+    own = with_heap(1, heap => marked(edit heap, 7))
     tasks.isolated(limits: tasks.Limits { memory }, () => with_heap(1, heap => {
       heap.prune(first)
       heap.sync()

@@ -1,6 +1,6 @@
 // Checks that the rest of a program can use the memory that a lower budget lets go of.
-import coppice { Block, Heap, Inboxes, Store, with_heap }
-import ../bench/peak_memory
+import coppice { Inboxes, Store, with_heap }
+import ./peak_memory
 import ../support/helpers { fill, free_each }
 
 fn main() {

@@ -1,8 +1,8 @@
 // Checks that games in a row, on real threads, can each fill a large budget in the same memory.
-import coppice { Heap, Inboxes, Store, with_heap }
+import coppice { Inboxes, Store, with_heap }
 import cores
 import tasks
-import ../bench/peak_memory
+import ./peak_memory
 import ../support/helpers { fill }
 
 const workers = 4

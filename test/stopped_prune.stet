@@ -1,18 +1,16 @@
 // Has limits stop the prune of a finished heap's large tree, and checks that the budget is exact.
 import coppice { Block, Heap, Inboxes, Store, with_heap }
 import tasks
-import ../bench/root_search { link }
-import ../support/helpers { fill }
+import ../support/helpers { chain_to, fill }
 
 const nodes = 1_000_000
 const rounds = 16
 
-// Returns `end`, and then each node of a chain that leads to it.
-fn chain_to(edit heap: Heap, end: Block) -> List<Block> {
-  var blocks: List<Block> = [end]
+// Returns each of a chain's nodes, and then the other heap's block that it ends at.
+fn follow(heap: Heap, first: Block) -> List<Block> {
+  var blocks: List<Block> = [first]
   for i in 0..nodes {
-    blocks.push(heap.allocate(48, links: 1))
-    link(edit heap, blocks[i + 1], 0, blocks[i])
+    blocks.push(Block.load(heap.bytes(blocks[i]), 0) else panic("each node has a link"))
   }
 
   blocks
@@ -21,10 +19,11 @@ fn chain_to(edit heap: Heap, end: Block) -> List<Block> {
 fn check(limits: tasks.Limits) {
   with Store = coppice.new_store(256 << 20), Inboxes = coppice.new_inboxes(3) {
     end = with_heap(2, heap => heap.allocate(48))
-    chain = with_heap(0, heap => chain_to(edit heap, end))
+    first = with_heap(0, heap => chain_to(edit heap, end, nodes, 48))
+    chain = with_heap(0, heap => follow(heap, first))
     own = with_heap(1, heap => heap.allocate(48))
     tasks.isolated(limits: limits, () => with_heap(1, heap => {
-      heap.prune(chain[nodes])
+      heap.prune(first)
       heap.sync()
     })) catch tasks.StopReport(report) {
       if report.reason == :panic { panic("the pruner panicked before it reached a limit") }

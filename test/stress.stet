@@ -3,7 +3,7 @@ import ../bench/full_budget
 import ../bench/loads { Load, Report }
 import ../bench/long_search
 import ../bench/root_search
-import ../bench/stopped_search
+import ./stopped_search
 
 fn insist(holds: Bool, rule: Str) {
   if not holds { panic("it isn't true that {rule}") }

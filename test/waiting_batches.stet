@@ -3,7 +3,7 @@
 import coppice { Block, Heap, Inboxes, Store, with_heap }
 import cores
 import tasks
-import ../bench/root_search { link }
+import ../support/helpers { allocate_many, link, marked }
 
 const nodes = 1_700_000
 const leaf_count = 1000
@@ -38,12 +38,6 @@ fn chain_over(edit heap: Heap, leaves: [Block]) -> Block {
   next else panic("the chain has nodes")
 }
 
-fn holding(edit heap: Heap, mark: u8) -> Block {
-  block = heap.allocate(8)
-  heap.bytes(block)[0] = mark
-  block
-}
-
 fn be_busy(does_sync: Bool) {
   tasks.isolated(limits: tasks.Limits { memory: 64 << 20 }, () => with_heap(1, heap => {
     Stages.reach(:owner_is_open)
@@ -62,8 +56,8 @@ fn check(does_sync: Bool) {
   with Store = coppice.new_store(256 << 20),
       Inboxes = coppice.new_inboxes(2),
       Stages = Progress {} {
-    leaves = with_heap(1, heap => List.filled_by(leaf_count, _ => heap.allocate(8)))
-    own = with_heap(1, heap => holding(edit heap, 7))
+    leaves = with_heap(1, heap => allocate_many(edit heap, leaf_count, 8))
+    own = with_heap(1, heap => marked(edit heap, 7, size: 8))
     first = with_heap(0, heap => chain_over(edit heap, leaves))
     cores.each(2, thread => if thread == 0 { prune(first) } else { be_busy(does_sync) })
 

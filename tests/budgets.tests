@@ -3,17 +3,11 @@ import coppice { Block, Heap, Inboxes, Store, Usage, page_size, with_heap }
 import cores
 import sim
 import tasks
-import ../support/helpers { allocate_many, blocks_per_page, chain, fill, free_each }
+import ../support/helpers {
+  allocate_many, blocks_per_page, chain, expect_numbers, fill, free_each, write_number,
+}
 
 with Inboxes = coppice.new_inboxes(3)
-
-fn write_number(edit heap: Heap, block: Block, number: Int) {
-  heap.bytes(block).store_le32(0, u32(number))
-}
-
-fn expect_numbers(heap: Heap, blocks: [Block]) {
-  for number, block in blocks { expect heap.bytes(block).load_le32(0) == u32(number) }
-}
 
 test "an open heap can fill a raised budget, and keeps its blocks"
     with Store = coppice.new_store(4 * page_size) {

@@ -4,7 +4,8 @@ import cores
 import sim
 import tasks
 import ../support/helpers {
-  allocate_many, blocks_per_page, chain, fill, free_each, is_live, node, stats_of,
+  allocate_many, blocks_per_page, chain, expect_numbers, fill, free_each, is_live, node, numbered,
+  stats_of,
 }
 
 // Returns how many blocks fit in a new game, which then ends.
@@ -14,16 +15,6 @@ fn room_in_a_new_game() -> Int {
     coppice.free_all()
     blocks.size
   }
-}
-
-fn numbered(edit heap: Heap, number: Int) -> Block {
-  block = heap.allocate(8192)
-  heap.bytes(block).store_le32(0, u32(number))
-  block
-}
-
-fn expect_numbers(heap: Heap, blocks: [Block]) {
-  for number, block in blocks { expect heap.bytes(block).load_le32(0) == u32(number) }
 }
 
 test "each game in a row can fill the budget" with Store = coppice.new_store(64 * page_size) {

@@ -1,7 +1,7 @@
 // Work that holds next to nothing needs only a few MiB, whatever the other heaps hold or do.
 import coppice { Block, Heap, Inboxes, Store, with_heap }
 import tasks
-import ../support/helpers { allocate_many, chain, link, node, stats_of }
+import ../support/helpers { allocate_many, chain, link, marked, node, stats_of }
 
 with Store = coppice.new_store(64 << 20), Inboxes = coppice.new_inboxes(3)
 
@@ -21,12 +21,6 @@ fn Ending.make(self, edit heap: Heap) {
       heap.free(heap.allocate(8192) catch :out_of_memory { return })
     }
   }
-}
-
-fn holding(edit heap: Heap, mark: u8) -> Block {
-  block = heap.allocate(8)
-  heap.bytes(block)[0] = mark
-  block
 }
 
 // Heap 1 has kept its one block, and every other page is back.
@@ -90,7 +84,7 @@ fn discard(blocks: [Block], garbage: Garbage, ending: Ending) {
 test "whatever finished heaps hold, discarding it fits a small limit" {
   set_time_limit(120s)
   (garbage, ending) = (each(Garbage.all), each(Ending.all))
-  own = with_heap(1, heap => holding(edit heap, 7))
+  own = with_heap(1, heap => marked(edit heap, 7, size: 8))
   blocks = garbage.grow()
   if garbage == :links_to_open {
     with_heap(2, _ => discard(blocks, garbage, ending))
@@ -118,7 +112,7 @@ fn Flood.send(self, leaf: Block, first: Block) {
 test "however many batches wait for a heap, reclaiming them fits a small limit" {
   set_time_limit(120s)
   (flood, ending) = (each(Flood.all), each(Ending.all))
-  (own, leaf) = with_heap(1, heap => (holding(edit heap, 7), heap.allocate(8)))
+  (own, leaf) = with_heap(1, heap => (marked(edit heap, 7, size: 8), heap.allocate(8)))
   first = with_heap(0, heap => fan_in(edit heap, leaf, flood_nodes))
   tasks.isolated(limits: limits, () => with_heap(1, heap => {
     flood.send(leaf, first)

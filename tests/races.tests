@@ -1,7 +1,7 @@
 // Several threads at once, in many orders.
 import coppice { Block, Heap, Inboxes, Store, page_size, with_heap }
 import cores
-import ../support/helpers { blocks_per_page, chain, fill }
+import ../support/helpers { blocks_per_page, chain, fill, free_each, marked }
 
 const workers = 3
 
@@ -16,15 +16,9 @@ locked port Swaps = Shelf { exchange }
 // Grows six blocks, of which it keeps one, and frees whichever blocks were last left on the shelf.
 fn take_turn(worker: Int, mark: u8) -> Block {
   with_heap(worker, heap => {
-    var grown = List<Block>()
-    for _ in 0..6 {
-      block = heap.allocate(8192)
-      heap.bytes(block).fill(mark)
-      grown.push(block)
-    }
-
+    var grown = List.filled_by(6, _ => marked(edit heap, mark, size: 8192))
     kept = grown.remove(0)
-    for block in Swaps.exchange(grown) { heap.free(block) }
+    free_each(edit heap, Swaps.exchange(grown))
     kept
   })
 }
@@ -40,8 +34,8 @@ test "batches race with owners that open and finish" {
         with_heap(worker, heap => {
           expect heap.bytes(blocks[0]) == List.filled(8192, u8(10 + worker))
           expect heap.bytes(blocks[1]) == List.filled(8192, u8(20 + worker))
-          for block in blocks { heap.free(block) }
-          for block in Swaps.exchange([]) { heap.free(block) }
+          free_each(edit heap, blocks)
+          free_each(edit heap, Swaps.exchange([]))
         })
       }
     }
@@ -58,9 +52,7 @@ test "blocks that two threads both free are reclaimed once" {
   with Store = coppice.new_store(page_size), Inboxes = coppice.new_inboxes(workers) {
     blocks = with_heap(0, heap => [heap.allocate(8), heap.allocate(8)])
     _ = simulate(only: [], () => cores.map([0, 1, 2], worker => with_heap(worker, heap => {
-      if worker != 0 {
-        for block in blocks { heap.free(block) }
-      }
+      if worker != 0 { free_each(edit heap, blocks) }
 
       worker
     })))
@@ -107,10 +99,10 @@ fn Outcome.play(edit self, edit heap: Heap, moves: [Move]) {
         heap.bytes(block).fill(1 + heap.number)
         if i == 0 { @kept.push(block) } else { grown.push(block) }
       }
-      :trade => for block in Swaps.exchange(grown.take()) { heap.free(block) }
+      :trade => free_each(edit heap, Swaps.exchange(grown.take()))
       :trade_twice => {
         blocks = Swaps.exchange(grown.take())
-        for block in blocks { heap.free(block) }
+        free_each(edit heap, blocks)
 
         // By now the owner may have given those cells to other blocks.
         heap.sync()
@@ -124,7 +116,7 @@ fn Outcome.play(edit self, edit heap: Heap, moves: [Move]) {
     }
   }
 
-  for block in grown { heap.free(block) }
+  free_each(edit heap, grown)
 }
 
 test "whatever three threads do at once, each block is kept or reclaimed once" (
@@ -138,10 +130,7 @@ test "whatever three threads do at once, each block is kept or reclaimed once" (
         outcome
       }))
 
-      with_heap(0, heap => {
-        for block in Swaps.exchange([]) { heap.free(block) }
-      })
-
+      with_heap(0, heap => free_each(edit heap, Swaps.exchange([])))
       var refused = 0
       for worker, outcome in outcomes {
         with_heap(worker, heap => {
@@ -169,7 +158,7 @@ test "threads that race to open one heap never share it" {
 
     with_heap(0, heap => {
       expect blocks.size >= 1 and heap.stats().live_blocks() == blocks.size
-      for block in blocks { heap.free(block) }
+      free_each(edit heap, blocks)
     })
 
     expect Store.usage().pages_in_use == 0

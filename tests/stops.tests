@@ -3,7 +3,7 @@ import coppice { Block, Heap, Inboxes, Stats, Store, page_size, with_heap }
 import cores
 import sim
 import tasks
-import ../support/helpers { allocate_many, blocks_per_page, node, stats_of }
+import ../support/helpers { allocate_many, blocks_per_page, marked, node, stats_of }
 
 with Store = coppice.new_store(64 * page_size), Inboxes = coppice.new_inboxes(3)
 
@@ -18,12 +18,6 @@ fn stop<E: Copy>(number: Int, cause: Cause, first: concurrent fn(edit Heap) fail
     if cause == :bug { panic("a bug in the search") }
     while heap.stats().allocations >= 0 { heap.free(heap.allocate(8)) }
   })) fails tasks.StopReport { .. }
-}
-
-fn marked(edit heap: Heap, mark: u8) -> Block {
-  block = heap.allocate(48)
-  heap.bytes(block).fill(mark)
-  block
 }
 
 test "a stopped heap's pages are back in the budget" {

@@ -3,7 +3,7 @@
 import coppice { Block, Heap, Inboxes, Store }
 import cores
 import tasks
-import ./loads { Report }
+import ../bench/loads { Report }
 import ../support/helpers { blocks_per_page, fill }
 
 const workers = 4

@@ -1,0 +1,16 @@
+// The helpers that only tests need.
+
+pub fn numbered(edit heap: Heap, number: Int) -> Block {
+  block = heap.allocate(max_block_size)
+  write_number(edit heap, block, number)
+  block
+}
+
+pub fn write_number(edit heap: Heap, block: Block, number: Int) {
+  heap.bytes(block).store_le32(0, u32(number))
+}
+
+// Each block holds its position in the list.
+pub fn expect_numbers(heap: Heap, blocks: [Block]) {
+  for number, block in blocks { expect heap.bytes(block).load_le32(0) == u32(number) }
+}
