@@ -147,4 +147,4 @@ The tests compare three heaps with a plain list of blocks and count their pages 
 
 **Measured by hand:** bench/full_budget.stet fills a budget of 16 MiB with blocks that outlive their tags, and the whole program takes about 17 MiB.
 
-Code in this repository that writes to a block has to keep the claims on its page and heap. If `stet prove` gets stuck on that, move the write to a small function, like `link` in bench/long_search.stet.
+Code in this repository that writes to a block has to keep the claims on its page and heap. If `stet prove` gets stuck on that, move the write to a small function, like `link` in support/helpers.stet.

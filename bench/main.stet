@@ -4,12 +4,13 @@ import ./loads { Load }
 import ./long_search
 import ./nearly_full
 import ./root_search
+import ./search
 
 const allocations = 40_000_000
 
 fn main() {
-  Console.print("long search: {long_search.run(10 * allocations / long_search.workers)}")
-  Console.print("pruning by root: {root_search.run(10 * allocations / long_search.workers)}")
+  Console.print("long search: {long_search.run(10 * allocations / search.workers)}")
+  Console.print("pruning by root: {root_search.run(10 * allocations / search.workers)}")
   for threads in [1, 4] {
     for load in Load.all {
       report = loads.run(load, threads, allocations / threads / loads.subtree_size)

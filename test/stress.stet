@@ -3,6 +3,7 @@ import ../bench/full_budget
 import ../bench/loads { Load, Report }
 import ../bench/long_search
 import ../bench/root_search
+import ../bench/search
 import ./stopped_search
 
 fn insist(holds: Bool, rule: Str) {
@@ -40,15 +41,15 @@ fn main() {
   // This is long enough for each worker to reopen its heap in the middle of the search.
   report = long_search.run(5_000_000)
   Console.print("long search: {report}")
-  check_report(report, long_search.workers * 5_000_000, true)
+  check_report(report, search.workers * 5_000_000, true)
 
   // It also allocates the few nodes that join its subtrees, and their number depends on the
   // threads.
   by_root = root_search.run(5_000_000)
   Console.print("pruning by root: {by_root}")
-  joints = by_root.total(stats => stats.allocations) - long_search.workers * 5_000_000
+  joints = by_root.total(stats => stats.allocations) - search.workers * 5_000_000
   insist(0 < joints < 5000, "subtrees are joined")
-  check_report(by_root, long_search.workers * 5_000_000 + joints, true)
+  check_report(by_root, search.workers * 5_000_000 + joints, true)
   insist(by_root.total(stats => stats.stale_links) == 0, "a tree has no stale links")
 
   stopped = stopped_search.run(40)
