@@ -12,13 +12,13 @@ pub module
 
 part store, inbox, opening, ending
 
+import ./accounts { Accounts, Refill }
 import ./arena as arenas { Arena, Past }
 import ./block as blocks
 import ./identity { Identity }
 import ./link_counts { LinkCount }
 import ./page { Page }
 import ./request { Batch, Request }
-import ./shares { Refill, Shares }
 import ./size_class { BlockSize }
 import ./walk { Walk }
 

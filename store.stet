@@ -14,23 +14,17 @@ pub port type PageStore {
   idle: List<Page> = [],
   peak: Size = 0,
   visits: Int = 0,
-  // Each open heap has an account, under its ticket's serial number.
-  accounts: Map<Int, Account> = Map(),
-  last_serial: Int = 0,
-  shares: Shares = Shares.new(),
+  accounts: Accounts = Accounts.new(),
 }
   // The budget covers every page that exists.
   claim @lent + @idle.size <= min(@peak, @budget)
   // The peak is the most pages that have been in use, whatever the budget has been.
-  claim every method except [account] { @peak == max(old @peak, @lent) }
-  claim every method except [account, set_budget] { @budget == old @budget }
+  claim every method { @peak == max(old @peak, @lent) }
+  claim every method except [set_budget] { @budget == old @budget }
   // Only a lower budget can leave the heaps' limits on spares too high for it.
-  claim every method except [account, set_budget] {
-    if (old @shares).fit(@budget) { @shares.fit(@budget) }
+  claim every method except [set_budget] {
+    if (old @accounts).fit(@budget) { @accounts.fit(@budget) }
   }
-
-// How many pages one opening has fetched from the store, and how many it has brought back.
-type Account { borrowed: Int = 0, returned: Int = 0 }
 
 type Loan { pages: List<Page>, refill: Refill }
 
@@ -77,7 +71,7 @@ pub fn PageStore.set_budget(edit self, budget: Size) -> Int {
   claim @lent + @idle.size == min(old @lent + old @idle.size, result)
 
   // A stop is still cleaned up as it would have been.
-  claim @accounts == old @accounts and @last_serial == old @last_serial
+  claim @accounts == old @accounts
 
   @budget = max(budget / page_size, @lent)
   @idle.truncate(@budget - @lent)
@@ -85,15 +79,14 @@ pub fn PageStore.set_budget(edit self, budget: Size) -> Int {
 }
 
 internal fn PageStore.open_account(edit self, heap: Int) -> Ticket {
-  @last_serial += 1
-  @accounts[@last_serial] = Account {}
-  Ticket { store: @identity, serial: @last_serial, heap }
+  Ticket { store: @identity, serial: @accounts.open(), heap }
 }
 
+// Counts the ticket's heap among the open ones, now that its inbox has let it open.
 internal fn PageStore.grant_refill(edit self, ticket: Ticket, heap_count: HeapCount) -> Refill {
   claim @has_granted(result, ticket)
 
-  @shares.grant(ticket.serial, heap_count, @budget)
+  @accounts.grant(ticket.serial, heap_count, @budget)
 }
 
 // Returns none once the account is closed.
@@ -104,19 +97,19 @@ internal fn PageStore.borrowed_by(self, ticket: Ticket) -> Int? {
 // Closes a stopped heap's or a `free_all`'s account, and puts the pages that went with it back in
 // the budget. Those are the ones that it borrowed or had from the inboxes, less any it returned.
 internal fn PageStore.write_off(edit self, ticket: Ticket, from_inboxes: Int) {
-  claim not @accounts.has(ticket.serial) and @peak == old @peak and @budget == old @budget
-  claim if not (old @accounts).has(ticket.serial) { @lent == old @lent }
+  claim @accounts.get(ticket.serial) is none and @peak == old @peak and @budget == old @budget
+  claim if (old @accounts).get(ticket.serial) is none { @lent == old @lent }
 
-  account = @accounts.swap_remove(ticket.serial) else return
+  account = @accounts.close(ticket.serial) else return
   lost: Size = account.borrowed + from_inboxes - account.returned
   @lent -= lost
 }
 
+// Closes an account whose pages are all in the store or an inbox, unless it's closed already.
 internal fn PageStore.close_account(edit self, ticket: Ticket) {
-  claim @shares.refill_of(ticket.serial) is none
+  claim @accounts.get(ticket.serial) is none
 
-  _ = @accounts.swap_remove(ticket.serial)
-  @shares.withdraw(ticket.serial)
+  _ = @accounts.close(ticket.serial)
 }
 
 // Renews the heap's refill, and returns as much of one as the budget allows.
@@ -129,9 +122,10 @@ internal fn PageStore.lend(edit self, ticket: Ticket) -> Loan {
   claim @idle.size == max(old @idle.size - result.pages.size, 0)
   claim @peak == max(old @peak, @lent)
 
-  refill = @renew_refill(ticket)
+  @admit(ticket)
+  refill = @accounts.renew(ticket.serial, @budget)
   count = min(refill, @budget - @lent)
-  @account(ticket).borrowed += count
+  @accounts.record(ticket.serial, borrowed: count)
   var pages = @idle.split_off(max(@idle.size - count, 0))
   while pages.size < count { pages.push(Page.new(@identity)) }
   @lent += count
@@ -152,21 +146,12 @@ internal fn PageStore.take_back(edit self, take pages: List<Page>, ticket: Ticke
     panic("a page only goes back to the Store that lent it")
   }
 
-  @account(ticket).returned += pages.size
+  @admit(ticket)
+  @accounts.record(ticket.serial, returned: pages.size)
   @lent -= pages.size
   @idle.append(pages)
   @visits += 1
-  @renew_refill(ticket)
-}
-
-fn PageStore.renew_refill(edit self, ticket: Ticket) -> Refill {
-  @admit(ticket)
-  @shares.renew(ticket.serial, @budget)
-}
-
-fn PageStore.account(self, ticket: Ticket) -> edit Account {
-  @admit(ticket)
-  @accounts.get(ticket.serial) else panic("an open heap has an account")
+  @accounts.renew(ticket.serial, @budget)
 }
 
 fn PageStore.admit(self, ticket: Ticket) {
@@ -176,5 +161,5 @@ fn PageStore.admit(self, ticket: Ticket) {
 // Whether the heap has this refill, and it's the least there is unless all the heaps' limits fit
 // the budget that's in force.
 spec fn PageStore.has_granted(self, refill: Refill, ticket: Ticket) -> Bool {
-  @shares.refill_of(ticket.serial) == refill and (refill == 1 or @shares.fit(@budget))
+  @accounts.refill_of(ticket.serial) == refill and (refill == 1 or @accounts.fit(@budget))
 }
