@@ -1,11 +1,9 @@
 // A store's record of each opening of a heap and each `free_all` that's under way, whichever
 // inboxes they belong to. It also divides the store's room for spares among the open heaps.
+import ./spare_limit { SpareLimit }
 
-// The most pages that a heap fetches from the store in one visit.
-const max_refill = 16
-
-// How many pages a heap fetches at a time. It keeps at most twice as many spares.
-internal type Refill = Int where 1 <= it <= max_refill
+// The room for spares is the budget divided by this, and the least limit for each open heap.
+const budget_per_spare = 8
 
 internal data Account {
   // How many pages it has fetched from the store, and how many it has brought back.
@@ -17,7 +15,7 @@ internal data Account {
 }
 
 // `heap_count` is how many heaps its own inboxes have, open or not.
-internal data OpenHeap { heap_count: Size, refill: Refill }
+internal data OpenHeap { heap_count: Size, limit: SpareLimit }
 
 internal type Accounts {
   by_serial: Map<Int, Account> = Map(),
@@ -27,7 +25,7 @@ internal type Accounts {
   spares: Int = 0,
 }
   claim @open_heaps == @by_serial.values().count(account => account.heap is not none)
-  claim @spares == @by_serial.values().sum(account => 2 * (account.heap?.refill else 0))
+  claim @spares == @by_serial.values().sum(account => account.heap?.limit else 0)
   // So a new account never takes the place of another.
   claim every serial, _ in @by_serial { serial <= @last_serial }
 
@@ -51,7 +49,7 @@ internal fn Accounts.close(edit self, serial: Int) -> Account? {
   account = try @by_serial.swap_remove(serial)
   if account.heap is some(heap) {
     @open_heaps -= 1
-    @spares -= 2 * heap.refill
+    @spares -= heap.limit
   }
 
   account
@@ -65,27 +63,29 @@ internal fn Accounts.record(edit self, serial: Int, borrowed: Size = 0, returned
   account.returned += returned
 }
 
-// Gives a heap an even share, or what the others have left if that's less.
-internal fn Accounts.grant(edit self, serial: Int, heap_count: Size, budget: Size) -> Refill {
-  claim @refill_of(serial) == result and @keeps_others(serial, old self)
-  claim result == 1 or (@fit(budget) and heap_count * 2 * result <= budget / 8)
+// Sets a heap's limit to an even part of the room for spares, or what the others have left if
+// that's less.
+internal fn Accounts.grant(edit self, serial: Int, heap_count: Size, budget: Size) -> SpareLimit {
+  claim @limit_of(serial) == result and @keeps_others(serial, old self)
+  claim result == 2 or (@fit(budget) and heap_count * result <= budget / 8)
   claim if (old self).fit(budget) { @fit(budget) }
 
   edit account = @by_serial.get(serial) else panic("an open heap has an account")
-  if account.heap is some(earlier) { @spares -= 2 * earlier.refill } else { @open_heaps += 1 }
+  if account.heap is some(earlier) { @spares -= earlier.limit } else { @open_heaps += 1 }
 
-  even = budget / (16 * max(heap_count, @open_heaps))
-  left = (budget / 8 + 2 * @open_heaps - @spares) / 2
-  refill = min(even, left).clamp(1, max_refill)
-  account.heap = OpenHeap { heap_count, refill }
-  @spares += 2 * refill
-  refill
+  room = budget / budget_per_spare
+  even = room / max(heap_count, @open_heaps)
+  left = room + spare_limit.least * @open_heaps - @spares
+  limit = spare_limit.fitting(min(even, left))
+  account.heap = OpenHeap { heap_count, limit }
+  @spares += limit
+  limit
 }
 
-// Works out an open heap's share again, since the budget or the other heaps may have changed.
-internal fn Accounts.renew(edit self, serial: Int, budget: Size) -> Refill {
-  claim @refill_of(serial) == result and @keeps_others(serial, old self)
-  claim result == 1 or @fit(budget)
+// Works out an open heap's limit again, since the budget or the other heaps may have changed.
+internal fn Accounts.renew(edit self, serial: Int, budget: Size) -> SpareLimit {
+  claim @limit_of(serial) == result and @keeps_others(serial, old self)
+  claim result == 2 or @fit(budget)
   claim if (old self).fit(budget) { @fit(budget) }
 
   heap = @by_serial.get(serial)?.heap else panic("only an open heap visits the store")
@@ -97,8 +97,8 @@ internal fn Accounts.renew(edit self, serial: Int, budget: Size) -> Refill {
 // Whether the heaps' spares have to stay within an eighth of the budget, and 2 for each heap.
 internal spec fn Accounts.fit(self, budget: Int) -> Bool { @spares <= budget / 8 + 2 * @open_heaps }
 
-internal spec fn Accounts.refill_of(self, serial: Int) -> Refill? {
-  @by_serial.get(serial)?.heap?.refill
+internal spec fn Accounts.limit_of(self, serial: Int) -> SpareLimit? {
+  @by_serial.get(serial)?.heap?.limit
 }
 
 spec fn Accounts.keeps_others(self, serial: Int, earlier: Accounts) -> Bool {

@@ -12,7 +12,7 @@ pub module
 
 part store, inbox, opening, ending
 
-import ./accounts { Accounts, Refill }
+import ./accounts { Accounts }
 import ./arena as arenas { Arena, Past }
 import ./block as blocks
 import ./identity { Identity }
@@ -20,6 +20,7 @@ import ./link_counts { LinkCount }
 import ./page { Page }
 import ./request { Batch, Request }
 import ./size_class { BlockSize }
+import ./spare_limit { SpareLimit }
 import ./walk { Walk }
 
 pub type Block = blocks.Block
@@ -29,10 +30,12 @@ pub const page_size = size_class.page_size
 pub const max_block_size = size_class.max_block_size
 pub const handle_size = blocks.handle_size
 
-// A batch is sent once its blocks add up to this, with an overhead for each. Counting bytes and not
-// blocks limits how much freed memory a sender can hold back.
-const batch_bytes = 32 << 10
-const block_overhead = 8
+// A batch is sent once it weighs this much. Weighing the blocks' bytes, and not counting blocks,
+// limits how much freed memory a sender can hold back.
+const full_weight = 32 << 10
+
+// A request weighs this plus its block's size, so that a batch of empty blocks fills up too.
+const base_weight = 8
 
 pub type OpenError = no_such_heap | already_open
 pub type AllocateError = too_large | out_of_memory | too_many_links
@@ -71,7 +74,7 @@ pub unique type Heap {
   pub readonly number: u8,
   arena: Arena,
   // The store sets this at each visit, so that all its heaps' spares leave most of the budget free.
-  refill: Refill,
+  spare_limit: SpareLimit,
   // The batch that's being gathered for each heap. Its own is for links that have led back to it.
   outgoing: List<Outgoing>,
   opening: Opening,
@@ -106,15 +109,15 @@ pub unique type Heap {
     return_pages,
   ] { has_collected(but_for: []) }
 
-type Outgoing { batch: Batch = [], bytes: Int = 0 }
-  claim @bytes == weight(@batch)
+type Outgoing { batch: Batch = [], weight: Int = 0 }
+  claim @weight == weight_of(@batch)
 
 inline fn Outgoing.add(edit self, request: Request) {
   @batch.push(request)
-  @bytes += block_overhead + request.block.size()
+  @weight += base_weight + request.block.size()
 }
 
-fn Outgoing.is_full(self) -> Bool { @bytes >= batch_bytes }
+fn Outgoing.is_full(self) -> Bool { @weight >= full_weight }
 
 // Opens a heap, calls `work` with it, and finishes it, even if `work` fails. Finishing sends its
 // batches and returns its empty pages. Blocks that are still live stay so: other heaps can free
@@ -142,7 +145,7 @@ fn Heap.open(number: Int) -> Heap {
   Heap {
     number: arena.owner(),
     arena,
-    refill: Store.grant_refill(opening.ticket, heap_count),
+    spare_limit: Store.grant_limit(opening.ticket, heap_count),
     outgoing: List.filled(heap_count, Outgoing {}),
     opening,
   }
@@ -238,8 +241,8 @@ fn Heap.allocate_or_refill(edit self, size: BlockSize, links: LinkCount) -> Bloc
   claim @has_few_spares()
 
   block = @arena.allocate(size, links) else {
-    Loan { pages, refill } = take Store.lend(@opening.ticket)
-    @refill = refill
+    Loan { pages, limit } = take Store.lend(@opening.ticket)
+    @spare_limit = limit
     @arena.add_spares(pages)
     @arena.allocate(size, links)
   }
@@ -279,7 +282,7 @@ pub inline fn Heap.free(edit self, block: Block) fails BadBlock uses Store, Inbo
     if succeeds and not is_mine { Request { block, kind: :free } } else { none },
   )
   claim @has_relayed([], old self)
-  claim if is_mine and (old @arena).spare_count() < 2 * old @refill { took_no_lock() }
+  claim if is_mine and (old @arena).spare_count() < old @spare_limit { took_no_lock() }
   claim if not is_mine and not (old self).fills_batch(block) { took_no_lock() }
   claim if not is_mine and (old self).fills_batch(block) {
     @outgoing.get(block.owner()) is some(outgoing) and asked(outgoing.batch).is_empty()
@@ -319,7 +322,7 @@ pub fn Heap.prune(edit self, root: Block) fails BadBlock uses Store, Inboxes {
     @has_posted(link) == (is_found or (old self).owes(link))
   }
 
-  claim before Inboxes.send(_, batch) { weight(batch) >= batch_bytes }
+  claim before Inboxes.send(_, batch) { weight_of(batch) >= full_weight }
   claim not Inboxes.collect called or Inboxes.send called
   claim never uses Store except [Store.take_back]
   claim never uses Inboxes except [Inboxes.send, Inboxes.collect]
@@ -444,7 +447,7 @@ fn Heap.send_batch(edit self, owner: Int) -> Bool {
   edit outgoing = @outgoing[owner]
   batch = copy outgoing.batch
   outgoing.batch.clear()
-  outgoing.bytes = 0
+  outgoing.weight = 0
   Inboxes.send(owner, batch, @arena.home(), @opening.ticket)
 }
 
@@ -512,18 +515,18 @@ inline fn Heap.limit_spares(edit self) {
   claim @has_few_spares()
   claim if (old self).has_few_spares() { identical(self, old self) }
 
-  if @arena.spare_count() > 2 * @refill { @return_spares() }
+  if @arena.spare_count() > @spare_limit { @return_spares() }
 }
 
 fn Heap.return_spares(edit self) {
-  @return_pages(@arena.remove_spares(@refill))
+  @return_pages(@arena.remove_spares(spare_limit.refill(@spare_limit)))
 
-  // If the store has just cut the refill, what the heap kept may be too many.
-  if @arena.spare_count() > 2 * @refill { @return_pages(@arena.remove_spares(0)) }
+  // If the store has just cut the limit, what the heap kept may be too many.
+  if @arena.spare_count() > @spare_limit { @return_pages(@arena.remove_spares(0)) }
 }
 
 fn Heap.return_pages(edit self, take pages: List<Page>) {
-  if not pages.is_empty() { @refill = Store.take_back(pages, @opening.ticket) }
+  if not pages.is_empty() { @spare_limit = Store.take_back(pages, @opening.ticket) }
 }
 
 // The claims above are written in terms of these definitions.
@@ -668,14 +671,14 @@ spec fn was_collected(owner: Int) -> Bool {
   any Inboxes.collect(number) returned portion { number == owner and portion.is_last }
 }
 
-spec fn weight(batch: [Request]) -> Int {
-  batch.sum(request => block_overhead + request.block.size())
+spec fn weight_of(batch: [Request]) -> Int {
+  batch.sum(request => base_weight + request.block.size())
 }
 
-spec fn Heap.has_few_spares(self) -> Bool { @arena.spare_count() <= 2 * @refill }
+spec fn Heap.has_few_spares(self) -> Bool { @arena.spare_count() <= @spare_limit }
 
 spec fn Heap.has_no_full_batch(self) -> Bool {
-  every outgoing in @outgoing { outgoing.bytes < batch_bytes }
+  every outgoing in @outgoing { outgoing.weight < full_weight }
 }
 
 spec fn Heap.has_sent_all(self) -> Bool {
@@ -696,7 +699,7 @@ spec fn asked_of(owner: Int) -> [Request] {
 
 spec fn Heap.fills_batch(self, block: Block) -> Bool {
   @outgoing.get(block.owner()) is some(outgoing)
-    and outgoing.bytes + block_overhead + block.size() >= batch_bytes
+    and outgoing.weight + base_weight + block.size() >= full_weight
 }
 
 spec fn took_no_lock() -> Bool {
@@ -705,7 +708,7 @@ spec fn took_no_lock() -> Bool {
     or Store.usage called
     or Store.set_budget called
     or Store.open_account called
-    or Store.grant_refill called
+    or Store.grant_limit called
     or Store.borrowed_by called
     or Store.write_off called
     or Store.close_account called

@@ -5,7 +5,7 @@ import ./support/helpers { allocate_many, blocks_per_page, free_each, node }
 // Opens an account for a game's only heap.
 fn PageStore.enter(edit self) -> Ticket {
   ticket = @open_account(0)
-  _ = @grant_refill(ticket, 1)
+  _ = @grant_limit(ticket, 1)
   ticket
 }
 
@@ -286,7 +286,7 @@ fn Tripwire.cross(self, call: Str) {
 
   if not @last_frees.is_empty() {
     ticket = Store.open_account(2)
-    _ = Store.grant_refill(ticket, 3)
+    _ = Store.grant_limit(ticket, 3)
     batch = @last_frees.map(block => Request { block, kind: :free })
     if Inboxes.send(0, batch, @home, ticket) {
       _ = Store.take_back(Inboxes.collect(0, ticket).remains.pages, ticket)
@@ -304,9 +304,9 @@ Tripwire is Store {
     Store.open_account(heap)
   }
 
-  fn grant_refill(self, ticket: Ticket, heap_count: HeapCount) -> Refill {
-    @cross("grant_refill")
-    Store.grant_refill(ticket, heap_count)
+  fn grant_limit(self, ticket: Ticket, heap_count: HeapCount) -> SpareLimit {
+    @cross("grant_limit")
+    Store.grant_limit(ticket, heap_count)
   }
 
   fn write_off(self, ticket: Ticket, from_inboxes: Int) {
@@ -324,7 +324,7 @@ Tripwire is Store {
     Store.lend(ticket)
   }
 
-  fn take_back(self, take pages: List<Page>, ticket: Ticket) -> Refill {
+  fn take_back(self, take pages: List<Page>, ticket: Ticket) -> SpareLimit {
     @cross("take_back")
     Store.take_back(pages, ticket)
   }

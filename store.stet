@@ -26,7 +26,7 @@ pub port type PageStore {
     if (old @accounts).fit(@budget) { @accounts.fit(@budget) }
   }
 
-type Loan { pages: List<Page>, refill: Refill }
+type Loan { pages: List<Page>, limit: SpareLimit }
 
 // The store's statistics. A page is only made when none is idle, so `peak_pages` is both the most
 // that have been in use at once and the most that have taken up memory. It may be more than a
@@ -83,7 +83,7 @@ internal fn PageStore.open_account(edit self, heap: Int) -> Ticket {
 }
 
 // Counts the ticket's heap among the open ones, now that its inbox has let it open.
-internal fn PageStore.grant_refill(edit self, ticket: Ticket, heap_count: HeapCount) -> Refill {
+internal fn PageStore.grant_limit(edit self, ticket: Ticket, heap_count: HeapCount) -> SpareLimit {
   claim @has_granted(result, ticket)
 
   @accounts.grant(ticket.serial, heap_count, @budget)
@@ -112,10 +112,10 @@ internal fn PageStore.close_account(edit self, ticket: Ticket) {
   _ = @accounts.close(ticket.serial)
 }
 
-// Renews the heap's refill, and returns as much of one as the budget allows.
+// Renews the heap's limit on spares, and lends as much of a refill as the budget allows.
 internal fn PageStore.lend(edit self, ticket: Ticket) -> Loan {
-  claim @has_granted(result.refill, ticket)
-  claim result.pages.size == min(result.refill, old @budget - old @lent)
+  claim @has_granted(result.limit, ticket)
+  claim result.pages.size == min(spare_limit.refill(result.limit), old @budget - old @lent)
   claim @lent == old @lent + result.pages.size and @budget == old @budget
 
   // Pages are reused before any are made.
@@ -123,19 +123,19 @@ internal fn PageStore.lend(edit self, ticket: Ticket) -> Loan {
   claim @peak == max(old @peak, @lent)
 
   @admit(ticket)
-  refill = @accounts.renew(ticket.serial, @budget)
-  count = min(refill, @budget - @lent)
+  limit = @accounts.renew(ticket.serial, @budget)
+  count = min(spare_limit.refill(limit), @budget - @lent)
   @accounts.record(ticket.serial, borrowed: count)
   var pages = @idle.split_off(max(@idle.size - count, 0))
   while pages.size < count { pages.push(Page.new(@identity)) }
   @lent += count
   @peak = max(@peak, @lent)
   @visits += 1
-  Loan { pages, refill }
+  Loan { pages, limit }
 }
 
-// Returns the heap's renewed refill.
-internal fn PageStore.take_back(edit self, take pages: List<Page>, ticket: Ticket) -> Refill {
+// Returns the heap's renewed limit on spares.
+internal fn PageStore.take_back(edit self, take pages: List<Page>, ticket: Ticket) -> SpareLimit {
   require pages.all(page => page.live() == 0)
 
   claim @has_granted(result, ticket)
@@ -158,8 +158,8 @@ fn PageStore.admit(self, ticket: Ticket) {
   if ticket.store != @identity { panic("a heap is only used under the Store that opened it") }
 }
 
-// Whether the heap has this refill, and it's the least there is unless all the heaps' limits fit
+// Whether the heap has this limit, and it's the least there is unless all the heaps' limits fit
 // the budget that's in force.
-spec fn PageStore.has_granted(self, refill: Refill, ticket: Ticket) -> Bool {
-  @accounts.refill_of(ticket.serial) == refill and (refill == 1 or @accounts.fit(@budget))
+spec fn PageStore.has_granted(self, limit: SpareLimit, ticket: Ticket) -> Bool {
+  @accounts.limit_of(ticket.serial) == limit and (limit == 2 or @accounts.fit(@budget))
 }

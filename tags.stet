@@ -3,7 +3,7 @@ import masks
 import ./size_class { tag_size }
 
 // This many tags are compared at once. A search may read that far past the last tag, into the
-// page's cells, but it ignores what it finds there.
+// rows that follow and the gap before the first cell, but it ignores what it finds there.
 internal const lanes = 64
 
 internal inline fn get(memory: [u8], slot: u16) -> u16 {

@@ -41,8 +41,8 @@ table Sizes | low: Size | high: Size {
   tables    | 513       | 8192
 }
 
-// A pruning frees neighbors or leaves gaps, and its blocks may have been freed already.
-type Step = grow(Sizes, count: u8) | prune(first: u16, count: u8, gap: u8, is_remote: Bool)
+// A step frees neighbors or leaves gaps, and its blocks may have been freed already.
+type Step = grow(Sizes, count: u8) | free(first: u16, count: u8, gap: u8, is_remote: Bool)
 
 // A step can allocate a megabyte, so longer lists make the test slow.
 type Steps = List<Step> where it.size <= 40
@@ -59,7 +59,7 @@ fn Pair.allocate(edit self, edit heap: Heap, sizes: Sizes) {
   @handles.push(block)
 }
 
-fn Pair.prune(edit self, edit heap: Heap, victims: [Int], is_remote: Bool) {
+fn Pair.free(edit self, edit heap: Heap, victims: [Int], is_remote: Bool) {
   if not is_remote {
     for victim in victims {
       if @plain.free(victim) {
@@ -72,8 +72,8 @@ fn Pair.prune(edit self, edit heap: Heap, victims: [Int], is_remote: Bool) {
     return
   }
 
-  with_heap(1, pruner => {
-    for victim in victims { pruner.free(@handles[victim]) }
+  with_heap(1, other => {
+    for victim in victims { other.free(@handles[victim]) }
   })
 
   heap.sync()
@@ -101,7 +101,7 @@ fn Pair.expect_agreement(self, heap: Heap) {
 
 fn Pair.finish(edit self) {
   with_heap(0, heap => {
-    @prune(edit heap, List.filled_by(@handles.size, i => i), false)
+    @free(edit heap, List.filled_by(@handles.size, i => i), false)
     @expect_agreement(heap)
   })
 
@@ -115,10 +115,10 @@ test "generated steps get the plain heap's answers" (seed: u64, openings: [Steps
       for step in steps {
         match step {
           :grow(sizes, count) => for _ in 0..count { pair.allocate(edit heap, sizes) }
-          :prune(first, count, gap, is_remote) => if not pair.handles.is_empty() {
+          :free(first, count, gap, is_remote) => if not pair.handles.is_empty() {
             stride = 1 + Int(gap % 3)
             victims = List.filled_by(count, i => (first + i * stride) % pair.handles.size)
-            pair.prune(edit heap, victims, is_remote)
+            pair.free(edit heap, victims, is_remote)
           }
         }
 
@@ -132,7 +132,7 @@ test "generated steps get the plain heap's answers" (seed: u64, openings: [Steps
   pair.finish()
 }
 
-test "a search that grows and prunes subtrees gets the plain heap's answers" {
+test "a search that grows and frees subtrees gets the plain heap's answers" {
   var pair = Pair { rng: random.new(1) }, subtrees = List<List<Int>>()
   for _ in 0..3 {
     with_heap(0, heap => {
@@ -149,7 +149,7 @@ test "a search that grows and prunes subtrees gets the plain heap's answers" {
         subtrees.push(subtree)
         if subtrees.size > 4 {
           victims = subtrees.swap_remove(pair.rng.below(subtrees.size))
-          pair.prune(edit heap, victims, pair.rng.below(4) != 0)
+          pair.free(edit heap, victims, pair.rng.below(4) != 0)
         }
       }
 
@@ -165,9 +165,9 @@ test "a few blocks outlast many that come and go beside them" {
   with_heap(0, heap => {
     for newest in 0..200_000 {
       pair.allocate(edit heap, :tiny)
-      if newest % 1000 == 0 { kept.push(newest) } else { pair.prune(edit heap, [newest], false) }
+      if newest % 1000 == 0 { kept.push(newest) } else { pair.free(edit heap, [newest], false) }
       if newest % 3000 == 2999 {
-        pair.prune(edit heap, [kept.swap_remove(pair.rng.below(kept.size))], pair.rng.chance(0.5))
+        pair.free(edit heap, [kept.swap_remove(pair.rng.below(kept.size))], pair.rng.chance(0.5))
       }
     }
 

@@ -119,7 +119,7 @@ test "a few survivors keep their pages from other classes, and hold the budget u
   })
 }
 
-test "a heap takes its limit on spares from the budget that it's opened under"
+test "a lowered budget lowers a heap's limit on spares"
     with Store = coppice.new_store(1024 * page_size) {
   expect Store.set_budget(16 * page_size) == 16
   with_heap(0, heap => {

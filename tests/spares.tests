@@ -56,7 +56,7 @@ test "one game alone fetches and keeps as many pages as its budget allows" {
   }
 }
 
-test "a heap that has finished or been stopped leaves its share to the next game"
+test "a heap that has finished or been stopped leaves its room for spares to the next game"
     with Store = coppice.new_store(256 * page_size) {
   is_stopped = each(false, true)
   sim.allow_panics(1)
