@@ -140,7 +140,7 @@ pub fn with_heap<T: Owned, E>(number: Int, work: fn(edit Heap) -> T fails E) -> 
 }
 
 fn Heap.open(number: Int) -> Heap {
-  opening = Opening { ticket: Store.open_account(number) }
+  opening = Opening { heap: number, ticket: Store.open_account() }
   (arena, heap_count) = Inboxes.open(number, opening.ticket)
   Heap {
     number: arena.owner(),
@@ -448,7 +448,7 @@ fn Heap.send_batch(edit self, owner: Int) -> Bool {
   batch = copy outgoing.batch
   outgoing.batch.clear()
   outgoing.weight = 0
-  Inboxes.send(owner, batch, @arena.home(), @opening.ticket)
+  Inboxes.send(owner, batch, @arena.home(), @opening.sender())
 }
 
 // Takes a portion of what a finished heap has left it, and returns whether that was the last.
@@ -458,7 +458,7 @@ fn Heap.collect(edit self, owner: Int, edit links: List<Block>) -> Bool {
     links.has(link) == ((old links).has(link) or came_back(link))
   }
 
-  Portion { remains, is_last } = take Inboxes.collect(owner, @opening.ticket)
+  Portion { remains, is_last } = take Inboxes.collect(owner, @opening.sender())
   links.append(remains.links)
 
   // A finished owner's pages often come back one or two at a time, which isn't worth a visit to the

@@ -4,7 +4,7 @@ import ./support/helpers { allocate_many, blocks_per_page, free_each, node }
 
 // Opens an account for a game's only heap.
 fn PageStore.enter(edit self) -> Ticket {
-  ticket = @open_account(0)
+  ticket = @open_account()
   _ = @grant_limit(ticket, 1)
   ticket
 }
@@ -285,11 +285,12 @@ fn Tripwire.cross(self, call: Str) {
   if not Fuse.is_up(call) { return }
 
   if not @last_frees.is_empty() {
-    ticket = Store.open_account(2)
+    ticket = Store.open_account()
+    sender = Sender { heap: 2, ticket }
     _ = Store.grant_limit(ticket, 3)
     batch = @last_frees.map(block => Request { block, kind: :free })
-    if Inboxes.send(0, batch, @home, ticket) {
-      _ = Store.take_back(Inboxes.collect(0, ticket).remains.pages, ticket)
+    if Inboxes.send(0, batch, @home, sender) {
+      _ = Store.take_back(Inboxes.collect(0, sender).remains.pages, ticket)
     }
   }
 
@@ -299,9 +300,9 @@ fn Tripwire.cross(self, call: Str) {
 Tripwire is Store {
   forward usage, set_budget, borrowed_by
 
-  fn open_account(self, heap: Int) -> Ticket {
+  fn open_account(self) -> Ticket {
     @cross("open_account")
-    Store.open_account(heap)
+    Store.open_account()
   }
 
   fn grant_limit(self, ticket: Ticket, heap_count: HeapCount) -> SpareLimit {
@@ -348,19 +349,19 @@ Tripwire is Inboxes {
     Inboxes.open(number, ticket)
   }
 
-  fn send(self, number: Int, take batch: Batch, home: Identity, sender: Ticket) -> Bool {
+  fn send(self, number: Int, take batch: Batch, home: Identity, sender: Sender) -> Bool {
     @cross("send")
     Inboxes.send(number, batch, home, sender)
   }
 
-  fn collect(self, number: Int, sender: Ticket) -> Portion {
+  fn collect(self, number: Int, sender: Sender) -> Portion {
     @cross("collect")
     Inboxes.collect(number, sender)
   }
 
-  fn abandon(self, number: Int, ticket: Ticket) -> Int {
+  fn abandon(self, number: Int, sender: Sender) -> Int {
     @cross("abandon")
-    Inboxes.abandon(number, ticket)
+    Inboxes.abandon(number, sender)
   }
 
   fn receive(self, number: Int, home: Identity) -> List<Batch> {
@@ -514,14 +515,14 @@ test "a recovery that's stopped can run again, and one that's repeated later doe
 
     // allow(unused-provider): it passes the calls outward.
     with Store, Inboxes = Tripwire {} {
-      expect (tripped(() => recover(ticket)) is none) == (calls < 7)
+      expect (tripped(() => recover(0, ticket)) is none) == (calls < 7)
     }
 
-    recover(ticket)
+    recover(0, ticket)
     expect Store.usage().pages_in_use == 1
     with_heap(0, heap => {
       fresh = allocate_many(edit heap, 15 * blocks_per_page)
-      recover(ticket)
+      recover(0, ticket)
       expect Store.usage().pages_in_use == 16 and heap.stats().stops == 1
       expect with_heap(0, _ => {}) fails :already_open
 

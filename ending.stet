@@ -21,12 +21,12 @@ unique type Emptying { ticket: Ticket } cleanup empty_heaps(ticket)
 // The heaps count as open while it runs. Afterward they're empty, and refuse their old handles.
 pub fn free_all() fails StillOpen uses Store, Inboxes {
   // Looking first keeps a call that's refused out of the way of threads that open other heaps.
-  for heap in 0..Inboxes.count(0) {
+  for heap in 0..count_heaps() {
     if Inboxes.is_open(heap) { fail StillOpen { heap } }
   }
 
-  holding = Holding { ticket: Store.open_account(0) }
-  for heap in 0..Inboxes.count(0) {
+  holding = Holding { ticket: Store.open_account() }
+  for heap in 0..count_heaps() {
     if not Inboxes.hold(heap, holding.ticket) { fail StillOpen { heap } }
     if not Inboxes.has_only_pages_from(heap, holding.ticket.store) {
       panic("a page only goes back to the Store that lent it")
@@ -40,11 +40,11 @@ pub fn free_all() fails StillOpen uses Store, Inboxes {
 // The store writes off an account only once.
 fn empty_heaps(ticket: Ticket) {
   var dropped = 0
-  for heap in 0..Inboxes.count(0) { dropped += Inboxes.free_all(heap, ticket) }
+  for heap in 0..count_heaps() { dropped += Inboxes.free_all(heap, ticket) }
   Store.write_off(ticket, dropped)
 }
 
 fn release_heaps(ticket: Ticket) {
   Store.close_account(ticket)
-  for heap in 0..Inboxes.count(0) { Inboxes.release(heap, ticket) }
+  for heap in 0..count_heaps() { Inboxes.release(heap, ticket) }
 }

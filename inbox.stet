@@ -24,8 +24,7 @@ pub port type Inbox {
   owner: Owner,
   // This outlasts the owner's finishing, until its empty pages have reached the store.
   holder: Holder? = none,
-  // For each other heap, what `send` left to the last of its openings to be left anything.
-  passed: Map<Int, Passed> = Map(),
+  leavings: Leavings = Leavings {},
 }
   // A finished heap keeps only the pages that have live blocks.
   claim if @owner is :finished(arena) { arena.has_no_empty_page() }
@@ -37,8 +36,26 @@ type Owner = running(waiting: Deque<Batch>) | finished(Arena)
 // and the past that the heap will have if an opening is stopped.
 type Holder { ticket: Ticket, pages: Int, past: Past }
 
+// The opening that a batch comes from.
+type Sender { heap: Int, ticket: Ticket }
+
+// What `send` has left to its senders. Each heap's opening takes the place of the one before it.
+type Leavings { by_heap: Map<Int, Passed> = Map() }
+
 // `pages` counts all that the opening has been left, whether or not it has collected them yet.
 type Passed { ticket: Ticket, pages: Int = 0, uncollected: Remains = Remains {} }
+
+fn Leavings.find(self, sender: Sender) -> edit Passed? {
+  edit passed = try @by_heap.get(sender.heap)
+  if passed.ticket == sender.ticket { passed } else { none }
+}
+
+fn Leavings.find_or_start(edit self, sender: Sender) -> edit Passed {
+  if edit @find(sender) is some(passed) { return passed }
+
+  @by_heap[sender.heap] = Passed { ticket: sender.ticket }
+  @by_heap[sender.heap]
+}
 
 // What a finished heap leaves to whoever has reclaimed its batches: the pages that they emptied,
 // and the links into other heaps. An inbox never calls another, so no thread holds two locks.
@@ -62,6 +79,9 @@ pub fn new_inboxes(heap_count: HeapCount) -> List<Inbox> uses Random {
   })
 }
 
+// Every inbox knows how many there are, and there's always a first to ask.
+fn count_heaps() -> HeapCount { Inboxes.count(0) }
+
 // Hands the heap's pages to the calling thread, along with the number of heaps.
 internal fn Inbox.open(edit self, number: Int, ticket: Ticket) -> (Arena, HeapCount)
     fails OpenError {
@@ -80,15 +100,22 @@ internal fn Inbox.open(edit self, number: Int, ticket: Ticket) -> (Arena, HeapCo
 
   // A number that's out of range wraps around to some other heap's inbox.
   if number != Int(@number) { fail :no_such_heap }
-  if @holder is not none { fail :already_open }
+  if not @hold(number, ticket) { fail :already_open }
 
   :finished(arena) = replace(edit @owner, :running(Deque())) else panic("the owner isn't running")
-  @holder = Holder.of(arena, ticket)
   (arena, @heap_count)
 }
 
-fn Holder.of(arena: Arena, ticket: Ticket) -> Holder {
-  Holder { ticket, pages: arena.pages_from(ticket.store), past: arena.past_if_stopped() }
+// Keeps the heap from being opened until it's released, or returns false if it's held already.
+internal fn Inbox.hold(edit self, number: Int, ticket: Ticket) -> Bool {
+  claim result == (old @holder is none) and identical(@owner, old @owner)
+  claim if result { @is_held_by(number, ticket) } else { identical(self, old self) }
+
+  if @holder is not none { return false }
+
+  :finished(arena) = @owner else panic("a heap that isn't open has finished")
+  @holder = Holder { ticket, pages: arena.pages_from(ticket.store), past: arena.past_if_stopped() }
+  true
 }
 
 // Queues a batch for a running owner. For one that has finished, it reclaims the batch at once.
@@ -98,7 +125,7 @@ internal fn Inbox.send(
   _number: Int,
   take batch: Batch,
   home: Identity,
-  sender: Ticket,
+  sender: Sender,
 ) -> Bool {
   spec pages_before = (old self).pages_left(sender)
   spec links_before = (old self).links_left(sender)
@@ -106,7 +133,7 @@ internal fn Inbox.send(
   claim match old @owner {
     :running(earlier) => @owner is :running(waiting)
       and waiting.into_list() == earlier.into_list() + [batch]
-      and identical(@passed, old @passed)
+      and identical(@leavings, old @leavings)
       and not result
     :finished(earlier) => {
       (pages, links) = (@pages_left(sender), @links_left(sender))
@@ -116,8 +143,8 @@ internal fn Inbox.send(
   }
 
   // The sender answers for the pages from now on.
-  claim @pages_passed(sender) - sender.count_own(@pages_left(sender))
-    == (old self).pages_passed(sender) - sender.count_own(pages_before)
+  claim @pages_passed(sender) - sender.ticket.count_own(@pages_left(sender))
+    == (old self).pages_passed(sender) - sender.ticket.count_own(pages_before)
 
   @admit(home)
   match edit @owner {
@@ -126,16 +153,14 @@ internal fn Inbox.send(
       false
     }
     :finished(arena) => {
-      edit passed = @passed.get_or_insert(sender.heap, Passed { ticket: sender })
-      if passed.ticket != sender { passed = Passed { ticket: sender } }
-
+      edit passed = @leavings.find_or_start(sender)
       onward = passed.uncollected.links.take()
       var walk = Walk { owner: arena.owner(), heap_count: @heap_count, onward }
       arena.reclaim(batch, edit walk)
       passed.uncollected.links = walk.onward
 
       emptied = arena.remove_empty_pages()
-      passed.pages += sender.count_own(emptied)
+      passed.pages += sender.ticket.count_own(emptied)
       if edit @holder is some(holder) { holder.pages -= holder.ticket.count_own(emptied) }
       passed.uncollected.pages.append(emptied)
       not passed.uncollected.is_empty()
@@ -144,7 +169,7 @@ internal fn Inbox.send(
 }
 
 // Hands over some of what `send` has left to this opening.
-internal fn Inbox.collect(edit self, _number: Int, sender: Ticket) -> Portion {
+internal fn Inbox.collect(edit self, _number: Int, sender: Sender) -> Portion {
   claim result.remains.pages.size <= portion_pages and result.remains.links.size <= portion_links
   claim identical(@pages_left(sender) + result.remains.pages, (old self).pages_left(sender))
   claim @links_left(sender) + result.remains.links == (old self).links_left(sender)
@@ -152,9 +177,7 @@ internal fn Inbox.collect(edit self, _number: Int, sender: Ticket) -> Portion {
   claim result.is_last or not result.remains.is_empty()
   claim @pages_passed(sender) == (old self).pages_passed(sender) and identical(@owner, old @owner)
 
-  edit passed = @passed[sender.heap]
-  if passed.ticket != sender { panic("an opening collects only after it has sent") }
-
+  edit passed = @leavings.find(sender) else panic("an opening collects only after it has sent")
   edit left = passed.uncollected
   pages = split_last(edit left.pages, portion_pages)
   links = split_last(edit left.links, portion_links)
@@ -230,23 +253,13 @@ internal fn Inbox.is_held_by(self, _number: Int, ticket: Ticket) -> Bool {
 }
 
 // Drops what a stopped opening had yet to collect. Returns how many pages it has been left in all.
-internal fn Inbox.abandon(edit self, _number: Int, ticket: Ticket) -> Int {
-  claim result == (old self).pages_passed(ticket) and @pages_passed(ticket) == result
-  claim @pages_left(ticket).is_empty() and @links_left(ticket).is_empty()
+internal fn Inbox.abandon(edit self, _number: Int, sender: Sender) -> Int {
+  claim result == (old self).pages_passed(sender) and @pages_passed(sender) == result
+  claim @pages_left(sender).is_empty() and @links_left(sender).is_empty()
 
-  if edit @passed.get(ticket.heap) is some(passed) and passed.ticket == ticket {
-    passed.uncollected = Remains {}
-  }
-
-  @pages_passed(ticket)
-}
-
-fn Inbox.pages_passed(self, ticket: Ticket) -> Int {
-  if @passed.get(ticket.heap) is some(passed) and passed.ticket == ticket {
-    passed.pages
-  } else {
-    0
-  }
+  edit passed = @leavings.find(sender) else return 0
+  passed.uncollected = Remains {}
+  passed.pages
 }
 
 internal fn Inbox.count(self, _number: Int) -> HeapCount { @heap_count }
@@ -255,18 +268,6 @@ internal fn Inbox.is_open(self, _number: Int) -> Bool { @holder is not none }
 
 internal fn Inbox.has_only_pages_from(self, _number: Int, store: Identity) -> Bool {
   @owner is :finished(arena) and arena.pages_from(store) == arena.page_count()
-}
-
-// Keeps the heap from being opened until it's released, or returns false if it's open already.
-internal fn Inbox.hold(edit self, number: Int, ticket: Ticket) -> Bool {
-  claim result == (old @holder is none) and identical(@owner, old @owner)
-  claim if result { @is_held_by(number, ticket) } else { identical(self, old self) }
-
-  if @holder is not none { return false }
-
-  :finished(arena) = @owner else panic("a heap that isn't open has finished")
-  @holder = Holder.of(arena, ticket)
-  true
 }
 
 // Frees all of a held heap's blocks, and drops its pages. Returns how many those were, even if it's
@@ -299,6 +300,8 @@ fn Inbox.waiting(self) -> edit Deque<Batch> {
   panic("an open heap's inbox is running")
 }
 
+// The claims above are written in terms of these definitions.
+
 // Whether the inbox has this arena, less what these batches free and this many pages, and `links`
 // has gained those that their prunes lead on to.
 spec fn Inbox.keeps(
@@ -316,19 +319,19 @@ spec fn Inbox.keeps(
     and arena.has_carried(batches, Walk { ..start, onward: links }, earlier, start)
 }
 
-// These two are what an opening has yet to collect.
-spec fn Inbox.pages_left(self, ticket: Ticket) -> [Page] {
-  if @passed.get(ticket.heap) is some(passed) and passed.ticket == ticket {
-    passed.uncollected.pages
+spec fn Inbox.passed_to(self, sender: Sender) -> Passed {
+  if @leavings.by_heap.get(sender.heap) is some(passed) and passed.ticket == sender.ticket {
+    passed
   } else {
-    []
+    Passed { ticket: sender.ticket }
   }
 }
 
-spec fn Inbox.links_left(self, ticket: Ticket) -> List<Block> {
-  if @passed.get(ticket.heap) is some(passed) and passed.ticket == ticket {
-    passed.uncollected.links
-  } else {
-    []
-  }
+spec fn Inbox.pages_passed(self, sender: Sender) -> Int { @passed_to(sender).pages }
+
+// These two are what an opening has yet to collect.
+spec fn Inbox.pages_left(self, sender: Sender) -> [Page] { @passed_to(sender).uncollected.pages }
+
+spec fn Inbox.links_left(self, sender: Sender) -> List<Block> {
+  @passed_to(sender).uncollected.links
 }

@@ -6,32 +6,34 @@
 part of coppice
 
 // Names one opening of a heap, or one `free_all`. A store never gives out a serial number twice.
-type Ticket { store: Identity, serial: Int, heap: Int }
+type Ticket { store: Identity, serial: Int }
 
 // This is made before the heap has any page, and closed after it has handed over its last.
-unique type Opening { ticket: Ticket } cleanup recover(ticket)
+unique type Opening { heap: Int, ticket: Ticket } cleanup recover(heap, ticket)
+
+fn Opening.sender(self) -> Sender { Sender { heap: @heap, ticket: @ticket } }
 
 fn Opening.close(take self) {
-  release(@ticket)
+  release(@heap, @ticket)
   @cancel_cleanup()
 }
 
 // This may itself be stopped, and run again. It also runs for a heap that failed to open.
-fn recover(ticket: Ticket) {
-  if Store.borrowed_by(ticket) is some(borrowed) and Inboxes.is_held_by(ticket.heap, ticket) {
+fn recover(heap: Int, ticket: Ticket) {
+  if Store.borrowed_by(ticket) is some(borrowed) and Inboxes.is_held_by(heap, ticket) {
     var passed = 0
-    for owner in 0..Inboxes.count(ticket.heap) { passed += Inboxes.abandon(owner, ticket) }
-    own = Inboxes.restart(ticket.heap, borrowed + passed)
+    for owner in 0..count_heaps() { passed += Inboxes.abandon(owner, Sender { heap, ticket }) }
+    own = Inboxes.restart(heap, borrowed + passed)
     Store.write_off(ticket, own + passed)
   }
 
-  release(ticket)
+  release(heap, ticket)
 }
 
 // The inboxes keep an opening's counts only until its heap's next, so the heap is released last.
-fn release(ticket: Ticket) {
+fn release(heap: Int, ticket: Ticket) {
   Store.close_account(ticket)
-  Inboxes.release(ticket.heap, ticket)
+  Inboxes.release(heap, ticket)
 }
 
 // A heap that's misused can hold another store's pages, which mustn't be written off this budget.

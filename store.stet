@@ -78,11 +78,11 @@ pub fn PageStore.set_budget(edit self, budget: Size) -> Int {
   @budget
 }
 
-internal fn PageStore.open_account(edit self, heap: Int) -> Ticket {
-  Ticket { store: @identity, serial: @accounts.open(), heap }
+internal fn PageStore.open_account(edit self) -> Ticket {
+  Ticket { store: @identity, serial: @accounts.open() }
 }
 
-// Counts the ticket's heap among the open ones, now that its inbox has let it open.
+// Counts the opening's heap among the open ones, now that its inbox has let it open.
 internal fn PageStore.grant_limit(edit self, ticket: Ticket, heap_count: HeapCount) -> SpareLimit {
   claim @has_granted(result, ticket)
 
