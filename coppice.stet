@@ -63,6 +63,9 @@ BadBlock is Shown {
 }
 
 // One thread's heap, which `with_heap` lends it.
+//
+// Its claims leave out `bytes`, which only lends a block's bytes for its caller to write to.
+// proved.stet's `overwrite` says what such a write can change.
 pub unique type Heap {
   pub readonly number: u8,
   arena: Arena,
@@ -73,7 +76,8 @@ pub unique type Heap {
   opening: Opening,
 }
   claim @number == @arena.owner()
-  // It doesn't sit on pages that another heap could use.
+  // It doesn't sit on pages that another heap could use. Reclaiming a portion can add spares, and
+  // returning pages can cut the limit, so it's their callers that restore this.
   claim every method except [bytes, reclaim_portion, return_pages] {
     if (old self).has_few_spares() { @has_few_spares() }
   }
@@ -86,20 +90,22 @@ pub unique type Heap {
     @arena.comes_after(old @arena) and @arena.revives_nothing(old @arena)
   }
   // A free or a root that's waiting to be sent is sent once, to its own heap, or is still waiting.
+  // The calls that add one claim the same of themselves, with that one included.
   claim every method except [bytes, free, prune, ask_owner] { @has_passed_on(old self, none) }
   // Nor is a link lost, whether it was waiting or a finished heap has handed it back.
-  claim every method except [bytes, collect] { @has_lost_no_link(old self) }
+  claim every method except [bytes] { @has_lost_no_link(old self) }
   // It collects all that its batches leave it in finished heaps' inboxes, before the call returns.
-  // That's the job of `send_batch`'s caller, and the other exceptions send nothing.
   claim every method except [
     bytes,
-    send_batch,
-    collect,
-    reclaim_portion,
+    // These list the inboxes for their callers to collect from.
+    post_batch,
+    post_links,
+    // These never send, and the prover refuses a claim about calls that a method can't make.
     allocate_or_refill,
     limit_spares,
-    return_spares,
+    reclaim_portion,
     return_pages,
+    return_spares,
   ] { has_collected(but_for: []) }
 
 // Opens a heap, calls `work` with it, and finishes it, even if `work` fails. Finishing sends its
@@ -171,12 +177,11 @@ pub inline fn Heap.allocate(edit self, size: Size, links: Size = 0) -> Block fai
     succeeds and took_no_lock()
   }
 
-  claim if fails :out_of_memory { Store.lend called and Inboxes.receive called }
+  claim if fails :out_of_memory { Store.lend called and Heap.sync returned _ }
   claim if fails :out_of_memory {
     not @arena.has_room(u16(size)) and @has_sent_all() and @arena.has_no_empty_page()
   }
 
-  claim if fails :out_of_memory { Heap.sync returned _ }
   claim if succeeds { @has_allocated(result, size, links, old self) } else { @has_synced(old self) }
 
   if size > max_block_size { fail :too_large }
@@ -217,9 +222,7 @@ pub inline fn Heap.free(edit self, block: Block) fails BadBlock uses Store, Inbo
   claim @has_relayed([], old self)
   claim if is_mine and (old @arena).spare_count() < old @spare_limit { took_no_lock() }
   claim if not is_mine and not (old self).fills_batch(block) { took_no_lock() }
-  claim if not is_mine and (old self).fills_batch(block) {
-    @outgoing.get(block.owner()) is some(outgoing) and asked(outgoing.batch).is_empty()
-  }
+  claim if not is_mine and (old self).fills_batch(block) { @has_sent_asked(block.owner()) }
 
   if block.owner() == @number {
     if not @arena.free(block) { fail :not_live }
@@ -286,7 +289,7 @@ pub fn Heap.sync(edit self) uses Store, Inboxes {
     @send_all()
     proof arenas.links_stay(@arena, old @arena)
     proof arenas.reach_only_shrinks(@arena, old @arena)
-    if not @reclaim_batches() { return }
+    if @reclaim_batches() == :ended { return }
   }
 }
 

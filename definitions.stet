@@ -137,6 +137,14 @@ spec fn has_collected(but_for: [Int]) -> Bool {
   after Inboxes.send(owner) returned true { but_for.has(owner) or was_collected(owner) }
 }
 
+// Whether the list has gained each heap that the call's batches have left something in. It has lost
+// none, and only a send has changed it.
+spec fn has_listed(to_collect: [Int], earlier: [Int]) -> Bool {
+  has_collected(but_for: to_collect)
+    and (every owner in earlier { to_collect.has(owner) })
+    and (to_collect == earlier or Inboxes.send called)
+}
+
 spec fn was_collected(owner: Int) -> Bool {
   any Inboxes.collect(number) returned portion { number == owner and portion.is_last }
 }
@@ -153,6 +161,15 @@ spec fn Heap.has_no_full_batch(self) -> Bool {
 
 spec fn Heap.has_sent_all(self) -> Bool {
   every outgoing in @outgoing { outgoing.batch.is_empty() }
+}
+
+// Whether no free or root is waiting to be sent to this heap.
+spec fn Heap.has_sent_asked(self, owner: Int) -> Bool {
+  @outgoing.get(owner) is some(outgoing) and asked(outgoing.batch).is_empty()
+}
+
+spec fn Heap.has_added_only_links(self, earlier: Heap) -> Bool {
+  every owner: Int { not earlier.has_sent_asked(owner) or @has_sent_asked(owner) }
 }
 
 // The frees and roots in a batch, which are what callers have asked for.

@@ -5,7 +5,7 @@ fn Heap.find_room(edit self, size: BlockSize, links: LinkCount) -> Block fails A
   proved require handle_size * links <= size
 
   claim if fails {
-    fails :out_of_memory and Store.lend called and Inboxes.receive called
+    fails :out_of_memory and Store.lend called and Heap.sync returned _
   }
 
   claim if (old @arena).has_room(size) { succeeds }
@@ -14,7 +14,6 @@ fn Heap.find_room(edit self, size: BlockSize, links: LinkCount) -> Block fails A
     not @arena.has_room(size) and @has_sent_all() and @arena.has_no_empty_page()
   }
 
-  claim if fails { Heap.sync returned _ }
   claim if succeeds { @has_allocated(result, size, links, old self) } else { @has_synced(old self) }
 
   if @arena.allocate(size, links) is some(block) { return block }
