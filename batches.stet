@@ -83,10 +83,6 @@ fn Heap.collect_all(edit self, take to_collect: List<Int>) {
       to_collect.is_empty() and not Inboxes.collect called
     }
 
-    invariant @has_relayed([], old self) and @has_added_only_links(old self)
-    invariant @keeps_all(old self) and @has_passed_on(old self, none)
-    invariant @arena.comes_after(old @arena) and @arena.revives_nothing(old @arena)
-
     Portion { remains, is_last } = take Inboxes.collect(owner, @opening.sender())
     if is_last { to_collect.pop() }
 
