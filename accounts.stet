@@ -2,7 +2,7 @@
 // inboxes they belong to. It also divides the store's room for spares among the open heaps.
 import ./spare_limit { SpareLimit }
 
-// The room for spares is the budget divided by this, and the least limit for each open heap.
+// The room for spares is the budget divided by this, plus the least limit for each open heap.
 const budget_per_spare = 8
 
 internal data Account {
